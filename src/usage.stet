@@ -1,0 +1,36 @@
+// What running programs are doing with files.
+
+// Names a file whatever its path, so all of a file's hard links have the same FileId.
+pub data FileId { device: Int, inode: Int }
+
+pub data Program { pid: Int, name: Text }
+
+pub table LockKind | title: Str {
+  flock            | "flock"
+  record           | "record lock"
+  lease            | "lease"
+}
+
+pub data Lock { kind: LockKind, is_exclusive: Bool }
+
+pub type Access =
+  | reading(position: Int)
+  | writing(position: Int)
+  | appending
+  | mapping           // The program's own stores never reach the file.
+  | writable_mapping  // They do, or will after an mprotect.
+  | locking(Lock)
+
+// `program` is none for a lock that couldn't be traced to its holder.
+pub data Use { program: Program?, access: Access }
+
+// A process that may be using any file, for all that we could see.
+pub data Unreadable { pid: Int, reason: Text }
+
+pub data Survey { uses: Map<FileId, List<Use>> = Map(), unreadable: List<Unreadable> = [] }
+
+pub fn Survey.uses_of(self, file: FileId) -> [Use] {
+  claim if @uses.get(file) is some(found) { result == found } else { result.is_empty() }
+
+  @uses.get(file) else return []
+}
