@@ -1,0 +1,103 @@
+// Marks each change as ready or blocked.
+import ./batches
+import ./target { Target }
+import ./usage { Survey }
+import ./verdict { Action, Policy, is_mapping, is_writer_or_lock }
+
+pub data Change { path: Text, group: Text?, target: Target }
+
+// `batch` is the same for all the changes that have to go together.
+pub data Step { action: Action, batch: Size, is_ready: Bool }
+
+fn action_of(change: Change, survey: Survey, policy: Policy) -> Action {
+  match change.target {
+    :existing(file) => verdict.action_for(file.id, survey, policy)
+    :missing(_) => :create
+    :unusable(_) => :check_first
+  }
+}
+
+spec fn is_same_file(a: Change, b: Change) -> Bool {
+  a.target is :existing(first) and b.target is :existing(second) and first.id == second.id
+}
+
+spec fn is_same_group(a: Change, b: Change) -> Bool { a.group is not none and a.group == b.group }
+
+// Returns one step for each change, in the same order.
+pub fn steps(changes: [Change], survey: Survey, policy: Policy) -> List<Step> {
+  claim result.size == changes.size
+
+  // A mapped file is never overwritten, and a file with a writer or a lock is never ready.
+  claim every i in 0..changes.size {
+    if changes[i].target is :existing(file) {
+      result[i].action != :create and every use in survey.uses_of(file.id) {
+        (not is_mapping(use.access) or result[i].action != :overwrite)
+          and (not is_writer_or_lock(use.access) or not result[i].is_ready)
+      }
+    }
+  }
+
+  // Hard links get the same answer.
+  claim every i in 0..changes.size {
+    every j in 0..changes.size {
+      if is_same_file(changes[i], changes[j]) { result[i] == result[j] }
+    }
+  }
+
+  // A group is ready as a whole or not at all.
+  claim every i in 0..changes.size {
+    every j in 0..changes.size {
+      if is_same_group(changes[i], changes[j]) { result[i].is_ready == result[j].is_ready }
+    }
+  }
+
+  // What couldn't be checked isn't ready.
+  claim every i in 0..changes.size {
+    if result[i].is_ready {
+      match changes[i].target {
+        :existing(_) => survey.unreadable.is_empty() or policy.skips_unreadable
+        :missing(_) => true
+        :unusable(_) => false
+      }
+    }
+  }
+
+  // A change is held back exactly when a member of its batch has to be closed or checked first.
+  claim every i in 0..changes.size { result[i].action == action_of(changes[i], survey, policy) }
+  claim every step in result {
+    step.is_ready == every other in result {
+      other.batch != step.batch or other.action is not :close_first | :check_first
+    }
+  }
+
+  actions = changes.map(change => action_of(change, survey, policy))
+  batch_of = batches.number(
+    changes.map(change => change.group),
+    changes.map(change => change.target.identity()),
+  )
+
+  blocked = blocked_batches(actions, batch_of)
+  List.filled_by(changes.size, at => Step {
+    action: actions[at],
+    batch: batch_of[at],
+    is_ready: not blocked.has(batch_of[at]),
+  })
+}
+
+fn blocked_batches(actions: [Action], batch_of: [Size]) -> Set<Size> {
+  require actions.size == batch_of.size
+  claim every i in 0..actions.size {
+    if actions[i].is_blocking { result.has(batch_of[i]) }
+  }
+
+  claim every batch in result {
+    any i in 0..actions.size { actions[i].is_blocking and batch_of[i] == batch }
+  }
+
+  var blocked = Set<Size>()
+  for at, action in actions {
+    if action.is_blocking { _ = blocked.add(batch_of[at]) }
+  }
+
+  blocked
+}

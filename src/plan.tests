@@ -1,0 +1,107 @@
+import ./target { File, Place }
+import ./usage { Access, FileId, Unreadable, Use }
+
+// There are few of each, so that generated changes often share a file or a group.
+type Inode = Int where 0 <= it <= 5
+type Group = engine | ladder | pump
+type Subject = existing(Inode) | missing(Group) | unusable
+data Proposal { subject: Subject, group: Group? }
+
+fn id(inode: Int) -> FileId { FileId { device: 1, inode } }
+
+fn change_of(proposal: Proposal) -> Change {
+  target: Target = match proposal.subject {
+    :existing(inode) => :existing(File { id: id(inode), size: 100 })
+    :missing(name) => :missing(Place { folder: id(99), names: [name.name] })
+    :unusable => :unusable("denied")
+  }
+
+  Change { path: "path", group: proposal.group.map(group => "{group.name}"), target }
+}
+
+fn plan_for(
+  proposals: [Proposal],
+  uses: [(Inode, Access)],
+  is_hidden: Bool = false,
+  policy: Policy = Policy {},
+) -> List<Step> {
+  var survey = Survey {}
+  for (inode, access) in uses {
+    survey.uses.get_or_insert(id(inode), []).push(Use { program: none, access })
+  }
+
+  if is_hidden {
+    survey.unreadable.push(Unreadable { pid: 1, reason: "denied" })
+  }
+
+  steps(proposals.map(proposal => change_of(proposal)), survey, policy)
+}
+
+test "an empty update has an empty plan" { expect plan_for([], [(0, :appending)]).is_empty() }
+
+test "a writer holds back its group, and another that shares a hard link with it" {
+  plan = plan_for(
+    [
+      Proposal { subject: :existing(0), group: :engine },
+      Proposal { subject: :existing(1), group: :engine },
+      Proposal { subject: :existing(2), group: :pump },
+      Proposal { subject: :existing(2), group: :ladder },
+      Proposal { subject: :existing(3), group: :ladder },
+      Proposal { subject: :existing(4), group: none },
+    ],
+    [(1, :mapping), (3, :appending)],
+  )
+
+  expect plan.map(step => step.action)
+    == [:overwrite, :rename, :overwrite, :overwrite, :close_first, :overwrite]
+  expect plan.map(step => step.is_ready) == [true, true, false, false, false, true]
+}
+
+// The rest is a slow model, written from the spec and the notes.
+fn model_action(accesses: [Access], is_hidden: Bool, policy: Policy) -> Action {
+  if accesses.any(access => access is not :reading(_) | :mapping) { return :close_first }
+  if is_hidden and not policy.skips_unreadable { return :check_first }
+  if accesses.is_empty() { return :overwrite }
+  if policy.trusts_positions and accesses.all(access => access == :reading(0)) { return :overwrite }
+  :rename
+}
+
+fn model_related(proposals: [Proposal], start: Int) -> List<Int> {
+  var related: List<Int> = [start], done = 0
+  while done < related.size {
+    member = proposals[related[done]]
+    for at, other in proposals {
+      is_same_file = member.subject == other.subject and member.subject != :unusable
+      is_same_group = member.group == other.group and member.group is not none
+      if (is_same_file or is_same_group) and not related.has(at) { related.push(at) }
+    }
+
+    done += 1
+  }
+
+  related
+}
+
+test "the plan matches a slow model" (
+  proposals: List<Proposal>,
+  uses: List<(Inode, Access)>,
+  is_hidden: Bool,
+  policy: Policy,
+) {
+  var actions = List<Action>()
+  for proposal in proposals {
+    actions.push(match proposal.subject {
+      :existing(inode) =>
+        model_action(uses.filter(use => use.0 == inode).map(use => use.1), is_hidden, policy)
+      :missing(_) => :create
+      :unusable => :check_first
+    })
+  }
+
+  for at, step in plan_for(proposals, uses, is_hidden, policy) {
+    related = model_related(proposals, at)
+    expect step.action == actions[at]
+    expect related.min() == step.batch
+    expect step.is_ready == related.all(other => actions[other] is :create | :overwrite | :rename)
+  }
+}
