@@ -1,0 +1,53 @@
+// Reads the list of files in an update. README.md describes the format.
+import json
+import system
+
+pub data Entry { path: Text, group: Text? }
+
+pub table Problem | message: LogLine {
+  bad_heading     | "expected a group's name in brackets, such as [pump manual]"
+  bad_quotes      | "expected one path in quotes, written as a JSON string"
+  trailing_space  | "the path ends with a space, so remove that or put the path in quotes"
+}
+
+pub data InvalidLine { line_number: Int, problem: Problem }
+
+pub fn parse(contents: [u8]) -> List<Entry> {
+  // File names needn't be UTF-8, and this keeps their bytes.
+  text = system.decode_file_name(contents)
+  var entries = List<Entry>(), group: Text? = none
+  for index, indented in text.trim_prefix("\u{feff}").lines() {
+    line = indented.trim_start()
+    if line.is_empty() or line.starts_with("#") { continue }
+
+    {
+      if line.starts_with("[") {
+        group = parse_heading(line)
+      } else {
+        entries.push(Entry { path: parse_path(line), group })
+      }
+    } catch problem {
+      fail InvalidLine { line_number: index + 1, problem }
+    }
+  }
+
+  entries
+}
+
+fn parse_heading(line: Str) -> Text {
+  (name, some("")) = line.trim_end().trim_prefix("[").cut(']') else fail Problem.bad_heading
+  if name.is_blank() { fail Problem.bad_heading }
+  name.trim()
+}
+
+fn parse_path(line: Str) -> Text {
+  if line.starts_with("\"") {
+    path = json.try_decode<Text>(line) else fail Problem.bad_quotes
+    if path.is_empty() { fail Problem.bad_quotes }
+    return path
+  }
+
+  // To keep the space or to drop it would be a guess, and a wrong guess checks the wrong file.
+  if line != line.trim_end() { fail Problem.trailing_space }
+  line
+}

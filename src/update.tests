@@ -1,0 +1,50 @@
+fn alone(path: Str) -> Entry { Entry { path, group: none } }
+
+test "a heading groups the files below it, up to the next heading" {
+  update = """
+    # January
+    notice.txt
+    [pump manual]
+      manuals/pump 2.pdf
+
+      manuals/pump.idx
+    [ codes ]
+    /srv/codes.db
+    [pump manual]
+    ./[draft]
+    """
+  expect parse(update) == [
+    alone("notice.txt"),
+    Entry { path: "manuals/pump 2.pdf", group: "pump manual" },
+    Entry { path: "manuals/pump.idx", group: "pump manual" },
+    Entry { path: "/srv/codes.db", group: "codes" },
+    Entry { path: "./[draft]", group: "pump manual" },
+  ]
+}
+
+test "a list that was written on Windows reads the same" {
+  expect parse("\u{feff}a\r\nb\r\n") == [alone("a"), alone("b")]
+}
+
+test "a name that isn't UTF-8 keeps its bytes" {
+  expect system.encode_file_name(parse([0x61, 0xe9, '\n'])[0].path) is some([0x61, 0xe9])
+}
+
+test "any name can be written in quotes" (name: Text) {
+  if name.is_empty() { return }
+  expect parse(json.quote(name)) == [alone(system.decode_file_name(name))]
+}
+
+test "a line that could be misread is refused" {
+  expect parse("a\n{each("[pump", "[]", "[ ]", "[a] b", "[a]/[b]")}") fails InvalidLine {
+    line_number: 2,
+    problem: :bad_heading,
+  }
+
+  expect parse(each(`"a`, `""`, `"a" "b"`)) fails InvalidLine { problem: :bad_quotes, .. }
+  expect parse(each("a ", "a\t\n")) fails InvalidLine { problem: :trailing_space, .. }
+}
+
+test "no input panics" (contents: List<u8>) {
+  _ = parse(contents) catch _ {}
+}
