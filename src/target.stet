@@ -1,4 +1,7 @@
 // What a path in the update leads to.
+import file_details
+import system
+import unix { Metadata }
 import ./usage { FileId }
 
 pub data File { id: FileId, size: Int, link_count: Int = 1, is_symbolic_link: Bool = false }
@@ -17,4 +20,55 @@ pub fn Target.identity(self) -> Identity? {
     :missing(place) => :place(place)
     :unusable(_) => none
   }
+}
+
+// This never opens the file, since that would break another program's lease on it.
+pub fn examine(path: Str) -> Target {
+  look_up(path) catch e { :unusable("{e.reason}") }
+}
+
+fn look_up(path: Str) -> Target {
+  entry = metadata(path, follow: false) else return place_for(path)
+  details = metadata(path, follow: true) else return :unusable("its symbolic link leads nowhere")
+  if details.kind != :file { return :unusable("it isn't a regular file") }
+
+  :existing(File {
+    id: FileId.of(details),
+    size: details.size,
+    link_count: details.links,
+    is_symbolic_link: entry.kind == :link,
+  })
+}
+
+// A path such as "manual.pdf/" or "new/../manual.pdf" leads nowhere, yet an updater may well tidy
+// it into the name of a file that's in use. So only a plain path below a folder counts as new.
+fn place_for(path: Str) -> Target {
+  parts = path.split('/').list()
+  if parts.last() is some("" | ".") { return :unusable("the path doesn't end with a file's name") }
+
+  for count in reverse 0..parts.size {
+    if parts[count] == ".." {
+      return :unusable("the path has .. after something that's no folder")
+    }
+
+    above = match parts[..count] {
+      [] => "."
+      [""] => "/"
+      else => parts[..count].join("/")
+    }
+
+    if metadata(above, follow: false) is none { continue }
+    some(folder) = metadata(above, follow: true) else break
+    if folder.kind != :folder { break }
+
+    names: List<Text> = parts[count..].filter(part => part is not "" | ".").map(part => "{part}")
+    return :missing(Place { folder: FileId.of(folder), names })
+  }
+
+  :unusable("part of the path isn't a folder")
+}
+
+// The update is the operator's own list, and may name a file anywhere.
+fn metadata(path: Str, follow: Bool) -> Metadata? {
+  file_details.metadata(system.any_path(path), follow)
 }

@@ -1,7 +1,12 @@
 // What running programs are doing with files.
+import unix { Metadata }
 
 // Names a file whatever its path, so all of a file's hard links have the same FileId.
 pub data FileId { device: Int, inode: Int }
+
+pub fn FileId.of(details: Metadata) -> FileId {
+  FileId { device: details.device, inode: details.inode }
+}
 
 pub data Program { pid: Int, name: Text }
 
