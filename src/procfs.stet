@@ -1,0 +1,94 @@
+// Parses the files that Linux keeps in /proc, as proc(5) describes them. A line that can't be
+// understood is a failure and is never skipped, since it might be the one that shows a writer.
+import ./usage { Access, FileId }
+
+pub data Malformed { file: Text }
+
+pub Malformed is Shown {
+  fn text(self) -> LogLine { "the format of {@file} isn't the expected one" }
+}
+
+// `can_use_files` is false for a kernel thread, and for a thread that has ended or is ending.
+pub data Status { pid: Int, name: Text, can_use_files: Bool }
+
+const pf_exiting = 0x4
+const pf_kthread = 0x20_0000
+
+// Parses /proc/PID/stat.
+pub fn parse_status(contents: [u8]) -> Status {
+  try_status(contents) else fail Malformed { file: "stat" }
+}
+
+fn try_status(contents: [u8]) -> Status? {
+  // A program chooses its own name, which may hold spaces, parentheses and line breaks.
+  (pid, rest) = contents.cut_bytes(" (")
+  (name, fields) = (try rest).cut_last(')')
+  flags = try (try (try fields).words().get(6)).parse_digits(10)
+  Status {
+    pid: try pid.parse_digits(10),
+    name: name.utf8_lossy(),
+    can_use_files: (flags & (pf_exiting | pf_kthread)) == 0,
+  }
+}
+
+const o_accmode = 0o3
+const o_rdonly = 0o0
+const o_append = 0o2000
+const o_path = 0o1000_0000
+
+// Parses /proc/PID/fdinfo/FD. Returns none for a descriptor that can neither read nor write.
+pub fn parse_descriptor(contents: [u8]) -> Access? {
+  position = field(contents, "pos:")?.to_int() else fail Malformed { file: "fdinfo" }
+  flags = field(contents, "flags:")?.parse_digits(8) else fail Malformed { file: "fdinfo" }
+  if (flags & o_path) != 0 { return none }
+  if (flags & o_accmode) == o_rdonly { return :reading(position) }
+  if (flags & o_append) != 0 { :appending } else { :writing(position) }
+}
+
+fn field(contents: [u8], label: Str) -> [u8]? {
+  for line in contents.split('\n') {
+    if line.strip_prefix(label) is some(value) { return value.trim() }
+  }
+
+  none
+}
+
+// `can_write` is true if the program's stores can reach the file.
+pub data Mapping { file: FileId, is_shared: Bool, can_write: Bool }
+
+// Parses /proc/PID/maps or smaps. Only smaps shows that a shared mapping, though read-only for now,
+// can be made writable.
+pub fn parse_mappings(contents: [u8]) -> List<Mapping> {
+  var mappings = List<Mapping>()
+  for line in contents.split('\n') {
+    first_word = line.words().first() else continue
+    if not first_word.ends_with(":") {
+      mappings.push(try_mapping(line) else fail Malformed { file: "maps" })
+    } else if first_word == "VmFlags:".bytes and line.words().has("mw") {
+      edit mapping = mappings.last() else fail Malformed { file: "smaps" }
+      mapping.can_write = mapping.is_shared
+    }
+  }
+
+  mappings
+}
+
+fn try_mapping(line: [u8]) -> Mapping? {
+  [_, [_, write, _, sharing], _, device, inode, ..] = line.words().list() else return none
+  is_shared = sharing == 's'
+  Mapping { file: try try_file_id(device, inode), is_shared, can_write: is_shared and write == 'w' }
+}
+
+fn try_file_id(device: [u8], inode: [u8]) -> FileId? {
+  // Metadata holds the 64 bits of an inode number in a signed Int.
+  FileId { device: try try_device(device, 16), inode: Int.wrap(try inode.to_u64()) }
+}
+
+// Turns MAJOR:MINOR into the single number that stat reports.
+fn try_device(text: [u8], radix: Int) -> Int? {
+  (major_digits, minor_digits) = text.cut(':')
+  major = try major_digits.parse_digits(radix)
+  minor = try (try minor_digits).parse_digits(radix)
+  if major >= 1 << 12 or minor >= 1 << 20 { return none }
+  ((minor >> 8) << 20) | (major << 8) | (minor & 0xff)
+}

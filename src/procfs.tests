@@ -1,0 +1,57 @@
+test "a program's name can't hide its flags" {
+  expect parse_status("412 (a) Z 1\n(b) S 1 412 412 0 -1 4194304 85 0\n")
+    == Status { pid: 412, name: "a) Z 1\n(b", can_use_files: true }
+  expect not parse_status("2 (kthreadd) S 0 0 0 0 -1 2129984 0 0\n").can_use_files
+  expect not parse_status("9 (ended) Z 1 9 9 0 -1 4227084 0 0\n").can_use_files
+  expect parse_status(each("", "412 (viewer) S 1")) fails Malformed { .. }
+}
+
+fn descriptor_with(flags: Str) -> Access? {
+  parse_descriptor("pos:\t4096\nflags:\t{flags}\nmnt_id:\t32\nino:\t12\n")
+}
+
+test "a descriptor's flags give its access mode" {
+  expect descriptor_with(each("0100000", "02102000")) == :reading(4096)
+  expect descriptor_with(each("0100001", "02100002", "0100003")) == :writing(4096)
+  expect descriptor_with(each("0102001", "0102002")) == :appending
+  expect descriptor_with("012000000") is none
+  expect descriptor_with("rw") fails Malformed { .. }
+}
+
+test "only a shared mapping can write to its file" {
+  maps = """
+    00400000-00401000 r-xp 00000000 fe:00 12     /srv/a name (deleted)
+    7f5b1bdc5000-7f5b1bdc6000 rw-p 00001000 fe:00 12     /srv/a
+    7f5b1bdc6000-7f5b1bdc7000 r--s 00000000 fe:00 12     /srv/a
+    7f5b1bdc7000-7f5b1bdc8000 rw-s 00000000 fe:00 12     /srv/a
+    7f5b1bdc8000-7f5b1bdc9000 rw-p 00000000 00:00 0
+    """
+  expect parse_mappings(maps).map(mapping => mapping.can_write)
+    == [false, false, false, true, false]
+  expect parse_mappings(maps)[0].file == FileId { device: 65024, inode: 12 }
+  expect parse_mappings("00400000-00401000 r-xp 00000000\n") fails Malformed { .. }
+}
+
+test "smaps shows which mappings could be made writable" {
+  smaps = """
+    1000-2000 r--s 00000000 fe:00 12 /srv/a
+    Size:                  4 kB
+    VmFlags: rd sh mr mw me ms
+    2000-3000 r--s 00000000 fe:00 12 /srv/a
+    VmFlags: rd mr me ms
+    3000-4000 r--p 00000000 fe:00 12 /srv/a
+    VmFlags: rd mr mw me
+    """
+  expect parse_mappings(smaps).map(mapping => mapping.can_write) == [true, false, false]
+}
+
+test "large device and inode numbers come out as stat gives them" {
+  expect parse_mappings("1000-2000 r--p 00000000 103:12345 18446744073709551615 /a")[0].file
+    == FileId { device: 305_201_989, inode: -1 }
+}
+
+test "no input panics" (contents: List<u8>) {
+  _ = parse_status(contents) catch _ {}
+  _ = parse_descriptor(contents) catch _ {}
+  _ = parse_mappings(contents) catch _ {}
+}
