@@ -1,0 +1,54 @@
+// Builds a /proc on a test's fake disk, for processes that use that disk's files.
+import file_details
+import io
+import system
+import ./usage { FileId }
+
+pub const read_only = "0100000"
+pub const read_write = "0100002"
+pub const append = "0102001"
+
+pub const running = 0x40_0000
+pub const ended = 0x40_0004
+pub const kernel_thread = 0x20_0040
+
+pub fn write(path: Str, contents: Str) {
+  if path.cut_last('/') is (folder, some(_)) { io.make_folders(system.any_path(folder)) }
+  io.save(system.any_path(path), contents)
+}
+
+pub fn id(file: Str) -> FileId {
+  FileId.of(file_details.metadata(system.any_path(file), follow: true) else panic("no {file}"))
+}
+
+pub data Thread { folder: Text }
+
+// Returns the process's first thread.
+pub fn start(pid: Int, name: Str, flags: Int = running) -> Thread {
+  write("/proc/{pid}/stat", "{pid} ({name}) S 1 1 1 0 -1 {flags} 0\n")
+  start_thread(pid, pid, flags)
+}
+
+pub fn start_thread(pid: Int, thread_id: Int, flags: Int = running) -> Thread {
+  folder = "/proc/{pid}/task/{thread_id}"
+  write("{folder}/stat", "{thread_id} (thread) S 1 1 1 0 -1 {flags} 0\n")
+  write("{folder}/maps", "")
+  io.make_folders(system.any_path("{folder}/fd"))
+  Thread { folder }
+}
+
+pub fn Thread.open(self, number: Int, file: Str, flags: Str, position: Int = 0) {
+  file_details.make_symlink(system.any_path(file), system.any_path("{@folder}/fd/{number}"))
+  write("{@folder}/fdinfo/{number}", "pos:\t{position}\nflags:\t{flags}\n")
+}
+
+pub fn Thread.map(self, file: Str, permissions: Str, vm_flags: Str = "rd mr") {
+  line = "1000-2000 {permissions} 00000000 {device_of(file)} {id(file).inode}    {file}\n"
+  io.append_lines(system.any_path("{@folder}/maps"), line)
+  io.append_lines(system.any_path("{@folder}/smaps"), "{line}Size: 4 kB\nVmFlags: {vm_flags}\n")
+}
+
+fn device_of(file: Str) -> Text {
+  device = id(file).device
+  "{(device >> 8).hex(2)}:{(device & 0xff).hex(2)}"
+}

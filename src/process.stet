@@ -1,0 +1,111 @@
+// Finds what one process is doing with the update's files. It keeps running meanwhile, so any of
+// its threads and descriptors may vanish between two reads.
+import file_details
+import io
+import system
+import ./procfs
+import ./usage { Access, FileId, Program }
+
+// If `problem` is set, the process may have more accesses than the ones that were found.
+pub data Findings {
+  program: Program,
+  accesses: Set<(FileId, Access)> = Set(),
+  problem: Text? = none,
+}
+
+pub fn examine(pid: Int, files: Set<FileId>) -> Findings {
+  var findings = Findings { program: Program { pid, name: "" } }
+  {
+    findings.program.name = procfs.parse_status(read("{pid}/stat")).name
+    findings.add_threads(files)
+  } catch e {
+    if not has_vanished("{pid}") { findings.problem = "{e}" }
+  }
+
+  findings
+}
+
+// A thread can have descriptors of its own, and /proc/PID shows nothing once the first thread has
+// ended, so each thread is examined. They all share one set of mappings.
+fn Findings.add_threads(edit self, files: Set<FileId>) {
+  var seen = Set<Text>(), has_mappings = false
+  while not has_mappings {
+    // If every listed thread ended before we were done, they may have started others first.
+    threads = list("{@program.pid}/task").filter(thread => not seen.has(thread))
+    if threads.is_empty() { return }
+
+    for thread in threads {
+      _ = seen.add(thread)
+      folder = "{@program.pid}/task/{thread}"
+      var problem: Text? = none
+
+      // Descriptors come first, so that a file that's being mapped and then closed is seen.
+      @add_descriptors(folder, files) catch e { problem = "{e}" }
+      if not has_mappings {
+        @add_mappings(folder, files) catch e { problem = "{e}" }
+      }
+
+      // Failed reads and empty ones only mean something if the thread outlived them.
+      if not can_use_files(folder) { continue }
+      has_mappings = true
+      @problem = @problem else problem
+    }
+  }
+}
+
+// One descriptor that can't be examined doesn't hide the others.
+fn Findings.add_descriptors(edit self, thread: Str, files: Set<FileId>) {
+  var failure: io.Error? = none
+  for number in list("{thread}/fd") {
+    @add_descriptor(thread, number, files) catch io.Error(e) {
+      if e.reason != :missing { failure = e }
+    }
+  }
+
+  if failure is some(e) { fail e }
+}
+
+fn Findings.add_descriptor(edit self, thread: Str, number: Str, files: Set<FileId>) {
+  // This link leads to the open file itself, even if that has been renamed or removed.
+  details = file_details.metadata(path("{thread}/fd/{number}"), follow: true) else return
+  file = FileId.of(details)
+  if not files.has(file) { return }
+
+  access = procfs.parse_descriptor(read("{thread}/fdinfo/{number}")) else return
+  _ = @accesses.add((file, access))
+}
+
+fn Findings.add_mappings(edit self, thread: Str, files: Set<FileId>) {
+  // smaps walks the page tables, which is slow, so it's only read where maps leaves a doubt.
+  var mappings = procfs.parse_mappings(read("{thread}/maps"))
+  if mappings.any(it => it.is_shared and not it.can_write and files.has(it.file)) {
+    mappings = procfs.parse_mappings(read("{thread}/smaps"))
+  }
+
+  for mapping in mappings {
+    if not files.has(mapping.file) { continue }
+    access: Access = if mapping.can_write { :writable_mapping } else { :mapping }
+    _ = @accesses.add((mapping.file, access))
+  }
+}
+
+fn can_use_files(thread: Str) -> Bool {
+  status = read("{thread}/stat") catch e {
+    if has_vanished(thread) { return false }
+    fail e
+  }
+
+  procfs.parse_status(status).can_use_files
+}
+
+// Reading from a process that has just ended fails in several ways, so the error doesn't tell.
+pub fn has_vanished(folder: Str) -> Bool {
+  not (io.exists(path(folder)) catch _ { true })
+}
+
+fn read(name: Str) -> List<u8> { io.read(path(name)) }
+
+fn list(folder: Str) -> List<Text> { io.list_names(path(folder)) }
+
+// An interpolated Path couldn't follow the links in fd/. The kernel chooses all of these names.
+fn path(below_proc: Str) -> Path { system.any_path("/proc/{below_proc}") }

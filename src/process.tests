@@ -1,0 +1,77 @@
+import system { FakeDisk }
+import ./fake_proc { append, ended, id, kernel_thread, read_only, read_write }
+
+const manual = "/srv/pump.pdf"
+const other = "/srv/other.pdf"
+
+with Fs, Disk, FileInfo, FileControl = FakeDisk.new()
+
+fn start(flags: Int = fake_proc.running) -> fake_proc.Thread {
+  fake_proc.write(manual, "pump")
+  fake_proc.write(other, "other")
+  fake_proc.start(40, "viewer", flags)
+}
+
+fn findings() -> Findings { examine(40, Set.of([id(manual)])) }
+
+fn accesses() -> List<Access> { findings().accesses.map(found => found.1) }
+
+test "descriptors and mappings of the update's files are found" {
+  thread = start()
+  thread.open(3, manual, read_only, position: 2)
+  thread.open(4, other, read_write)
+  thread.open(5, manual, append)
+  thread.map(other, "rw-s")
+  thread.map(manual, "r--p")
+  thread.map(manual, "rw-p")
+  expect accesses() == [:reading(2), :appending, :mapping]
+  expect findings().program == Program { pid: 40, name: "viewer" } and findings().problem is none
+}
+
+test "a read-only mapping that can be made writable counts as a writer" {
+  start().map(manual, "r--s", vm_flags: "rd sh mr mw")
+  expect accesses() == [:writable_mapping]
+}
+
+test "a thread's own descriptors are found, and shared ones are reported once" {
+  start().open(3, manual, read_only)
+  fake_proc.start_thread(40, 41).open(3, manual, read_only)
+  fake_proc.start_thread(40, 42).open(3, manual, append)
+  expect accesses() == [:reading(0), :appending]
+}
+
+test "mappings are found after the first thread has ended" {
+  _ = start(ended)
+  fake_proc.start_thread(40, 41).map(manual, "r--p")
+  expect accesses() == [:mapping]
+}
+
+test "what can't be read is reported, along with all that can" {
+  thread = start()
+  thread.open(3, other, read_only)
+  thread.open(4, manual, append)
+  thread.map(manual, "r--p")
+  Fs.denied = ["{thread.folder}/{each("fd", "fd/3", "fdinfo/4", "maps", "stat")}"]
+  expect findings().problem is some(problem) and problem.contains("access is denied")
+  expect not accesses().is_empty()
+}
+
+test "a line that can't be understood is reported" {
+  thread = start()
+  thread.open(3, manual, append)
+  fake_proc.write("{thread.folder}/{each("maps", "fdinfo/3", "stat")}", "what\n")
+  expect findings().problem is not none
+}
+
+test "zombies and kernel threads aren't a problem, though only root may list their descriptors" {
+  thread = start(each(ended, kernel_thread))
+  Fs.denied = ["{thread.folder}/fd"]
+  expect findings().problem is none
+}
+
+test "what vanishes meanwhile isn't a problem" {
+  thread = start()
+  thread.open(3, manual, append)
+  io.remove_tree(system.any_path(each("/proc/40", thread.folder, "{thread.folder}/fdinfo/3")))
+  expect findings().problem is none and accesses().is_empty()
+}
