@@ -52,3 +52,11 @@ fn device_of(file: Str) -> Text {
   device = id(file).device
   "{(device >> 8).hex(2)}:{(device & 0xff).hex(2)}"
 }
+
+// Starts process 1, and returns the thread of the tool itself.
+pub fn boot() -> Thread {
+  _ = start(1, "init")
+  tool = start(999, "safe-to-overwri")
+  file_details.make_symlink("999", "/proc/self")
+  tool
+}

@@ -1,5 +1,5 @@
 import ./target { File, Place }
-import ./usage { Access, FileId, Unreadable, Use }
+import ./usage { Access, FileId, Program, Unreadable, Use }
 
 // There are few of each, so that generated changes often share a file or a group.
 type Inode = Int where 0 <= it <= 5
@@ -31,7 +31,7 @@ fn plan_for(
   }
 
   if is_hidden {
-    survey.unreadable.push(Unreadable { pid: 1, reason: "denied" })
+    survey.unreadable.push(Unreadable { program: Program { pid: 1, name: "" }, reason: "denied" })
   }
 
   steps(proposals.map(proposal => change_of(proposal)), survey, policy)

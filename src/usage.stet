@@ -8,6 +8,7 @@ pub fn FileId.of(details: Metadata) -> FileId {
   FileId { device: details.device, inode: details.inode }
 }
 
+// `name` is empty if it couldn't be read.
 pub data Program { pid: Int, name: Text }
 
 pub table LockKind | title: Str {
@@ -30,7 +31,7 @@ pub type Access =
 pub data Use { program: Program?, access: Access }
 
 // A process that may be using any file, for all that we could see.
-pub data Unreadable { pid: Int, reason: Text }
+pub data Unreadable { program: Program, reason: Text }
 
 pub data Survey { uses: Map<FileId, List<Use>> = Map(), unreadable: List<Unreadable> = [] }
 

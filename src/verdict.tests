@@ -1,4 +1,4 @@
-import ./usage { Lock, Unreadable, Use }
+import ./usage { Lock, Program, Unreadable, Use }
 
 const manual = FileId { device: 1, inode: 10 }
 const trusting = Policy { trusts_positions: true }
@@ -38,7 +38,11 @@ test "a writer or a lock has to close first, whatever the policy" (policy: Polic
 }
 
 test "an unreadable process blocks a file, unless the user skips it" {
-  survey = Survey { ..survey_of([:mapping]), unreadable: [Unreadable { pid: 7, reason: "denied" }] }
+  survey = Survey {
+    ..survey_of([:mapping]),
+    unreadable: [Unreadable { program: Program { pid: 7, name: "" }, reason: "denied" }],
+  }
+
   expect action_for(manual, survey, Policy {}) == :check_first
   expect action_for(manual, survey, Policy { skips_unreadable: true }) == :rename
 }

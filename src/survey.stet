@@ -1,0 +1,52 @@
+// Finds what all the processes are doing with the update's files.
+import io
+import ./process
+import ./procfs
+import ./usage { FileId, Program, Survey, Unreadable, Use }
+
+pub type Pid = Int where 1 <= it
+
+pub data NoSuchProcess { pid: Int }
+
+pub NoSuchProcess is Shown {
+  fn text(self) -> LogLine { "there's no process {@pid}" }
+}
+
+// Examines the chosen processes, or if none are chosen, all but this one.
+pub fn run(files: Set<FileId>, chosen: [Pid]) -> Survey {
+  // A mistyped number would otherwise clear every file.
+  for pid in chosen {
+    if process.has_vanished("{pid}") { fail NoSuchProcess { pid } }
+  }
+
+  var survey = Survey {}
+  var pids: List<Int> = if chosen.is_empty() { all_pids() } else { chosen.map(pid => Int(pid)) }
+  pids.sort()
+  pids.dedup()
+
+  // There's always a process 1, so without it /proc must be mounted with hidepid.
+  if chosen.is_empty() and not pids.has(1) {
+    reason = "/proc hides it, and may hide others"
+    survey.unreadable.push(Unreadable { program: Program { pid: 1, name: "" }, reason })
+  }
+
+  own_pid = procfs.parse_status(io.read("/proc/self/stat")).pid
+  for pid in pids {
+    if pid != own_pid { add_findings(edit survey, process.examine(pid, files)) }
+  }
+
+  survey
+}
+
+fn all_pids() -> List<Int> {
+  io.list_names("/proc").filter_map(name => name.parse_digits(10))
+}
+
+fn add_findings(edit survey: Survey, findings: process.Findings) {
+  program = findings.program
+  for (file, access) in findings.accesses {
+    survey.uses.get_or_insert(file, []).push(Use { program, access })
+  }
+
+  if findings.problem is some(reason) { survey.unreadable.push(Unreadable { program, reason }) }
+}

@@ -1,0 +1,49 @@
+import system { FakeDisk }
+import ./fake_proc { append, id }
+
+const manual = "/srv/pump.pdf"
+
+with Fs, Disk, FileInfo, FileControl = FakeDisk.new()
+
+fn start_workshop() {
+  fake_proc.write(manual, "pump")
+  fake_proc.boot().map(manual, "r--p")
+  fake_proc.start(40, "viewer").map(manual, "r--p")
+  fake_proc.start(300, "logger").open(3, manual, append)
+}
+
+fn survey_of(chosen: [Pid]) -> Survey { run(Set.of([id(manual)]), chosen) }
+
+fn users(chosen: [Pid]) -> List<Text> {
+  survey_of(chosen).uses_of(id(manual)).filter_map(use => use.program?.name)
+}
+
+test "every process is examined, apart from the tool itself" {
+  start_workshop()
+  expect users([]) == ["viewer", "logger"]
+  expect survey_of([]).unreadable.is_empty()
+}
+
+test "only the chosen processes are examined, and they have to exist" {
+  start_workshop()
+  expect users([300, 300]) == ["logger"]
+  expect survey_of([300, 301]) fails NoSuchProcess { pid: 301 }
+}
+
+test "a process that can't be read is listed" {
+  start_workshop()
+  Fs.denied = ["/proc/40/task/40/maps"]
+  expect survey_of([]).unreadable.map(it => it.program) == [Program { pid: 40, name: "viewer" }]
+}
+
+test "a /proc that hides other users' processes is noticed" {
+  start_workshop()
+  io.remove_tree("/proc/1")
+  expect survey_of([]).unreadable.size == 1
+  expect survey_of([40]).unreadable.is_empty()
+}
+
+test "there's no survey without a /proc" {
+  fake_proc.write(manual, "pump")
+  expect survey_of([]) fails io.Error { reason: :missing, .. }
+}
