@@ -12,6 +12,10 @@ pub table Problem | message: LogLine {
 
 pub data InvalidLine { line_number: Int, problem: Problem }
 
+pub InvalidLine is Shown {
+  fn text(self) -> LogLine { "line {@line_number}: {@problem.message}" }
+}
+
 pub fn parse(contents: [u8]) -> List<Entry> {
   // File names needn't be UTF-8, and this keeps their bytes.
   text = system.decode_file_name(contents)

@@ -1,0 +1,123 @@
+// Arranges a plan for its reader, with the reasons for each answer.
+import printf { replace_control_chars }
+import ./plan { Change, Step }
+import ./target { File, Identity }
+import ./usage { Program, Survey, Unreadable, Use }
+import ./verdict { Action }
+
+pub data Item { path: Text, is_ready: Bool, action: Action, reasons: List<Text> }
+
+// Changes that have to go together. Groups that share a file are in one batch.
+pub data Batch { groups: List<Text>, items: List<Item> }
+
+pub data Report { is_ready: Bool, batches: List<Batch>, unreadable: List<Unreadable> }
+
+pub fn build(changes: [Change], steps: [Step], survey: Survey) -> Report {
+  require changes.size == steps.size
+
+  var members = Map<Size, List<(Change, Step)>>()
+  for at, step in steps {
+    members.get_or_insert(step.batch, []).push((changes[at], step))
+  }
+
+  // Files in no group come first, so that they don't appear to be under a heading.
+  var batches = members.map((_, batch) => build_batch(batch, survey))
+  batches.sort_by(batch => not batch.groups.is_empty())
+  Report { is_ready: steps.all(step => step.is_ready), batches, unreadable: survey.unreadable }
+}
+
+fn build_batch(members: [(Change, Step)], survey: Survey) -> Batch {
+  blocker = members.first_where(member => member.1.action.is_blocking)
+  var groups = Set<Text>(), first_paths = Map<Identity, Text>(), items = List<Item>()
+  for (change, step) in members {
+    if change.group is some(name) { _ = groups.add(name) }
+
+    var reasons = own_reasons(change, step.action, survey)
+    if change.target.identity() is some(identity) {
+      first_path = first_paths.get_or_insert(identity, change.path)
+      if first_path != change.path { reasons.push("it's the same file as {first_path}") }
+    }
+
+    if not step.action.is_blocking and blocker is some(member) {
+      reasons.push("it's held back by {member.0.path}")
+    }
+
+    items.push(Item { path: change.path, is_ready: step.is_ready, action: step.action, reasons })
+  }
+
+  Batch { groups: groups.keys(), items }
+}
+
+fn own_reasons(change: Change, action: Action, survey: Survey) -> List<Text> {
+  file = match change.target {
+    :existing(file) => file
+    :missing(_) => return []
+    :unusable(reason) => return [reason]
+  }
+
+  var reasons = survey.uses_of(file.id).map(use => describe_use(use, file))
+  if action == :check_first {
+    reasons.push("a process that couldn't be examined may be using it")
+  }
+
+  if file.is_symbolic_link {
+    reasons.push("it's a symbolic link, so change the file it leads to")
+  }
+
+  if file.link_count > 1 {
+    effect = if action == :rename {
+      "a rename replaces only one"
+    } else {
+      "an overwrite changes all"
+    }
+
+    reasons.push("it has {file.link_count} hard links, and {effect}")
+  }
+
+  reasons
+}
+
+fn describe_use(use: Use, file: File) -> Text {
+  who = use.program.map(program => describe_program(program)) else "some program"
+  match use.access {
+    :reading(position) => "{who} has it open for reading, at byte {position} of {file.size}"
+    :writing(position) => "{who} has it open for writing, at byte {position} of {file.size}"
+    :appending => "{who} has it open for appending"
+    :mapping => "{who} has it mapped into memory"
+    :writable_mapping => "{who} can write to it through a shared mapping"
+    :locking(lock) =>
+      "{who} holds {if lock.is_exclusive { "an exclusive" } else { "a shared" }} {lock.kind.title}"
+  }
+}
+
+fn describe_program(program: Program) -> Text {
+  if program.name.is_empty() { "pid {program.pid}" } else { "{program.name} (pid {program.pid})" }
+}
+
+pub fn Report.to_text(self) -> Text {
+  var lines = List<Text>()
+  for batch in @batches {
+    if not batch.groups.is_empty() {
+      if not lines.is_empty() { lines.push("") }
+      lines.push(batch.groups.map(name => "[{name}]").join(" + "))
+    }
+
+    for item in batch.items {
+      status = if item.is_ready { "ready" } else { "blocked" }
+      lines.push("{status.pad_end(7)}  {item.action.title.pad_end(11)}  {item.path}")
+      for reason in item.reasons { lines.push("{" ".repeat(22)}- {reason}") }
+    }
+  }
+
+  if not @unreadable.is_empty() {
+    lines.append(["", "These processes couldn't be examined (see --pid and --skip-unreadable):"])
+    for it in @unreadable { lines.push("  {describe_program(it.program)}: {it.reason}") }
+  }
+
+  ready = @batches.sum(batch => batch.items.count(item => item.is_ready))
+  blocked = @batches.sum(batch => batch.items.size) - ready
+  lines.append(["", "{ready} ready, {blocked} blocked"])
+
+  // Otherwise the name of a file or a program could forge a line of the plan.
+  lines.map(line => "{replace_control_chars(line)}\n").join("")
+}
