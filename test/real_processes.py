@@ -1,0 +1,119 @@
+#!/usr/bin/env python3
+"""Checks the plan against what real programs do, on the real kernel."""
+import os
+import shutil
+import subprocess
+import sys
+
+sys.dont_write_bytecode = True
+from workshop import answers, make, plan, running
+
+OVERWRITE, RENAME, CLOSE = "ready overwrite", "ready rename", "blocked close first"
+
+# Python's own mmap keeps a descriptor, which would give the mapping away.
+MAP_AND_CLOSE = """
+fd = os.open("link", {flags})
+size, protection, sharing = ctypes.c_size_t(8192), {protection}, {sharing}
+assert ctypes.CDLL(None).mmap(None, size, protection, sharing, fd, ctypes.c_long(0)) != -1
+os.close(fd)
+"""
+
+
+def mapping(flags, protection, sharing):
+    return MAP_AND_CLOSE.format(flags=flags, protection=protection, sharing=sharing)
+
+
+def expect(code, answer, reason, *options):
+    with running(code) as pid:
+        exit_code, output = plan("manual", [pid], *options)
+    assert answers(output) == [answer] and reason in output, (code, output)
+    assert exit_code == (1 if answer == CLOSE else 0), (code, exit_code)
+
+
+# Each program uses the file through a hard link that the update doesn't name.
+make("manual", "index")
+os.link("manual", "link")
+READER = 'fd = os.open("link", os.O_RDONLY)\n'
+READ, READ_WRITE = "mmap.PROT_READ", "mmap.PROT_READ | mmap.PROT_WRITE"
+
+expect("", OVERWRITE, "2 hard links")
+expect('os.open("link", os.O_PATH)', OVERWRITE, "")
+expect(READER, RENAME, "reading, at byte 0 of 8192")
+expect(READER, OVERWRITE, "reading, at byte 0 of 8192", "--trust-positions")
+expect(READER + "os.read(fd, 100)", RENAME, "at byte 100 of 8192", "--trust-positions")
+expect('os.open("link", os.O_WRONLY)', CLOSE, "writing, at byte 0")
+expect('os.write(os.open("link", os.O_RDWR), b"xx")', CLOSE, "writing, at byte 2")
+expect('os.open("link", os.O_WRONLY | os.O_APPEND)', CLOSE, "appending")
+expect(mapping("os.O_RDONLY", READ, "mmap.MAP_SHARED"), RENAME, "mapped into memory")
+expect(mapping("os.O_RDWR", READ_WRITE, "mmap.MAP_PRIVATE"), RENAME, "mapped into memory")
+expect(mapping("os.O_RDWR", READ_WRITE, "mmap.MAP_SHARED"), CLOSE, "shared mapping")
+expect(mapping("os.O_RDWR", READ, "mmap.MAP_SHARED"), CLOSE, "shared mapping")
+
+# The name that a writer used may be gone.
+expect('os.link("link", "gone"); os.open("gone", os.O_WRONLY); os.remove("gone")', CLOSE, "writing")
+
+# A thread may have descriptors that /proc/PID/fd doesn't show.
+expect("""
+opened = threading.Event()
+def write_alone():
+    CLONE_FILES = 0x400
+    assert ctypes.CDLL(None).unshare(CLONE_FILES) == 0
+    os.open("link", os.O_WRONLY)
+    opened.set()
+    time.sleep(600)
+threading.Thread(target=write_alone, daemon=True).start()
+assert opened.wait(60)
+""", CLOSE, "writing")
+
+# A process lives on after its first thread has ended.
+expect(mapping("os.O_RDONLY", READ, "mmap.MAP_PRIVATE") + """
+def outlive():
+    while open("/proc/self/maps").read():
+        time.sleep(0.01)
+    print(flush=True)
+    sys.stdin.read()
+    os._exit(0)
+threading.Thread(target=outlive).start()
+ctypes.CDLL(None).pthread_exit(None)
+""", RENAME, "mapped into memory")
+
+# A running program's own file is mapped.
+shutil.copy(shutil.which("cat"), "cat")
+with subprocess.Popen(["./cat"], stdin=subprocess.PIPE, stdout=subprocess.PIPE) as cat:
+    os.write(cat.stdin.fileno(), b"\n")
+    cat.stdout.readline()
+    assert answers(plan("cat", [cat.pid])[1]) == [RENAME]
+
+# A name needn't be UTF-8.
+make(b"caf\xe9")
+with running(r'os.open(b"caf\xe9", os.O_WRONLY)') as pid:
+    assert answers(plan(os.fsdecode(b"caf\xe9"), [pid])[1]) == [CLOSE]
+
+# A writer is found without being named, and holds back its group until it has gone.
+GROUP = "[pump]\nmanual\nindex\nnew/page"
+with running('os.open("link", os.O_WRONLY)'):
+    exit_code, output = plan(GROUP, [], "--skip-unreadable")
+    assert (exit_code, answers(output)) == (1, [CLOSE, "blocked overwrite", "blocked create"]), output
+exit_code, output = plan(GROUP, [], "--skip-unreadable")
+assert (exit_code, answers(output)) == (0, [OVERWRITE, OVERWRITE, "ready create"]), output
+
+# Threads, descriptors and mappings that come and go hide nothing, and raise no false alarm.
+CHURN = mapping("os.O_RDONLY", READ, "mmap.MAP_PRIVATE") + """
+def use_briefly():
+    with open("index", "rb") as file, mmap.mmap(file.fileno(), 0, prot=mmap.PROT_READ):
+        pass
+def churn():
+    while True:
+        thread = threading.Thread(target=use_briefly)
+        thread.start()
+        thread.join()
+for _ in range(3):
+    threading.Thread(target=churn, daemon=True).start()
+print(flush=True)
+sys.stdin.read()
+os._exit(0)
+"""
+with running(CHURN) as pid:
+    for _ in range(200):
+        exit_code, output = plan("manual\nindex", [pid])
+        assert exit_code == 0 and answers(output)[0] == RENAME, output

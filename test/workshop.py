@@ -1,0 +1,38 @@
+"""Helpers for the scripts that try the built tool on real files and processes."""
+import contextlib
+import os
+import subprocess
+import sys
+
+PRELUDE = "import ctypes, fcntl, mmap, os, sys, threading, time\n"
+
+
+def make(*names):
+    for name in names:
+        with open(name, "wb") as file:
+            file.write(b"x" * 8192)
+
+
+@contextlib.contextmanager
+def running(code):
+    """Runs Python code in a process that then waits for its input to close. Yields its pid."""
+    source = f"{PRELUDE}{code}\nprint(flush=True)\nsys.stdin.read()"
+    with subprocess.Popen(
+        [sys.executable, "-c", source], stdin=subprocess.PIPE, stdout=subprocess.PIPE
+    ) as child:
+        assert child.stdout.readline() == b"\n", code
+        yield child.pid
+
+
+def plan(update, pids, *options):
+    """Returns the tool's exit code and output."""
+    command = [os.environ["PROGRAM"], "-", *options, *(f"--pid={pid}" for pid in pids)]
+    done = subprocess.run(command, input=os.fsencode(update), capture_output=True, timeout=120)
+    assert done.stderr == b"", done.stderr
+    return done.returncode, done.stdout.decode()
+
+
+def answers(output):
+    """Returns the status and action of each change, such as "blocked close first"."""
+    lines = output.splitlines()
+    return [" ".join(line[:22].split()) for line in lines if line.startswith(("ready", "blocked"))]
