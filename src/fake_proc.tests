@@ -48,6 +48,13 @@ pub fn Thread.map(self, file: Str, permissions: Str, vm_flags: Str = "rd mr") {
   io.append_lines(system.any_path("{@folder}/smaps"), "{line}Size: 4 kB\nVmFlags: {vm_flags}\n")
 }
 
+// Takes an exclusive flock through an open descriptor.
+pub fn Thread.lock(self, number: Int, file: Str) {
+  line = "1: FLOCK  ADVISORY  WRITE 7 {device_of(file)}:{id(file).inode} 0 EOF\n"
+  io.append_lines(system.any_path("{@folder}/fdinfo/{number}"), "lock:\t{line}")
+  io.append_lines("/proc/locks", line)
+}
+
 fn device_of(file: Str) -> Text {
   device = id(file).device
   "{(device >> 8).hex(2)}:{(device & 0xff).hex(2)}"
@@ -55,6 +62,7 @@ fn device_of(file: Str) -> Text {
 
 // Starts process 1, and returns the thread of the tool itself.
 pub fn boot() -> Thread {
+  write("/proc/locks", "")
   _ = start(1, "init")
   tool = start(999, "safe-to-overwri")
   file_details.make_symlink("999", "/proc/self")

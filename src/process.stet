@@ -3,13 +3,14 @@
 import file_details
 import io
 import system
-import ./procfs
+import ./procfs { HeldLock }
 import ./usage { Access, FileId, Program }
 
 // If `problem` is set, the process may have more accesses than the ones that were found.
 pub data Findings {
   program: Program,
   accesses: Set<(FileId, Access)> = Set(),
+  locks: Set<HeldLock> = Set(),  // as the kernel lists them
   problem: Text? = none,
 }
 
@@ -71,8 +72,12 @@ fn Findings.add_descriptor(edit self, thread: Str, number: Str, files: Set<FileI
   file = FileId.of(details)
   if not files.has(file) { return }
 
-  access = procfs.parse_descriptor(read("{thread}/fdinfo/{number}")) else return
-  _ = @accesses.add((file, access))
+  info = read("{thread}/fdinfo/{number}")
+  if procfs.parse_descriptor(info) is some(access) { _ = @accesses.add((file, access)) }
+  for held in procfs.parse_descriptor_locks(info) {
+    _ = @accesses.add((file, :locking(held.lock)))
+    _ = @locks.add(held)
+  }
 }
 
 fn Findings.add_mappings(edit self, thread: Str, files: Set<FileId>) {

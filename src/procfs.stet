@@ -1,6 +1,6 @@
 // Parses the files that Linux keeps in /proc, as proc(5) describes them. A line that can't be
 // understood is a failure and is never skipped, since it might be the one that shows a writer.
-import ./usage { Access, FileId }
+import ./usage { Access, FileId, Lock, LockKind }
 
 pub data Malformed { file: Text }
 
@@ -77,6 +77,48 @@ fn try_mapping(line: [u8]) -> Mapping? {
   [_, [_, write, _, sharing], _, device, inode, ..] = line.words().list() else return none
   is_shared = sharing == 's'
   Mapping { file: try try_file_id(device, inode), is_shared, can_write: is_shared and write == 'w' }
+}
+
+// `taken_by` is -1 for a lock that belongs to an open file, and it may be a process that has ended
+// and left the lock to its children. So it helps to tell locks apart, but doesn't name the holder.
+pub data HeldLock { file: FileId, lock: Lock, taken_by: Int }
+
+// Parses /proc/locks, leaving out the requests that are still waiting.
+pub fn parse_lock_table(contents: [u8]) -> List<HeldLock> {
+  var locks = List<HeldLock>()
+  for line in contents.split('\n') {
+    if line.is_empty() or line.words().has("->") { continue }
+    locks.push(try_lock(line) else fail Malformed { file: "locks" })
+  }
+
+  locks
+}
+
+// Returns the locks in /proc/PID/fdinfo/FD, which are held through that descriptor.
+pub fn parse_descriptor_locks(contents: [u8]) -> List<HeldLock> {
+  var locks = List<HeldLock>()
+  for line in contents.split('\n') {
+    entry = line.strip_prefix("lock:") else continue
+    locks.push(try_lock(entry) else fail Malformed { file: "fdinfo" })
+  }
+
+  locks
+}
+
+fn try_lock(line: [u8]) -> HeldLock? {
+  [_, class, _, mode, pid, place, ..] = (try line.utf8()).words().list() else return none
+  kind: LockKind = match class {
+    "FLOCK" => :flock
+    "LEASE" | "DELEG" => :lease
+    else => :record
+  }
+
+  (device, inode) = place.cut_last(':')
+  HeldLock {
+    file: try try_file_id(device, try inode),
+    lock: Lock { kind, is_exclusive: mode == "WRITE" },
+    taken_by: try pid.to_int(),
+  }
 }
 
 fn try_file_id(device: [u8], inode: [u8]) -> FileId? {

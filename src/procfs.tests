@@ -50,8 +50,28 @@ test "large device and inode numbers come out as stat gives them" {
     == FileId { device: 305_201_989, inode: -1 }
 }
 
+test "locks are read from the table, and waiting requests aren't" {
+  listing = """
+    1: POSIX  ADVISORY  READ 2499 fe:00:12 1 1
+    2: FLOCK  ADVISORY  WRITE 2499 fe:00:12 0 EOF
+    2: -> FLOCK  ADVISORY  WRITE 2500 fe:00:12 0 EOF
+    3: OFDLCK ADVISORY  WRITE -1 00:1f:7 0 EOF
+    4: LEASE  BREAKING  UNLCK 77 fe:00:12 0 EOF
+    """
+  locks = parse_lock_table(listing)
+  expect locks.map(held => (held.lock.kind, held.lock.is_exclusive))
+    == [(:record, false), (:flock, true), (:record, true), (:lease, false)]
+  expect locks[2].file == FileId { device: 31, inode: 7 } and locks[2].taken_by == -1
+  expect parse_lock_table("1: POSIX\n") fails Malformed { .. }
+
+  details = "pos:\t0\nflags:\t02\nlock:\t1: FLOCK  ADVISORY  WRITE 2499 fe:00:12 0 EOF\n"
+  expect parse_descriptor_locks(details) == [locks[1]]
+}
+
 test "no input panics" (contents: List<u8>) {
   _ = parse_status(contents) catch _ {}
   _ = parse_descriptor(contents) catch _ {}
   _ = parse_mappings(contents) catch _ {}
+  _ = parse_lock_table(contents) catch _ {}
+  _ = parse_descriptor_locks(contents) catch _ {}
 }

@@ -1,7 +1,7 @@
 // Finds what all the processes are doing with the update's files.
 import io
 import ./process
-import ./procfs
+import ./procfs { HeldLock }
 import ./usage { FileId, Program, Survey, Unreadable, Use }
 
 pub type Pid = Int where 1 <= it
@@ -31,10 +31,15 @@ pub fn run(files: Set<FileId>, chosen: [Pid]) -> Survey {
   }
 
   own_pid = procfs.parse_status(io.read("/proc/self/stat")).pid
+  var traced_locks = Set<HeldLock>()
   for pid in pids {
-    if pid != own_pid { add_findings(edit survey, process.examine(pid, files)) }
+    if pid == own_pid { continue }
+    findings = process.examine(pid, files)
+    add_findings(edit survey, findings)
+    traced_locks.add_all(findings.locks)
   }
 
+  add_other_locks(edit survey, files, traced_locks)
   survey
 }
 
@@ -49,4 +54,14 @@ fn add_findings(edit survey: Survey, findings: process.Findings) {
   }
 
   if findings.problem is some(reason) { survey.unreadable.push(Unreadable { program, reason }) }
+}
+
+// The kernel's table also has the locks that no descriptor showed: those that a mapping keeps
+// alive, those of a file server's clients, and those of processes that weren't examined.
+fn add_other_locks(edit survey: Survey, files: Set<FileId>, traced: Set<HeldLock>) {
+  for held in procfs.parse_lock_table(io.read("/proc/locks")) {
+    if traced.has(held) or not files.has(held.file) { continue }
+    use = Use { program: none, access: :locking(held.lock) }
+    _ = survey.uses.get_or_insert(held.file, []).push_unique(use)
+  }
 }

@@ -1,5 +1,6 @@
 import system { FakeDisk }
-import ./fake_proc { append, id }
+import ./fake_proc { append, id, read_only }
+import ./usage { Lock }
 
 const manual = "/srv/pump.pdf"
 
@@ -28,6 +29,19 @@ test "only the chosen processes are examined, and they have to exist" {
   start_workshop()
   expect users([300, 300]) == ["logger"]
   expect survey_of([300, 301]) fails NoSuchProcess { pid: 301 }
+}
+
+test "a lock is reported once, and even if its holder wasn't examined" {
+  start_workshop()
+  backup = fake_proc.start(500, "backup")
+  backup.open(3, manual, read_only)
+  backup.lock(3, manual)
+
+  lock = Lock { kind: :flock, is_exclusive: true }
+  expect survey_of([500]).uses_of(id(manual)).filter(use => use.access is :locking(_))
+    == [Use { program: Program { pid: 500, name: "backup" }, access: :locking(lock) }]
+  expect survey_of([1]).uses_of(id(manual)) == [Use { program: none, access: :locking(lock) }]
+  expect run(Set(), [1]).uses.is_empty()
 }
 
 test "a process that can't be read is listed" {

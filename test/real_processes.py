@@ -15,12 +15,13 @@ MAP_AND_CLOSE = """
 fd = os.open("link", {flags})
 size, protection, sharing = ctypes.c_size_t(8192), {protection}, {sharing}
 assert ctypes.CDLL(None).mmap(None, size, protection, sharing, fd, ctypes.c_long(0)) != -1
+{before_closing}
 os.close(fd)
 """
 
 
-def mapping(flags, protection, sharing):
-    return MAP_AND_CLOSE.format(flags=flags, protection=protection, sharing=sharing)
+def mapping(flags, protection, sharing, before_closing=""):
+    return MAP_AND_CLOSE.format(**locals())
 
 
 def expect(code, answer, reason, *options):
@@ -48,6 +49,18 @@ expect(mapping("os.O_RDONLY", READ, "mmap.MAP_SHARED"), RENAME, "mapped into mem
 expect(mapping("os.O_RDWR", READ_WRITE, "mmap.MAP_PRIVATE"), RENAME, "mapped into memory")
 expect(mapping("os.O_RDWR", READ_WRITE, "mmap.MAP_SHARED"), CLOSE, "shared mapping")
 expect(mapping("os.O_RDWR", READ, "mmap.MAP_SHARED"), CLOSE, "shared mapping")
+
+expect(READER + "fcntl.flock(fd, fcntl.LOCK_EX)", CLOSE, ") holds an exclusive flock")
+expect(READER + "fcntl.flock(fd, fcntl.LOCK_SH)", CLOSE, ") holds a shared flock")
+expect(READER + "fcntl.lockf(fd, fcntl.LOCK_SH, 1, 99)", CLOSE, ") holds a shared record lock")
+expect(READER + "fcntl.fcntl(fd, fcntl.F_OFD_SETLK, bytes(32))", CLOSE, ") holds a shared record")
+
+# A mapping keeps a flock alive after the descriptor has closed.
+LOCK = "fcntl.flock(fd, fcntl.LOCK_EX)"
+expect(mapping("os.O_RDONLY", READ, "mmap.MAP_PRIVATE", LOCK), CLOSE, "some program holds")
+
+# If the tool opened the file, that would break this lease, and SIGIO would end its holder.
+expect(READER + "fcntl.fcntl(fd, fcntl.F_SETLEASE, fcntl.F_WRLCK)", CLOSE, "an exclusive lease")
 
 # The name that a writer used may be gone.
 expect('os.link("link", "gone"); os.open("gone", os.O_WRONLY); os.remove("gone")', CLOSE, "writing")

@@ -22,6 +22,7 @@ def running(code):
     ) as child:
         assert child.stdout.readline() == b"\n", code
         yield child.pid
+    assert child.returncode == 0, (code, child.returncode)
 
 
 def plan(update, pids, *options):
