@@ -65,6 +65,8 @@ pub fn boot() -> Thread {
   write("/proc/locks", "")
   _ = start(1, "init")
   tool = start(999, "safe-to-overwri")
+  device = id("/proc").device
+  write("/proc/999/mountinfo", "1 0 {device >> 8}:{device & 0xff} / / rw - ext4 /dev/vda rw\n")
   file_details.make_symlink("999", "/proc/self")
   tool
 }

@@ -3,7 +3,9 @@
 import file_details
 import io
 import system
-import ./procfs { HeldLock }
+import ./lookup { Lookup }
+import ./procfs { HeldLock, Mapping }
+import ./target
 import ./usage { Access, FileId, Program }
 
 // If `problem` is set, the process may have more accesses than the ones that were found.
@@ -14,7 +16,7 @@ pub data Findings {
   problem: Text? = none,
 }
 
-pub fn examine(pid: Int, files: Set<FileId>) -> Findings {
+pub fn examine(pid: Int, files: Lookup) -> Findings {
   var findings = Findings { program: Program { pid, name: "" } }
   {
     findings.program.name = procfs.parse_status(read("{pid}/stat")).name
@@ -28,7 +30,7 @@ pub fn examine(pid: Int, files: Set<FileId>) -> Findings {
 
 // A thread can have descriptors of its own, and /proc/PID shows nothing once the first thread has
 // ended, so each thread is examined. They all share one set of mappings.
-fn Findings.add_threads(edit self, files: Set<FileId>) {
+fn Findings.add_threads(edit self, files: Lookup) {
   var seen = Set<Text>(), has_mappings = false
   while not has_mappings {
     // If every listed thread ended before we were done, they may have started others first.
@@ -55,7 +57,7 @@ fn Findings.add_threads(edit self, files: Set<FileId>) {
 }
 
 // One descriptor that can't be examined doesn't hide the others.
-fn Findings.add_descriptors(edit self, thread: Str, files: Set<FileId>) {
+fn Findings.add_descriptors(edit self, thread: Str, files: Lookup) {
   var failure: io.Error? = none
   for number in list("{thread}/fd") {
     @add_descriptor(thread, number, files) catch io.Error(e) {
@@ -66,7 +68,7 @@ fn Findings.add_descriptors(edit self, thread: Str, files: Set<FileId>) {
   if failure is some(e) { fail e }
 }
 
-fn Findings.add_descriptor(edit self, thread: Str, number: Str, files: Set<FileId>) {
+fn Findings.add_descriptor(edit self, thread: Str, number: Str, files: Lookup) {
   // This link leads to the open file itself, even if that has been renamed or removed.
   details = file_details.metadata(path("{thread}/fd/{number}"), follow: true) else return
   file = FileId.of(details)
@@ -80,18 +82,35 @@ fn Findings.add_descriptor(edit self, thread: Str, number: Str, files: Set<FileI
   }
 }
 
-fn Findings.add_mappings(edit self, thread: Str, files: Set<FileId>) {
+fn Findings.add_mappings(edit self, thread: Str, files: Lookup) {
   // smaps walks the page tables, which is slow, so it's only read where maps leaves a doubt.
-  var mappings = procfs.parse_mappings(read("{thread}/maps"))
-  if mappings.any(it => it.is_shared and not it.can_write and files.has(it.file)) {
-    mappings = procfs.parse_mappings(read("{thread}/smaps"))
+  var mapped = read_mappings("{thread}/maps", files)
+  if mapped.any(((_, mapping)) => mapping.is_shared and not mapping.can_write) {
+    mapped = read_mappings("{thread}/smaps", files)
   }
 
-  for mapping in mappings {
-    if not files.has(mapping.file) { continue }
+  for (file, mapping) in mapped {
     access: Access = if mapping.can_write { :writable_mapping } else { :mapping }
-    _ = @accesses.add((mapping.file, access))
+    _ = @accesses.add((file, access))
   }
+}
+
+// Returns the mappings of the update's files.
+fn read_mappings(name: Str, files: Lookup) -> List<(FileId, Mapping)> {
+  var mapped = List<(FileId, Mapping)>()
+  for mapping in procfs.parse_mappings(read(name)) {
+    for file in files.matches(mapping.file) { mapped.push((file, mapping)) }
+
+    // Before Linux 6.8, even the inode number differs for a file that an overlay has copied up.
+    if files.has_doubtful_files()
+        and mapping.path is some(mapped_path)
+        and target.examine(mapped_path) is :existing(file)
+        and files.has(file.id) {
+      mapped.push((file.id, mapping))
+    }
+  }
+
+  mapped
 }
 
 fn can_use_files(thread: Str) -> Bool {

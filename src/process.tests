@@ -12,7 +12,11 @@ fn start(flags: Int = fake_proc.running) -> fake_proc.Thread {
   fake_proc.start(40, "viewer", flags)
 }
 
-fn findings() -> Findings { examine(40, Set.of([id(manual)])) }
+fn findings(file_system: Str = "ext4") -> Findings {
+  examine(40, Lookup(Set.of([id(manual)]), [
+    procfs.Mount { device: id(manual).device, kind: file_system },
+  ]))
+}
 
 fn accesses() -> List<Access> { findings().accesses.map(found => found.1) }
 
@@ -31,6 +35,16 @@ test "descriptors and mappings of the update's files are found" {
 test "a read-only mapping that can be made writable counts as a writer" {
   start().map(manual, "r--s", vm_flags: "rd sh mr mw")
   expect accesses() == [:writable_mapping]
+}
+
+test "a mapping is found where /proc doesn't give stat's numbers" {
+  thread = start()
+  inode = id(manual).inode
+  (file_system, line) =
+    each(("btrfs", "0f:0f {inode} /srv/link (deleted)"), ("overlay", "0f:0f 987654 {manual}"))
+  fake_proc.write("{thread.folder}/maps", "1000-2000 r--p 00000000 {line}\n")
+  expect findings(file_system).accesses.keys() == [(id(manual), :mapping)]
+  expect findings("ext4").accesses.is_empty()
 }
 
 test "a thread's own descriptors are found, and shared ones are reported once" {

@@ -1,5 +1,6 @@
 // Parses the files that Linux keeps in /proc, as proc(5) describes them. A line that can't be
 // understood is a failure and is never skipped, since it might be the one that shows a writer.
+import system
 import ./usage { Access, FileId, Lock, LockKind }
 
 pub data Malformed { file: Text }
@@ -54,7 +55,7 @@ fn field(contents: [u8], label: Str) -> [u8]? {
 }
 
 // `can_write` is true if the program's stores can reach the file.
-pub data Mapping { file: FileId, is_shared: Bool, can_write: Bool }
+pub data Mapping { file: FileId, path: Text?, is_shared: Bool, can_write: Bool }
 
 // Parses /proc/PID/maps or smaps. Only smaps shows that a shared mapping, though read-only for now,
 // can be made writable.
@@ -76,7 +77,13 @@ pub fn parse_mappings(contents: [u8]) -> List<Mapping> {
 fn try_mapping(line: [u8]) -> Mapping? {
   [_, [_, write, _, sharing], _, device, inode, ..] = line.words().list() else return none
   is_shared = sharing == 's'
-  Mapping { file: try try_file_id(device, inode), is_shared, can_write: is_shared and write == 'w' }
+  path = line.find('/').map(start => system.decode_file_name(line[start..]).replace(`\012`, "\n"))
+  Mapping {
+    file: try try_file_id(device, inode),
+    path,
+    is_shared,
+    can_write: is_shared and write == 'w',
+  }
 }
 
 // `taken_by` is -1 for a lock that belongs to an open file, and it may be a process that has ended
@@ -119,6 +126,21 @@ fn try_lock(line: [u8]) -> HeldLock? {
     lock: Lock { kind, is_exclusive: mode == "WRITE" },
     taken_by: try pid.to_int(),
   }
+}
+
+pub data Mount { device: Int, kind: Text }
+
+// Parses /proc/PID/mountinfo.
+pub fn parse_mounts(contents: [u8]) -> List<Mount> {
+  contents.split('\n')
+    .filter(line => not line.is_empty())
+    .map(line => try_mount(line) else fail Malformed { file: "mountinfo" })
+}
+
+fn try_mount(line: [u8]) -> Mount? {
+  (mount, file_system) = line.cut_bytes(" - ")
+  device = try try_device(try mount.split(' ').get(2), 10)
+  Mount { device, kind: (try file_system).cut(' ').0.utf8_lossy() }
 }
 
 fn try_file_id(device: [u8], inode: [u8]) -> FileId? {

@@ -29,6 +29,7 @@ test "only a shared mapping can write to its file" {
   expect parse_mappings(maps).map(mapping => mapping.can_write)
     == [false, false, false, true, false]
   expect parse_mappings(maps)[0].file == FileId { device: 65024, inode: 12 }
+  expect parse_mappings(maps)[1].path == "/srv/a" and parse_mappings(maps)[4].path is none
   expect parse_mappings("00400000-00401000 r-xp 00000000\n") fails Malformed { .. }
 }
 
@@ -68,10 +69,21 @@ test "locks are read from the table, and waiting requests aren't" {
   expect parse_descriptor_locks(details) == [locks[1]]
 }
 
+test "a mount has a device and a kind of file system" {
+  mounts = """
+    32 2 254:0 / / rw,relatime - ext4 /dev/vda rw
+    40 32 0:35 /@home /home rw shared:2 master:1 - btrfs /dev/vdb rw
+    """
+  expect parse_mounts(mounts)
+    == [Mount { device: 65024, kind: "ext4" }, Mount { device: 35, kind: "btrfs" }]
+  expect parse_mounts("32 2 254:0 / /") fails Malformed { .. }
+}
+
 test "no input panics" (contents: List<u8>) {
   _ = parse_status(contents) catch _ {}
   _ = parse_descriptor(contents) catch _ {}
   _ = parse_mappings(contents) catch _ {}
+  _ = parse_mounts(contents) catch _ {}
   _ = parse_lock_table(contents) catch _ {}
   _ = parse_descriptor_locks(contents) catch _ {}
 }

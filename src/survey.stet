@@ -1,5 +1,6 @@
 // Finds what all the processes are doing with the update's files.
 import io
+import ./lookup { Lookup }
 import ./process
 import ./procfs { HeldLock }
 import ./usage { FileId, Program, Survey, Unreadable, Use }
@@ -31,15 +32,16 @@ pub fn run(files: Set<FileId>, chosen: [Pid]) -> Survey {
   }
 
   own_pid = procfs.parse_status(io.read("/proc/self/stat")).pid
+  lookup = Lookup(files, procfs.parse_mounts(io.read("/proc/self/mountinfo")))
   var traced_locks = Set<HeldLock>()
   for pid in pids {
     if pid == own_pid { continue }
-    findings = process.examine(pid, files)
+    findings = process.examine(pid, lookup)
     add_findings(edit survey, findings)
     traced_locks.add_all(findings.locks)
   }
 
-  add_other_locks(edit survey, files, traced_locks)
+  add_other_locks(edit survey, lookup, traced_locks)
   survey
 }
 
@@ -58,10 +60,12 @@ fn add_findings(edit survey: Survey, findings: process.Findings) {
 
 // The kernel's table also has the locks that no descriptor showed: those that a mapping keeps
 // alive, those of a file server's clients, and those of processes that weren't examined.
-fn add_other_locks(edit survey: Survey, files: Set<FileId>, traced: Set<HeldLock>) {
+fn add_other_locks(edit survey: Survey, files: Lookup, traced: Set<HeldLock>) {
   for held in procfs.parse_lock_table(io.read("/proc/locks")) {
-    if traced.has(held) or not files.has(held.file) { continue }
+    if traced.has(held) { continue }
     use = Use { program: none, access: :locking(held.lock) }
-    _ = survey.uses.get_or_insert(held.file, []).push_unique(use)
+    for file in files.matches(held.file) {
+      _ = survey.uses.get_or_insert(file, []).push_unique(use)
+    }
   }
 }

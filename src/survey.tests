@@ -44,6 +44,14 @@ test "a lock is reported once, and even if its holder wasn't examined" {
   expect run(Set(), [1]).uses.is_empty()
 }
 
+test "a lock is found on btrfs, where the table gives another device" {
+  start_workshop()
+  fake_proc.write("/proc/locks", "1: FLOCK  ADVISORY  WRITE 7 00:23:{id(manual).inode} 0 EOF\n")
+  expect survey_of([1]).uses.is_empty()
+  fake_proc.write("/proc/999/mountinfo", "1 0 0:35 / / rw - btrfs /dev/vda rw\n")
+  expect survey_of([1]).uses_of(id(manual)).size == 1
+}
+
 test "a process that can't be read is listed" {
   start_workshop()
   Fs.denied = ["/proc/40/task/40/maps"]
