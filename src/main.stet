@@ -17,6 +17,7 @@ data Options {
   pids: List<Pid> = [],   // examine only this process
   skip_unreadable: Bool,  // assume that processes which can't be examined use none of the files
   trust_positions: Bool,  // assume that a reader at byte 0 has read nothing yet
+  json: Bool,             // print the plan as JSON
 }
 
 Options is cli.Cli { update as "UPDATE", pids as "-p --pid PID" }
@@ -56,7 +57,8 @@ fn make_report(options: Options) -> Report {
 fn main() -> u8 {
   options = cli.read<Options>("safe-to-overwrite") catch e { return cli.report(e) }
   outcome = make_report(options) catch e { return io.report(2, "safe-to-overwrite: {e}") }
-  io.write_stdout(outcome.to_text()) catch e {
+  output = if options.json { outcome.to_json() } else { outcome.to_text() }
+  io.write_stdout(output) catch e {
     return io.report(3, "safe-to-overwrite: the plan is incomplete: {e}")
   }
 

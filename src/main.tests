@@ -1,5 +1,6 @@
 // These tests run the real main on a simulated machine.
 import file_details
+import json
 import server/scenarios { CommandResult, run_command, start_command }
 import ./fake_proc { append, read_only, read_write }
 
@@ -97,6 +98,21 @@ test "a name can't forge a line of the plan" with scenarios {
     fake_proc.start(60, "x\nready").open(3, "/srv/notice.txt", append)
     plan = run_command("-", input: "[a]\n/srv/notice.txt\n\"y\\nready\"").stdout
     expect not plan.lines().any(line => line.starts_with("ready"))
+  })
+}
+
+test "the plan can be printed as JSON" with scenarios {
+  expected = """
+    \{"is_ready":false,"batches":[\{"groups":["codes"],"items":[
+    \{"path":"/srv/codes.db","is_ready":false,"action":"close_first",
+    "used_by":[\{"pid":50,"name":"logger"}],
+    "reasons":["logger (pid 50) has it open for writing, at byte 4 of 10"]},
+    \{"path":"new\\n","is_ready":false,"action":"create","used_by":[],
+    "reasons":["it's held back by /srv/codes.db"]}]}],"unreadable":[]}
+    """
+  in_workshop(() => {
+    expect run_command("- --json", input: "[codes]\n/srv/codes.db\n\"new\\n\"")
+      == CommandResult { exit_code: 1, stdout: json.pretty(expected.replace("\n", "")) + "\n" }
   })
 }
 

@@ -1,16 +1,26 @@
 // Arranges a plan for its reader, with the reasons for each answer.
+import json { Json }
 import printf { replace_control_chars }
 import ./plan { Change, Step }
 import ./target { File, Identity }
 import ./usage { Program, Survey, Unreadable, Use }
 import ./verdict { Action }
 
-pub data Item { path: Text, is_ready: Bool, action: Action, reasons: List<Text> }
+// `used_by` has the programs that `reasons` names.
+pub data Item {
+  path: Text,
+  is_ready: Bool,
+  action: Action,
+  used_by: List<Program>,
+  reasons: List<Text>,
+}
 
 // Changes that have to go together. Groups that share a file are in one batch.
 pub data Batch { groups: List<Text>, items: List<Item> }
 
 pub data Report { is_ready: Bool, batches: List<Batch>, unreadable: List<Unreadable> }
+
+pub Report is Json
 
 pub fn build(changes: [Change], steps: [Step], survey: Survey) -> Report {
   require changes.size == steps.size
@@ -42,10 +52,21 @@ fn build_batch(members: [(Change, Step)], survey: Survey) -> Batch {
       reasons.push("it's held back by {member.0.path}")
     }
 
-    items.push(Item { path: change.path, is_ready: step.is_ready, action: step.action, reasons })
+    items.push(Item {
+      path: change.path,
+      is_ready: step.is_ready,
+      action: step.action,
+      used_by: users_of(change, survey),
+      reasons,
+    })
   }
 
   Batch { groups: groups.keys(), items }
+}
+
+fn users_of(change: Change, survey: Survey) -> List<Program> {
+  :existing(file) = change.target else return []
+  Set.of(survey.uses_of(file.id).filter_map(use => use.program)).keys()
 }
 
 fn own_reasons(change: Change, action: Action, survey: Survey) -> List<Text> {
@@ -93,6 +114,8 @@ fn describe_use(use: Use, file: File) -> Text {
 fn describe_program(program: Program) -> Text {
   if program.name.is_empty() { "pid {program.pid}" } else { "{program.name} (pid {program.pid})" }
 }
+
+pub fn Report.to_json(self) -> Text { "{json.pretty(json.encode(self))}\n" }
 
 pub fn Report.to_text(self) -> Text {
   var lines = List<Text>()
