@@ -1,0 +1,40 @@
+#!/usr/bin/env python3
+"""Plans a large update on a busy machine, and checks every answer."""
+import json
+import sys
+import time
+
+sys.dont_write_bytecode = True
+from workshop import plan, running
+
+FILES, GROUP_SIZE, OPEN_FILES, THREADS = 50_000, 10, 900, 200
+
+for number in range(FILES):
+    with open(f"f{number}", "w") as file:
+        file.write("x")
+update = "".join(f"[g{number // GROUP_SIZE}]\nf{number}\n" for number in range(FILES))
+
+# Every 50th file is open, and every second one of those for writing.
+BUSY = f"""
+for number in range(0, {OPEN_FILES} * 50, 50):
+    os.open(f"f{{number}}", os.O_RDONLY if number % 100 else os.O_WRONLY)
+for _ in range({THREADS}):
+    threading.Thread(target=time.sleep, args=(600,), daemon=True).start()
+"""
+with running(BUSY) as pid:
+    started = time.monotonic()
+    exit_code, output = plan(update, [pid], "--json")
+    print(f"{FILES} files took {time.monotonic() - started:.1f} s")
+
+
+def action(number):
+    if number >= OPEN_FILES * 50 or number % 50:
+        return "overwrite"
+    return "rename" if number % 100 else "close_first"
+
+
+items = [item for batch in json.loads(output)["batches"] for item in batch["items"]]
+assert exit_code == 1 and len(items) == FILES
+for number, item in enumerate(items):
+    is_ready = action(number - number % GROUP_SIZE) != "close_first"
+    assert (item["path"], item["action"], item["is_ready"]) == (f"f{number}", action(number), is_ready)
