@@ -19,3 +19,19 @@
 5. What couldn't be checked is never passed off as safe.
 6. Nothing is held back without a cause, and the plan names the cause.
 7. The tool only looks. It changes no file and disturbs no program.
+
+## Other rules
+- Groups that share a file are tied into one batch, which is ready as a whole or not at all. So are
+  groups that would create the same file. A heading that's repeated continues its group.
+- The plan lists the files in no group first, and then the batches in the update's order.
+- A symbolic link is judged by the file that it leads to, and one that leads nowhere is blocked.
+- A new file's folders needn't exist. An unreadable process doesn't block a new file.
+- An update with no files, a path that ends in an unquoted space, and a `--pid` that isn't running
+  are refused, since each could clear files that nobody checked.
+- A descriptor that was opened with `O_PATH` doesn't count as a use, nor do the tool's own.
+- On btrfs and overlays, a mapping or a lock of any file with the same inode number counts as a use,
+  since /proc's device numbers can't be relied on there.
+- If /proc hides process 1, as `hidepid` does, that counts as an unreadable process.
+- Whether the updater has permission to make a change isn't checked.
+- In the text plan, control characters and bytes that aren't UTF-8 are shown as U+FFFD. In JSON,
+  such a byte is written as the character U+10FE00 plus its value.
