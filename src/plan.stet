@@ -62,8 +62,16 @@ pub fn steps(changes: [Change], survey: Survey, policy: Policy) -> List<Step> {
     }
   }
 
+  // Each change gets its own file's action.
+  claim every i in 0..changes.size {
+    match changes[i].target {
+      :existing(file) => result[i].action == verdict.action_for(file.id, survey, policy)
+      :missing(_) => result[i].action == :create
+      :unusable(_) => result[i].action == :check_first
+    }
+  }
+
   // A change is held back exactly when a member of its batch has to be closed or checked first.
-  claim every i in 0..changes.size { result[i].action == action_of(changes[i], survey, policy) }
   claim every step in result {
     step.is_ready == every other in result {
       other.batch != step.batch or other.action is not :close_first | :check_first
