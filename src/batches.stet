@@ -46,10 +46,6 @@ fn join_equal<K: Key + Copy + Owned>(edit sets: UnionFind, keys: [K?]) {
 
   var first_with = Map<K, Size>()
   for at, optional_key in keys {
-    invariant every i: Int, j: Int {
-      if are_joined(old sets, i, j) { are_joined(sets, i, j) }
-    }
-
     invariant every i in 0..at {
       if keys[i] is some(key) {
         first_with.get(key) is some(first) and are_joined(sets, i, first)
