@@ -12,7 +12,7 @@ import ./usage { Access, FileId, Program }
 pub data Findings {
   program: Program,
   accesses: Set<(FileId, Access)> = Set(),
-  locks: Set<HeldLock> = Set(),  // as the kernel lists them
+  locks: Set<(FileId, HeldLock)> = Set(),  // each with the kernel's entry for it
   problem: Text? = none,
 }
 
@@ -78,7 +78,7 @@ fn Findings.add_descriptor(edit self, thread: Str, number: Str, files: Lookup) {
   if procfs.parse_descriptor(info) is some(access) { _ = @accesses.add((file, access)) }
   for held in procfs.parse_descriptor_locks(info) {
     _ = @accesses.add((file, :locking(held.lock)))
-    _ = @locks.add(held)
+    _ = @locks.add((file, held))
   }
 }
 

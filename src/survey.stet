@@ -33,7 +33,7 @@ pub fn run(files: Set<FileId>, chosen: [Pid]) -> Survey {
 
   own_pid = procfs.parse_status(io.read("/proc/self/stat")).pid
   lookup = Lookup(files, procfs.parse_mounts(io.read("/proc/self/mountinfo")))
-  var traced_locks = Set<HeldLock>()
+  var traced_locks = Set<(FileId, HeldLock)>()
   for pid in pids {
     if pid == own_pid { continue }
     findings = process.examine(pid, lookup)
@@ -60,11 +60,11 @@ fn add_findings(edit survey: Survey, findings: process.Findings) {
 
 // The kernel's table also has the locks that no descriptor showed: those that a mapping keeps
 // alive, those of a file server's clients, and those of processes that weren't examined.
-fn add_other_locks(edit survey: Survey, files: Lookup, traced: Set<HeldLock>) {
+fn add_other_locks(edit survey: Survey, files: Lookup, traced: Set<(FileId, HeldLock)>) {
   for held in procfs.parse_lock_table(io.read("/proc/locks")) {
-    if traced.has(held) { continue }
     use = Use { program: none, access: :locking(held.lock) }
     for file in files.matches(held.file) {
+      if traced.has((file, held)) { continue }
       _ = survey.uses.get_or_insert(file, []).push_unique(use)
     }
   }

@@ -69,3 +69,16 @@ test "there's no survey without a /proc" {
   fake_proc.write(manual, "pump")
   expect survey_of([]) fails io.Error { reason: :missing, .. }
 }
+
+test "a lock that was traced to one file doesn't hide one that /proc lists alike on another" {
+  start_workshop()
+  backup = fake_proc.start(500, "backup")
+  backup.open(3, manual, read_only)
+  backup.lock(3, manual)
+
+  // A btrfs snapshot keeps its inode numbers, and the table gives all subvolumes the same device.
+  snapshot = FileId { device: id(manual).device + 1, inode: id(manual).inode }
+  io.append_lines("/proc/locks", io.read("/proc/locks"))
+  expect run(Set.of([id(manual), snapshot]), [500]).uses_of(snapshot)
+    == [Use { program: none, access: :locking(Lock { kind: :flock, is_exclusive: true }) }]
+}
