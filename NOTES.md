@@ -32,6 +32,8 @@
 - On btrfs and overlays, a mapping or a lock of any file with the same inode number counts as a use,
   since /proc's device numbers can't be relied on there.
 - If /proc hides process 1, as `hidepid` does, that counts as an unreadable process.
+- Without `--pid`, a process that starts during the scan is examined too, since it may have been
+  handed a file. One that's still new after 1,000 rounds of that counts as unreadable.
 - Whether the updater has permission to make a change isn't checked.
 - In the text plan, control characters and bytes that aren't UTF-8 are shown as U+FFFD. In JSON,
   such a byte is written as the character U+10FE00 plus its value.

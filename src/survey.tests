@@ -65,6 +65,18 @@ test "a /proc that hides other users' processes is noticed" {
   expect survey_of([40]).unreadable.is_empty()
 }
 
+test "a writer is found though it forks and ends after /proc was listed" {
+  start_workshop()
+  Fs.list.answer_next(:ok(["1", "299"]))
+  expect users([]) == ["viewer", "logger"]
+}
+
+test "a process that the survey never catches up with is listed as unreadable" {
+  start_workshop()
+  for round in 0..=max_rounds { Fs.list.answer_next(:ok(["{2000 + round}"])) }
+  expect survey_of([]).unreadable.map(it => it.program.pid) == [1, 2000 + max_rounds]
+}
+
 test "there's no survey without a /proc" {
   fake_proc.write(manual, "pump")
   expect survey_of([]) fails io.Error { reason: :missing, .. }

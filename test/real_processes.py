@@ -110,6 +110,28 @@ with running('os.open("link", os.O_WRONLY)'):
 exit_code, output = plan(GROUP, [], "--skip-unreadable")
 assert (exit_code, answers(output)) == (0, [OVERWRITE, OVERWRITE, "ready create"]), output
 
+# A writer that keeps handing its file to a new process, as a daemon does once, is never missed.
+with running("""
+import select
+PR_SET_CHILD_SUBREAPER = 36
+assert ctypes.CDLL(None).prctl(PR_SET_CHILD_SUBREAPER, 1, 0, 0, 0) == 0
+if os.fork() == 0:
+    os.open("link", os.O_WRONLY)
+    print(flush=True)
+    for _ in range(20_000):
+        if select.select([sys.stdin], [], [], 0.005)[0] or os.fork():
+            break
+    os._exit(0)
+try:
+    while True:
+        os.wait()
+except ChildProcessError:
+    os._exit(0)
+"""):
+    for _ in range(10):
+        output = plan("manual", [], "--skip-unreadable")[1]
+        assert answers(output) == [CLOSE], output
+
 # Threads, descriptors and mappings that come and go hide nothing, and raise no false alarm.
 CHURN = mapping("os.O_RDONLY", READ, "mmap.MAP_PRIVATE") + """
 def use_briefly():
