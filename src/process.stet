@@ -8,6 +8,9 @@ import ./procfs { HeldLock, Mapping }
 import ./target
 import ./usage { Access, FileId, Program }
 
+// A busy server's descriptors never hold still, so there's a limit to how often we look.
+const max_passes = 3
+
 // If `problem` is set, the process may have more accesses than the ones that were found.
 pub data Findings {
   program: Program,
@@ -56,13 +59,19 @@ fn Findings.add_threads(edit self, files: Lookup) {
   }
 }
 
-// One descriptor that can't be examined doesn't hide the others.
+// A program can move an open file to another number, as a shell does for each redirection, and so
+// slip between our listing and our look. If the numbers changed meanwhile, we look again.
 fn Findings.add_descriptors(edit self, thread: Str, files: Lookup) {
-  var failure: io.Error? = none
-  for number in list("{thread}/fd") {
-    @add_descriptor(thread, number, files) catch io.Error(e) {
-      if e.reason != :missing { failure = e }
+  var numbers = list("{thread}/fd"), failure: io.Error? = none
+  for _ in 0..max_passes {
+    // One descriptor that can't be examined doesn't hide the others.
+    for number in numbers {
+      @add_descriptor(thread, number, files) catch io.Error(e) {
+        if e.reason != :missing { failure = e }
+      }
     }
+
+    if replace(edit numbers, list("{thread}/fd")) == numbers { break }
   }
 
   if failure is some(e) { fail e }

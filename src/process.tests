@@ -60,6 +60,13 @@ test "mappings are found after the first thread has ended" {
   expect accesses() == [:mapping]
 }
 
+test "a descriptor is found though it moves to another number after the listing" {
+  start().open(10, manual, append)
+  Fs.list.answer_next(:ok(["40"]))  // the threads
+  Fs.list.answer_next(:ok(["1"]))   // the descriptors
+  expect accesses() == [:appending]
+}
+
 test "what can't be read is reported, along with all that can" {
   thread = start()
   thread.open(3, other, read_only)
