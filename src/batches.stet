@@ -21,6 +21,17 @@ pub fn number<A: Key + Copy + Owned, B: Key + Copy + Owned>(
     }
   }
 
+  // Nothing else joins them: if no key links some changes to the rest, no batch does.
+  claim every part: Set<Int> {
+    if is_closed(part, groups) and is_closed(part, files) {
+      every i in 0..result.size {
+        every j in 0..result.size {
+          if result[i] == result[j] { part.has(i) == part.has(j) }
+        }
+      }
+    }
+  }
+
   var sets = UnionFind.new()
   join_equal(edit sets, groups)
   join_equal(edit sets, files)
@@ -29,6 +40,21 @@ pub fn number<A: Key + Copy + Owned, B: Key + Copy + Owned>(
 
 spec fn share_key<K: Exact>(keys: [K?], i: Int, j: Int) -> Bool {
   0 <= i < keys.size and 0 <= j < keys.size and keys[i] is not none and keys[i] == keys[j]
+}
+
+// True if no change in `part` shares a key with one outside it.
+spec fn is_closed<K: Exact>(part: Set<Int>, keys: [K?]) -> Bool {
+  every i in 0..keys.size {
+    every j in 0..keys.size {
+      if share_key(keys, i, j) { part.has(i) == part.has(j) }
+    }
+  }
+}
+
+spec fn keeps_apart(sets: UnionFind, part: Set<Int>) -> Bool {
+  every i: Int, j: Int {
+    if are_joined(sets, i, j) { part.has(i) == part.has(j) }
+  }
 }
 
 spec fn are_joined(sets: UnionFind, i: Int, j: Int) -> Bool {
@@ -44,8 +70,17 @@ fn join_equal<K: Key + Copy + Owned>(edit sets: UnionFind, keys: [K?]) {
     if share_key(keys, i, j) { are_joined(sets, i, j) }
   }
 
+  claim every part: Set<Int> {
+    if is_closed(part, keys) and keeps_apart(old sets, part) { keeps_apart(sets, part) }
+  }
+
   var first_with = Map<K, Size>()
   for at, optional_key in keys {
+    invariant every key, first in first_with { first < at and keys[first] == key }
+    invariant every part: Set<Int> {
+      if is_closed(part, keys) and keeps_apart(old sets, part) { keeps_apart(sets, part) }
+    }
+
     invariant every i in 0..at {
       if keys[i] is some(key) {
         first_with.get(key) is some(first) and are_joined(sets, i, first)

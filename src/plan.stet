@@ -23,6 +23,23 @@ spec fn is_same_file(a: Change, b: Change) -> Bool {
 
 spec fn is_same_group(a: Change, b: Change) -> Bool { a.group is not none and a.group == b.group }
 
+spec fn is_same_new_file(a: Change, b: Change) -> Bool {
+  a.target is :missing(first) and b.target is :missing(second) and first == second
+}
+
+spec fn are_tied(a: Change, b: Change) -> Bool {
+  is_same_group(a, b) or is_same_file(a, b) or is_same_new_file(a, b)
+}
+
+// True if none of the changes at these indexes is tied to any of the rest.
+spec fn stands_apart(part: Set<Int>, changes: [Change]) -> Bool {
+  every i in 0..changes.size {
+    every j in 0..changes.size {
+      if are_tied(changes[i], changes[j]) { part.has(i) == part.has(j) }
+    }
+  }
+}
+
 // Returns one step for each change, in the same order.
 pub fn steps(changes: [Change], survey: Survey, policy: Policy) -> List<Step> {
   claim result.size == changes.size
@@ -75,6 +92,24 @@ pub fn steps(changes: [Change], survey: Survey, policy: Policy) -> List<Step> {
   claim every step in result {
     step.is_ready == every other in result {
       other.batch != step.batch or other.action is not :close_first | :check_first
+    }
+  }
+
+  // Changes that share a group or a file, even one that's yet to be created, are in one batch.
+  claim every i in 0..changes.size {
+    every j in 0..changes.size {
+      if are_tied(changes[i], changes[j]) { result[i].batch == result[j].batch }
+    }
+  }
+
+  // Changes are only in one batch if a chain of such ties leads from one to the other.
+  claim every part: Set<Int> {
+    if stands_apart(part, changes) {
+      every i in 0..changes.size {
+        every j in 0..changes.size {
+          if result[i].batch == result[j].batch { part.has(i) == part.has(j) }
+        }
+      }
     }
   }
 
