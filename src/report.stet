@@ -22,21 +22,74 @@ pub data Report { is_ready: Bool, batches: List<Batch>, unreadable: List<Unreada
 
 pub Report is Json
 
+// The part of an item that an updater acts on.
+data Answer { path: Text, action: Action, is_ready: Bool }
+
+spec fn given(item: Item) -> Answer {
+  Answer { path: item.path, action: item.action, is_ready: item.is_ready }
+}
+
+spec fn planned(change: Change, step: Step) -> Answer {
+  Answer { path: change.path, action: step.action, is_ready: step.is_ready }
+}
+
 pub fn build(changes: [Change], steps: [Step], survey: Survey) -> Report {
   require changes.size == steps.size
 
+  // Each change is listed once, with its own action and readiness, and nothing else is listed.
+  claim every answer: Answer {
+    result.batches.sum(batch => batch.items.count(item => given(item) == answer))
+      == range_list(0, steps.size).count(i => planned(changes[i], steps[i]) == answer)
+  }
+
+  claim result.is_ready == every step in steps { step.is_ready }
+  claim result.unreadable == survey.unreadable
+
   var members = Map<Size, List<(Change, Step)>>()
   for at, step in steps {
+    invariant every answer: Answer {
+      members.values().sum(batch => batch.count(member => planned(member.0, member.1) == answer))
+        == range_list(0, at).count(i => planned(changes[i], steps[i]) == answer)
+    }
+
     members.get_or_insert(step.batch, []).push((changes[at], step))
   }
 
   // Files in no group come first, so that they don't appear to be under a heading.
   var batches = members.map((_, batch) => build_batch(batch, survey))
+  prove every answer: Answer {
+    every i in 0..batches.size {
+      batches[i].items.count(item => given(item) == answer)
+        == members.values()[i].count(member => planned(member.0, member.1) == answer)
+    }
+  }
+
+  prove every answer: Answer {
+    batches.sum(batch => batch.items.count(item => given(item) == answer))
+      == members.values().sum(batch => batch.count(member => planned(member.0, member.1) == answer))
+  }
+
+  spec unsorted = batches
   batches.sort_by(batch => not batch.groups.is_empty())
+  prove every answer: Answer {
+    batches.sum(batch => batch.items.count(item => given(item) == answer))
+      == unsorted.sum(batch => batch.items.count(item => given(item) == answer))
+  }
+
   Report { is_ready: steps.all(step => step.is_ready), batches, unreadable: survey.unreadable }
 }
 
 fn build_batch(members: [(Change, Step)], survey: Survey) -> Batch {
+  claim result.items.size == members.size
+  claim every i in 0..members.size {
+    given(result.items[i]) == planned(members[i].0, members[i].1)
+  }
+
+  claim every answer: Answer {
+    result.items.count(item => given(item) == answer)
+      == members.count(member => planned(member.0, member.1) == answer)
+  }
+
   blocker = members.first_where(member => member.1.action.is_blocking)
   var groups = Set<Text>(), first_paths = Map<Identity, Text>(), items = List<Item>()
   for (change, step) in members {
