@@ -33,13 +33,52 @@ spec fn planned(change: Change, step: Step) -> Answer {
   Answer { path: change.path, action: step.action, is_ready: step.is_ready }
 }
 
+// True if the item's reasons say what's the matter with its own file, and name each use of it.
+spec fn explains(reasons: [Text], change: Change, action: Action, survey: Survey) -> Bool {
+  match change.target {
+    :existing(file) => (action != :check_first or reasons.has(may_be_in_use))
+      and every use in survey.uses_of(file.id) { reasons.has(describe_use(use, file)) }
+    :missing(_) => true
+    :unusable(reason) => reasons.has(reason)
+  }
+}
+
+// True if the item names a member of its batch that has to be closed or checked first.
+spec fn names_a_blocker(item: Item, batch: Batch) -> Bool {
+  any other in batch.items {
+    other.action is :close_first | :check_first and item.reasons.has(held_back_by(other.path))
+  }
+}
+
 pub fn build(changes: [Change], steps: [Step], survey: Survey) -> Report {
   require changes.size == steps.size
+  proved require every step in steps {
+    step.is_ready or any other in steps {
+      other.batch == step.batch and other.action is :close_first | :check_first
+    }
+  }
 
   // Each change is listed once, with its own action and readiness, and nothing else is listed.
   claim every answer: Answer {
     result.batches.sum(batch => batch.items.count(item => given(item) == answer))
       == range_list(0, steps.size).count(i => planned(changes[i], steps[i]) == answer)
+  }
+
+  // Each change is listed with every use that was found of its file, or why it couldn't be checked.
+  claim every batch in result.batches {
+    every item in batch.items {
+      any i in 0..steps.size {
+        given(item) == planned(changes[i], steps[i])
+          and explains(item.reasons, changes[i], item.action, survey)
+      }
+    }
+  }
+
+  // A blocked change that isn't itself the cause names a member of its batch that is.
+  claim every batch in result.batches {
+    every item in batch.items {
+      item.is_ready or item.action is :close_first | :check_first or names_a_blocker(item, batch)
+    }
   }
 
   claim result.is_ready == every step in steps { step.is_ready }
@@ -52,7 +91,23 @@ pub fn build(changes: [Change], steps: [Step], survey: Survey) -> Report {
         == range_list(0, at).count(i => planned(changes[i], steps[i]) == answer)
     }
 
+    invariant every number, batch in members {
+      every member in batch {
+        member.1.batch == number and any i in 0..at { member == (changes[i], steps[i]) }
+      }
+    }
+
+    invariant every i in 0..at {
+      members.get(steps[i].batch) is some(batch) and batch.has((changes[i], steps[i]))
+    }
+
     members.get_or_insert(step.batch, []).push((changes[at], step))
+  }
+
+  prove every _, batch in members {
+    every member in batch {
+      member.1.is_ready or any other in batch { other.1.action.is_blocking }
+    }
   }
 
   // Files in no group come first, so that they don't appear to be under a heading.
@@ -67,6 +122,12 @@ pub fn build(changes: [Change], steps: [Step], survey: Survey) -> Report {
   prove every answer: Answer {
     batches.sum(batch => batch.items.count(item => given(item) == answer))
       == members.values().sum(batch => batch.count(member => planned(member.0, member.1) == answer))
+  }
+
+  prove every batch in batches {
+    every item in batch.items {
+      item.is_ready or item.action.is_blocking or names_a_blocker(item, batch)
+    }
   }
 
   spec unsorted = batches
@@ -90,9 +151,32 @@ fn build_batch(members: [(Change, Step)], survey: Survey) -> Batch {
       == members.count(member => planned(member.0, member.1) == answer)
   }
 
+  claim every i in 0..members.size {
+    explains(result.items[i].reasons, members[i].0, members[i].1.action, survey)
+  }
+
+  claim if members.any(member => member.1.action.is_blocking)
+      or members.all(member => member.1.is_ready) {
+    every item in result.items {
+      item.is_ready or item.action.is_blocking or names_a_blocker(item, result)
+    }
+  }
+
   blocker = members.first_where(member => member.1.action.is_blocking)
   var groups = Set<Text>(), first_paths = Map<Identity, Text>(), items = List<Item>()
-  for (change, step) in members {
+  for at, (change, step) in members {
+    invariant items.size == at
+    invariant every i in 0..at { given(items[i]) == planned(members[i].0, members[i].1) }
+    invariant every i in 0..at {
+      explains(items[i].reasons, members[i].0, members[i].1.action, survey)
+    }
+
+    invariant if blocker is some(member) {
+      every item in items {
+        item.action.is_blocking or item.reasons.has(held_back_by(member.0.path))
+      }
+    }
+
     if change.group is some(name) { _ = groups.add(name) }
 
     var reasons = own_reasons(change, step.action, survey)
@@ -102,7 +186,7 @@ fn build_batch(members: [(Change, Step)], survey: Survey) -> Batch {
     }
 
     if not step.action.is_blocking and blocker is some(member) {
-      reasons.push("it's held back by {member.0.path}")
+      reasons.push(held_back_by(member.0.path))
     }
 
     items.push(Item {
@@ -117,12 +201,18 @@ fn build_batch(members: [(Change, Step)], survey: Survey) -> Batch {
   Batch { groups: groups.keys(), items }
 }
 
+fn held_back_by(path: Str) -> Text { "it's held back by {path}" }
+
 fn users_of(change: Change, survey: Survey) -> List<Program> {
   :existing(file) = change.target else return []
   Set.of(survey.uses_of(file.id).filter_map(use => use.program)).keys()
 }
 
+const may_be_in_use = "a process that couldn't be examined may be using it"
+
 fn own_reasons(change: Change, action: Action, survey: Survey) -> List<Text> {
+  claim explains(result, change, action, survey)
+
   file = match change.target {
     :existing(file) => file
     :missing(_) => return []
@@ -130,9 +220,7 @@ fn own_reasons(change: Change, action: Action, survey: Survey) -> List<Text> {
   }
 
   var reasons = survey.uses_of(file.id).map(use => describe_use(use, file))
-  if action == :check_first {
-    reasons.push("a process that couldn't be examined may be using it")
-  }
+  if action == :check_first { reasons.push(may_be_in_use) }
 
   if file.is_symbolic_link {
     reasons.push("it's a symbolic link, so change the file it leads to")
