@@ -5,7 +5,7 @@ import ./plan { Change }
 import ./report { Report }
 import ./survey { Pid }
 import ./target
-import ./update
+import ./update { Entry }
 import ./usage { FileId }
 import ./verdict { Policy }
 
@@ -29,23 +29,42 @@ EmptyUpdate is Shown {
 }
 
 fn make_report(options: Options) -> Report {
+  // The plan is for all of the update's entries.
+  claim before plan.steps(proposed, _, _) {
+    last update.parse returned listed and last changes_in(listed) returned made and made == proposed
+  }
+
+  // It's made from a survey that looked for every existing file, in the processes that were chosen.
+  claim before plan.steps(proposed, used, _) {
+    any survey.run(sought, chosen) returned surveyed {
+      identical(surveyed, used) and chosen == options.pids and every change in proposed {
+        if change.target is :existing(file) { sought.has(file.id) }
+      }
+    }
+  }
+
+  // It takes just the risks that the user has accepted.
+  claim before plan.steps(_, _, risks) {
+    risks.trusts_positions == options.trust_positions
+      and risks.skips_unreadable == options.skip_unreadable
+  }
+
+  // The report is of that plan and that survey.
+  claim before report.build(reported, answers, cited) {
+    any plan.steps(proposed, used, _) returned steps {
+      proposed == reported and steps == answers and identical(used, cited)
+    }
+  }
+
+  claim if succeeds { last report.build returned built and built == result }
+
   entries = update.parse(io.reader_or_stdin(options.update.path()).read_all())
 
   // If the command that made the list has failed, "all ready" would be the wrong thing to say.
   if entries.is_empty() { fail EmptyUpdate {} }
 
-  changes = entries.map(entry => Change {
-    path: entry.path,
-    group: entry.group,
-    target: target.examine(entry.path),
-  })
-
-  var files = Set<FileId>()
-  for change in changes {
-    if change.target is :existing(file) { _ = files.add(file.id) }
-  }
-
-  found = survey.run(files, options.pids)
+  changes = changes_in(entries)
+  found = survey.run(existing_files(changes), options.pids)
   policy = Policy {
     trusts_positions: options.trust_positions,
     skips_unreadable: options.skip_unreadable,
@@ -54,7 +73,56 @@ fn make_report(options: Options) -> Report {
   report.build(changes, plan.steps(changes, found, policy), found)
 }
 
+fn changes_in(entries: [Entry]) -> List<Change> {
+  // Each entry keeps its own group, and is judged by what its own path leads to.
+  claim result.size == entries.size
+  claim every i in 0..entries.size { is_change_for(result[i], entries[i]) }
+
+  var changes = List<Change>()
+  for at, entry in entries {
+    invariant changes.size == at and every i in 0..at { is_change_for(changes[i], entries[i]) }
+
+    changes.push(Change {
+      path: entry.path,
+      group: entry.group,
+      target: target.examine(entry.path),
+    })
+  }
+
+  changes
+}
+
+spec fn is_change_for(change: Change, entry: Entry) -> Bool {
+  change.path == entry.path
+    and change.group == entry.group
+    and any target.examine(path) returned found { path == entry.path and found == change.target }
+}
+
+fn existing_files(changes: [Change]) -> Set<FileId> {
+  claim every change in changes {
+    if change.target is :existing(file) { result.has(file.id) }
+  }
+
+  var files = Set<FileId>()
+  for change in changes {
+    if change.target is :existing(file) { _ = files.add(file.id) }
+  }
+
+  files
+}
+
 fn main() -> u8 {
+  // Once the options have been accepted, 0 and 1 mean that the report was printed in full, and say
+  // whether every change is ready.
+  claim if result <= 1 {
+    after cli.read<Options> returned given {
+      last make_report(given) returned made
+        and (result == 0) == made.is_ready
+        and last io.write_stdout(printed) returned _
+        and printed == (if given.json { made.to_json() } else { made.to_text() }).bytes
+    }
+  }
+
   options = cli.read<Options>("safe-to-overwrite") catch e { return cli.report(e) }
   outcome = make_report(options) catch e { return io.report(2, "safe-to-overwrite: {e}") }
   output = if options.json { outcome.to_json() } else { outcome.to_text() }

@@ -256,7 +256,12 @@ fn describe_program(program: Program) -> Text {
   if program.name.is_empty() { "pid {program.pid}" } else { "{program.name} (pid {program.pid})" }
 }
 
-pub fn Report.to_json(self) -> Text { "{json.pretty(json.encode(self))}\n" }
+pub fn Report.to_json(self) -> Text {
+  // An updater that reads the JSON gets exactly this report.
+  claim json.means(result, self)
+
+  "{json.pretty(json.encode(self))}\n"
+}
 
 pub fn Report.to_text(self) -> Text {
   var lines = List<Text>()
