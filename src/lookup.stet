@@ -6,13 +6,30 @@
 import ./procfs { Mount }
 import ./usage { FileId }
 
-pub type Lookup { files: Set<FileId>, doubtful_by_inode: Map<Int, List<FileId>> }
+pub type Lookup { pub readonly files: Set<FileId>, doubtful_by_inode: Map<Int, List<FileId>> }
+  claim every inode, doubtful in @doubtful_by_inode {
+    every file in doubtful { @files.has(file) and file.inode == inode }
+  }
+
+pub spec fn Lookup.is_doubtful(self, file: FileId) -> Bool {
+  @doubtful_by_inode.get(file.inode) is some(doubtful) and doubtful.has(file)
+}
 
 pub fn Lookup.new(files: Set<FileId>, mounts: [Mount]) -> Lookup {
+  claim result.files == files
+
+  // A file's device is only relied on if it's mounted as something other than btrfs or an overlay.
+  claim every file in files {
+    result.is_doubtful(file) == every mount in mounts {
+      mount.device != file.device or mount.kind is "btrfs" | "overlay"
+    }
+  }
+
   plain_devices =
     Set.of(mounts.filter(mount => mount.kind is not "btrfs" | "overlay").map(mount => mount.device))
 
   doubtful = files.keys().filter(file => not plain_devices.has(file.device))
+  prove every file in doubtful { files.has(file) }  // This saves the prover a long search.
   Lookup { files, doubtful_by_inode: doubtful.group_by(file => file.inode) }
 }
 
@@ -23,6 +40,13 @@ pub fn Lookup.has_doubtful_files(self) -> Bool { not @doubtful_by_inode.is_empty
 
 // Takes the numbers that /proc listed, and returns the update's files that they may stand for.
 pub fn Lookup.matches(self, listed: FileId) -> List<FileId> {
+  // An exact match is never lost, and the only other matches are doubtful files with that inode.
+  claim every file: FileId {
+    result.has(file)
+      == (@files.has(file)
+        and (file == listed or (file.inode == listed.inode and @is_doubtful(file))))
+  }
+
   var found = List<FileId>()
   if @doubtful_by_inode.get(listed.inode) is some(doubtful) { found.extend(doubtful) }
   if @files.has(listed) { _ = found.push_unique(listed) }

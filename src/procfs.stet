@@ -39,11 +39,32 @@ const o_path = 0o1000_0000
 
 // Parses /proc/PID/fdinfo/FD. Returns none for a descriptor that can neither read nor write.
 pub fn parse_descriptor(contents: [u8]) -> Access? {
+  // A descriptor that can write is never taken for a reader, or the other way round.
+  claim if succeeds {
+    field(contents, "flags:")?.parse_digits(8) is some(bits)
+      and field(contents, "pos:")?.to_int() is some(at)
+      and is_right_access(result, bits, at)
+  }
+
   position = field(contents, "pos:")?.to_int() else fail Malformed { file: "fdinfo" }
   flags = field(contents, "flags:")?.parse_digits(8) else fail Malformed { file: "fdinfo" }
+  access_of(flags, position)
+}
+
+fn access_of(flags: Int, position: Int) -> Access? {
+  claim if flags >= 0 { is_right_access(result, flags, position) }
+
   if (flags & o_path) != 0 { return none }
   if (flags & o_accmode) == o_rdonly { return :reading(position) }
   if (flags & o_append) != 0 { :appending } else { :writing(position) }
+}
+
+// This has its own numbers, so as to check the constants above. The lowest two bits are 0 only for
+// O_RDONLY, and bit 21 is O_PATH.
+spec fn is_right_access(access: Access?, flags: Int, position: Int) -> Bool {
+  if (flags >> 21) % 2 == 1 { return access is none }
+  if flags % 4 == 0 { return access is some(:reading(at)) and at == position }
+  access is some(:writing(_) | :appending)
 }
 
 fn field(contents: [u8], label: Str) -> [u8]? {
@@ -75,6 +96,11 @@ pub fn parse_mappings(contents: [u8]) -> List<Mapping> {
 }
 
 fn try_mapping(line: [u8]) -> Mapping? {
+  // A mapping whose permissions are like rw-s is a writer, and no other is.
+  claim if result is some(mapping) {
+    mapping.can_write == (line.word_list().get(1) is some([_, 'w', _, 's']))
+  }
+
   [_, [_, write, _, sharing], _, device, inode, ..] = line.words().list() else return none
   is_shared = sharing == 's'
   path = line.find('/').map(start => system.decode_file_name(line[start..]).replace(`\012`, "\n"))
