@@ -11,7 +11,7 @@ pub type Lookup { pub readonly files: Set<FileId>, doubtful_by_inode: Map<Int, L
     every file in doubtful { @files.has(file) and file.inode == inode }
   }
 
-pub spec fn Lookup.is_doubtful(self, file: FileId) -> Bool {
+spec fn Lookup.is_doubtful(self, file: FileId) -> Bool {
   @doubtful_by_inode.get(file.inode) is some(doubtful) and doubtful.has(file)
 }
 
@@ -29,7 +29,6 @@ pub fn Lookup.new(files: Set<FileId>, mounts: [Mount]) -> Lookup {
     Set.of(mounts.filter(mount => mount.kind is not "btrfs" | "overlay").map(mount => mount.device))
 
   doubtful = files.keys().filter(file => not plain_devices.has(file.device))
-  prove every file in doubtful { files.has(file) }  // This saves the prover a long search.
   Lookup { files, doubtful_by_inode: doubtful.group_by(file => file.inode) }
 }
 
@@ -38,14 +37,14 @@ pub fn Lookup.has(self, file: FileId) -> Bool { @files.has(file) }
 
 pub fn Lookup.has_doubtful_files(self) -> Bool { not @doubtful_by_inode.is_empty() }
 
+// An exact match is never lost, and the only other matches are doubtful files with that inode.
+pub spec fn Lookup.may_stand_for(self, listed: FileId, file: FileId) -> Bool {
+  @files.has(file) and (file == listed or (file.inode == listed.inode and @is_doubtful(file)))
+}
+
 // Takes the numbers that /proc listed, and returns the update's files that they may stand for.
 pub fn Lookup.matches(self, listed: FileId) -> List<FileId> {
-  // An exact match is never lost, and the only other matches are doubtful files with that inode.
-  claim every file: FileId {
-    result.has(file)
-      == (@files.has(file)
-        and (file == listed or (file.inode == listed.inode and @is_doubtful(file))))
-  }
+  claim every file: FileId { result.has(file) == @may_stand_for(listed, file) }
 
   var found = List<FileId>()
   if @doubtful_by_inode.get(listed.inode) is some(doubtful) { found.extend(doubtful) }

@@ -12,14 +12,23 @@ import ./usage { Access, FileId, Program }
 const max_passes = 3
 
 // If `problem` is set, the process may have more accesses than the ones that were found.
-pub data Findings {
-  program: Program,
-  accesses: Set<(FileId, Access)> = Set(),
-  locks: Set<(FileId, HeldLock)> = Set(),  // each with the kernel's entry for it
-  problem: Text? = none,
+pub type Findings {
+  pub readonly program: Program,
+  pub readonly accesses: Set<(FileId, Access)> = Set(),
+  pub readonly locks: Set<(FileId, HeldLock)> = Set(),  // each with the kernel's entry for it
+  pub readonly problem: Text? = none,
+}
+  claim every (file, held) in @locks { @accesses.has((file, :locking(held.lock))) }
+
+pub fn unexamined(pid: Int, reason: Str) -> Findings {
+  claim result.program.pid == pid and result.problem is not none
+
+  Findings { program: Program { pid, name: "" }, problem: reason }
 }
 
 pub fn examine(pid: Int, files: Lookup) -> Findings {
+  claim result.program.pid == pid
+
   var findings = Findings { program: Program { pid, name: "" } }
   {
     findings.program.name = procfs.parse_status(read("{pid}/stat")).name

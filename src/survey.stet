@@ -1,9 +1,10 @@
 // Finds what all the processes are doing with the update's files.
 import io
 import ./lookup { Lookup }
-import ./process
-import ./procfs { HeldLock }
-import ./usage { FileId, Program, Survey, Unreadable, Use }
+import ./merge { has_findings, has_lock }
+import ./process { Findings }
+import ./procfs
+import ./usage { FileId, Survey }
 
 // Each round only examines the processes that began during the one before, so a few are enough
 // unless the machine is forking without a pause.
@@ -19,78 +20,111 @@ pub NoSuchProcess is Shown {
 
 // Examines the chosen processes, or if none are chosen, all but this one.
 pub fn run(files: Set<FileId>, chosen: [Pid]) -> Survey {
+  // The chosen processes are searched, each for all of the files.
+  claim if succeeds { examine_all(chosen) returned _ }
+  claim before process.examine(_, sought) { sought.files == files }
+
+  // Each use that was found is in the survey, and so is each process that couldn't be read.
+  claim if succeeds {
+    every examine_all returned all {
+      every findings in all { has_findings(result, findings) }
+    }
+  }
+
+  // So is each lock that the kernel's table has for one of the files.
+  claim if succeeds {
+    last procfs.parse_lock_table returned locks and every held in locks {
+      if files.has(held.file) { has_lock(result, held.file, held.lock) }
+    }
+  }
+
   // A mistyped number would otherwise clear every file.
   for pid in chosen {
     if process.has_vanished("{pid}") { fail NoSuchProcess { pid } }
   }
 
-  var survey = Survey {}
-  var waiting = list_pids(chosen)
-
-  // There's always a process 1, so without it /proc must be mounted with hidepid.
-  if chosen.is_empty() and not waiting.has(1) {
-    survey.unreadable.push(unexamined(1, "/proc hides it, and may hide others"))
-  }
-
   own_pid = procfs.parse_status(io.read("/proc/self/stat")).pid
   lookup = Lookup(files, procfs.parse_mounts(io.read("/proc/self/mountinfo")))
-  var traced_locks = Set<(FileId, HeldLock)>(), seen = Set<Int>()
+  found = examine_all(chosen, own_pid, lookup)
+  merge.into_survey(found, procfs.parse_lock_table(io.read("/proc/locks")), lookup)
+}
+
+spec fn covers(found: [Findings], pid: Int) -> Bool {
+  any findings in found { findings.program.pid == pid }
+}
+
+fn examine_all(chosen: [Pid], own_pid: Int, files: Lookup) -> List<Findings> {
+  // Every process that was listed is examined or reported as unreadable, apart from this one.
+  claim if succeeds {
+    every list_pids returned pids {
+      every pid in pids { pid == own_pid or covers(result, pid) }
+    }
+  }
+
+  claim if succeeds { list_pids(chosen) returned _ }
+  claim if succeeds {
+    every process.examine returned findings { result.has(findings) }
+  }
+
+  var found = List<Findings>(), seen = Set.of([own_pid]), listed = list_pids(chosen)
+
+  // There's always a process 1, so without it /proc must be mounted with hidepid.
+  if chosen.is_empty() and not listed.has(1) {
+    found.push(process.unexamined(1, "/proc hides it, and may hide others"))
+  }
 
   // A process may hand its files to a child and end before we reach it, as a daemon does. So /proc
   // is listed again until it shows no process that's new.
   for _ in 0..max_rounds {
-    for pid in waiting {
-      _ = seen.add(pid)
-      if pid == own_pid { continue }
-      findings = process.examine(pid, lookup)
-      add_findings(edit survey, findings)
-      traced_locks.add_all(findings.locks)
+    invariant every done in seen { done == own_pid or covers(found, done) }
+    invariant every list_pids returned pids {
+      every it in pids { seen.has(it) or listed.has(it) }
     }
 
-    waiting = list_pids(chosen).filter(pid => not seen.has(pid))
-    if waiting.is_empty() { break }
+    invariant every process.examine returned findings { found.has(findings) }
+
+    for at, pid in listed {
+      invariant every done in seen { done == own_pid or covers(found, done) }
+      invariant every list_pids returned pids {
+        every it in pids { seen.has(it) or listed[at..].has(it) }
+      }
+
+      invariant every process.examine returned findings { found.has(findings) }
+
+      if seen.add(pid) { found.push(process.examine(pid, files)) }
+    }
+
+    listed = list_pids(chosen).filter(pid => not seen.has(pid))
+    if listed.is_empty() { break }
   }
 
-  for pid in waiting {
-    survey.unreadable.push(unexamined(pid, "processes start faster than they can be examined"))
+  prove every list_pids returned pids {
+    every it in pids { seen.has(it) or listed.has(it) }
   }
 
-  add_other_locks(edit survey, lookup, traced_locks)
-  survey
+  for at, pid in listed {
+    invariant every done in seen { done == own_pid or covers(found, done) }
+    invariant every i in 0..at { covers(found, listed[i]) }
+
+    found.push(process.unexamined(pid, "processes start faster than they can be examined"))
+  }
+
+  found
 }
 
 fn list_pids(chosen: [Pid]) -> List<Int> {
-  var pids: List<Int> = if chosen.is_empty() { all_pids() } else { chosen.map(pid => Int(pid)) }
-  pids.sort()
-  pids.dedup()
-  pids
+  claim if succeeds {
+    every pid in chosen { result.has(pid) }
+  }
+
+  claim if succeeds and chosen.is_empty() {
+    last all_pids returned running and every pid in running { result.has(pid) }
+  }
+
+  pids: List<Int> = if chosen.is_empty() { all_pids() } else { chosen.map(pid => Int(pid)) }
+  pids.sorted()
 }
 
 fn all_pids() -> List<Int> {
   io.list_names("/proc").filter_map(name => name.parse_digits(10))
-}
-
-fn unexamined(pid: Int, reason: Str) -> Unreadable {
-  Unreadable { program: Program { pid, name: "" }, reason }
-}
-
-fn add_findings(edit survey: Survey, findings: process.Findings) {
-  program = findings.program
-  for (file, access) in findings.accesses {
-    survey.uses.get_or_insert(file, []).push(Use { program, access })
-  }
-
-  if findings.problem is some(reason) { survey.unreadable.push(Unreadable { program, reason }) }
-}
-
-// The kernel's table also has the locks that no descriptor showed: those that a mapping keeps
-// alive, those of a file server's clients, and those of processes that weren't examined.
-fn add_other_locks(edit survey: Survey, files: Lookup, traced: Set<(FileId, HeldLock)>) {
-  for held in procfs.parse_lock_table(io.read("/proc/locks")) {
-    use = Use { program: none, access: :locking(held.lock) }
-    for file in files.matches(held.file) {
-      if traced.has((file, held)) { continue }
-      _ = survey.uses.get_or_insert(file, []).push_unique(use)
-    }
-  }
 }

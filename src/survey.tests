@@ -1,6 +1,6 @@
 import system { FakeDisk }
 import ./fake_proc { append, id, read_only }
-import ./usage { Lock }
+import ./usage { Lock, Program, Use }
 
 const manual = "/srv/pump.pdf"
 

@@ -1,0 +1,90 @@
+// Puts together what was found in each process and in the kernel's table of locks.
+import ./lookup { Lookup }
+import ./process { Findings }
+import ./procfs { HeldLock }
+import ./usage { FileId, Lock, Survey, Unreadable, Use }
+
+pub spec fn has_findings(survey: Survey, findings: Findings) -> Bool {
+  program = findings.program
+  if findings.problem is some(reason)
+      and not survey.unreadable.has(Unreadable { program, reason }) {
+    return false
+  }
+
+  every (file, access) in findings.accesses { survey.uses_of(file).has(Use { program, access }) }
+}
+
+pub spec fn has_lock(survey: Survey, file: FileId, lock: Lock) -> Bool {
+  any use in survey.uses_of(file) { use.access == :locking(lock) }
+}
+
+spec fn keeps_all(later: Survey, earlier: Survey) -> Bool {
+  (every it in earlier.unreadable { later.unreadable.has(it) }) and every file: FileId, use: Use {
+    if earlier.uses_of(file).has(use) { later.uses_of(file).has(use) }
+  }
+}
+
+pub fn into_survey(found: [Findings], locks: [HeldLock], files: Lookup) -> Survey {
+  // No use, unreadable process or lock is dropped.
+  claim every findings in found { has_findings(result, findings) }
+  claim every held in locks { has_matches(result, held, files) }
+
+  var survey = Survey {}, traced = Set<(FileId, HeldLock)>()
+  for at, findings in found {
+    invariant every i in 0..at { has_findings(survey, found[i]) }
+    invariant every (file, held) in traced { has_lock(survey, file, held.lock) }
+
+    add_findings(edit survey, findings)
+    traced.add_all(findings.locks)
+  }
+
+  // The kernel's table also has the locks that no descriptor showed: those that a mapping keeps
+  // alive, those of a file server's clients, and those of processes that weren't examined.
+  for at, held in locks {
+    invariant every findings in found { has_findings(survey, findings) }
+    invariant every (file, known) in traced { has_lock(survey, file, known.lock) }
+    invariant every i in 0..at { has_matches(survey, locks[i], files) }
+
+    untraced = files.matches(held.file).filter(file => not traced.has((file, held)))
+    prove every file: FileId {
+      if files.may_stand_for(held.file, file) { untraced.has(file) or traced.has((file, held)) }
+    }
+
+    add_lock(edit survey, held.lock, untraced)
+    prove has_matches(survey, held, files)
+  }
+
+  survey
+}
+
+spec fn has_matches(survey: Survey, held: HeldLock, files: Lookup) -> Bool {
+  every file: FileId {
+    if files.may_stand_for(held.file, file) { has_lock(survey, file, held.lock) }
+  }
+}
+
+fn add_findings(edit survey: Survey, findings: Findings) {
+  claim keeps_all(survey, old survey) and has_findings(survey, findings)
+
+  program = findings.program
+  for (file, access) in findings.accesses {
+    survey.uses.get_or_insert(file, []).push(Use { program, access })
+  }
+
+  if findings.problem is some(reason) { survey.unreadable.push(Unreadable { program, reason }) }
+}
+
+fn add_lock(edit survey: Survey, lock: Lock, files: [FileId]) {
+  claim keeps_all(survey, old survey)
+  claim every file in files {
+    survey.uses_of(file).has(Use { program: none, access: :locking(lock) })
+  }
+
+  use = Use { program: none, access: :locking(lock) }
+  for at, file in files {
+    invariant keeps_all(survey, old survey)
+    invariant every i in 0..at { survey.uses_of(files[i]).has(use) }
+
+    _ = survey.uses.get_or_insert(file, []).push_unique(use)
+  }
+}
