@@ -19,6 +19,11 @@ pub type Findings {
   pub readonly problem: Text? = none,
 }
   claim every (file, held) in @locks { @accesses.has((file, :locking(held.lock))) }
+  // Nothing that has been found is forgotten, even if a later read fails.
+  claim every method {
+    (every found in old @accesses { @accesses.has(found) })
+      and (old @problem is none or @problem is not none)
+  }
 
 pub fn unexamined(pid: Int, reason: Str) -> Findings {
   claim result.program.pid == pid and result.problem is not none
@@ -87,6 +92,15 @@ fn Findings.add_descriptors(edit self, thread: Str, files: Lookup) {
 }
 
 fn Findings.add_descriptor(edit self, thread: Str, number: Str, files: Lookup) {
+  // A descriptor of one of the update's files is recorded with the access that it has.
+  claim if succeeds {
+    after file_details.metadata returned some(opened) {
+      not files.has(FileId.of(opened)) or any procfs.parse_descriptor returned parsed {
+        if parsed is some(access) { @accesses.has((FileId.of(opened), access)) }
+      }
+    }
+  }
+
   // This link leads to the open file itself, even if that has been renamed or removed.
   details = file_details.metadata(path("{thread}/fd/{number}"), follow: true) else return
   file = FileId.of(details)
@@ -101,6 +115,16 @@ fn Findings.add_descriptor(edit self, thread: Str, number: Str, files: Lookup) {
 }
 
 fn Findings.add_mappings(edit self, thread: Str, files: Lookup) {
+  claim if succeeds {
+    last read_mappings returned found and every (file, mapping) in found {
+      if mapping.can_write {
+        @accesses.has((file, :writable_mapping))
+      } else {
+        @accesses.has((file, :mapping))
+      }
+    }
+  }
+
   // smaps walks the page tables, which is slow, so it's only read where maps leaves a doubt.
   var mapped = read_mappings("{thread}/maps", files)
   if mapped.any(((_, mapping)) => mapping.is_shared and not mapping.can_write) {
@@ -115,6 +139,12 @@ fn Findings.add_mappings(edit self, thread: Str, files: Lookup) {
 
 // Returns the mappings of the update's files.
 fn read_mappings(name: Str, files: Lookup) -> List<(FileId, Mapping)> {
+  claim if succeeds {
+    last procfs.parse_mappings returned all and every mapping in all {
+      if files.has(mapping.file) { result.has((mapping.file, mapping)) }
+    }
+  }
+
   var mapped = List<(FileId, Mapping)>()
   for mapping in procfs.parse_mappings(read(name)) {
     for file in files.matches(mapping.file) { mapped.push((file, mapping)) }

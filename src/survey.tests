@@ -1,6 +1,6 @@
 import system { FakeDisk }
 import ./fake_proc { append, id, read_only }
-import ./usage { Lock, Program, Use }
+import ./usage { Access, Lock, Program, Use }
 
 const manual = "/srv/pump.pdf"
 
@@ -56,6 +56,28 @@ test "a process that can't be read is listed" {
   start_workshop()
   Fs.denied = ["/proc/40/task/40/maps"]
   expect survey_of([]).unreadable.map(it => it.program) == [Program { pid: 40, name: "viewer" }]
+}
+
+test "whichever call fails, a writer is still found or is reported as unreadable" {
+  start_workshop()
+  fake_proc.start(400, "database").map(manual, "r--s", vm_flags: "rd sh mr mw")
+  file = id(manual)
+  last_call = 100
+  call = each(0..=last_call)
+  Fs.failing_calls = [call]
+  survey = survey_of([]) catch io.Error(_) {
+    expect call < last_call
+    return
+  }
+
+  writers: List<(Int, Access)> = [(300, :appending), (400, :writable_mapping)]
+  for (pid, access) in writers {
+    expect survey.uses_of(file).any(use => use.program?.pid == pid and use.access == access)
+      or survey.unreadable.any(it => it.program.pid == pid)
+  }
+
+  // The last run ends before its fault, so the others have tried every call.
+  if call == last_call { expect not Fs.failing_calls.is_empty() }
 }
 
 test "a /proc that hides other users' processes is noticed" {

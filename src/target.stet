@@ -22,8 +22,23 @@ pub fn Target.identity(self) -> Identity? {
   }
 }
 
-// This never opens the file, since that would break another program's lease on it.
 pub fn examine(path: Str) -> Target {
+  // It never opens the file, since that would break another program's lease on it.
+  claim never uses files except [file_details.metadata]
+
+  // A path is only taken for a new file if the system says that nothing has that name.
+  claim if result is :missing(_) {
+    metadata(path, false) returned none and metadata never failed
+  }
+
+  // A file is known by the device and inode that its path leads to, through any symbolic links.
+  claim if result is :existing(file) {
+    last metadata(path, true) returned some(details)
+      and details.kind == :file
+      and file.id.device == details.device
+      and file.id.inode == details.inode
+  }
+
   look_up(path) catch e { :unusable("{e.reason}") }
 }
 
