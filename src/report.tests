@@ -1,0 +1,163 @@
+import ./target { Place, Target }
+import ./usage { Access, FileId }
+import ./verdict { Policy }
+
+// There are few of each, so that generated changes often share a file or a group.
+type Inode = Int where 0 <= it <= 4
+type Group = engine | ladder | pump
+type Subject = existing(Inode) | missing(Group) | unusable
+data Proposal { name: Text, subject: Subject, group: Group? }
+
+data Scene {
+  proposals: List<Proposal>,
+  uses: List<(Inode, Use)>,
+  unreadable: Unreadable?,
+  policy: Policy,
+} where proposals.size <= 10 and uses.size <= 6
+
+fn id(inode: Int) -> FileId { FileId { device: 1, inode } }
+
+// Each path begins with its index, which tells whose item is whose.
+fn Scene.change(self, at: Size) -> Change {
+  proposal = @proposals[at]
+  target: Target = match proposal.subject {
+    :existing(inode) => :existing(File { id: id(inode), size: 100 })
+    :missing(name) => :missing(Place { folder: id(99), names: [name.name] })
+    :unusable => :unusable("denied")
+  }
+
+  Change { path: "{at}/{proposal.name}", group: proposal.group.map(it => "{it.name}"), target }
+}
+
+fn Scene.proposal_for(self, item: Item) -> Proposal {
+  @proposals[item.path.cut('/').0.to_int() else panic("the path has lost its index")]
+}
+
+fn Scene.report(self) -> Report {
+  var survey = Survey {}
+  for (inode, use) in @uses { survey.uses.get_or_insert(id(inode), []).push(use) }
+  if @unreadable is some(process) { survey.unreadable.push(process) }
+  changes = List.filled_by(@proposals.size, at => @change(at))
+  build(changes, plan.steps(changes, survey, @policy), survey)
+}
+
+fn shown(text: Str) -> Text {
+  var safe = ""
+  for char in text.chars {
+    if char.is_unsafe_to_print() { safe.add("\u{fffd}") } else { safe.push_char(char) }
+  }
+
+  safe
+}
+
+data Row { heading: Text, answer: Text, path: Text, reasons: List<Text> }
+
+// Reads the text as a person would, who takes a heading to cover all that's below it.
+fn read_rows(text: Str) -> List<Row> {
+  var rows = List<Row>(), heading = ""
+  for line in text.lines() {
+    if line.starts_with("[") {
+      heading = line
+    } else if line.starts_with("ready") or line.starts_with("blocked") {
+      answer = line[..22].words().list().join(" ")
+      rows.push(Row { heading, answer, path: line[22..], reasons: [] })
+    } else if line.strip_prefix("{" ".repeat(22)}- ") is some(reason) {
+      rows[rows.size - 1].reasons.push(reason)
+    }
+  }
+
+  rows
+}
+
+test "the text says what the JSON does, whatever the names are" (scene: Scene) {
+  made = scene.report()
+  (text, decoded) = (made.to_text(), json.decode<Report>(made.to_json()))
+  var rows = List<Row>()
+  for batch in decoded.batches {
+    for item in batch.items {
+      status = if item.is_ready { "ready" } else { "blocked" }
+      rows.push(Row {
+        heading: batch.groups.map(name => "[{name}]").join(" + "),
+        answer: "{status} {item.action.name.replace("_", " ")}",
+        path: shown(item.path),
+        reasons: item.reasons.map(reason => shown(reason)),
+      })
+    }
+  }
+
+  expect read_rows(text) == rows
+
+  blocked = rows.count(row => row.answer.starts_with("blocked"))
+  expect text.ends_with("\n{scene.proposals.size - blocked} ready, {blocked} blocked\n")
+  expect decoded.is_ready == (blocked == 0)
+  for process in decoded.unreadable {
+    expect text.lines().any(
+      line => line.contains("pid {process.program.pid}")
+        and line.ends_with(": {shown(process.reason)}")
+    )
+  }
+}
+
+fn words_for(access: Access) -> Text {
+  match access {
+    :reading(position) => "reading, at byte {position} of 100"
+    :writing(position) => "writing, at byte {position} of 100"
+    :appending => "appending"
+    :mapping => "mapped into memory"
+    :writable_mapping => "write to it through a shared mapping"
+    :locking(lock) if lock.is_exclusive => "exclusive {lock.kind.title}"
+    :locking(lock) => "shared {lock.kind.title}"
+  }
+}
+
+fn tells_of(reason: Str, use: Use) -> Bool {
+  if not reason.ends_with(words_for(use.access)) { return false }
+  program = use.program else return reason.starts_with("some program ")
+  reason.starts_with(program.name) and reason.contains("pid {program.pid}")
+}
+
+fn Scene.uses_for(self, item: Item) -> List<Use> {
+  :existing(inode) = @proposal_for(item).subject else return []
+  @uses.filter(use => use.0 == inode).map(use => use.1)
+}
+
+fn Scene.is_true(self, reason: Str, item: Item, batch: Batch) -> Bool {
+  // This comes first, since a program's name may begin as any other reason does.
+  if @uses_for(item).any(use => tells_of(reason, use)) { return true }
+
+  subject = @proposal_for(item).subject
+  if reason.strip_prefix("it's held back by ") is some(path) {
+    return not item.is_ready
+      and path != item.path
+      and batch.items.any(
+        other => other.path == path and other.action is :close_first | :check_first
+      )
+  }
+
+  if reason.strip_prefix("it's the same file as ") is some(path) {
+    return subject != :unusable
+      and path != item.path
+      and batch.items.any(other => other.path == path and @proposal_for(other).subject == subject)
+  }
+
+  match reason {
+    "denied" => subject == :unusable
+    "a process that couldn't be examined may be using it" =>
+      subject is :existing(_) and @unreadable is not none and not @policy.skips_unreadable
+    else => false
+  }
+}
+
+test "all that the report says is true, and each blocked change has a reason" (scene: Scene) {
+  for batch in scene.report().batches {
+    groups = Set.of(batch.items.filter_map(item => scene.proposal_for(item).group))
+    expect batch.groups == groups.map(group => "{group.name}")
+    for item in batch.items {
+      found = scene.uses_for(item)
+      expect item.is_ready or not item.reasons.is_empty()
+      expect item.reasons.all(reason => scene.is_true(reason, item, batch))
+      expect found.all(use => item.reasons.any(reason => tells_of(reason, use)))
+      expect Set.of(item.used_by) == Set.of(found.filter_map(use => use.program))
+    }
+  }
+}
