@@ -31,6 +31,8 @@
 - A descriptor that was opened with `O_PATH` doesn't count as a use, nor do the tool's own.
 - On btrfs and overlays, a mapping or a lock of any file with the same inode number counts as a use,
   since /proc's device numbers can't be relied on there.
+- A lock whose holder wasn't found is shown as held by "some program", unless the plan already
+  shows one on that file that the kernel lists in the same way.
 - If /proc hides process 1, as `hidepid` does, that counts as an unreadable process.
 - Without `--pid`, a process that starts during the scan is examined too, since it may have been
   handed a file. One that's still new after 1,000 rounds of that counts as unreadable.

@@ -6,22 +6,9 @@ import subprocess
 import sys
 
 sys.dont_write_bytecode = True
-from workshop import answers, make, plan, running
+from workshop import answers, make, mapping, plan, running
 
 OVERWRITE, RENAME, CLOSE = "ready overwrite", "ready rename", "blocked close first"
-
-# Python's own mmap keeps a descriptor, which would give the mapping away.
-MAP_AND_CLOSE = """
-fd = os.open("link", {flags})
-size, protection, sharing = ctypes.c_size_t(8192), {protection}, {sharing}
-assert ctypes.CDLL(None).mmap(None, size, protection, sharing, fd, ctypes.c_long(0)) != -1
-{before_closing}
-os.close(fd)
-"""
-
-
-def mapping(flags, protection, sharing, before_closing=""):
-    return MAP_AND_CLOSE.format(**locals())
 
 
 def expect(code, answer, reason, *options):

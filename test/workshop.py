@@ -6,6 +6,19 @@ import sys
 
 PRELUDE = "import ctypes, fcntl, mmap, os, sys, threading, time\n"
 
+# Python's own mmap keeps a descriptor, which would give the mapping away.
+MAP_AND_CLOSE = """
+fd = os.open({path}, {flags})
+size, protection, sharing = ctypes.c_size_t(8192), {protection}, {sharing}
+assert ctypes.CDLL(None).mmap(None, size, protection, sharing, fd, ctypes.c_long(0)) != -1
+{before_closing}
+os.close(fd)
+"""
+
+
+def mapping(flags, protection, sharing, before_closing="", path='"link"'):
+    return MAP_AND_CLOSE.format(**locals())
+
 
 def make(*names):
     for name in names:
