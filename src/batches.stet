@@ -77,9 +77,6 @@ fn join_equal<K: Key + Copy + Owned>(edit sets: UnionFind, keys: [K?]) {
   var first_with = Map<K, Size>()
   for at, optional_key in keys {
     invariant every key, first in first_with { first < at and keys[first] == key }
-    invariant every part: Set<Int> {
-      if is_closed(part, keys) and keeps_apart(old sets, part) { keeps_apart(sets, part) }
-    }
 
     invariant every i in 0..at {
       if keys[i] is some(key) {

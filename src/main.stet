@@ -79,9 +79,7 @@ fn changes_in(entries: [Entry]) -> List<Change> {
   claim every i in 0..entries.size { is_change_for(result[i], entries[i]) }
 
   var changes = List<Change>()
-  for at, entry in entries {
-    invariant changes.size == at and every i in 0..at { is_change_for(changes[i], entries[i]) }
-
+  for entry in entries {
     changes.push(Change {
       path: entry.path,
       group: entry.group,

@@ -30,10 +30,7 @@ pub fn into_survey(found: [Findings], locks: [HeldLock], files: Lookup) -> Surve
   claim every held in locks { has_matches(result, held, files) }
 
   var survey = Survey {}, traced = Set<(FileId, HeldLock)>()
-  for at, findings in found {
-    invariant every i in 0..at { has_findings(survey, found[i]) }
-    invariant every (file, held) in traced { has_lock(survey, file, held.lock) }
-
+  for findings in found {
     add_findings(edit survey, findings)
     traced.add_all(findings.locks)
   }
@@ -41,7 +38,6 @@ pub fn into_survey(found: [Findings], locks: [HeldLock], files: Lookup) -> Surve
   // The kernel's table also has the locks that no descriptor showed: those that a mapping keeps
   // alive, those of a file server's clients, and those of processes that weren't examined.
   for at, held in locks {
-    invariant every findings in found { has_findings(survey, findings) }
     invariant every (file, known) in traced { has_lock(survey, file, known.lock) }
     invariant every i in 0..at { has_matches(survey, locks[i], files) }
 

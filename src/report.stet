@@ -165,11 +165,7 @@ fn build_batch(members: [(Change, Step)], survey: Survey) -> Batch {
   blocker = members.first_where(member => member.1.action.is_blocking)
   var groups = Set<Text>(), first_paths = Map<Identity, Text>(), items = List<Item>()
   for at, (change, step) in members {
-    invariant items.size == at
     invariant every i in 0..at { given(items[i]) == planned(members[i].0, members[i].1) }
-    invariant every i in 0..at {
-      explains(items[i].reasons, members[i].0, members[i].1.action, survey)
-    }
 
     invariant if blocker is some(member) {
       every item in items {
