@@ -1,6 +1,9 @@
 # Notes
 
 ## Open questions about the spec
+- **May the tool disturb programs, to be sure of finding every writer?** One that keeps moving its
+  descriptor can slip through a scan of /proc, against rule 2. To rule that out, the tool would have
+  to pause programs or take a lease on each file, against rule 7. We keep to rule 7.
 - **Can a reader at byte 0 tolerate an overwrite?** Programs that read with `pread`, as PDF viewers
   and databases do, stay at byte 0 whatever they have read. So by default any reader calls for a
   rename, and byte 0 clears an overwrite only under `--trust-positions`.
