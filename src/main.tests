@@ -1,6 +1,8 @@
 // These tests run the real main on a simulated machine.
 import file_details
+import io
 import json
+import tasks
 import server/scenarios { CommandResult, run_command, start_command }
 import ./fake_proc { append, read_only, read_write }
 
@@ -90,6 +92,53 @@ test "a process that can't be examined blocks the plan, and is listed even if sk
     lenient = run_command("- --skip-unreadable", input: "/srv/notice.txt")
     expect lenient.exit_code == 0 and lenient.stdout.starts_with("ready    overwrite ")
     expect strict.stdout.contains(listed) and lenient.stdout.contains(listed)
+  })
+}
+
+// Returns the plan for an update, which is made while `meanwhile` happens.
+fn plan_during(update: Str, options: Str, meanwhile: fn()) -> Text {
+  fake_proc.write("list", update)
+  scenarios.main_host().edit_disk(disk => { _ = disk.stall("/proc/locks") })
+  process = start_command("list {options}")
+  _ = tasks.sleep(1s)
+  meanwhile()
+  scenarios.main_host().edit_disk(disk => { _ = disk.stall(none) })
+  _ = process.wait_for_exit(1m)
+  process.stdout()
+}
+
+type Disturbance = append | rewrite | replace | remove | relink | swap_folder | nothing
+
+test "a file is only ready if its path led to it, unchanged, all through the scan" with scenarios {
+  disturbance = each(Disturbance.all)
+  in_workshop(() => {
+    fake_proc.write("/srv/logs/today", "old")
+    fake_proc.write("/srv/spare/today", "old")
+    file_details.make_symlink("/srv/logs/today", "/srv/log")
+    update = "/srv/notice.txt\n[logs]\n/srv/log\n/srv/pump.idx"
+    plan = plan_during(update, each("", "--skip-unreadable"), () => match disturbance {
+      :append => io.append_lines("/srv/logs/today", "new\n")
+      :rewrite => io.open_to_write("/srv/logs/today").write_at(0, "new")
+      :replace => io.rename("/srv/spare/today", "/srv/logs/today")
+      :remove => io.remove("/srv/logs/today")
+      :relink => {
+        io.remove("/srv/log")
+        file_details.make_symlink("/srv/spare/today", "/srv/log")
+      }
+      :swap_folder => {
+        io.rename("/srv/logs", "/srv/old_logs")
+        io.rename("/srv/spare", "/srv/logs")
+      }
+      :nothing => {}
+    })
+
+    if disturbance == :nothing {
+      expect plan.ends_with("\n3 ready, 0 blocked\n")
+    } else {
+      expect plan.contains("blocked  check first  /srv/log\n")
+      expect plan.contains("- it was changed or replaced during the scan\n")
+      expect plan.ends_with("\n1 ready, 2 blocked\n") and not plan.contains("examined")
+    }
   })
 }
 
