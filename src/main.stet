@@ -6,7 +6,7 @@ import ./report { Report }
 import ./survey { Pid }
 import ./target
 import ./update { Entry }
-import ./usage { FileId }
+import ./usage { FileId, Survey }
 import ./verdict { Policy }
 
 // Says for each file in UPDATE whether it can be overwritten, has to be replaced by a rename, or
@@ -37,9 +37,18 @@ fn make_report(options: Options) -> Report {
   // It's made from a survey that looked for every existing file, in the processes that were chosen.
   claim before plan.steps(proposed, used, _) {
     any survey.run(sought, chosen) returned surveyed {
-      identical(surveyed, used) and chosen == options.pids and every change in proposed {
-        if change.target is :existing(file) { sought.has(file.id) }
-      }
+      identical(Survey { ..surveyed, changed: used.changed }, used)
+        and chosen == options.pids
+        and every change in proposed {
+          if change.target is :existing(file) { sought.has(file.id) }
+        }
+    }
+  }
+
+  // Once the survey is over, each path is looked up again to see whether its file has changed.
+  claim before plan.steps(proposed, used, _) {
+    after survey.run returned _ {
+      last changed_files(proposed) returned changed and changed == used.changed
     }
   }
 
@@ -64,7 +73,8 @@ fn make_report(options: Options) -> Report {
   if entries.is_empty() { fail EmptyUpdate {} }
 
   changes = changes_in(entries)
-  found = survey.run(existing_files(changes), options.pids)
+  var found = survey.run(existing_files(changes), options.pids)
+  found.changed = changed_files(changes)
   policy = Policy {
     trusts_positions: options.trust_positions,
     skips_unreadable: options.skip_unreadable,
@@ -91,9 +101,11 @@ fn changes_in(entries: [Entry]) -> List<Change> {
 }
 
 spec fn is_change_for(change: Change, entry: Entry) -> Bool {
-  change.path == entry.path
-    and change.group == entry.group
-    and any target.examine(path) returned found { path == entry.path and found == change.target }
+  change.path == entry.path and change.group == entry.group and was_found(change)
+}
+
+spec fn was_found(change: Change) -> Bool {
+  any target.examine(path) returned found { path == change.path and found == change.target }
 }
 
 fn existing_files(changes: [Change]) -> Set<FileId> {
@@ -104,6 +116,22 @@ fn existing_files(changes: [Change]) -> Set<FileId> {
   var files = Set<FileId>()
   for change in changes {
     if change.target is :existing(file) { _ = files.add(file.id) }
+  }
+
+  files
+}
+
+// The survey is only good for a path that still leads to the file that was looked for. And a file
+// that has been written meanwhile has a writer, whether or not the survey caught it.
+fn changed_files(changes: [Change]) -> Set<FileId> {
+  claim every change in changes {
+    if change.target is :existing(file) { result.has(file.id) or was_found(change) }
+  }
+
+  var files = Set<FileId>()
+  for change in changes {
+    :existing(file) = change.target else continue
+    if target.examine(change.path) != change.target { _ = files.add(file.id) }
   }
 
   files

@@ -72,7 +72,8 @@ pub fn steps(changes: [Change], survey: Survey, policy: Policy) -> List<Step> {
   claim every i in 0..changes.size {
     if result[i].is_ready {
       match changes[i].target {
-        :existing(_) => survey.unreadable.is_empty() or policy.skips_unreadable
+        :existing(file) => (survey.unreadable.is_empty() or policy.skips_unreadable)
+          and not survey.changed.has(file.id)
         :missing(_) => true
         :unusable(_) => false
       }

@@ -36,7 +36,8 @@ spec fn planned(change: Change, step: Step) -> Answer {
 // True if the item's reasons say what's the matter with its own file, and name each use of it.
 spec fn explains(reasons: [Text], change: Change, action: Action, survey: Survey) -> Bool {
   match change.target {
-    :existing(file) => (action != :check_first or reasons.has(may_be_in_use))
+    :existing(file) => (action != :check_first
+        or reasons.has(if survey.changed.has(file.id) { was_changed } else { may_be_in_use }))
       and every use in survey.uses_of(file.id) { reasons.has(describe_use(use, file)) }
     :missing(_) => true
     :unusable(reason) => reasons.has(reason)
@@ -205,6 +206,7 @@ fn users_of(change: Change, survey: Survey) -> List<Program> {
 }
 
 const may_be_in_use = "a process that couldn't be examined may be using it"
+const was_changed = "it was changed or replaced during the scan"
 
 fn own_reasons(change: Change, action: Action, survey: Survey) -> List<Text> {
   claim explains(result, change, action, survey)
@@ -216,7 +218,9 @@ fn own_reasons(change: Change, action: Action, survey: Survey) -> List<Text> {
   }
 
   var reasons = survey.uses_of(file.id).map(use => describe_use(use, file))
-  if action == :check_first { reasons.push(may_be_in_use) }
+  if action == :check_first {
+    reasons.push(if survey.changed.has(file.id) { was_changed } else { may_be_in_use })
+  }
 
   if file.is_symbolic_link {
     reasons.push("it's a symbolic link, so change the file it leads to")

@@ -1,10 +1,17 @@
 // What a path in the update leads to.
 import file_details
-import system
+import system { FileTime }
 import unix { Metadata }
 import ./usage { FileId }
 
-pub data File { id: FileId, size: Int, link_count: Int = 1, is_symbolic_link: Bool = false }
+// `changed_at` moves with every write, and tells a file from a later one that reuses its inode.
+pub data File {
+  id: FileId,
+  size: Int,
+  link_count: Int = 1,
+  is_symbolic_link: Bool = false,
+  changed_at: FileTime = FileTime.from_seconds(0),
+}
 
 // Where a new file would go: the nearest folder that exists, and the names below it.
 pub data Place { folder: FileId, names: List<Text> }
@@ -37,6 +44,7 @@ pub fn examine(path: Str) -> Target {
       and details.kind == :file
       and file.id.device == details.device
       and file.id.inode == details.inode
+      and file.changed_at == details.changed
   }
 
   look_up(path) catch e { :unusable("{e.reason}") }
@@ -52,6 +60,7 @@ fn look_up(path: Str) -> Target {
     size: details.size,
     link_count: details.links,
     is_symbolic_link: entry.kind == :link,
+    changed_at: details.changed,
   })
 }
 

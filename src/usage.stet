@@ -33,7 +33,11 @@ pub data Use { program: Program?, access: Access }
 // A process that may be using any file, for all that we could see.
 pub data Unreadable { program: Program, reason: Text }
 
-pub data Survey { uses: Map<FileId, List<Use>> = Map(), unreadable: List<Unreadable> = [] }
+pub data Survey {
+  uses: Map<FileId, List<Use>> = Map(),
+  unreadable: List<Unreadable> = [],
+  changed: Set<FileId> = Set(),  // the files that were changed or replaced during the scan
+}
 
 pub fn Survey.uses_of(self, file: FileId) -> [Use] {
   claim if @uses.get(file) is some(found) { result == found } else { result.is_empty() }

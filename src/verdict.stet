@@ -36,7 +36,8 @@ pub spec fn tolerates_overwrite(access: Access, policy: Policy) -> Bool {
 pub fn action_for(file: FileId, survey: Survey, policy: Policy) -> Action {
   spec found = survey.uses_of(file)
   spec must_close = any use in found { is_writer_or_lock(use.access) }
-  spec is_known = survey.unreadable.is_empty() or policy.skips_unreadable
+  spec is_known =
+    (survey.unreadable.is_empty() or policy.skips_unreadable) and not survey.changed.has(file)
   spec is_tolerated = every use in found { tolerates_overwrite(use.access, policy) }
   claim (result == :close_first) == must_close
   claim (result == :check_first) == (not must_close and not is_known)
@@ -46,5 +47,6 @@ pub fn action_for(file: FileId, survey: Survey, policy: Policy) -> Action {
   found_uses = survey.uses_of(file)
   if found_uses.any(use => policy.need(use.access) == :close_first) { return :close_first }
   if not survey.unreadable.is_empty() and not policy.skips_unreadable { return :check_first }
+  if survey.changed.has(file) { return :check_first }
   if found_uses.any(use => policy.need(use.access) == :rename) { :rename } else { :overwrite }
 }
