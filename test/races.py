@@ -35,3 +35,30 @@ expect_always('fd = os.open("log", os.O_WRONLY)' + forever("""
     fd = new
     time.sleep(0.01)
 """), [CLOSE, CHECK], runs=40, is_named=False)
+
+# The first thread has ended, and each of the others starts the next one and ends.
+expect_always("""
+import _thread
+os.open("log", os.O_WRONLY)
+def relay():
+    if select.select([sys.stdin], [], [], 0)[0]:
+        os._exit(0)
+    _thread.start_new_thread(relay, ())
+print(flush=True)
+_thread.start_new_thread(relay, ())
+ctypes.CDLL(None).pthread_exit(None)
+""", [CLOSE, CHECK], runs=1000)
+
+# A program keeps restarting itself from its second thread, which takes the first one's place.
+expect_always('''
+os.set_inheritable(os.open("log", os.O_WRONLY), True)
+RESTART = """
+import _thread, os, select, sys
+if select.select([sys.stdin], [], [], 0)[0]:
+    os._exit(0)
+_thread.start_new_thread(os.execv, (sys.executable, [sys.executable, "-Sc", *sys.argv[1:] * 2]))
+select.select([], [], [])
+"""
+print(flush=True)
+os.execv(sys.executable, [sys.executable, "-Sc", RESTART, RESTART])
+''', [CLOSE, CHECK], runs=1000)
