@@ -34,6 +34,8 @@ pub fn start_thread(pid: Int, thread_id: Int, flags: Int = running) -> Thread {
   write("{folder}/stat", "{thread_id} (thread) S 1 1 1 0 -1 {flags} 0\n")
   write("{folder}/maps", "")
   io.make_folders(system.any_path("{folder}/fd"))
+  count = io.list_names(system.any_path("/proc/{pid}/task")).size
+  write("/proc/{pid}/status", "Name:\tprogram\nThreads:\t{count}\n")
   Thread { folder }
 }
 

@@ -60,6 +60,22 @@ test "mappings are found after the first thread has ended" {
   expect accesses() == [:mapping]
 }
 
+// A listing of threads may have some that have gone since, and may leave out one that's alive.
+type Ghost = Int where 50 <= it <= 52
+type StaleListings = List<Set<Ghost>> where it.size <= 8
+
+test "a writer is found however the first listings of its threads mislead" (stale: StaleListings) {
+  _ = start(ended)
+  fake_proc.start_thread(40, 41).open(3, manual, append)
+  for ghosts in stale {
+    names: List<Text> = ["40"]
+    Fs.list.answer_next(:ok(names + ghosts.map(ghost => "{ghost}")))
+  }
+
+  found = findings()
+  expect found.accesses.keys() == [(id(manual), :appending)] and found.problem is none
+}
+
 test "a descriptor is found though it moves to another number after the listing" {
   start().open(10, manual, append)
   Fs.list.answer_next(:ok(["40"]))  // the threads
