@@ -10,6 +10,13 @@ import ./usage { Access, FileId, Program }
 
 // A busy server's descriptors never hold still, so there's a limit to how often we look.
 const max_passes = 3
+const max_thread_listings = 1000
+
+data ElusiveThreads {}
+
+ElusiveThreads is Shown {
+  fn text(self) -> LogLine { "its threads end faster than they can be examined" }
+}
 
 // If `problem` is set, the process may have more accesses than the ones that were found.
 pub type Findings {
@@ -48,15 +55,12 @@ pub fn examine(pid: Int, files: Lookup) -> Findings {
 // A thread can have descriptors of its own, and /proc/PID shows nothing once the first thread has
 // ended, so each thread is examined. They all share one set of mappings.
 fn Findings.add_threads(edit self, files: Lookup) {
-  var seen = Set<Text>(), has_mappings = false
-  while not has_mappings {
-    // If every listed thread ended before we were done, they may have started others first.
-    threads = list("{@program.pid}/task").filter(thread => not seen.has(thread))
-    if threads.is_empty() { return }
+  // It only stops once it has examined a live thread, or knows that there's none.
+  claim if succeeds { can_use_files returned true or last has_ended returned true }
 
-    for thread in threads {
-      _ = seen.add(thread)
-      folder = "{@program.pid}/task/{thread}"
+  for _ in 0..max_thread_listings {
+    var has_mappings = false
+    for folder in thread_folders(@program.pid) {
       var problem: Text? = none
 
       // Descriptors come first, so that a file that's being mapped and then closed is seen.
@@ -70,7 +74,11 @@ fn Findings.add_threads(edit self, files: Lookup) {
       has_mappings = true
       @problem = @problem else problem
     }
+
+    if has_mappings or has_ended(@program.pid) { return }
   }
+
+  fail ElusiveThreads {}
 }
 
 // A program can move an open file to another number, as a shell does for each redirection, and so
@@ -159,6 +167,22 @@ fn read_mappings(name: Str, files: Lookup) -> List<(FileId, Mapping)> {
   }
 
   mapped
+}
+
+// True if no thread of the process can use files, now or later, as for a zombie or a kernel thread.
+// A listing can leave threads out while others end. So the threads are also counted, between two
+// looks that show that the listed ones were all there and all ending.
+fn has_ended(pid: Int) -> Bool {
+  threads = thread_folders(pid)
+  threads.all(thread => is_ending(thread))
+    and procfs.parse_thread_count(read("{pid}/status")) == threads.size
+    and threads.all(thread => is_ending(thread))
+}
+
+fn is_ending(thread: Str) -> Bool { not can_use_files(thread) and not has_vanished(thread) }
+
+fn thread_folders(pid: Int) -> List<Text> {
+  list("{pid}/task").map(thread => "{pid}/task/{thread}")
 }
 
 fn can_use_files(thread: Str) -> Bool {

@@ -76,6 +76,12 @@ test "a writer is found however the first listings of its threads mislead" (stal
   expect found.accesses.keys() == [(id(manual), :appending)] and found.problem is none
 }
 
+test "a process whose live thread is never listed is reported" {
+  _ = start(ended)
+  io.remove_tree(system.any_path(fake_proc.start_thread(40, 41).folder))
+  expect findings().problem == "its threads end faster than they can be examined"
+}
+
 test "a descriptor is found though it moves to another number after the listing" {
   start().open(10, manual, append)
   Fs.list.answer_next(:ok(["40"]))  // the threads
@@ -109,6 +115,8 @@ test "zombies and kernel threads aren't a problem, though only root may list the
 test "what vanishes meanwhile isn't a problem" {
   thread = start()
   thread.open(3, manual, append)
-  io.remove_tree(system.any_path(each("/proc/40", thread.folder, "{thread.folder}/fdinfo/3")))
+  gone = each("/proc/40", thread.folder, "{thread.folder}/fdinfo/3")
+  io.remove_tree(system.any_path(gone))
+  if gone == thread.folder { fake_proc.write("/proc/40/status", "Threads:\t0\n") }
   expect findings().problem is none and accesses().is_empty()
 }

@@ -32,6 +32,11 @@ fn try_status(contents: [u8]) -> Status? {
   }
 }
 
+// Parses /proc/PID/status.
+pub fn parse_thread_count(contents: [u8]) -> Int {
+  field(contents, "Threads:")?.parse_digits(10) else fail Malformed { file: "status" }
+}
+
 const o_accmode = 0o3
 const o_rdonly = 0o0
 const o_append = 0o2000

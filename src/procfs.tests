@@ -81,6 +81,7 @@ test "a mount has a device and a kind of file system" {
 
 test "no input panics" (contents: List<u8>) {
   _ = parse_status(contents) catch _ {}
+  _ = parse_thread_count(contents) catch _ {}
   _ = parse_descriptor(contents) catch _ {}
   _ = parse_mappings(contents) catch _ {}
   _ = parse_mounts(contents) catch _ {}
