@@ -1,6 +1,7 @@
 #!/usr/bin/env python3
 """Checks the plan against real programs that never hold still, but never let go of their file."""
 import collections
+import subprocess
 import sys
 
 sys.dont_write_bytecode = True
@@ -19,11 +20,14 @@ os._exit(0)
 """
 
 
+def count_answers(option, runs):
+    return collections.Counter(answers(plan("log", [], option)[1])[0] for _ in range(runs))
+
+
 def expect_always(code, allowed, runs=300, is_named=True):
     make("log")
     with running("import select\n" + code) as pid:
-        options = [f"--pid={pid}"] if is_named else ["--skip-unreadable"]
-        seen = collections.Counter(answers(plan("log", [], *options)[1])[0] for _ in range(runs))
+        seen = count_answers(f"--pid={pid}" if is_named else "--skip-unreadable", runs)
     assert set(seen) <= set(allowed), (code, seen)
 
 
@@ -62,3 +66,13 @@ select.select([], [], [])
 print(flush=True)
 os.execv(sys.executable, [sys.executable, "-Sc", RESTART, RESTART])
 ''', [CLOSE, CHECK], runs=1000)
+
+# A shell moves its log to another descriptor and back for each redirection.
+SCRIPT = "exec 3>&1 >>log; echo >&3; while :; do read line </etc/passwd >/dev/null; done"
+with subprocess.Popen(["sh", "-c", SCRIPT], stdout=subprocess.PIPE) as shell:
+    try:
+        shell.stdout.readline()
+        seen = count_answers(f"--pid={shell.pid}", 300)
+    finally:
+        shell.kill()
+assert set(seen) == {CLOSE}, seen
