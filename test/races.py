@@ -1,13 +1,14 @@
 #!/usr/bin/env python3
 """Checks the plan against real programs that never hold still, but never let go of their file."""
 import collections
+import itertools
 import subprocess
 import sys
 
 sys.dont_write_bytecode = True
 from workshop import answers, make, plan, running
 
-CLOSE, CHECK = "blocked close first", "blocked check first"
+RENAME, CLOSE, CHECK = "ready rename", "blocked close first", "blocked check first"
 
 
 def forever(step):
@@ -76,3 +77,40 @@ with subprocess.Popen(["sh", "-c", SCRIPT], stdout=subprocess.PIPE) as shell:
     finally:
         shell.kill()
 assert set(seen) == {CLOSE}, seen
+
+# Whichever thread moves the file, and whatever takes its place, the writer is found.
+for stand_in, has_own_thread in itertools.product(["os.close(3)", "os.dup2(0, 3)"], [False, True]):
+    expect_always(f"""
+assert os.open("log", os.O_WRONLY) == 3
+def move():
+    while not select.select([sys.stdin], [], [], 0)[0]:
+        os.dup2(3, 10)
+        {stand_in}
+        os.dup2(10, 3)
+        os.close(10)
+    os._exit(0)
+print(flush=True)
+if {has_own_thread}:
+    threading.Thread(target=move).start()
+    time.sleep(600)
+move()
+""", [CLOSE])
+
+# A mapping hops over a thousand others, so that a reader of maps can be passed by it.
+expect_always("""
+from ctypes import c_long
+libc, PAGE = ctypes.CDLL(None), mmap.PAGESIZE
+libc.mmap.restype = c_long
+MAP_FIXED, MREMAP_MAYMOVE_FIXED = 0x10, 3
+here = libc.mmap(None, 1001 * PAGE, 0, mmap.MAP_PRIVATE | mmap.MAP_ANONYMOUS, -1, 0)
+there = here + 1000 * PAGE
+for page in range(1, 1000, 2):
+    assert libc.mprotect(c_long(here + page * PAGE), PAGE, mmap.PROT_READ) == 0
+fd = os.open("log", os.O_RDONLY)
+assert libc.mmap(c_long(here), PAGE, mmap.PROT_READ, mmap.MAP_PRIVATE | MAP_FIXED, fd, 0) == here
+os.close(fd)
+""" + forever("""
+    assert libc.mremap(c_long(here), PAGE, PAGE, MREMAP_MAYMOVE_FIXED, c_long(there)) != -1
+    here, there = there, here
+    time.sleep(0.0001)
+"""), [RENAME])
