@@ -21,6 +21,10 @@ pub fn id(file: Str) -> FileId {
   FileId.of(file_details.metadata(system.any_path(file), follow: true) else panic("no {file}"))
 }
 
+pub fn status(state: Str) -> Text {
+  "State:\t{state}\nvoluntary_ctxt_switches:\t5\nnonvoluntary_ctxt_switches:\t2\n"
+}
+
 pub data Thread { folder: Text }
 
 // Returns the process's first thread.
@@ -32,6 +36,7 @@ pub fn start(pid: Int, name: Str, flags: Int = running) -> Thread {
 pub fn start_thread(pid: Int, thread_id: Int, flags: Int = running) -> Thread {
   folder = "/proc/{pid}/task/{thread_id}"
   write("{folder}/stat", "{thread_id} (thread) S 1 1 1 0 -1 {flags} 0\n")
+  write("{folder}/status", status("S (sleeping)"))
   write("{folder}/maps", "")
   io.make_folders(system.any_path("{folder}/fd"))
   count = io.list_names(system.any_path("/proc/{pid}/task")).size

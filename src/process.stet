@@ -8,9 +8,11 @@ import ./procfs { HeldLock, Mapping }
 import ./target
 import ./usage { Access, FileId, Program }
 
-// A busy server's descriptors never hold still, so there's a limit to how often we look.
-const max_passes = 3
+// A busy server never holds still, so there are limits to how often we look.
 const max_thread_listings = 1000
+const max_looks = 32    // at one thread
+const max_passes = 3    // over its descriptors, in one look
+const patience = 250ms  // with one process, after which each of its threads gets just one look
 
 data ElusiveThreads {}
 
@@ -58,27 +60,58 @@ fn Findings.add_threads(edit self, files: Lookup) {
   // It only stops once it has examined a live thread, or knows that there's none.
   claim if succeeds { can_use_files returned true or last has_ended returned true }
 
+  deadline = Clock.monotonic() + patience
   for _ in 0..max_thread_listings {
     var has_mappings = false
     for folder in thread_folders(@program.pid) {
-      var problem: Text? = none
-
-      // Descriptors come first, so that a file that's being mapped and then closed is seen.
-      @add_descriptors(folder, files) catch e { problem = "{e}" }
-      if not has_mappings {
-        @add_mappings(folder, files) catch e { problem = "{e}" }
-      }
-
-      // Failed reads and empty ones only mean something if the thread outlived them.
-      if not can_use_files(folder) { continue }
-      has_mappings = true
-      @problem = @problem else problem
+      if @add_thread(folder, files, has_mappings, deadline) { has_mappings = true }
     }
 
     if has_mappings or has_ended(@program.pid) { return }
   }
 
   fail ElusiveThreads {}
+}
+
+// A thread that runs while we look may move a descriptor or a mapping away and put it back. So we
+// look until it has slept through a whole look. Returns false if it didn't outlive any of them.
+fn Findings.add_thread(
+  edit self,
+  thread: Str,
+  files: Lookup,
+  has_mappings: Bool,
+  deadline: MonotonicTime,
+) -> Bool {
+  claim if succeeds and result { can_use_files returned true }
+
+  for look in 0..max_looks {
+    mark = sleep_mark(thread)
+    var problem: Text? = none
+
+    // Descriptors come first, so that a file that's being mapped and then closed is seen.
+    @add_descriptors(thread, files) catch e { problem = "{e}" }
+    if look > 0 or not has_mappings {
+      @add_mappings(thread, files) catch e { problem = "{e}" }
+    }
+
+    // Failed reads and empty ones only mean something if the thread outlived them.
+    if not can_use_files(thread) { return look > 0 }
+    @problem = @problem else problem
+
+    if has_slept(thread, since: mark) or Clock.monotonic() > deadline { break }
+  }
+
+  true
+}
+
+// A thread shows as asleep a few microseconds before its mark changes, so that's read twice.
+fn has_slept(thread: Str, since: Int?) -> Bool {
+  since is not none and sleep_mark(thread) == since and sleep_mark(thread) == since
+}
+
+// Returns none if the thread is running, or may be.
+fn sleep_mark(thread: Str) -> Int? {
+  procfs.parse_sleep_mark(read("{thread}/status") catch _ { return none })
 }
 
 // A program can move an open file to another number, as a shell does for each redirection, and so

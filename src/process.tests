@@ -89,6 +89,22 @@ test "a descriptor is found though it moves to another number after the listing"
   expect accesses() == [:appending]
 }
 
+test "a descriptor that's away for many looks is found if its thread may be running" {
+  thread = start()
+  thread.open(3, manual, append)
+  fake_proc.write("{thread.folder}/status", each(fake_proc.status("R (running)"), ""))
+  Fs.list.answer_next(:ok(["40"]))
+  for _ in 0..60 { Fs.list.answer_next(:ok([])) }
+  expect accesses() == [:appending]
+}
+
+test "a thread that sleeps gets one look" {
+  start().open(3, manual, append)
+  calls_before = Fs.list.calls.size
+  expect accesses() == [:appending]
+  expect Fs.list.calls.size - calls_before == 3
+}
+
 test "what can't be read is reported, along with all that can" {
   thread = start()
   thread.open(3, other, read_only)

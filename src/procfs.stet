@@ -37,6 +37,15 @@ pub fn parse_thread_count(contents: [u8]) -> Int {
   field(contents, "Threads:")?.parse_digits(10) else fail Malformed { file: "status" }
 }
 
+// Parses /proc/PID/task/TID/status. For a thread that's asleep, returns a number that will have
+// changed if it runs and then sleeps again.
+pub fn parse_sleep_mark(contents: [u8]) -> Int? {
+  if (try field(contents, "State:")).starts_with("R") { return none }
+  waits = try field(contents, "voluntary_ctxt_switches:")?.parse_digits(10)
+  preemptions = try field(contents, "nonvoluntary_ctxt_switches:")?.parse_digits(10)
+  waits.checked_add(preemptions)
+}
+
 const o_accmode = 0o3
 const o_rdonly = 0o0
 const o_append = 0o2000

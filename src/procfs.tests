@@ -6,6 +6,19 @@ test "a program's name can't hide its flags" {
   expect parse_status(each("", "412 (viewer) S 1")) fails Malformed { .. }
 }
 
+test "a thread's status says whether it's asleep, and how many threads there are" {
+  status = """
+    Name:\tState:\\nThreads:
+    State:\tS (sleeping)
+    Threads:\t3
+    voluntary_ctxt_switches:\t150
+    nonvoluntary_ctxt_switches:\t545
+    """
+  expect parse_sleep_mark(status) == 695 and parse_thread_count(status) == 3
+  expect parse_sleep_mark(each("", status.replace("S (sleeping)", "R (running)"))) is none
+  expect parse_thread_count("") fails Malformed { .. }
+}
+
 fn descriptor_with(flags: Str) -> Access? {
   parse_descriptor("pos:\t4096\nflags:\t{flags}\nmnt_id:\t32\nino:\t12\n")
 }
@@ -82,6 +95,7 @@ test "a mount has a device and a kind of file system" {
 test "no input panics" (contents: List<u8>) {
   _ = parse_status(contents) catch _ {}
   _ = parse_thread_count(contents) catch _ {}
+  _ = parse_sleep_mark(contents)
   _ = parse_descriptor(contents) catch _ {}
   _ = parse_mappings(contents) catch _ {}
   _ = parse_mounts(contents) catch _ {}
