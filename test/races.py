@@ -114,3 +114,11 @@ os.close(fd)
     here, there = there, here
     time.sleep(0.0001)
 """), [RENAME])
+
+# A reader's descriptor number is also used to write to another file, which doesn't make it a writer.
+expect_always("""
+reader, other = os.open("log", os.O_RDONLY), os.open("/dev/null", os.O_WRONLY)
+""" + forever("""
+    os.dup2(reader, 10)
+    os.dup2(other, 10)
+"""), [RENAME])
