@@ -46,7 +46,7 @@ pub fn start_thread(pid: Int, thread_id: Int, flags: Int = running) -> Thread {
 
 pub fn Thread.open(self, number: Int, file: Str, flags: Str, position: Int = 0) {
   file_details.make_symlink(system.any_path(file), system.any_path("{@folder}/fd/{number}"))
-  write("{@folder}/fdinfo/{number}", "pos:\t{position}\nflags:\t{flags}\n")
+  write("{@folder}/fdinfo/{number}", "pos:\t{position}\nflags:\t{flags}\nino:\t{id(file).inode}\n")
 }
 
 pub fn Thread.map(self, file: Str, permissions: Str, vm_flags: Str = "rd mr") {

@@ -12,11 +12,11 @@ fn start(flags: Int = fake_proc.running) -> fake_proc.Thread {
   fake_proc.start(40, "viewer", flags)
 }
 
-fn findings(file_system: Str = "ext4") -> Findings {
-  examine(40, Lookup(Set.of([id(manual)]), [
-    procfs.Mount { device: id(manual).device, kind: file_system },
-  ]))
+fn lookup(file_system: Str = "ext4") -> Lookup {
+  Lookup(Set.of([id(manual)]), [procfs.Mount { device: id(manual).device, kind: file_system }])
 }
+
+fn findings(file_system: Str = "ext4") -> Findings { examine(40, lookup(file_system)) }
 
 fn accesses() -> List<Access> { findings().accesses.map(found => found.1) }
 
@@ -95,6 +95,25 @@ test "a descriptor that's away for many looks is found if its thread may be runn
   fake_proc.write("{thread.folder}/status", each(fake_proc.status("R (running)"), ""))
   Fs.list.answer_next(:ok(["40"]))
   for _ in 0..60 { Fs.list.answer_next(:ok([])) }
+  expect accesses() == [:appending]
+}
+
+test "a file is never given the access of another that took its descriptor's number" {
+  start().open(3, other, each(read_only, read_write, append), position: each(0, 2))
+  files = lookup()
+  details = file_details.metadata(manual, follow: true) else panic("no manual")
+  for _ in 0..each(1..=3) { FileInfo.stat.answer_next(:ok(details)) }
+  found = examine(40, files)
+  expect found.accesses.is_empty() and found.problem is none
+}
+
+test "a writer is found where fdinfo never gives stat's inode number" {
+  thread = start()
+  thread.open(3, manual, append)
+  fake_proc.write(
+    "{thread.folder}/fdinfo/3",
+    "pos:\t0\nflags:\t{append}\n{each("", "ino:\t987654\n")}",
+  )
   expect accesses() == [:appending]
 }
 
