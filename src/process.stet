@@ -14,6 +14,8 @@ const max_looks = 32    // at one thread
 const max_passes = 3    // over its descriptors, in one look
 const patience = 250ms  // with one process, after which each of its threads gets just one look
 
+const max_descriptor_tries = 32
+
 data ElusiveThreads {}
 
 ElusiveThreads is Shown {
@@ -135,23 +137,43 @@ fn Findings.add_descriptors(edit self, thread: Str, files: Lookup) {
 fn Findings.add_descriptor(edit self, thread: Str, number: Str, files: Lookup) {
   // A descriptor of one of the update's files is recorded with the access that it has.
   claim if succeeds {
-    after file_details.metadata returned some(opened) {
-      not files.has(FileId.of(opened)) or any procfs.parse_descriptor returned parsed {
-        if parsed is some(access) { @accesses.has((FileId.of(opened), access)) }
+    last read_descriptor returned found
+      and if found is some((file, info)) {
+        last procfs.parse_descriptor(info) returned parsed
+          and if parsed is some(access) { @accesses.has((file, access)) }
       }
-    }
   }
 
-  // This link leads to the open file itself, even if that has been renamed or removed.
-  details = file_details.metadata(path("{thread}/fd/{number}"), follow: true) else return
-  file = FileId.of(details)
-  if not files.has(file) { return }
-
-  info = read("{thread}/fdinfo/{number}")
+  (file, info) = read_descriptor(thread, number, files) else return
   if procfs.parse_descriptor(info) is some(access) { _ = @accesses.add((file, access)) }
   for held in procfs.parse_descriptor_locks(info) {
     _ = @accesses.add((file, :locking(held.lock)))
     _ = @locks.add((file, held))
+  }
+}
+
+// Returns the descriptor's file and its fdinfo, if it's for one of the update's files.
+fn read_descriptor(thread: Str, number: Str, files: Lookup) -> (FileId, List<u8>)? {
+  claim if succeeds {
+    last file_details.metadata returned found and match found {
+      some(opened) if files.files.has(FileId.of(opened)) =>
+        result is some((file, _)) and file == FileId.of(opened)
+      else => result is none
+    }
+  }
+
+  var tries = 1
+  loop {
+    // This link leads to the open file itself, even if that has been renamed or removed.
+    file = FileId.of(try file_details.metadata(path("{thread}/fd/{number}"), follow: true))
+    if not files.has(file) { return none }
+
+    // Another file may have taken the number between the two reads. But if the inodes differ every
+    // time, it's a file system whose numbers in /proc aren't stat's.
+    info = read("{thread}/fdinfo/{number}")
+    is_other_file = procfs.parse_descriptor_inode(info) is some(inode) and inode != file.inode
+    if not is_other_file or tries == max_descriptor_tries { return (file, info) }
+    tries += 1
   }
 }
 

@@ -65,6 +65,11 @@ pub fn parse_descriptor(contents: [u8]) -> Access? {
   access_of(flags, position)
 }
 
+// Returns none before Linux 5.14, whose fdinfo doesn't say which file it's about.
+pub fn parse_descriptor_inode(contents: [u8]) -> Int? {
+  Int.wrap(try field(contents, "ino:")?.to_u64())
+}
+
 fn access_of(flags: Int, position: Int) -> Access? {
   claim if flags >= 0 { is_right_access(result, flags, position) }
 

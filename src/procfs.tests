@@ -96,6 +96,7 @@ test "no input panics" (contents: List<u8>) {
   _ = parse_status(contents) catch _ {}
   _ = parse_thread_count(contents) catch _ {}
   _ = parse_sleep_mark(contents)
+  _ = parse_descriptor_inode(contents)
   _ = parse_descriptor(contents) catch _ {}
   _ = parse_mappings(contents) catch _ {}
   _ = parse_mounts(contents) catch _ {}
