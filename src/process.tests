@@ -54,6 +54,20 @@ test "a thread's own descriptors are found, and shared ones are reported once" {
   expect accesses() == [:reading(0), :appending]
 }
 
+test "a descriptor whose position moves is reported once, or twice if it was seen at byte 0" {
+  (first, flags) = (each(0, 4), each(read_only, read_write))
+  start().open(3, manual, flags, position: first)
+  for at in 41..50 {
+    fake_proc.start_thread(40, at).open(3, manual, flags, position: at)
+  }
+
+  fake_proc.start_thread(40, 50).open(4, manual, flags, position: 50)
+
+  positions: List<Int> = if first == 0 { [0, 41, 50] } else { [4, 50] }
+  expect accesses()
+    == positions.map(at => if flags == read_only { Access.reading(at) } else { Access.writing(at) })
+}
+
 test "mappings are found after the first thread has ended" {
   _ = start(ended)
   fake_proc.start_thread(40, 41).map(manual, "r--p")
