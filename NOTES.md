@@ -39,6 +39,8 @@
 - If /proc hides process 1, as `hidepid` does, that counts as an unreadable process.
 - Without `--pid`, a process that starts during the scan is examined too, since it may have been
   handed a file. One that's still new after 1,000 rounds of that counts as unreadable.
+- A descriptor whose position moves during the scan is shown at the first position past byte 0 that
+  was seen, and at byte 0 too if it was seen there.
 - A thread that runs while it's examined is looked at again, up to 32 times, for the first 250 ms of
   its process. After that, what was found stands, and the process doesn't count as unreadable.
 - A process only counts as ended if all of its threads are accounted for. One whose live threads

@@ -28,13 +28,32 @@ pub type Findings {
   pub readonly accesses: Set<(FileId, Access)> = Set(),
   pub readonly locks: Set<(FileId, HeldLock)> = Set(),  // each with the kernel's entry for it
   pub readonly problem: Text? = none,
+  first_seen: Map<(FileId, Text, Access), Access> = Map(),  // by file, descriptor and rough access
 }
+  claim every key, access in @first_seen { is_alike(key.2, access) }
   claim every (file, held) in @locks { @accesses.has((file, :locking(held.lock))) }
   // Nothing that has been found is forgotten, even if a later read fails.
   claim every method {
     (every found in old @accesses { @accesses.has(found) })
       and (old @problem is none or @problem is not none)
   }
+
+// True if they differ in no more than how far past byte 0 they've got.
+spec fn is_alike(a: Access, b: Access) -> Bool {
+  match (a, b) {
+    (:reading(here), :reading(there)) => (here == 0) == (there == 0)
+    (:writing(here), :writing(there)) => (here == 0) == (there == 0)
+    else => a == b
+  }
+}
+
+fn roughly(access: Access) -> Access {
+  match access {
+    :reading(position) if position != 0 => :reading(1)
+    :writing(position) if position != 0 => :writing(1)
+    else => access
+  }
+}
 
 pub fn unexamined(pid: Int, reason: Str) -> Findings {
   claim result.program.pid == pid and result.problem is not none
@@ -140,12 +159,19 @@ fn Findings.add_descriptor(edit self, thread: Str, number: Str, files: Lookup) {
     last read_descriptor returned found
       and if found is some((file, info)) {
         last procfs.parse_descriptor(info) returned parsed
-          and if parsed is some(access) { @accesses.has((file, access)) }
+          and if parsed is some(access) {
+            any it in @accesses { it.0 == file and is_alike(it.1, access) }
+          }
       }
   }
 
   (file, info) = read_descriptor(thread, number, files) else return
-  if procfs.parse_descriptor(info) is some(access) { _ = @accesses.add((file, access)) }
+
+  // A descriptor is seen once for each thread and each look, and its position may have moved.
+  if procfs.parse_descriptor(info) is some(access) {
+    _ = @accesses.add((file, @first_seen.get_or_insert((file, number, roughly(access)), access)))
+  }
+
   for held in procfs.parse_descriptor_locks(info) {
     _ = @accesses.add((file, :locking(held.lock)))
     _ = @locks.add((file, held))
