@@ -122,3 +122,21 @@ reader, other = os.open("log", os.O_RDONLY), os.open("/dev/null", os.O_WRONLY)
     os.dup2(reader, 10)
     os.dup2(other, 10)
 """), [RENAME])
+
+# A program that isn't examined holds its locks while others come and go in the kernel's table.
+HELD = [f"held{number}" for number in range(150)]
+make(*HELD)
+with running(f"""
+import select
+for name in {HELD}:
+    fcntl.flock(os.open(name, os.O_RDONLY), fcntl.LOCK_EX)
+others = [os.open(f"other{{number}}", os.O_CREAT) for number in range(20)]
+""" + forever("""
+    for operation in [fcntl.LOCK_EX, fcntl.LOCK_UN]:
+        for other in others:
+            fcntl.flock(other, operation)
+""")), running("") as idle:
+    seen = collections.Counter()
+    for _ in range(100):
+        seen.update(answers(plan("\n".join(HELD), [idle])[1]))
+assert set(seen) == {CLOSE}, seen
