@@ -3,12 +3,14 @@ import io
 import ./lookup { Lookup }
 import ./merge { has_findings, has_lock }
 import ./process { Findings }
-import ./procfs
+import ./procfs { HeldLock }
 import ./usage { FileId, Survey }
 
 // Each round only examines the processes that began during the one before, so a few are enough
 // unless the machine is forking without a pause.
 const max_rounds = 1000
+
+const lock_table_reads = 10
 
 pub type Pid = Int where 1 <= it
 
@@ -33,8 +35,10 @@ pub fn run(files: Set<FileId>, chosen: [Pid]) -> Survey {
 
   // So is each lock that the kernel's table has for one of the files.
   claim if succeeds {
-    last procfs.parse_lock_table returned locks and every held in locks {
-      if files.has(held.file) { has_lock(result, held.file, held.lock) }
+    procfs.parse_lock_table returned _ and every procfs.parse_lock_table returned locks {
+      every held in locks {
+        if files.has(held.file) { has_lock(result, held.file, held.lock) }
+      }
     }
   }
 
@@ -46,7 +50,28 @@ pub fn run(files: Set<FileId>, chosen: [Pid]) -> Survey {
   own_pid = procfs.parse_status(io.read("/proc/self/stat")).pid
   lookup = Lookup(files, procfs.parse_mounts(io.read("/proc/self/mountinfo")))
   found = examine_all(chosen, own_pid, lookup)
-  merge.into_survey(found, procfs.parse_lock_table(io.read("/proc/locks")), lookup)
+  merge.into_survey(found, all_locks(), lookup)
+}
+
+// The kernel gives out its table a page at a time, and skips an entry if earlier ones go between
+// two pages. Nothing shows that it has, so the table is read several times over.
+fn all_locks() -> List<HeldLock> {
+  claim if succeeds {
+    procfs.parse_lock_table returned _ and every procfs.parse_lock_table returned locks {
+      every held in locks { result.has(held) }
+    }
+  }
+
+  var all = Set<HeldLock>()
+  for _ in 0..lock_table_reads {
+    invariant every procfs.parse_lock_table returned locks {
+      every held in locks { all.has(held) }
+    }
+
+    all.extend(procfs.parse_lock_table(io.read("/proc/locks")))
+  }
+
+  all.keys()
 }
 
 spec fn covers(found: [Findings], pid: Int) -> Bool {

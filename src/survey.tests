@@ -62,7 +62,7 @@ test "whichever call fails, a writer is still found or is reported as unreadable
   start_workshop()
   fake_proc.start(400, "database").map(manual, "r--s", vm_flags: "rd sh mr mw")
   file = id(manual)
-  last_call = 100
+  last_call = 200
   call = each(0..=last_call)
   Fs.failing_calls = [call]
   survey = survey_of([]) catch io.Error(_) {
