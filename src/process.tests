@@ -37,6 +37,14 @@ test "a read-only mapping that can be made writable counts as a writer" {
   expect accesses() == [:writable_mapping]
 }
 
+test "what maps showed is kept if smaps can't be read" {
+  thread = start()
+  thread.map(manual, "r--s")
+  thread.map(manual, "rw-s")
+  Fs.denied = ["{thread.folder}/smaps"]
+  expect accesses() == [:mapping, :writable_mapping] and findings().problem is not none
+}
+
 test "a mapping is found where /proc doesn't give stat's numbers" {
   thread = start()
   inode = id(manual).inode
