@@ -204,8 +204,10 @@ fn read_descriptor(thread: Str, number: Str, files: Lookup) -> (FileId, List<u8>
 }
 
 fn Findings.add_mappings(edit self, thread: Str, files: Lookup) {
-  claim if succeeds {
-    last read_mappings returned found and every (file, mapping) in found {
+  // Each mapping that was read is recorded, whatever a later read says, and even if that fails.
+  claim if succeeds { read_mappings returned _ }
+  claim every read_mappings returned found {
+    every (file, mapping) in found {
       if mapping.can_write {
         @accesses.has((file, :writable_mapping))
       } else {
