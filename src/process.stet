@@ -203,24 +203,32 @@ fn read_descriptor(thread: Str, number: Str, files: Lookup) -> (FileId, List<u8>
   }
 }
 
+spec fn Findings.has_recorded(self, mapped: [(FileId, Mapping)]) -> Bool {
+  every (file, mapping) in mapped {
+    if mapping.can_write {
+      @accesses.has((file, :writable_mapping))
+    } else {
+      @accesses.has((file, :mapping))
+    }
+  }
+}
+
 fn Findings.add_mappings(edit self, thread: Str, files: Lookup) {
   // Each mapping that was read is recorded, whatever a later read says, and even if that fails.
   claim if succeeds { read_mappings returned _ }
-  claim every read_mappings returned found {
-    every (file, mapping) in found {
-      if mapping.can_write {
-        @accesses.has((file, :writable_mapping))
-      } else {
-        @accesses.has((file, :mapping))
-      }
-    }
-  }
+  claim every read_mappings returned found { @has_recorded(found) }
+
+  mapped = read_mappings("{thread}/maps", files)
+  @record_mappings(mapped)
 
   // smaps walks the page tables, which is slow, so it's only read where maps leaves a doubt.
-  var mapped = read_mappings("{thread}/maps", files)
   if mapped.any(((_, mapping)) => mapping.is_shared and not mapping.can_write) {
-    mapped = read_mappings("{thread}/smaps", files)
+    @record_mappings(read_mappings("{thread}/smaps", files))
   }
+}
+
+fn Findings.record_mappings(edit self, mapped: [(FileId, Mapping)]) {
+  claim @has_recorded(mapped)
 
   for (file, mapping) in mapped {
     access: Access = if mapping.can_write { :writable_mapping } else { :mapping }

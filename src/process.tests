@@ -34,7 +34,7 @@ test "descriptors and mappings of the update's files are found" {
 
 test "a read-only mapping that can be made writable counts as a writer" {
   start().map(manual, "r--s", vm_flags: "rd sh mr mw")
-  expect accesses() == [:writable_mapping]
+  expect accesses() == [:mapping, :writable_mapping]
 }
 
 test "what maps showed is kept if smaps can't be read" {
