@@ -28,6 +28,9 @@ expect_exit 1 "$PROGRAM" update --pid $$
 expect_text out "(pid $$) has it open for appending"
 exec 3>&-
 
+# A shell may run its last command in its own place, and then $$ is the tool itself.
+expect_exit 2 sh -c 'exec "$PROGRAM" update --pid $$'
+
 expect_exit 2 "$PROGRAM" missing
 expect_text err 'no such file or folder'
 
