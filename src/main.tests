@@ -180,6 +180,20 @@ test "a mistake gives no plan" with scenarios {
   })
 }
 
+test "a --pid that has no running program to examine gives no plan" with scenarios {
+  in_workshop(() => {
+    _ = fake_proc.start(60, "zombie", fake_proc.ended)
+    _ = fake_proc.start(61, "kworker", fake_proc.kernel_thread)
+    (pid, others) = (each(60, 61, 999), each("", "--pid 40"))
+    expect run_command("- {others} --pid {pid}", input: "/srv/codes.db")
+      == refusal("process {pid} has ended, is part of the kernel or is this tool")
+
+    // A process lives on after its first thread has ended.
+    _ = fake_proc.start_thread(60, 62)
+    expect run_command("- --pid 60", input: "/srv/codes.db").exit_code == 0
+  })
+}
+
 test "a plan that couldn't be printed isn't a success" with scenarios {
   in_workshop(() => {
     fake_proc.write("list", "/srv/notice.txt")
