@@ -29,8 +29,9 @@
 - The plan lists the files in no group first, and then the batches in the update's order.
 - A symbolic link is judged by the file that it leads to, and one that leads nowhere is blocked.
 - A new file's folders needn't exist. An unreadable process doesn't block a new file.
-- An update with no files, a path that ends in an unquoted space, and a `--pid` that isn't running
-  are refused, since each could clear files that nobody checked.
+- An update with no files, a path that ends in an unquoted space, and a `--pid` that isn't running,
+  is a kernel thread or is the tool itself are refused, since each could clear files that nobody
+  checked.
 - A descriptor that was opened with `O_PATH` doesn't count as a use, nor do the tool's own.
 - On btrfs and overlays, a mapping or a lock of any file with the same inode number counts as a use,
   since /proc's device numbers can't be relied on there.

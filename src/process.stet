@@ -263,7 +263,7 @@ fn read_mappings(name: Str, files: Lookup) -> List<(FileId, Mapping)> {
 // True if no thread of the process can use files, now or later, as for a zombie or a kernel thread.
 // A listing can leave threads out while others end. So the threads are also counted, between two
 // looks that show that the listed ones were all there and all ending.
-fn has_ended(pid: Int) -> Bool {
+pub fn has_ended(pid: Int) -> Bool {
   threads = thread_folders(pid)
   threads.all(thread => is_ending(thread))
     and procfs.parse_thread_count(read("{pid}/status")) == threads.size

@@ -20,6 +20,14 @@ pub NoSuchProcess is Shown {
   fn text(self) -> LogLine { "there's no process {@pid}" }
 }
 
+pub data NothingToExamine { pid: Int }
+
+pub NothingToExamine is Shown {
+  fn text(self) -> LogLine {
+    "process {@pid} has ended, is part of the kernel or is this tool"
+  }
+}
+
 // Examines the chosen processes, or if none are chosen, all but this one.
 pub fn run(files: Set<FileId>, chosen: [Pid]) -> Survey {
   // The chosen processes are searched, each for all of the files.
@@ -42,12 +50,17 @@ pub fn run(files: Set<FileId>, chosen: [Pid]) -> Survey {
     }
   }
 
-  // A mistyped number would otherwise clear every file.
+  own_pid = procfs.parse_status(io.read("/proc/self/stat")).pid
+
+  // A wrong number would otherwise clear every file. A process that can't be read is reported
+  // later.
   for pid in chosen {
     if process.has_vanished("{pid}") { fail NoSuchProcess { pid } }
+    if pid == own_pid or (process.has_ended(pid) catch _ { false }) {
+      fail NothingToExamine { pid }
+    }
   }
 
-  own_pid = procfs.parse_status(io.read("/proc/self/stat")).pid
   lookup = Lookup(files, procfs.parse_mounts(io.read("/proc/self/mountinfo")))
   found = examine_all(chosen, own_pid, lookup)
   merge.into_survey(found, all_locks(), lookup)
