@@ -26,6 +26,11 @@ test "a list that was written on Windows reads the same" {
   expect parse("\u{feff}a\r\nb\r\n") == [alone("a"), alone("b")]
 }
 
+test "lists from Windows can be joined, though each begins with a byte-order mark" {
+  expect parse("\u{feff}a\r\n\u{feff}b\r\n\u{feff}[codes]\r\nc\r\n")
+    == [alone("a"), alone("b"), Entry { path: "c", group: "codes" }]
+}
+
 test "a name that isn't UTF-8 keeps its bytes" {
   expect system.encode_file_name(parse([0x61, 0xe9, '\n'])[0].path) is some([0x61, 0xe9])
 }
