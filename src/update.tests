@@ -50,6 +50,18 @@ test "a line that could be misread is refused" {
   expect parse(each("a ", "a\t\n")) fails InvalidLine { problem: :trailing_space, .. }
 }
 
+test "a character that can't be seen never makes a line name another file" {
+  unseen = each("\u{a0}", "\u{85}", "\u{2003}", "\u{3000}", "\u{200b}", "\u{200e}", "\u{feff}", " ")
+  plain = each("pump.pdf", "[pump]")
+  line = each("{unseen}{plain}", "  {unseen}{plain}", "{plain}{unseen}")
+  entries = parse("a\n{line}\nb") catch e {
+    expect e.line_number == 2
+    return
+  }
+
+  expect entries == parse("a\n{plain}\nb")
+}
+
 test "no input panics" (contents: List<u8>) {
   _ = parse(contents) catch _ {}
 }
