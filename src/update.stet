@@ -1,6 +1,7 @@
 // Reads the list of files in an update. README.md describes the format.
 import json
 import system
+import unicode
 
 pub data Entry { path: Text, group: Text? }
 
@@ -8,6 +9,7 @@ pub table Problem | message: LogLine {
   bad_heading     | "expected a group's name in brackets, such as [pump manual]"
   bad_quotes      | "expected one path in quotes, written as a JSON string"
   trailing_space  | "the path ends with a space, so remove that or put the path in quotes"
+  invisible_end   | "the path has an invisible character at one end, so remove that or quote it"
 }
 
 pub data InvalidLine { line_number: Int, problem: Problem }
@@ -20,8 +22,9 @@ pub fn parse(contents: [u8]) -> List<Entry> {
   // File names needn't be UTF-8, and this keeps their bytes.
   text = system.decode_file_name(contents)
   var entries = List<Entry>(), group: Text? = none
-  for index, indented in text.trim_prefix("\u{feff}").lines() {
-    line = indented.trim_start()
+  for index, indented in text.lines() {
+    // If lists have been joined, each may begin with a byte-order mark.
+    line = indented.trim_prefix("\u{feff}").trim_start()
     if line.is_empty() or line.starts_with("#") { continue }
 
     {
@@ -53,5 +56,9 @@ fn parse_path(line: Str) -> Text {
 
   // To keep the space or to drop it would be a guess, and a wrong guess checks the wrong file.
   if line != line.trim_end() { fail Problem.trailing_space }
+  if line != unicode.trim_where(line, c => c.is_space() or unicode.is_default_ignorable(c)) {
+    fail Problem.invisible_end
+  }
+
   line
 }
