@@ -47,6 +47,7 @@ test "a line that could be misread is refused" {
   }
 
   expect parse(each(`"a`, `""`, `"a" "b"`)) fails InvalidLine { problem: :bad_quotes, .. }
+  expect parse(each(`"caf\udce9"`, `"\ud83d"`)) fails InvalidLine { problem: :bad_quotes, .. }
   expect parse(each("a ", "a\t\n")) fails InvalidLine { problem: :trailing_space, .. }
 }
 
