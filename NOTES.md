@@ -33,7 +33,8 @@
   is a kernel thread or is the tool itself are refused, since each could clear files that nobody
   checked.
 - An unquoted path that begins or ends with an invisible character, such as a no-break space, is
-  refused too. A byte-order mark at the start of any line is ignored.
+  refused too, as is a quoted one with half a surrogate pair. A byte-order mark at the start of any
+  line is ignored.
 - A descriptor that was opened with `O_PATH` doesn't count as a use, nor do the tool's own.
 - On btrfs and overlays, a mapping or a lock of any file with the same inode number counts as a use,
   since /proc's device numbers can't be relied on there.

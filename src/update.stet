@@ -50,7 +50,7 @@ fn parse_heading(line: Str) -> Text {
 fn parse_path(line: Str) -> Text {
   if line.starts_with("\"") {
     path = json.try_decode<Text>(line) else fail Problem.bad_quotes
-    if path.is_empty() { fail Problem.bad_quotes }
+    if path.is_empty() or json.has_lone_surrogate(line) { fail Problem.bad_quotes }
     return path
   }
 
