@@ -138,6 +138,9 @@ fn changed_files(changes: [Change]) -> Set<FileId> {
 }
 
 fn main() -> u8 {
+  // Without this, the next claim would hold for a main that did nothing but return 0.
+  claim cli.read<Options> called
+
   // Once the options have been accepted, 0 and 1 mean that the report was printed in full, and say
   // whether every change is ready.
   claim if result <= 1 {
