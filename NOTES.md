@@ -1,9 +1,19 @@
 # Notes
 
 ## Open questions about the spec
-- **May the tool disturb programs, to be sure of finding every writer?** One that keeps moving its
-  descriptor can slip through a scan of /proc, against rule 2. To rule that out, the tool would have
-  to pause programs or take a lease on each file, against rule 7. We keep to rule 7.
+- **May the tool disturb programs, to be sure of finding every writer?** A writer is missed, against
+  rule 2, if its file is waiting in a socket or is registered with an io_uring, and it doesn't write
+  during the scan. So, rarely, is one that never stops moving its descriptor. Taking a read lease on
+  each file for an instant would have the kernel say whether it has a writer. But that can delay a
+  program's open and break its own lease, against rule 7. We keep to rule 7.
+- **Should a blind spot block the plan?** The tool could tell that it's in a container, that a socket
+  holds some descriptor, or that a thread never held still, and count each as an unreadable process.
+  That would follow rule 5 to the letter, but would block nearly every plan on a busy machine or in
+  a container. We don't, and README.md lists what can't be seen.
+- **Should a path that doesn't exist always be ready to create?** We say yes. So a list that's run
+  from the wrong folder, or has `~` or `*` in it, is all "ready create", with exit code 0. So are
+  two new paths that can't both exist, such as `a` and `a/b`. The alternative is to have the update
+  mark the files that are meant to be new.
 - **Can a reader at byte 0 tolerate an overwrite?** Programs that read with `pread`, as PDF viewers
   and databases do, stay at byte 0 whatever they have read. So by default any reader calls for a
   rename, and byte 0 clears an overwrite only under `--trust-positions`.
