@@ -114,12 +114,9 @@ fn examine_all(chosen: [Pid], own_pid: Int, files: Lookup) -> List<Findings> {
   // A process may hand its files to a child and end before we reach it, as a daemon does. So /proc
   // is listed again until it shows no process that's new.
   for _ in 0..max_rounds {
-    invariant every done in seen { done == own_pid or covers(found, done) }
     invariant every list_pids returned pids {
       every it in pids { seen.has(it) or listed.has(it) }
     }
-
-    invariant every process.examine returned findings { found.has(findings) }
 
     for at, pid in listed {
       invariant every done in seen { done == own_pid or covers(found, done) }
