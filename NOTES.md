@@ -6,10 +6,10 @@
   during the scan. So, rarely, is one that never stops moving its descriptor. Taking a read lease on
   each file for an instant would have the kernel say whether it has a writer. But that can delay a
   program's open and break its own lease, against rule 7. We keep to rule 7.
-- **Should a blind spot block the plan?** The tool could tell that it's in a container, that a socket
-  holds some descriptor, or that a thread never held still, and count each as an unreadable process.
-  That would follow rule 5 to the letter, but would block nearly every plan on a busy machine or in
-  a container. We don't, and README.md lists what can't be seen.
+- **Should a blind spot block the plan?** The tool could tell that it's in a container, that a
+  socket holds some descriptor, or that a thread never held still, and count each as an unreadable
+  process. That would follow rule 5 to the letter, but would block nearly every plan on a busy
+  machine or in a container. We don't, and README.md lists what can't be seen.
 - **Should a path that doesn't exist always be ready to create?** We say yes. So a list that's run
   from the wrong folder, or has `~` or `*` in it, is all "ready create", with exit code 0. So are
   two new paths that can't both exist, such as `a` and `a/b`. The alternative is to have the update

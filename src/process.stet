@@ -9,12 +9,11 @@ import ./target
 import ./usage { Access, FileId, Program }
 
 // A busy server never holds still, so there are limits to how often we look.
-const max_thread_listings = 1000
-const max_looks = 32    // at one thread
-const max_passes = 3    // over its descriptors, in one look
-const patience = 250ms  // with one process, after which each of its threads gets just one look
-
-const max_descriptor_tries = 32
+const max_thread_listings = 1000  // to find a live thread
+const max_looks = 32              // at one thread
+const max_passes = 3              // over its descriptors, in one look
+const max_descriptor_tries = 32   // to read one descriptor's file and mode together
+const patience = 250ms            // with one process, after which each thread gets just one look
 
 data ElusiveThreads {}
 

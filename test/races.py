@@ -115,7 +115,7 @@ os.close(fd)
     time.sleep(0.0001)
 """), [RENAME])
 
-# A reader's descriptor number is also used to write to another file, which doesn't make it a writer.
+# A reader's descriptor number is also used to write to another file. It's still no writer.
 expect_always("""
 reader, other = os.open("log", os.O_RDONLY), os.open("/dev/null", os.O_WRONLY)
 """ + forever("""
