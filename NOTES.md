@@ -45,6 +45,8 @@
 - An unquoted path that begins or ends with an invisible character, such as a no-break space, is
   refused too, as is a quoted one with half a surrogate pair. A byte-order mark at the start of any
   line is ignored.
+- A lone `+` is refused, and so is a mark that's followed by nothing, a heading, a comment or
+  another mark. Only spaces can come between a mark and its path, so a tab makes no mark.
 - A descriptor that was opened with `O_PATH` doesn't count as a use, nor do the tool's own.
 - On btrfs and overlays, a mapping or a lock of any file with the same inode number counts as a use,
   since /proc's device numbers can't be relied on there.

@@ -176,6 +176,8 @@ test "a mistake gives no plan" with scenarios {
     expect run_command("- --pid 41", input: "a") == refusal("there's no process 41")
     expect run_command("-", input: "a\n[b")
       == refusal("line 2: expected a group's name in brackets, such as [pump manual]")
+    expect run_command("-", input: "+ notice.txt\n+ [codes]\n+ codes.db\n")
+      == refusal("line 2: expected a path after the +, in quotes if it looks like something else")
     expect run_command("- --pid 0", input: "a").exit_code == 2
   })
 }

@@ -3,11 +3,12 @@ import json
 import system
 import unicode
 
-pub data Entry { path: Text, group: Text? }
+pub data Entry { path: Text, group: Text?, is_marked_new: Bool = false }
 
 pub table Problem | message: LogLine {
   bad_heading     | "expected a group's name in brackets, such as [pump manual]"
   bad_quotes      | "expected one path in quotes, written as a JSON string"
+  bad_mark        | "expected a path after the +, in quotes if it looks like something else"
   trailing_space  | "the path ends with a space, so remove that or put the path in quotes"
   invisible_end   | "the path has an invisible character at one end, so remove that or quote it"
 }
@@ -30,6 +31,8 @@ pub fn parse(contents: [u8]) -> List<Entry> {
     {
       if line.starts_with("[") {
         group = parse_heading(line)
+      } else if begins_with_mark(line) {
+        entries.push(Entry { path: parse_marked_path(line), group, is_marked_new: true })
       } else {
         entries.push(Entry { path: parse_path(line), group })
       }
@@ -45,6 +48,17 @@ fn parse_heading(line: Str) -> Text {
   (name, some("")) = line.trim_end().trim_prefix("[").cut(']') else fail Problem.bad_heading
   if name.is_blank() { fail Problem.bad_heading }
   name.trim()
+}
+
+fn begins_with_mark(line: Str) -> Bool { line == "+" or line.starts_with("+ ") }
+
+fn parse_marked_path(line: Str) -> Text {
+  rest = line[line.skip(1, " ")..]
+  if rest.is_empty() or rest.starts_with("[") or rest.starts_with("#") or begins_with_mark(rest) {
+    fail Problem.bad_mark
+  }
+
+  parse_path(rest)
 }
 
 fn parse_path(line: Str) -> Text {

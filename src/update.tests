@@ -1,5 +1,7 @@
 fn alone(path: Str) -> Entry { Entry { path, group: none } }
 
+fn marked(path: Str) -> Entry { Entry { path, group: none, is_marked_new: true } }
+
 test "a heading groups the files below it, up to the next heading" {
   update = """
     # January
@@ -38,6 +40,33 @@ test "a name that isn't UTF-8 keeps its bytes" {
 test "any name can be written in quotes" (name: Text) {
   if name.is_empty() { return }
   expect parse(json.quote(name)) == [alone(system.decode_file_name(name))]
+  expect parse("+ {json.quote(name)}") == [marked(system.decode_file_name(name))]
+}
+
+test "a plus and spaces mark their own line's path as new" {
+  mark = each("+ ", "+    ", " \t+ ", "\u{feff}+ ")
+  path = each("pump 2.pdf", "+x", "a + b", "a # b")
+  expect parse("{mark}{path}\r\nb") == [marked(path), alone("b")]
+  expect parse("[pump]\n{mark}{path}") == [Entry { path, group: "pump", is_marked_new: true }]
+}
+
+test "any other plus is part of a name" {
+  name = each("+x", "++ x", "+\tx", "x + y")
+  expect parse(name) == [alone(name)]
+  expect parse(`"+ x"`) == [alone("+ x")] and parse(`"+"`) == [alone("+")]
+}
+
+test "a mark has to be followed by a path" {
+  line = each("+", "  +", "+ ", "+   ", "+ [codes]", "+ [codes", "+ # note", "+ +", "+  + x")
+  expect parse("a\n{line}{each("", "\n", "\r\nb")}") fails InvalidLine {
+    line_number: 2,
+    problem: :bad_mark,
+  }
+}
+
+test "a marked path that could be misread is refused, as any other is" {
+  line = each("+\t", "+ \t", "+ a ", "+ \ta", "+ \t# note", "+ \u{feff}a", `+ "a`, `+ ""`)
+  expect parse("a\n{line}") fails InvalidLine { line_number: 2, .. }
 }
 
 test "a line that could be misread is refused" {
