@@ -66,6 +66,24 @@ test "the plan keeps related files together, and says what holds them back" with
   })
 }
 
+test "a list that's run from the wrong folder isn't ready" with scenarios {
+  expected = """
+    [codes]
+    blocked  check first  codes.db
+                          - it doesn't exist, and isn't marked as new
+    blocked  check first  codes.idx
+                          - it doesn't exist, and isn't marked as new
+
+    0 ready, 2 blocked
+
+    """
+  in_workshop(() => {
+    fake_proc.write("update", "[codes]\ncodes.db\ncodes.idx\n")
+    for file in ["shop/codes.db", "shop/codes.idx"] { fake_proc.write(file, "old\n") }
+    expect run_command("update") == CommandResult { exit_code: 1, stdout: expected }
+  })
+}
+
 test "a file in no group is never shown under a heading" with scenarios {
   in_workshop(() => {
     plan = run_command("-", input: "/srv/latest.pdf\n/srv/notice.txt\n[pump]\n/srv/pump.pdf").stdout
