@@ -84,7 +84,7 @@ fn make_report(options: Options) -> Report {
 }
 
 fn changes_in(entries: [Entry]) -> List<Change> {
-  // Each entry keeps its own group, and is judged by what its own path leads to.
+  // Each entry keeps its own group and mark, and is judged by what its own path leads to.
   claim result.size == entries.size
   claim every i in 0..entries.size { is_change_for(result[i], entries[i]) }
 
@@ -93,6 +93,7 @@ fn changes_in(entries: [Entry]) -> List<Change> {
     changes.push(Change {
       path: entry.path,
       group: entry.group,
+      is_marked_new: entry.is_marked_new,
       target: target.examine(entry.path),
     })
   }
@@ -101,7 +102,10 @@ fn changes_in(entries: [Entry]) -> List<Change> {
 }
 
 spec fn is_change_for(change: Change, entry: Entry) -> Bool {
-  change.path == entry.path and change.group == entry.group and was_found(change)
+  change.path == entry.path
+    and change.group == entry.group
+    and change.is_marked_new == entry.is_marked_new
+    and was_found(change)
 }
 
 spec fn was_found(change: Change) -> Bool {

@@ -4,7 +4,7 @@ import ./target { Target }
 import ./usage { Survey }
 import ./verdict { Action, Policy, is_mapping, is_writer_or_lock }
 
-pub data Change { path: Text, group: Text?, target: Target }
+pub data Change { path: Text, group: Text?, is_marked_new: Bool, target: Target }
 
 // `batch` is the same for all the changes that have to go together.
 pub data Step { action: Action, batch: Size, is_ready: Bool }
@@ -25,6 +25,11 @@ spec fn is_same_group(a: Change, b: Change) -> Bool { a.group is not none and a.
 
 spec fn is_same_new_file(a: Change, b: Change) -> Bool {
   a.target is :missing(first) and b.target is :missing(second) and first == second
+}
+
+// True if some line marks this change's file as new, however it spells it.
+spec fn is_meant_to_be_new(change: Change, changes: [Change]) -> Bool {
+  any other in changes { other.is_marked_new and is_same_new_file(change, other) }
 }
 
 spec fn are_tied(a: Change, b: Change) -> Bool {
@@ -68,13 +73,13 @@ pub fn steps(changes: [Change], survey: Survey, policy: Policy) -> List<Step> {
     }
   }
 
-  // What couldn't be checked isn't ready.
+  // What couldn't be checked isn't ready, and nor is a missing file that the update didn't mark.
   claim every i in 0..changes.size {
     if result[i].is_ready {
       match changes[i].target {
         :existing(file) => (survey.unreadable.is_empty() or policy.skips_unreadable)
           and not survey.changed.has(file.id)
-        :missing(_) => true
+        :missing(_) => is_meant_to_be_new(changes[i], changes)
         :unusable(_) => false
       }
     }

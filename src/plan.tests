@@ -5,7 +5,7 @@ import ./usage { Access, FileId, Program, Unreadable, Use }
 type Inode = Int where 0 <= it <= 5
 type Group = engine | ladder | pump
 type Subject = existing(Inode) | missing(Group) | unusable
-data Proposal { subject: Subject, group: Group? }
+data Proposal { subject: Subject, group: Group?, is_marked_new: Bool = false }
 
 fn id(inode: Int) -> FileId { FileId { device: 1, inode } }
 
@@ -16,7 +16,8 @@ fn change_of(proposal: Proposal) -> Change {
     :unusable => :unusable("denied")
   }
 
-  Change { path: "path", group: proposal.group.map(group => "{group.name}"), target }
+  group = proposal.group.map(it => "{it.name}")
+  Change { path: "path", group, is_marked_new: proposal.is_marked_new, target }
 }
 
 fn plan_for(
@@ -66,6 +67,10 @@ fn model_action(accesses: [Access], is_hidden: Bool, policy: Policy) -> Action {
   :rename
 }
 
+fn is_marked(proposal: Proposal, proposals: [Proposal]) -> Bool {
+  proposals.any(other => other.subject == proposal.subject and other.is_marked_new)
+}
+
 fn model_related(proposals: [Proposal], start: Int) -> List<Int> {
   var related: List<Int> = [start], done = 0
   while done < related.size {
@@ -93,7 +98,8 @@ test "the plan matches a slow model" (
     actions.push(match proposal.subject {
       :existing(inode) =>
         model_action(uses.filter(use => use.0 == inode).map(use => use.1), is_hidden, policy)
-      :missing(_) => :create
+      :missing(_) if is_marked(proposal, proposals) => :create
+      :missing(_) => :check_first
       :unusable => :check_first
     })
   }

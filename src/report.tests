@@ -6,7 +6,7 @@ import ./verdict { Policy }
 type Inode = Int where 0 <= it <= 4
 type Group = engine | ladder | pump
 type Subject = existing(Inode) | missing(Group) | unusable
-data Proposal { name: Text, subject: Subject, group: Group? }
+data Proposal { name: Text, subject: Subject, group: Group?, is_marked_new: Bool }
 
 data Scene {
   proposals: List<Proposal>,
@@ -26,7 +26,8 @@ fn Scene.change(self, at: Size) -> Change {
     :unusable => :unusable("denied")
   }
 
-  Change { path: "{at}/{proposal.name}", group: proposal.group.map(it => "{it.name}"), target }
+  group = proposal.group.map(it => "{it.name}")
+  Change { path: "{at}/{proposal.name}", group, is_marked_new: proposal.is_marked_new, target }
 }
 
 fn Scene.proposal_for(self, item: Item) -> Proposal {
