@@ -10,10 +10,6 @@
   socket holds some descriptor, or that a thread never held still, and count each as an unreadable
   process. That would follow rule 5 to the letter, but would block nearly every plan on a busy
   machine or in a container. We don't, and README.md lists what can't be seen.
-- **Should a path that doesn't exist always be ready to create?** We say yes. So a list that's run
-  from the wrong folder, or has `~` or `*` in it, is all "ready create", with exit code 0. So are
-  two new paths that can't both exist, such as `a` and `a/b`. The alternative is to have the update
-  mark the files that are meant to be new.
 - **Can a reader at byte 0 tolerate an overwrite?** Programs that read with `pread`, as PDF viewers
   and databases do, stay at byte 0 whatever they have read. So by default any reader calls for a
   rename, and byte 0 clears an overwrite only under `--trust-positions`.
@@ -32,10 +28,13 @@
 5. What couldn't be checked is never passed off as safe.
 6. Nothing is held back without a cause, and the plan names the cause.
 7. The tool only looks. It changes no file and disturbs no program.
+8. A path that doesn't exist is never ready unless the update marks that file as new.
+9. A mark never changes the answer for a file that exists.
 
 ## Other rules
 - Groups that share a file are tied into one batch, which is ready as a whole or not at all. So are
-  groups that would create the same file. A heading that's repeated continues its group.
+  groups that name the same missing file, marked or not. A heading that's repeated continues its
+  group.
 - The plan lists the files in no group first, and then the batches in the update's order.
 - A symbolic link is judged by the file that it leads to, and one that leads nowhere is blocked.
 - A new file's folders needn't exist. An unreadable process doesn't block a new file.
@@ -47,6 +46,7 @@
   line is ignored.
 - A lone `+` is refused, and so is a mark that's followed by nothing, a heading, a comment or
   another mark. Only spaces can come between a mark and its path, so a tab makes no mark.
+- A mark on an unusable path, such as `new/` or `other/../new`, is ignored, and doesn't mark `new`.
 - A descriptor that was opened with `O_PATH` doesn't count as a use, nor do the tool's own.
 - On btrfs and overlays, a mapping or a lock of any file with the same inode number counts as a use,
   since /proc's device numbers can't be relied on there.

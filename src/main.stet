@@ -11,7 +11,8 @@ import ./verdict { Policy }
 
 // Says for each file in UPDATE whether it can be overwritten, has to be replaced by a rename, or
 // must be closed first. UPDATE, or - for standard input, has one path on each line, and a line such
-// as [pump manual] begins a group. Exits with 0 if every change is ready, and 1 if any is blocked.
+// as [pump manual] begins a group. Mark each file that's new, as in + pump-2027.pdf. Exits with 0
+// if every change is ready, and 1 if any is blocked.
 data Options {
   update: cli.FileOrDash,
   pids: List<Pid> = [],   // examine only this process

@@ -31,7 +31,7 @@ const january = """
   [pump]
   /srv/pump.pdf
   /srv/pump.idx
-  /srv/pump-2027.pdf
+  + /srv/pump-2027.pdf
   [ladder]
   /srv/ladder.idx
   """
@@ -81,6 +81,95 @@ test "a list that's run from the wrong folder isn't ready" with scenarios {
     fake_proc.write("update", "[codes]\ncodes.db\ncodes.idx\n")
     for file in ["shop/codes.db", "shop/codes.idx"] { fake_proc.write(file, "old\n") }
     expect run_command("update") == CommandResult { exit_code: 1, stdout: expected }
+  })
+}
+
+test "a file that's marked as new is ready to create" with scenarios {
+  expected = """
+    ready    create       notice.txt
+
+    [pump manual]
+    ready    create       pump/2027.pdf
+    ready    create       [draft] notes
+
+    3 ready, 0 blocked
+
+    """
+  in_workshop(() => {
+    update = "+ notice.txt\n[pump manual]\n  +   pump/2027.pdf\n+ \"[draft] notes\"\n"
+    expect run_command("-", input: update) == CommandResult { exit_code: 0, stdout: expected }
+  })
+}
+
+test "no option clears a missing file that isn't marked, or its group" with scenarios {
+  expected = """
+    blocked  check first  +x
+                          - it doesn't exist, and isn't marked as new
+    blocked  check first  + x
+                          - it doesn't exist, and isn't marked as new
+
+    [codes]
+    blocked  create       codes.idx
+                          - it's held back by *.db
+    blocked  check first  *.db
+                          - it doesn't exist, and isn't marked as new
+
+    0 ready, 4 blocked
+
+    """
+  in_workshop(() => {
+    update = "+x\n\"+ x\"\n[codes]\n+ codes.idx\n*.db\n"
+    expect run_command("- --skip-unreadable --trust-positions", input: update)
+      == CommandResult { exit_code: 1, stdout: expected }
+  })
+}
+
+test "one mark is enough for all the lines that name a file" with scenarios {
+  expected = """
+    [pump] + [ladder]
+    ready    create       index.html
+    ready    create       ./index.html
+                          - it's the same file as index.html
+
+    2 ready, 0 blocked
+
+    """
+  in_workshop(() => {
+    expect run_command("-", input: "[pump]\nindex.html\n[ladder]\n+ ./index.html\n")
+      == CommandResult { exit_code: 0, stdout: expected }
+  })
+}
+
+test "a marked path that exists or is unusable is judged as if it had no mark" with scenarios {
+  in_workshop(() => {
+    fake_proc.write("manuals/pump.pdf", "old\n")
+    expect run_command("-", input: "+ manuals\n") == CommandResult {
+      exit_code: 1,
+      stdout: """
+        blocked  check first  manuals
+                              - it isn't a regular file
+
+        0 ready, 1 blocked
+
+        """,
+    }
+
+    path = each("/srv/codes.db", "/srv/latest.pdf", "/srv/ladder.idx", "new/", "other/../new")
+    expect run_command("-", input: "new\n+ {path}") == run_command("-", input: "new\n{path}")
+  })
+}
+
+test "the JSON shows a new file without its mark" with scenarios {
+  expected = """
+    \{"is_ready":false,"batches":[\{"groups":[],"items":[
+    \{"path":"~/codes.db","is_ready":false,"action":"check_first","used_by":[],
+    "reasons":["it doesn't exist, and isn't marked as new"]}]},\{"groups":[],"items":[
+    \{"path":"codes.idx","is_ready":true,"action":"create","used_by":[],"reasons":[]}]}],
+    "unreadable":[]}
+    """
+  in_workshop(() => {
+    expect run_command("- --json", input: "~/codes.db\n+ codes.idx\n")
+      == CommandResult { exit_code: 1, stdout: json.pretty(expected.replace("\n", "")) + "\n" }
   })
 }
 
@@ -163,7 +252,7 @@ test "a file is only ready if its path led to it, unchanged, all through the sca
 test "a name can't forge a line of the plan" with scenarios {
   in_workshop(() => {
     fake_proc.start(60, "x\nready").open(3, "/srv/notice.txt", append)
-    plan = run_command("-", input: "[a]\n/srv/notice.txt\n\"y\\nready\"").stdout
+    plan = run_command("-", input: "[a]\n/srv/notice.txt\n+ \"y\\nready\"").stdout
     expect not plan.lines().any(line => line.starts_with("ready"))
   })
 }
@@ -178,7 +267,7 @@ test "the plan can be printed as JSON" with scenarios {
     "reasons":["it's held back by /srv/codes.db"]}]}],"unreadable":[]}
     """
   in_workshop(() => {
-    expect run_command("- --json", input: "[codes]\n/srv/codes.db\n\"new\\n\"")
+    expect run_command("- --json", input: "[codes]\n/srv/codes.db\n+ \"new\\n\"")
       == CommandResult { exit_code: 1, stdout: json.pretty(expected.replace("\n", "")) + "\n" }
   })
 }

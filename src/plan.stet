@@ -1,18 +1,21 @@
 // Marks each change as ready or blocked.
 import ./batches
-import ./target { Target }
+import ./target { Place, Target }
 import ./usage { Survey }
 import ./verdict { Action, Policy, is_mapping, is_writer_or_lock }
 
 pub data Change { path: Text, group: Text?, is_marked_new: Bool, target: Target }
 
-// `batch` is the same for all the changes that have to go together.
-pub data Step { action: Action, batch: Size, is_ready: Bool }
+// Why a file that doesn't exist has to be checked first.
+pub type Obstacle = | unmarked
 
-fn action_of(change: Change, survey: Survey, policy: Policy) -> Action {
+// `batch` is the same for all the changes that have to go together.
+pub data Step { action: Action, obstacle: Obstacle?, batch: Size, is_ready: Bool }
+
+fn action_of(change: Change, obstacle: Obstacle?, survey: Survey, policy: Policy) -> Action {
   match change.target {
     :existing(file) => verdict.action_for(file.id, survey, policy)
-    :missing(_) => :create
+    :missing(_) => if obstacle is none { :create } else { :check_first }
     :unusable(_) => :check_first
   }
 }
@@ -30,6 +33,13 @@ spec fn is_same_new_file(a: Change, b: Change) -> Bool {
 // True if some line marks this change's file as new, however it spells it.
 spec fn is_meant_to_be_new(change: Change, changes: [Change]) -> Bool {
   any other in changes { other.is_marked_new and is_same_new_file(change, other) }
+}
+
+spec fn is_right_obstacle(obstacle: Obstacle?, change: Change, changes: [Change]) -> Bool {
+  match obstacle {
+    none => change.target is not :missing(_) or is_meant_to_be_new(change, changes)
+    some(:unmarked) => change.target is :missing(_) and not is_meant_to_be_new(change, changes)
+  }
 }
 
 spec fn are_tied(a: Change, b: Change) -> Bool {
@@ -85,11 +95,15 @@ pub fn steps(changes: [Change], survey: Survey, policy: Policy) -> List<Step> {
     }
   }
 
-  // Each change gets its own file's action.
+  // A missing file has an obstacle exactly when the rules give it one.
+  claim every i in 0..changes.size { is_right_obstacle(result[i].obstacle, changes[i], changes) }
+
+  // Each change gets its own file's action, which for an existing file owes nothing to any mark.
   claim every i in 0..changes.size {
     match changes[i].target {
       :existing(file) => result[i].action == verdict.action_for(file.id, survey, policy)
-      :missing(_) => result[i].action == :create
+      :missing(_) if result[i].obstacle is none => result[i].action == :create
+      :missing(_) => result[i].action == :check_first
       :unusable(_) => result[i].action == :check_first
     }
   }
@@ -119,7 +133,9 @@ pub fn steps(changes: [Change], survey: Survey, policy: Policy) -> List<Step> {
     }
   }
 
-  actions = changes.map(change => action_of(change, survey, policy))
+  obstacles = obstacles_for(changes)
+  actions =
+    List.filled_by(changes.size, at => action_of(changes[at], obstacles[at], survey, policy))
   batch_of = batches.number(
     changes.map(change => change.group),
     changes.map(change => change.target.identity()),
@@ -128,9 +144,35 @@ pub fn steps(changes: [Change], survey: Survey, policy: Policy) -> List<Step> {
   blocked = blocked_batches(actions, batch_of)
   List.filled_by(changes.size, at => Step {
     action: actions[at],
+    obstacle: obstacles[at],
     batch: batch_of[at],
     is_ready: not blocked.has(batch_of[at]),
   })
+}
+
+fn obstacles_for(changes: [Change]) -> List<Obstacle?> {
+  claim result.size == changes.size
+  claim every i in 0..changes.size { is_right_obstacle(result[i], changes[i], changes) }
+
+  marked = marked_places(changes)
+  changes.map(change => {
+    :missing(place) = change.target else return none
+    if marked.has(place) { none } else { Obstacle.unmarked }
+  })
+}
+
+fn marked_places(changes: [Change]) -> Set<Place> {
+  claim every place: Place {
+    result.has(place)
+      == any change in changes { change.is_marked_new and change.target == :missing(place) }
+  }
+
+  var places = Set<Place>()
+  for change in changes {
+    if change.is_marked_new and change.target is :missing(place) { _ = places.add(place) }
+  }
+
+  places
 }
 
 fn blocked_batches(actions: [Action], batch_of: [Size]) -> Set<Size> {

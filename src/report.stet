@@ -1,7 +1,7 @@
 // Arranges a plan for its reader, with the reasons for each answer.
 import json { Json }
 import printf { replace_control_chars }
-import ./plan { Change, Step }
+import ./plan { Change, Obstacle, Step }
 import ./target { File, Identity }
 import ./usage { Program, Survey, Unreadable, Use }
 import ./verdict { Action }
@@ -34,12 +34,12 @@ spec fn planned(change: Change, step: Step) -> Answer {
 }
 
 // True if the item's reasons say what's the matter with its own file, and name each use of it.
-spec fn explains(reasons: [Text], change: Change, action: Action, survey: Survey) -> Bool {
+spec fn explains(reasons: [Text], change: Change, step: Step, survey: Survey) -> Bool {
   match change.target {
-    :existing(file) => (action != :check_first
+    :existing(file) => (step.action != :check_first
         or reasons.has(if survey.changed.has(file.id) { was_changed } else { may_be_in_use }))
       and every use in survey.uses_of(file.id) { reasons.has(describe_use(use, file)) }
-    :missing(_) => true
+    :missing(_) => step.obstacle is not some(obstacle) or reasons.has(describe_obstacle(obstacle))
     :unusable(reason) => reasons.has(reason)
   }
 }
@@ -70,7 +70,7 @@ pub fn build(changes: [Change], steps: [Step], survey: Survey) -> Report {
     every item in batch.items {
       any i in 0..steps.size {
         given(item) == planned(changes[i], steps[i])
-          and explains(item.reasons, changes[i], item.action, survey)
+          and explains(item.reasons, changes[i], steps[i], survey)
       }
     }
   }
@@ -153,7 +153,7 @@ fn build_batch(members: [(Change, Step)], survey: Survey) -> Batch {
   }
 
   claim every i in 0..members.size {
-    explains(result.items[i].reasons, members[i].0, members[i].1.action, survey)
+    explains(result.items[i].reasons, members[i].0, members[i].1, survey)
   }
 
   claim if members.any(member => member.1.action.is_blocking)
@@ -176,7 +176,7 @@ fn build_batch(members: [(Change, Step)], survey: Survey) -> Batch {
 
     if change.group is some(name) { _ = groups.add(name) }
 
-    var reasons = own_reasons(change, step.action, survey)
+    var reasons = own_reasons(change, step, survey)
     if change.target.identity() is some(identity) {
       first_path = first_paths.get_or_insert(identity, change.path)
       if first_path != change.path { reasons.push("it's the same file as {first_path}") }
@@ -208,17 +208,17 @@ fn users_of(change: Change, survey: Survey) -> List<Program> {
 const may_be_in_use = "a process that couldn't be examined may be using it"
 const was_changed = "it was changed or replaced during the scan"
 
-fn own_reasons(change: Change, action: Action, survey: Survey) -> List<Text> {
-  claim explains(result, change, action, survey)
+fn own_reasons(change: Change, step: Step, survey: Survey) -> List<Text> {
+  claim explains(result, change, step, survey)
 
   file = match change.target {
     :existing(file) => file
-    :missing(_) => return []
+    :missing(_) => return if step.obstacle is some(it) { [describe_obstacle(it)] } else { [] }
     :unusable(reason) => return [reason]
   }
 
   var reasons = survey.uses_of(file.id).map(use => describe_use(use, file))
-  if action == :check_first {
+  if step.action == :check_first {
     reasons.push(if survey.changed.has(file.id) { was_changed } else { may_be_in_use })
   }
 
@@ -227,7 +227,7 @@ fn own_reasons(change: Change, action: Action, survey: Survey) -> List<Text> {
   }
 
   if file.link_count > 1 {
-    effect = if action == :rename {
+    effect = if step.action == :rename {
       "a rename replaces only one"
     } else {
       "an overwrite changes all"
@@ -237,6 +237,12 @@ fn own_reasons(change: Change, action: Action, survey: Survey) -> List<Text> {
   }
 
   reasons
+}
+
+fn describe_obstacle(obstacle: Obstacle) -> Text {
+  match obstacle {
+    :unmarked => "it doesn't exist, and isn't marked as new"
+  }
 }
 
 fn describe_use(use: Use, file: File) -> Text {

@@ -122,6 +122,10 @@ fn Scene.uses_for(self, item: Item) -> List<Use> {
   @uses.filter(use => use.0 == inode).map(use => use.1)
 }
 
+fn Scene.is_marked(self, subject: Subject) -> Bool {
+  @proposals.any(proposal => proposal.subject == subject and proposal.is_marked_new)
+}
+
 fn Scene.is_true(self, reason: Str, item: Item, batch: Batch) -> Bool {
   // This comes first, since a program's name may begin as any other reason does.
   if @uses_for(item).any(use => tells_of(reason, use)) { return true }
@@ -143,6 +147,8 @@ fn Scene.is_true(self, reason: Str, item: Item, batch: Batch) -> Bool {
 
   match reason {
     "denied" => subject == :unusable
+    "it doesn't exist, and isn't marked as new" =>
+      subject is :missing(_) and not @is_marked(subject)
     "a process that couldn't be examined may be using it" =>
       subject is :existing(_) and @unreadable is not none and not @policy.skips_unreadable
     else => false

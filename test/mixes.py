@@ -17,7 +17,7 @@ from workshop import answers, make, mapping, plan, running
 Way = collections.namedtuple("Way", "code kind words")
 Use = collections.namedtuple("Use", "pid file way")
 # `file` is a new file's name, an existing one's, or None if nothing can be saved at the path.
-Entry = collections.namedtuple("Entry", "path file group")
+Entry = collections.namedtuple("Entry", "path file group is_marked")
 
 FILES = ["deep/f0", "deep/f1", "deep/f2", "deep/f3", "deep/f4", "deep/f5"]
 NEW_PATHS = {
@@ -85,14 +85,25 @@ def draw_update(draw, names):
         if draw.random() < 0.4:
             group = draw.choice(["engine", "hose", "ladder", "pump"])
             lines.append(f"[{group}]")
-        lines.append(path)
-        entries.append(Entry(path, file, group))
+        is_marked = draw.random() < 0.6
+        lines.append("+ " * is_marked + path)
+        entries.append(Entry(path, file, group, is_marked))
     return "\n".join(lines), entries
 
 
-def model_action(entry, uses, trusts_positions):
+def model_obstacle(entry, entries):
+    """Returns the reason that a missing file can't be created, or None."""
+    if entry.file not in NEW_PATHS.values():
+        return None
+    marked = {other.file for other in entries if other.is_marked}
+    if entry.file not in marked:
+        return "it doesn't exist, and isn't marked as new"
+    return None
+
+
+def model_action(entry, entries, uses, trusts_positions):
     if entry.file not in FILES:
-        return "create" if entry.file else "check_first"
+        return "create" if entry.file and not model_obstacle(entry, entries) else "check_first"
     kinds = {use.way.kind for use in uses if use.file == entry.file}
     if kinds & {"writer", "lock"}:
         return "close_first"
@@ -128,7 +139,7 @@ def check_plan(draw, names, pids, all_uses, seen):
     batches, expected_answers = model_batches(entries), []
     assert len(report["batches"]) == len(batches), context
     for batch, reported in zip(batches, report["batches"]):
-        actions = {entry.path: model_action(entry, uses, trusts_positions) for entry in batch}
+        actions = {it.path: model_action(it, entries, uses, trusts_positions) for it in batch}
         blockers = [path for path, action in actions.items() if action.endswith("_first")]
         assert [(item["path"], item["action"], item["is_ready"]) for item in reported["items"]] == [
             (path, action, not blockers) for path, action in actions.items()
@@ -145,6 +156,8 @@ def check_plan(draw, names, pids, all_uses, seen):
                     twins = [it for it in own_uses if it.way == use.way and it.pid in examined]
                     who = f"(pid {twins[0].pid})" if twins else who
                 assert any(who in it and use.way.words in it for it in reasons), context
+            if obstacle := model_obstacle(entry, entries):
+                assert reasons[0] == obstacle, context
             if blockers and entry.path not in blockers:
                 assert any(f"it's held back by {path}" in reasons for path in blockers), context
             if item["action"] == "rename":

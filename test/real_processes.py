@@ -84,13 +84,19 @@ with subprocess.Popen(["./cat"], stdin=subprocess.PIPE, stdout=subprocess.PIPE) 
     cat.stdout.readline()
     assert answers(plan("cat", [cat.pid])[1]) == [RENAME]
 
+# A mark doesn't clear a file that exists.
+make("codes.db")
+with running('os.open("codes.db", os.O_WRONLY | os.O_APPEND)') as pid:
+    exit_code, output = plan("+ codes.db", [pid])
+    assert (exit_code, answers(output)) == (1, [CLOSE]), output
+
 # A name needn't be UTF-8.
 make(b"caf\xe9")
 with running(r'os.open(b"caf\xe9", os.O_WRONLY)') as pid:
     assert answers(plan(os.fsdecode(b"caf\xe9"), [pid])[1]) == [CLOSE]
 
 # A writer is found without being named, and holds back its group until it has gone.
-GROUP = "[pump]\nmanual\nindex\nnew/page"
+GROUP = "[pump]\nmanual\nindex\n+ new/page"
 with running('os.open("link", os.O_WRONLY)'):
     exit_code, output = plan(GROUP, [], "--skip-unreadable")
     assert (exit_code, answers(output)) == (1, [CLOSE, "blocked overwrite", "blocked create"]), output
