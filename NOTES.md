@@ -52,6 +52,8 @@
   since /proc's device numbers can't be relied on there.
 - A lock whose holder wasn't found is shown as held by "some program", unless the plan already
   shows one on that file that the kernel lists in the same way.
+- If no listed path leads to an existing regular file, no process is examined or listed as
+  unreadable. A bad `--pid` is still refused.
 - If /proc hides process 1, as `hidepid` does, that counts as an unreadable process.
 - Without `--pid`, a process that starts during the scan is examined too, since it may have been
   handed a file. One that's still new after 1,000 rounds of that counts as unreadable.

@@ -202,6 +202,18 @@ test "a process that can't be examined blocks the plan, and is listed even if sk
   })
 }
 
+test "no process is listed as unreadable if the update has no existing file" with scenarios {
+  in_workshop(() => {
+    io.remove_tree("/proc/1")
+    scenarios.main_host().edit_disk(disk => { disk.denied = ["/proc/40/task/40/maps"] })
+    (update, options) = ("codes.db\n+ new\n/srv\n", each("", "--pid 40", "--skip-unreadable"))
+    plan = run_command("- {options}", input: update).stdout
+    expect plan.ends_with("\n1 ready, 2 blocked\n") and not plan.contains("examined")
+    expect run_command("- {options}", input: "{update}/srv/notice.txt").stdout.contains("examined")
+    expect run_command("- {options} --pid 41", input: update) == refusal("there's no process 41")
+  })
+}
+
 // Returns the plan for an update, which is made while `meanwhile` happens.
 fn plan_during(update: Str, options: Str, meanwhile: fn()) -> Text {
   fake_proc.write("list", update)
@@ -294,7 +306,7 @@ test "a --pid that has no running program to examine gives no plan" with scenari
     _ = fake_proc.start(60, "zombie", fake_proc.ended)
     _ = fake_proc.start(61, "kworker", fake_proc.kernel_thread)
     (pid, others) = (each(60, 61, 999), each("", "--pid 40"))
-    expect run_command("- {others} --pid {pid}", input: "/srv/codes.db")
+    expect run_command("- {others} --pid {pid}", input: each("/srv/codes.db", "+ new"))
       == refusal("process {pid} has ended, is part of the kernel or is this tool")
 
     // A process lives on after its first thread has ended.

@@ -31,8 +31,12 @@ pub NothingToExamine is Shown {
 // Examines the chosen processes, or if none are chosen, all but this one.
 pub fn run(files: Set<FileId>, chosen: [Pid]) -> Survey {
   // The chosen processes are searched, each for all of the files.
-  claim if succeeds { examine_all(chosen) returned _ }
+  claim if succeeds and not files.is_empty() { examine_all(chosen) returned _ }
   claim before process.examine(_, sought) { sought.files == files }
+
+  // With no file to look for, no process is examined or listed as unreadable.
+  claim if files.is_empty() { process.examine never called }
+  claim if succeeds and files.is_empty() { result.unreadable.is_empty() }
 
   // Each use that was found is in the survey, and so is each process that couldn't be read.
   claim if succeeds {
@@ -42,7 +46,7 @@ pub fn run(files: Set<FileId>, chosen: [Pid]) -> Survey {
   }
 
   // So is each lock that the kernel's table has for one of the files.
-  claim if succeeds {
+  claim if succeeds and not files.is_empty() {
     procfs.parse_lock_table returned _ and every procfs.parse_lock_table returned locks {
       every held in locks {
         if files.has(held.file) { has_lock(result, held.file, held.lock) }
@@ -60,6 +64,9 @@ pub fn run(files: Set<FileId>, chosen: [Pid]) -> Survey {
       fail NothingToExamine { pid }
     }
   }
+
+  // The list may have been run from the wrong folder, and unreadable processes would bury that.
+  if files.is_empty() { return Survey {} }
 
   lookup = Lookup(files, procfs.parse_mounts(io.read("/proc/self/mountinfo")))
   found = examine_all(chosen, own_pid, lookup)

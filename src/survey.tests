@@ -42,6 +42,7 @@ test "a lock is reported once, and even if its holder wasn't examined" {
     == [Use { program: Program { pid: 500, name: "backup" }, access: :locking(lock) }]
   expect survey_of([1]).uses_of(id(manual)) == [Use { program: none, access: :locking(lock) }]
   expect run(Set(), [1]).uses.is_empty()
+  expect run(Set.of([id("/proc/locks")]), [1]).uses.is_empty()
 }
 
 test "a lock is found on btrfs, where the table gives another device" {
