@@ -140,6 +140,34 @@ test "one mark is enough for all the lines that name a file" with scenarios {
   })
 }
 
+test "a new file and another below it are both blocked, and their groups stay apart"
+    with scenarios {
+  expected = """
+    ready    create       newer
+
+    [a]
+    blocked  check first  new
+                          - it can't be created along with ./new/deep/child
+    blocked  create       a.txt
+                          - it's held back by new
+
+    [b]
+    blocked  check first  ./new/deep/child
+                          - it can't be created along with new
+
+    [c]
+    blocked  check first  new/other
+                          - it can't be created along with new
+
+    1 ready, 4 blocked
+
+    """
+  in_workshop(() => {
+    update = "+ newer\n[a]\n+ new\n+ a.txt\n[b]\n+ ./new/deep/child\n[c]\n+ new/other\n"
+    expect run_command("-", input: update) == CommandResult { exit_code: 1, stdout: expected }
+  })
+}
+
 test "a marked path that exists or is unusable is judged as if it had no mark" with scenarios {
   in_workshop(() => {
     fake_proc.write("manuals/pump.pdf", "old\n")
