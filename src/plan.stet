@@ -35,6 +35,12 @@ spec fn is_meant_to_be_new(change: Change, changes: [Change]) -> Bool {
   any other in changes { other.is_marked_new and is_same_new_file(change, other) }
 }
 
+// True if one would have to be a folder above the other.
+spec fn are_nested(a: Place, b: Place) -> Bool {
+  depth = min(a.names.size, b.names.size)
+  a.folder == b.folder and a.names.size != b.names.size and a.names[..depth] == b.names[..depth]
+}
+
 spec fn is_right_obstacle(obstacle: Obstacle?, change: Change, changes: [Change]) -> Bool {
   match obstacle {
     none => change.target is not :missing(_) or is_meant_to_be_new(change, changes)
@@ -91,6 +97,17 @@ pub fn steps(changes: [Change], survey: Survey, policy: Policy) -> List<Step> {
           and not survey.changed.has(file.id)
         :missing(_) => is_meant_to_be_new(changes[i], changes)
         :unusable(_) => false
+      }
+    }
+  }
+
+  // The files that are to be created can all exist together.
+  claim every i in 0..changes.size {
+    every j in 0..changes.size {
+      if changes[i].target is :missing(a)
+          and changes[j].target is :missing(b)
+          and are_nested(a, b) {
+        result[i].action != :create or result[j].action != :create
       }
     }
   }

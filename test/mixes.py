@@ -9,6 +9,7 @@ import json
 import os
 import random
 import sys
+import tempfile
 
 sys.dont_write_bytecode = True
 from workshop import answers, make, mapping, plan, running
@@ -22,7 +23,8 @@ Entry = collections.namedtuple("Entry", "path file group is_marked")
 FILES = ["deep/f0", "deep/f1", "deep/f2", "deep/f3", "deep/f4", "deep/f5"]
 NEW_PATHS = {
     "deep/inner/new": "new", "shelf/new": "new", "deep/a/b": "a/b", "shelf/../a//b": "a/b",
-    "f0": "another f0",
+    "f0": "another f0", "./deep/a": "a", "deep/a/./b/c/d": "a/b/c/d", "deep/ab": "ab",
+    "shelf/new/child": "new/child", "a/b/c": "another a/b/c",
 }
 UNUSABLE_PATHS = ["broken", "shelf", "deep/f0/", "absent/../deep/f1"]
 
@@ -98,6 +100,10 @@ def model_obstacle(entry, entries):
     marked = {other.file for other in entries if other.is_marked}
     if entry.file not in marked:
         return "it doesn't exist, and isn't marked as new"
+    for other in entries:
+        if other.file in marked and other.file in NEW_PATHS.values():
+            if other.file.startswith(entry.file + "/") or entry.file.startswith(other.file + "/"):
+                return f"it can't be created along with {other.path}"
     return None
 
 
@@ -125,6 +131,16 @@ def model_batches(entries):
     return sorted(batches, key=lambda batch: any(entry.group for entry in batch))
 
 
+def try_creating(paths):
+    """Creates the files as an updater would, in a copy of the workshop's folders."""
+    with tempfile.TemporaryDirectory(dir=".") as copy:
+        os.makedirs(f"{copy}/deep/inner")
+        os.symlink("deep/inner", f"{copy}/shelf")
+        for path in paths:
+            os.makedirs(os.path.dirname(f"{copy}/{path}"), exist_ok=True)
+            make(f"{copy}/{path}")
+
+
 def check_plan(draw, names, pids, all_uses, seen):
     update, entries = draw_update(draw, names)
     chosen = [] if draw.random() < 0.1 else draw.sample(pids, draw.randint(1, len(pids)))
@@ -133,6 +149,9 @@ def check_plan(draw, names, pids, all_uses, seen):
     exit_code, output = plan(update, chosen, "--json", *options)
     text_exit_code, text = plan(update, chosen, *options)
     report, context = json.loads(output), (os.getcwd(), update, chosen, options, text)
+
+    items = [item for batch in report["batches"] for item in batch["items"]]
+    try_creating(item["path"] for item in items if item["action"] == "create")
 
     examined = chosen or pids
     uses = [use for use in all_uses if use.pid in examined or use.way.kind == "lock"]
