@@ -37,6 +37,9 @@
   group.
 - The plan lists the files in no group first, and then the batches in the update's order.
 - A symbolic link is judged by the file that it leads to, and one that leads nowhere is blocked.
+- If one marked new file would have to be a folder above another, both are "check first". Each names
+  the first line for any file that it clashes with, even if that file's mark is on a later line. A
+  clash doesn't tie their groups, and a missing file that isn't marked clashes with nothing.
 - A new file's folders needn't exist. An unreadable process doesn't block a new file.
 - An update with no files, a path that ends in an unquoted space, and a `--pid` that isn't running,
   is a kernel thread or is the tool itself are refused, since each could clear files that nobody

@@ -1,5 +1,6 @@
 // Marks each change as ready or blocked.
 import ./batches
+import ./clashes { are_nested }
 import ./target { Place, Target }
 import ./usage { Survey }
 import ./verdict { Action, Policy, is_mapping, is_writer_or_lock }
@@ -7,7 +8,7 @@ import ./verdict { Action, Policy, is_mapping, is_writer_or_lock }
 pub data Change { path: Text, group: Text?, is_marked_new: Bool, target: Target }
 
 // Why a file that doesn't exist has to be checked first.
-pub type Obstacle = | unmarked
+pub type Obstacle = unmarked | clash(path: Text)
 
 // `batch` is the same for all the changes that have to go together.
 pub data Step { action: Action, obstacle: Obstacle?, batch: Size, is_ready: Bool }
@@ -35,16 +36,26 @@ spec fn is_meant_to_be_new(change: Change, changes: [Change]) -> Bool {
   any other in changes { other.is_marked_new and is_same_new_file(change, other) }
 }
 
-// True if one would have to be a folder above the other.
-spec fn are_nested(a: Place, b: Place) -> Bool {
-  depth = min(a.names.size, b.names.size)
-  a.folder == b.folder and a.names.size != b.names.size and a.names[..depth] == b.names[..depth]
+// True if `other` is meant to be new, and can't exist together with `change`.
+spec fn clashes_with(change: Change, other: Change, changes: [Change]) -> Bool {
+  change.target is :missing(a)
+    and other.target is :missing(b)
+    and are_nested(a, b)
+    and is_meant_to_be_new(other, changes)
 }
 
 spec fn is_right_obstacle(obstacle: Obstacle?, change: Change, changes: [Change]) -> Bool {
+  if change.target is not :missing(_) { return obstacle is none }
+  if not is_meant_to_be_new(change, changes) { return obstacle is some(:unmarked) }
+
   match obstacle {
-    none => change.target is not :missing(_) or is_meant_to_be_new(change, changes)
-    some(:unmarked) => change.target is :missing(_) and not is_meant_to_be_new(change, changes)
+    none => every other in changes { not clashes_with(change, other, changes) }
+    some(:unmarked) => false
+    some(:clash(path)) => any first in 0..changes.size {
+      changes[first].path == path
+        and clashes_with(change, changes[first], changes)
+        and every i in 0..first { not clashes_with(change, changes[i], changes) }
+    }
   }
 }
 
@@ -171,11 +182,34 @@ fn obstacles_for(changes: [Change]) -> List<Obstacle?> {
   claim result.size == changes.size
   claim every i in 0..changes.size { is_right_obstacle(result[i], changes[i], changes) }
 
-  marked = marked_places(changes)
+  lines = first_lines(changes, marked_places(changes))
+  first_clashes = clashes.find(lines)
   changes.map(change => {
     :missing(place) = change.target else return none
-    if marked.has(place) { none } else { Obstacle.unmarked }
+    if not lines.has(place) { return Obstacle.unmarked }
+    first_clashes.get(place).map(at => Obstacle.clash(changes[at].path))
   })
+}
+
+// Returns the index of the first change that names each of these places, marked or not.
+fn first_lines(changes: [Change], places: Set<Place>) -> Map<Place, Size> {
+  claim every place, at in result {
+    places.has(place) and at < changes.size and changes[at].target == :missing(place)
+  }
+
+  claim every i in 0..changes.size {
+    if changes[i].target is :missing(place) and places.has(place) {
+      result.get(place) is some(first) and first <= i
+    }
+  }
+
+  var lines = Map<Place, Size>()
+  for at, change in changes {
+    :missing(place) = change.target else continue
+    if places.has(place) and not lines.has(place) { lines[place] = at }
+  }
+
+  lines
 }
 
 fn marked_places(changes: [Change]) -> Set<Place> {

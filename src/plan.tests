@@ -4,20 +4,31 @@ import ./usage { Access, FileId, Program, Unreadable, Use }
 // There are few of each, so that generated changes often share a file or a group.
 type Inode = Int where 0 <= it <= 5
 type Group = engine | ladder | pump
-type Subject = existing(Inode) | missing(Group) | unusable
+
+table NewFile | path: Str {
+  a           | "a"
+  ab          | "ab"
+  a_b         | "a/b"
+  a_c         | "a/c"
+  a_b_c       | "a/b/c"
+  b_a         | "b/a"
+}
+
+type Subject = existing(Inode) | missing(NewFile) | unusable
 data Proposal { subject: Subject, group: Group?, is_marked_new: Bool = false }
 
 fn id(inode: Int) -> FileId { FileId { device: 1, inode } }
 
-fn change_of(proposal: Proposal) -> Change {
+fn change_of(proposal: Proposal, at: Int) -> Change {
   target: Target = match proposal.subject {
     :existing(inode) => :existing(File { id: id(inode), size: 100 })
-    :missing(name) => :missing(Place { folder: id(99), names: [name.name] })
+    :missing(file) =>
+      :missing(Place { folder: id(99), names: file.path.split('/').map(name => "{name}") })
     :unusable => :unusable("denied")
   }
 
   group = proposal.group.map(it => "{it.name}")
-  Change { path: "path", group, is_marked_new: proposal.is_marked_new, target }
+  Change { path: "line {at}", group, is_marked_new: proposal.is_marked_new, target }
 }
 
 fn plan_for(
@@ -35,7 +46,7 @@ fn plan_for(
     survey.unreadable.push(Unreadable { program: Program { pid: 1, name: "" }, reason: "denied" })
   }
 
-  steps(proposals.map(proposal => change_of(proposal)), survey, policy)
+  steps(List.filled_by(proposals.size, at => change_of(proposals[at], at)), survey, policy)
 }
 
 test "an empty update has an empty plan" { expect plan_for([], [(0, :appending)]).is_empty() }
@@ -58,6 +69,16 @@ test "a writer holds back its group, and another that shares a hard link with it
   expect plan.map(step => step.is_ready) == [true, true, false, false, false, true]
 }
 
+test "only marked files clash, and the reason names the first line for the other file" {
+  upper = Proposal { subject: :missing(:a), group: none, is_marked_new: true }
+  lower = Proposal { subject: :missing(:a_b_c), group: none }
+  expect plan_for([lower, upper], []).map(step => step.obstacle) == [:unmarked, none]
+
+  plan = plan_for([lower, upper, Proposal { ..lower, is_marked_new: true }], [])
+  expect plan.map(step => step.obstacle) == [:clash("line 1"), :clash("line 0"), :clash("line 1")]
+  expect plan.map(step => step.batch) == [0, 1, 0]
+}
+
 // The rest is a slow model, written from the spec and the notes.
 fn model_action(accesses: [Access], is_hidden: Bool, policy: Policy) -> Action {
   if accesses.any(access => access is not :reading(_) | :mapping) { return :close_first }
@@ -69,6 +90,19 @@ fn model_action(accesses: [Access], is_hidden: Bool, policy: Policy) -> Action {
 
 fn is_marked(proposal: Proposal, proposals: [Proposal]) -> Bool {
   proposals.any(other => other.subject == proposal.subject and other.is_marked_new)
+}
+
+fn model_obstacle(proposal: Proposal, proposals: [Proposal]) -> Obstacle? {
+  :missing(file) = proposal.subject else return none
+  if not is_marked(proposal, proposals) { return :unmarked }
+
+  for at, other in proposals {
+    :missing(second) = other.subject else continue
+    is_nested = file.path.starts_with("{second.path}/") or second.path.starts_with("{file.path}/")
+    if is_nested and is_marked(other, proposals) { return :clash("line {at}") }
+  }
+
+  none
 }
 
 fn model_related(proposals: [Proposal], start: Int) -> List<Int> {
@@ -98,7 +132,7 @@ test "the plan matches a slow model" (
     actions.push(match proposal.subject {
       :existing(inode) =>
         model_action(uses.filter(use => use.0 == inode).map(use => use.1), is_hidden, policy)
-      :missing(_) if is_marked(proposal, proposals) => :create
+      :missing(_) if model_obstacle(proposal, proposals) is none => :create
       :missing(_) => :check_first
       :unusable => :check_first
     })
@@ -107,6 +141,7 @@ test "the plan matches a slow model" (
   for at, step in plan_for(proposals, uses, is_hidden, policy) {
     related = model_related(proposals, at)
     expect step.action == actions[at]
+    expect step.obstacle == model_obstacle(proposals[at], proposals)
     expect related.min() == step.batch
     expect step.is_ready == related.all(other => actions[other] is :create | :overwrite | :rename)
   }

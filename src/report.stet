@@ -242,6 +242,7 @@ fn own_reasons(change: Change, step: Step, survey: Survey) -> List<Text> {
 fn describe_obstacle(obstacle: Obstacle) -> Text {
   match obstacle {
     :unmarked => "it doesn't exist, and isn't marked as new"
+    :clash(path) => "it can't be created along with {path}"
   }
 }
 

@@ -38,3 +38,19 @@ assert exit_code == 1 and len(items) == FILES
 for number, item in enumerate(items):
     is_ready = action(number - number % GROUP_SIZE) != "close_first"
     assert (item["path"], item["action"], item["is_ready"]) == (f"f{number}", action(number), is_ready)
+
+# Every second folder of new files is also listed as a new file itself, after all that's in it.
+paths = [f"new{number // GROUP_SIZE}/deep/f{number}" for number in range(FILES)]
+paths += [f"new{number}" for number in range(0, FILES // GROUP_SIZE, 2)]
+started = time.monotonic()
+exit_code, output = plan("".join(f"+ {path}\n" for path in paths), [], "--json")
+print(f"{len(paths)} new files took {time.monotonic() - started:.1f} s")
+
+items = [item for batch in json.loads(output)["batches"] for item in batch["items"]]
+assert exit_code == 1 and [item["path"] for item in items] == paths
+for item in items:
+    folder, _, below = item["path"].partition("/")
+    number = int(folder.removeprefix("new"))
+    other = folder if below else f"{folder}/deep/f{number * GROUP_SIZE}"
+    reasons = [] if number % 2 else [f"it can't be created along with {other}"]
+    assert (item["is_ready"], item["reasons"]) == (not reasons, reasons), item
