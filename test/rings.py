@@ -1,6 +1,8 @@
 #!/usr/bin/env python3
 """Checks the plan against real programs that hold their files only through an io_uring."""
+import json
 import os
+import random
 import sys
 
 sys.dont_write_bytecode = True
@@ -36,3 +38,38 @@ WRITER = 'ring = register(os.open("shop log", os.O_WRONLY | os.O_APPEND))\n'
 for name in ["shop log", "other"]:
     expect(WRITER, name, CLOSE)
     expect(WRITER + "os.close(ring)", name, OVERWRITE)
+
+# Whatever their names, modes and slots, just the registered files are blocked. The names are made
+# of what the kernel escapes or prints around them, and some differ only in that.
+PIECES = [b"a", b" ", b"\t", b"\n", b"\r", b"\\", b"040", b"134", b"\xe9", b": ", b" (deleted)"]
+MODES = [os.O_RDONLY, os.O_WRONLY, os.O_RDWR, os.O_WRONLY | os.O_APPEND]
+for seed in range(40):
+    draw, folder = random.Random(seed), b"seed%d" % seed
+    names = {b"".join(draw.choices(PIECES, k=draw.randint(1, 4))) for _ in range(30)}
+    paths = [folder + b"/" + name for name in sorted(names | {b"\\040", b" ", b"\nUserBufs:"})]
+    os.mkdir(folder)
+    make(*paths)
+    links = {f"seed{seed}-{number}": path for number, path in enumerate(paths)}
+    for link, path in links.items():
+        os.link(path, link)
+
+    code, held = RINGS, set()
+    for _ in range(draw.randint(1, 3)):
+        chosen = draw.sample(paths, draw.randint(0, 6))
+        slots = [f"os.open({path!r}, {draw.choice(MODES)})" for path in chosen]
+        slots += ["-1", "os.pipe()[0]", "os.eventfd(0)", "os.memfd_create('a')", "os.open('.', 0)"]
+        code += f"register({', '.join(draw.sample(slots, len(slots)))})\n"
+        held.update(chosen)
+
+    options = draw.choice([[], ["--trust-positions", "--skip-unreadable"]])
+    with running(code) as pid:
+        report = json.loads(plan("\n".join(links), [pid], "--json", *options)[1])
+    assert len(report["batches"]) == len(links) and not report["unreadable"], (seed, report)
+    for [item] in (batch["items"] for batch in report["batches"]):
+        expected = ("close_first", [pid]) if links[item["path"]] in held else ("overwrite", [])
+        assert (item["action"], [it["pid"] for it in item["used_by"]]) == expected, (seed, item)
+
+# A path that leads nowhere isn't taken for the file that has its name now, however long that is.
+for name in ["log", "l" * 255]:
+    make(name, "next")
+    expect(f"register(os.open({name!r}, os.O_WRONLY)); os.rename('next', {name!r})", name, OVERWRITE)
