@@ -51,6 +51,9 @@
   another mark. Only spaces can come between a mark and its path, so a tab makes no mark.
 - A mark on an unusable path, such as `new/` or `other/../new`, is ignored, and doesn't mark `new`.
 - A descriptor that was opened with `O_PATH` doesn't count as a use, nor do the tool's own.
+- A file that one of an io_uring's paths leads to has a writer, whatever its mode. A path that leads
+  nowhere is ignored. One that can't be looked up, as when access is denied, makes its process
+  unreadable, since it may be a hard link to a listed file.
 - On btrfs and overlays, a mapping or a lock of any file with the same inode number counts as a use,
   since /proc's device numbers can't be relied on there.
 - A lock whose holder wasn't found is shown as held by "some program", unless the plan already

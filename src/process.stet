@@ -28,6 +28,7 @@ pub type Findings {
   pub readonly locks: Set<(FileId, HeldLock)> = Set(),  // each with the kernel's entry for it
   pub readonly problem: Text? = none,
   first_seen: Map<(FileId, Text, Access), Access> = Map(),  // by file, descriptor and rough access
+  not_rings: Set<FileId> = Set(),  // anonymous inodes that have turned out to be something else
 }
   claim every key, access in @first_seen { is_alike(key.2, access) }
   claim every (file, held) in @locks { @accesses.has((file, :locking(held.lock))) }
@@ -156,7 +157,7 @@ fn Findings.add_descriptor(edit self, thread: Str, number: Str, files: Lookup) {
   // A descriptor of one of the update's files is recorded with the access that it has.
   claim if succeeds {
     last read_descriptor returned found
-      and if found is some((file, info)) {
+      and if found is some(:listed(file, info)) {
         last procfs.parse_descriptor(info) returned parsed
           and if parsed is some(access) {
             any it in @accesses { it.0 == file and is_alike(it.1, access) }
@@ -164,7 +165,17 @@ fn Findings.add_descriptor(edit self, thread: Str, number: Str, files: Lookup) {
       }
   }
 
-  (file, info) = read_descriptor(thread, number, files) else return
+  // One that may be an io_uring is looked into.
+  claim if succeeds {
+    last read_descriptor returned found
+      and if found is some(:anonymous(_)) { Findings.add_ring returned _ }
+  }
+
+  (file, info) = match read_descriptor(thread, number, files) {
+    some(:listed(file, info)) => (file, info)
+    some(:anonymous(inode)) => return @add_ring(thread, number, inode, files)
+    none => return
+  }
 
   // A descriptor is seen once for each thread and each look, and its position may have moved.
   if procfs.parse_descriptor(info) is some(access) {
@@ -177,12 +188,16 @@ fn Findings.add_descriptor(edit self, thread: Str, number: Str, files: Lookup) {
   }
 }
 
-// Returns the descriptor's file and its fdinfo, if it's for one of the update's files.
-fn read_descriptor(thread: Str, number: Str, files: Lookup) -> (FileId, List<u8>)? {
+type Descriptor =
+  | listed(file: FileId, fdinfo: List<u8>)  // one of the update's files
+  | anonymous(FileId)  // no kind of file, but an io_uring, an epoll, a timer or the like
+
+fn read_descriptor(thread: Str, number: Str, files: Lookup) -> Descriptor? {
   claim if succeeds {
     last file_details.metadata returned found and match found {
       some(opened) if files.files.has(FileId.of(opened)) =>
-        result is some((file, _)) and file == FileId.of(opened)
+        result is some(:listed(file, _)) and file == FileId.of(opened)
+      some(opened) if opened.kind == :unknown => result is some(:anonymous(_))
       else => result is none
     }
   }
@@ -190,16 +205,81 @@ fn read_descriptor(thread: Str, number: Str, files: Lookup) -> (FileId, List<u8>
   var tries = 1
   loop {
     // This link leads to the open file itself, even if that has been renamed or removed.
-    file = FileId.of(try file_details.metadata(path("{thread}/fd/{number}"), follow: true))
-    if not files.has(file) { return none }
+    opened = try file_details.metadata(path("{thread}/fd/{number}"), follow: true)
+    file = FileId.of(opened)
+    if not files.has(file) {
+      return if opened.kind == :unknown { :anonymous(file) } else { none }
+    }
 
     // Another file may have taken the number between the two reads. But if the inodes differ every
     // time, it's a file system whose numbers in /proc aren't stat's.
     info = read("{thread}/fdinfo/{number}")
-    is_other_file = procfs.parse_descriptor_inode(info) is some(inode) and inode != file.inode
-    if not is_other_file or tries == max_descriptor_tries { return (file, info) }
+    if not is_of_another_file(info, file) or tries == max_descriptor_tries {
+      return :listed(file, info)
+    }
+
     tries += 1
   }
+}
+
+fn is_of_another_file(fdinfo: [u8], file: FileId) -> Bool {
+  procfs.parse_descriptor_inode(fdinfo) is some(inode) and inode != file.inode
+}
+
+// Only fdinfo shows whether this is an io_uring, since std won't read a link's text in /proc. Each
+// ring has its own inode, while most of the rest share one, and so only need reading once.
+fn Findings.add_ring(edit self, thread: Str, number: Str, inode: FileId, files: Lookup) {
+  claim if succeeds and not (old @not_rings).has(inode) {
+    last procfs.parse_ring_paths returned parsed
+      and if parsed is some(paths) { @has_registered(paths, files) }
+  }
+
+  if @not_rings.has(inode) { return }
+
+  info = read("{thread}/fdinfo/{number}")
+  if procfs.parse_ring_paths(info) is some(paths) {
+    @add_registered(paths, files)
+  } else if not is_of_another_file(info, inode) {
+    _ = @not_rings.add(inode)
+  }
+}
+
+// True if each of the paths was looked up, and is recorded if it led to one of the update's files.
+spec fn Findings.has_registered(self, paths: [Text], files: Lookup) -> Bool {
+  every name in paths {
+    any registered_file(looked_up) returned found {
+      looked_up == name
+        and if found is some(file) and files.files.has(file) { @accesses.has((file, :registered)) }
+    }
+  }
+}
+
+fn Findings.add_registered(edit self, paths: [Text], files: Lookup) {
+  claim if succeeds { @has_registered(paths, files) }
+
+  // One path that can't be looked up doesn't hide the others.
+  var failure: io.Error? = none
+  for name in paths {
+    found = registered_file(name) catch e {
+      failure = e
+      continue
+    }
+
+    if found is some(file) and files.has(file) { _ = @accesses.add((file, :registered)) }
+  }
+
+  if failure is some(e) { fail e }
+}
+
+// Returns none if the path leads nowhere, as when the kernel has added " (deleted)" to it.
+fn registered_file(name: Str) -> FileId? {
+  details = file_details.metadata(system.any_path(name), follow: true) catch e {
+    // That ending can make a name longer than any file's may be.
+    if e.reason == :invalid and name.ends_with(" (deleted)") { return none }
+    fail e
+  }
+
+  FileId.of(try details)
 }
 
 spec fn Findings.has_recorded(self, mapped: [(FileId, Mapping)]) -> Bool {

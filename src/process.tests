@@ -1,4 +1,5 @@
 import system { FakeDisk }
+import unix { Metadata }
 import ./fake_proc { append, ended, id, kernel_thread, read_only, read_write }
 
 const manual = "/srv/pump.pdf"
@@ -30,6 +31,65 @@ test "descriptors and mappings of the update's files are found" {
   thread.map(manual, "rw-p")
   expect accesses() == [:reading(2), :appending, :mapping]
   expect findings().program == Program { pid: 40, name: "viewer" } and findings().problem is none
+}
+
+const ring = "/srv/ring"
+
+// Starts a program whose descriptor 3 is an io_uring with these paths.
+fn start_with_ring(paths: [Str]) -> fake_proc.Thread {
+  thread = start()
+  fake_proc.write(ring, "")
+  thread.open(3, ring, read_write)
+  slots = List.filled_by(paths.size, at => "    {at}: {paths[at]}\n").join("")
+  io.append_lines(
+    system.any_path("{thread.folder}/fdinfo/3"),
+    "UserFiles:\t{paths.size}\n{slots}UserBufs:\t0\n",
+  )
+
+  thread
+}
+
+// The fake disk has no anonymous inodes, so the next stats are made to give the ring's as one.
+fn ring_findings(stats: Int = 1) -> Findings {
+  files = lookup()
+  details = file_details.metadata(ring, follow: true) else panic("no ring")
+  for _ in 0..stats {
+    FileInfo.stat.answer_next(:ok(Metadata { ..details, kind: :unknown }))
+  }
+
+  examine(40, files)
+}
+
+test "a file that's registered with a ring is found by any of its names" {
+  _ = start_with_ring([other, "/srv/gone", each(manual, "/srv/link")])
+  file_details.make_hard_link(manual, "/srv/link")
+  found = ring_findings()
+  expect found.accesses.keys() == [(id(manual), :registered)] and found.problem is none
+}
+
+test "a ring's path is never guessed at" {
+  _ = start_with_ring([other, "pump.pdf", "{manual}\\040(deleted)", "{manual}/x"])
+  file_details.make_hard_link(manual, "pump.pdf")
+  found = ring_findings()
+  expect found.accesses.is_empty() and found.problem is none
+}
+
+test "a ring's path that can't be looked up is reported, and doesn't hide the others" {
+  _ = start_with_ring([other, manual])
+  Fs.denied = [other]
+  found = ring_findings()
+  expect found.accesses.keys() == [(id(manual), :registered)] and found.problem is not none
+}
+
+test "a ring that can't be read is reported" {
+  Fs.denied = ["{start_with_ring([manual]).folder}/fdinfo/3"]
+  expect ring_findings().problem is not none
+}
+
+test "a ring is found though something else took its other descriptor's number" {
+  thread = start_with_ring([manual])
+  thread.open(2, other, read_write)
+  expect ring_findings(stats: 2).accesses.keys() == [(id(manual), :registered)]
 }
 
 test "a read-only mapping that can be made writable counts as a writer" {

@@ -94,6 +94,26 @@ fn field(contents: [u8], label: Str) -> [u8]? {
   none
 }
 
+// Parses /proc/PID/fdinfo/FD. For an io_uring, returns the paths of the files registered with it.
+pub fn parse_ring_paths(contents: [u8]) -> List<Text>? {
+  (_, some(rest)) = contents.cut_bytes("\nUserFiles:") else return none
+  var paths = List<Text>()
+  for line in rest.split('\n').list()[1..] {
+    if line.is_empty() or line.starts_with("UserBufs:") { break }
+    (_, some(name)) = line.cut_bytes(": ") else fail Malformed { file: "fdinfo" }
+
+    // A pipe or a socket has no path, and an older kernel gives only the last part of a file's.
+    if name.starts_with("/") { paths.push(unescape(system.decode_file_name(name))) }
+  }
+
+  paths
+}
+
+// The backslash comes last, so that it can't begin another escape.
+fn unescape(path: Str) -> Text {
+  path.replace(`\040`, " ").replace(`\011`, "\t").replace(`\012`, "\n").replace(`\134`, "\\")
+}
+
 // `can_write` is true if the program's stores can reach the file.
 pub data Mapping { file: FileId, path: Text?, is_shared: Bool, can_write: Bool }
 

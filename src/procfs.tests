@@ -31,6 +31,33 @@ test "a descriptor's flags give its access mode" {
   expect descriptor_with("rw") fails Malformed { .. }
 }
 
+fn ring_with(files: Str) -> Text {
+  "pos:\t0\nSQEs:\t1\n    0: opcode:NOP, fd:0\nUserFiles:\t16384\n{files}UserBufs:\t1\n    0: 0x10/8\n"
+}
+
+test "a ring's files are those that it lists by their whole paths" {
+  files = "    0: /srv/shop\\040log\n    2: <none>\n    3: log\n    4: pipe:[7]\n16383: /srv/a:b\n"
+  expect parse_ring_paths(ring_with(files)) is some(["/srv/shop log", "/srv/a:b"])
+  expect parse_ring_paths(ring_with("")) is some([]) and parse_ring_paths("pos:\t0\n") is none
+  expect parse_ring_paths(ring_with("what\n")) fails Malformed { .. }
+}
+
+test "a ring's path keeps every byte" (name: List<u8>) {
+  path = concat([`/\040 \134`, name])
+  var line: List<u8> = concat(["    0: "])
+  for byte in path {
+    if byte is ' ' | '\t' | '\n' | '\\' {
+      line.extend("\\{Int(byte).to_radix(8, 3)}")
+    } else {
+      line.push(byte)
+    }
+  }
+
+  expect parse_ring_paths(concat(["pos:\t0\nUserFiles:\t1\n", line, "\nUserBufs:\t0\n"]))
+      is some([parsed])
+    and parsed == system.decode_file_name(path)
+}
+
 test "only a shared mapping can write to its file" {
   maps = """
     00400000-00401000 r-xp 00000000 fe:00 12     /srv/a name (deleted)
@@ -99,6 +126,7 @@ test "no input panics" (contents: List<u8>) {
   _ = parse_descriptor_inode(contents)
   _ = parse_descriptor(contents) catch _ {}
   _ = parse_mappings(contents) catch _ {}
+  _ = parse_ring_paths(concat([each("", "\nUserFiles:"), contents])) catch _ {}
   _ = parse_mounts(contents) catch _ {}
   _ = parse_lock_table(contents) catch _ {}
   _ = parse_descriptor_locks(contents) catch _ {}

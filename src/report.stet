@@ -254,6 +254,7 @@ fn describe_use(use: Use, file: File) -> Text {
     :appending => "{who} has it open for appending"
     :mapping => "{who} has it mapped into memory"
     :writable_mapping => "{who} can write to it through a shared mapping"
+    :registered => "{who} has it registered with an io_uring"
     :locking(lock) =>
       "{who} holds {if lock.is_exclusive { "an exclusive" } else { "a shared" }} {lock.kind.title}"
   }

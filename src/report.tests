@@ -106,6 +106,7 @@ fn words_for(access: Access) -> Text {
     :appending => "appending"
     :mapping => "mapped into memory"
     :writable_mapping => "write to it through a shared mapping"
+    :registered => "has it registered with an io_uring"
     :locking(lock) if lock.is_exclusive => "exclusive {lock.kind.title}"
     :locking(lock) => "shared {lock.kind.title}"
   }

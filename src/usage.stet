@@ -25,6 +25,7 @@ pub type Access =
   | appending
   | mapping           // The program's own stores never reach the file.
   | writable_mapping  // They do, or will after an mprotect.
+  | registered        // with an io_uring, which doesn't show whether it can write
   | locking(Lock)
 
 // `program` is none for a lock that couldn't be traced to its holder.

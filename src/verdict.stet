@@ -18,7 +18,7 @@ fn Policy.need(self, access: Access) -> Action {
   match access {
     :reading(position) if position == 0 and @trusts_positions => :overwrite
     :reading(_) | :mapping => :rename
-    :writing(_) | :appending | :writable_mapping | :locking(_) => :close_first
+    :writing(_) | :appending | :writable_mapping | :registered | :locking(_) => :close_first
   }
 }
 
@@ -26,7 +26,7 @@ fn Policy.need(self, access: Access) -> Action {
 pub spec fn is_mapping(access: Access) -> Bool { access is :mapping | :writable_mapping }
 
 pub spec fn is_writer_or_lock(access: Access) -> Bool {
-  access is :writing(_) | :appending | :writable_mapping | :locking(_)
+  access is :writing(_) | :appending | :writable_mapping | :registered | :locking(_)
 }
 
 pub spec fn tolerates_overwrite(access: Access, policy: Policy) -> Bool {

@@ -31,7 +31,7 @@ test "a trusted position clears only readers that haven't started" {
 }
 
 test "a writer or a lock has to close first, whatever the policy" (policy: Policy, lock: Lock) {
-  blockers: List<Access> = [:writing(0), :appending, :writable_mapping, :locking(lock)]
+  blockers: List<Access> = [:writing(0), :appending, :writable_mapping, :registered, :locking(lock)]
   for blocker in blockers {
     expect action_given([:reading(0), blocker, :mapping], policy) == :close_first
   }
