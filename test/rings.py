@@ -1,5 +1,6 @@
 #!/usr/bin/env python3
 """Checks the plan against real programs that hold their files only through an io_uring."""
+import collections
 import json
 import os
 import random
@@ -73,3 +74,25 @@ for seed in range(40):
 for name in ["log", "l" * 255]:
     make(name, "next")
     expect(f"register(os.open({name!r}, os.O_WRONLY)); os.rename('next', {name!r})", name, OVERWRITE)
+
+# The kernel shows nothing of a ring while it's at work, which this one is for most of the time. It
+# never touches its registered file, so there's no change to give that away.
+BUSY = """
+import select, struct
+ring = register(os.open("shop log", os.O_WRONLY))
+zero, buffer = os.open("/dev/zero", os.O_RDONLY), ctypes.create_string_buffer({size})
+sq_tail, cq_head = (struct.unpack_from("I", layout, at)[0] // 4 for at in (44, 80))
+counters = memoryview(mmap.mmap(ring, 4096)).cast("I")
+READ, requests = 22, mmap.mmap(ring, 4096, offset=0x10000000)
+struct.pack_into("BBHiQQI", requests, 0, READ, 0, 0, zero, 0, ctypes.addressof(buffer), {size})
+print(flush=True)
+while not select.select([sys.stdin], [], [], 0)[0]:
+    counters[sq_tail] += 32
+    assert libc.syscall(ENTER, ring, 32, 32, 1, None, None) == 32
+    counters[cq_head] += 32
+os._exit(0)
+"""
+make("spare")
+with running(RINGS + BUSY.format(size=1 << 16)) as pid:
+    seen = collections.Counter(tuple(answers(plan("other\nspare", [pid])[1])) for _ in range(100))
+assert set(seen) == {(CLOSE, OVERWRITE)}, seen
