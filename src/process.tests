@@ -92,6 +92,16 @@ test "a ring is found though something else took its other descriptor's number" 
   expect ring_findings(stats: 2).accesses.keys() == [(id(manual), :registered)]
 }
 
+test "a ring that never shows its files is reported, and another silent descriptor isn't" {
+  thread = start_with_ring([manual])
+  fake_proc.write("{thread.folder}/fdinfo/3", "pos:\t0\nflags:\t02\nino:\t{id(ring).inode}\n")
+  thread.map(ring, "rw-s")
+  name = each("anon_inode:[io_uring]", "anon_inode:[perf_event]")
+  maps = "{thread.folder}/maps"
+  fake_proc.write(maps, io.read_text(system.any_path(maps)).replace(ring, name))
+  expect (ring_findings().problem is not none) == name.contains("io_uring")
+}
+
 test "a read-only mapping that can be made writable counts as a writer" {
   start().map(manual, "r--s", vm_flags: "rd sh mr mw")
   expect accesses() == [:mapping, :writable_mapping]

@@ -96,3 +96,12 @@ make("spare")
 with running(RINGS + BUSY.format(size=1 << 16)) as pid:
     seen = collections.Counter(tuple(answers(plan("other\nspare", [pid])[1])) for _ in range(100))
 assert set(seen) == {(CLOSE, OVERWRITE)}, seen
+
+# However busy it is, its file is never cleared.
+for size in [1, 1 << 20, 1 << 26]:
+    with running(RINGS + BUSY.format(size=size)) as pid:
+        seen = collections.Counter(answers(plan("other", [pid])[1])[0] for _ in range(5))
+    assert set(seen) <= {CLOSE, "blocked check first"}, (size, seen)
+
+# Other descriptors that show as little as a busy ring does aren't taken for one.
+expect("import select; idle = select.epoll(); os.eventfd(0); " + WRITER, "spare", OVERWRITE)
