@@ -54,6 +54,8 @@
 - A file that one of an io_uring's paths leads to has a writer, whatever its mode. A path that leads
   nowhere is ignored. One that can't be looked up, as when access is denied, makes its process
   unreadable, since it may be a hard link to a listed file.
+- The kernel hides a ring's files while it's at work. One that its program has mapped is read up to
+  100,000 times, which takes about a second. If it never shows them, its process is unreadable.
 - On btrfs and overlays, a mapping or a lock of any file with the same inode number counts as a use,
   since /proc's device numbers can't be relied on there.
 - A lock whose holder wasn't found is shown as held by "some program", unless the plan already

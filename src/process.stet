@@ -13,6 +13,7 @@ const max_thread_listings = 1000  // to find a live thread
 const max_looks = 32              // at one thread
 const max_passes = 3              // over its descriptors, in one look
 const max_descriptor_tries = 32   // to read one descriptor's file and mode together
+const max_ring_tries = 100_000    // to catch an io_uring between two jobs, which takes about 1 s
 const patience = 250ms            // with one process, after which each thread gets just one look
 
 data ElusiveThreads {}
@@ -29,6 +30,7 @@ pub type Findings {
   pub readonly problem: Text? = none,
   first_seen: Map<(FileId, Text, Access), Access> = Map(),  // by file, descriptor and rough access
   not_rings: Set<FileId> = Set(),  // anonymous inodes that have turned out to be something else
+  awaited: Set<FileId> = Set(),  // those that we've waited for, or had no need to
 }
   claim every key, access in @first_seen { is_alike(key.2, access) }
   claim every (file, held) in @locks { @accesses.has((file, :locking(held.lock))) }
@@ -236,12 +238,37 @@ fn Findings.add_ring(edit self, thread: Str, number: Str, inode: FileId, files: 
 
   if @not_rings.has(inode) { return }
 
-  info = read("{thread}/fdinfo/{number}")
+  info = @await_ring(thread, number, inode)
   if procfs.parse_ring_paths(info) is some(paths) {
     @add_registered(paths, files)
-  } else if not is_of_another_file(info, inode) {
+  } else if not procfs.is_bare_descriptor(info) and not is_of_another_file(info, inode) {
     _ = @not_rings.add(inode)
   }
+}
+
+// Returns the descriptor's fdinfo. If it's a ring that's too busy to show its files, that's read
+// until it does. Every thread has the same ring, so we only wait once.
+fn Findings.await_ring(edit self, thread: Str, number: Str, inode: FileId) -> List<u8> {
+  var info = read("{thread}/fdinfo/{number}")
+  if @awaited.has(inode) { return info }
+
+  if is_silent(info, inode) and procfs.parse_mapped_rings(read("{thread}/maps")).has(inode) {
+    for _ in 0..max_ring_tries {
+      info = read("{thread}/fdinfo/{number}")
+      if not is_silent(info, inode) { break }
+    }
+
+    if is_silent(info, inode) {
+      @problem = @problem else "its io_uring is too busy to examine"
+    }
+  }
+
+  if not is_of_another_file(info, inode) { _ = @awaited.add(inode) }
+  info
+}
+
+fn is_silent(fdinfo: [u8], inode: FileId) -> Bool {
+  procfs.is_bare_descriptor(fdinfo) and not is_of_another_file(fdinfo, inode)
 }
 
 // True if each of the paths was looked up, and is recorded if it led to one of the update's files.

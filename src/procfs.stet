@@ -109,6 +109,12 @@ pub fn parse_ring_paths(contents: [u8]) -> List<Text>? {
   paths
 }
 
+// True if fdinfo has only what it gives for any descriptor. That's so of an io_uring that's at
+// work, since the kernel won't wait for its lock, but also of others, such as an empty epoll.
+pub fn is_bare_descriptor(contents: [u8]) -> Bool {
+  contents.trim_end().cut_last('\n').1?.starts_with("ino:") else false
+}
+
 // The backslash comes last, so that it can't begin another escape.
 fn unescape(path: Str) -> Text {
   path.replace(`\040`, " ").replace(`\011`, "\t").replace(`\012`, "\n").replace(`\134`, "\\")
@@ -132,6 +138,13 @@ pub fn parse_mappings(contents: [u8]) -> List<Mapping> {
   }
 
   mappings
+}
+
+// Parses /proc/PID/maps, and returns the inodes of the io_urings in it.
+pub fn parse_mapped_rings(contents: [u8]) -> List<FileId> {
+  contents.split('\n')
+    .filter(line => line.ends_with(" anon_inode:[io_uring]"))
+    .map(line => try_mapping(line)?.file else fail Malformed { file: "maps" })
 }
 
 fn try_mapping(line: [u8]) -> Mapping? {

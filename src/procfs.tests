@@ -58,6 +58,18 @@ test "a ring's path keeps every byte" (name: List<u8>) {
     and parsed == system.decode_file_name(path)
 }
 
+test "a busy ring has a bare fdinfo, and is named in maps" {
+  bare = "pos:\t0\nflags:\t02\nmnt_id:\t21\nino:\t77\n"
+  expect is_bare_descriptor(bare)
+  expect not is_bare_descriptor(each("{bare}eventfd-count: 0\n", "pos:\t0\nflags:\t02\n", ""))
+
+  maps = """
+    1000-2000 rw-s 00000000 00:13 77     anon_inode:[io_uring]
+    2000-3000 rw-s 00000000 00:13 1033   anon_inode:[perf_event]
+    """
+  expect parse_mapped_rings(maps) == [FileId { device: 19, inode: 77 }]
+}
+
 test "only a shared mapping can write to its file" {
   maps = """
     00400000-00401000 r-xp 00000000 fe:00 12     /srv/a name (deleted)
@@ -127,6 +139,8 @@ test "no input panics" (contents: List<u8>) {
   _ = parse_descriptor(contents) catch _ {}
   _ = parse_mappings(contents) catch _ {}
   _ = parse_ring_paths(concat([each("", "\nUserFiles:"), contents])) catch _ {}
+  _ = is_bare_descriptor(contents)
+  _ = parse_mapped_rings(contents) catch _ {}
   _ = parse_mounts(contents) catch _ {}
   _ = parse_lock_table(contents) catch _ {}
   _ = parse_descriptor_locks(contents) catch _ {}
