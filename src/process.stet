@@ -32,7 +32,9 @@ pub type Findings {
   not_rings: Set<FileId> = Set(),  // anonymous inodes that have turned out to be something else
   awaited: Set<FileId> = Set(),  // those that we've waited for, or had no need to
 }
-  claim every key, access in @first_seen { is_alike(key.2, access) }
+  claim every key, access in @first_seen {
+    is_alike(key.2, access) and @accesses.has((key.0, access))
+  }
   claim every (file, held) in @locks { @accesses.has((file, :locking(held.lock))) }
   // Nothing that has been found is forgotten, even if a later read fails.
   claim every method {
@@ -167,6 +169,16 @@ fn Findings.add_descriptor(edit self, thread: Str, number: Str, files: Lookup) {
       }
   }
 
+  // No position is made up: each that's added is the one that was just read for that same file.
+  claim every (file, access) in @accesses {
+    if access is :reading(_) | :writing(_) and not (old @accesses).has((file, access)) {
+      last read_descriptor returned some(:listed(opened, info))
+        and opened == file
+        and last procfs.parse_descriptor(info) returned some(parsed)
+        and parsed == access
+    }
+  }
+
   // One that may be an io_uring is looked into.
   claim if succeeds {
     last read_descriptor returned found
@@ -184,7 +196,10 @@ fn Findings.add_descriptor(edit self, thread: Str, number: Str, files: Lookup) {
     _ = @accesses.add((file, @first_seen.get_or_insert((file, number, roughly(access)), access)))
   }
 
+  spec unlocked = @accesses
   for held in procfs.parse_descriptor_locks(info) {
+    invariant every it in @accesses { unlocked.has(it) or it.1 is :locking(_) }
+
     _ = @accesses.add((file, :locking(held.lock)))
     _ = @locks.add((file, held))
   }

@@ -53,7 +53,8 @@ const o_path = 0o1000_0000
 
 // Parses /proc/PID/fdinfo/FD. Returns none for a descriptor that can neither read nor write.
 pub fn parse_descriptor(contents: [u8]) -> Access? {
-  // A descriptor that can write is never taken for a reader, or the other way round.
+  // A descriptor that can write is never taken for a reader, or the other way round. A position
+  // is the one that fdinfo gives.
   claim if succeeds {
     field(contents, "flags:")?.parse_digits(8) is some(bits)
       and field(contents, "pos:")?.to_int() is some(at)
@@ -83,7 +84,7 @@ fn access_of(flags: Int, position: Int) -> Access? {
 spec fn is_right_access(access: Access?, flags: Int, position: Int) -> Bool {
   if (flags >> 21) % 2 == 1 { return access is none }
   if flags % 4 == 0 { return access is some(:reading(at)) and at == position }
-  access is some(:writing(_) | :appending)
+  access is some(:appending) or (access is some(:writing(at)) and at == position)
 }
 
 fn field(contents: [u8], label: Str) -> [u8]? {
