@@ -315,6 +315,10 @@ fn Findings.add_registered(edit self, paths: [Text], files: Lookup) {
 
 // Returns none if the path leads nowhere, as when the kernel has added " (deleted)" to it.
 fn registered_file(name: Str) -> FileId? {
+  claim if last file_details.metadata returned some(found) {
+    succeeds and result == FileId.of(found)
+  }
+
   details = file_details.metadata(system.any_path(name), follow: true) catch e {
     // That ending can make a name longer than any file's may be.
     if e.reason == :invalid and name.ends_with(" (deleted)") { return none }
