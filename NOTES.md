@@ -1,37 +1,32 @@
 # Notes
 
 ## Open questions about the spec
-- **May the tool disturb programs, to be sure of finding every writer?** A writer is missed, against
-  rule 2, if its file is waiting in a socket or is registered with an io_uring, and it doesn't write
-  during the scan. So, rarely, is one that never stops moving its descriptor. Taking a read lease on
-  each file for an instant would have the kernel say whether it has a writer. But that can delay a
-  program's open and break its own lease, against rule 7. We keep to rule 7.
-- **Should a blind spot block the plan?** The tool could tell that it's in a container, that a
-  socket holds some descriptor, or that a thread never held still, and count each as an unreadable
-  process. That would follow rule 5 to the letter, but would block nearly every plan on a busy
-  machine or in a container. We don't, and README.md lists what can't be seen.
-- **Can a reader at byte 0 tolerate an overwrite?** Programs that read with `pread`, as PDF viewers
-  and databases do, stay at byte 0 whatever they have read. So by default any reader calls for a
-  rename, and byte 0 clears an overwrite only under `--trust-positions`.
-- **Does a shared lock block a change?** We say yes, for every kind of lock and any range. An
-  overwrite would ignore the lock, and a rename would leave it guarding a file that has no name.
-- **Should a rename be blocked when the file has hard links outside the update?** We say no, since
-  it harms no running program. The plan warns that the other names keep the old contents.
-- **Who is an "active" writer?** Anyone who could write without opening the file again, however
-  long they have been idle.
+- **Should an io_uring that couldn't be checked block the plan?** A ring with no listed file blocks
+  nothing. But we can't tell that of one that's too busy ever to show its files, or that has a path
+  which we're denied. We keep to rule 5, and count its process as unreadable, which
+  `--skip-unreadable` overrides. The alternative is to let it pass, like a thread that never holds
+  still.
 
 ## Rules that must always hold
 1. A file that a program has mapped into memory is never cleared for overwriting in place.
 2. A file that a program is writing, or has locked, is never cleared for any change.
 3. Hard links are one file: a use of one name is a use of all, and they get the same answer.
 4. One blocked member holds back its whole group.
-5. What couldn't be checked is never passed off as safe.
+5. What couldn't be checked is never passed off as safe. But a file that's waiting in a socket, a
+   thread that never holds still and running in a container don't block a plan. README.md gives
+   them as limits.
 6. Nothing is held back without a cause, and the plan names the cause.
-7. The tool only looks. It changes no file and disturbs no program.
+7. The tool only looks. It changes no file and disturbs no program, so it never pauses one or takes
+   a lease.
 8. A path that doesn't exist is never ready unless the update marks that file as new.
 9. A mark never changes the answer for a file that exists.
 
 ## Other rules
+- Any reader calls for a rename, since one that uses `pread` stays at byte 0 whatever it has read.
+  Byte 0 clears an overwrite only under `--trust-positions`.
+- Every kind of lock blocks a change, even a shared one, and whatever its range.
+- A writer is anyone who could write without opening the file again, however long they've been idle.
+- Hard links outside the update don't block a rename. The plan warns that it replaces only one name.
 - Groups that share a file are tied into one batch, which is ready as a whole or not at all. So are
   groups that name the same missing file, marked or not. A heading that's repeated continues its
   group.
