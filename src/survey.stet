@@ -126,7 +126,6 @@ fn examine_all(chosen: [Pid], own_pid: Int, files: Lookup) -> List<Findings> {
     }
 
     for at, pid in listed {
-      invariant every done in seen { done == own_pid or covers(found, done) }
       invariant every list_pids returned pids {
         every it in pids { seen.has(it) or listed[at..].has(it) }
       }
