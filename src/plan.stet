@@ -123,7 +123,7 @@ pub fn steps(changes: [Change], survey: Survey, policy: Policy) -> List<Step> {
     }
   }
 
-  // A missing file has an obstacle exactly when the rules give it one.
+  // A missing file has an obstacle exactly when it isn't marked, or clashes with another that is.
   claim every i in 0..changes.size { is_right_obstacle(result[i].obstacle, changes[i], changes) }
 
   // Each change gets its own file's action, which for an existing file owes nothing to any mark.

@@ -30,7 +30,7 @@ pub type Findings {
   pub readonly problem: Text? = none,
   first_seen: Map<(FileId, Text, Access), Access> = Map(),  // by file, descriptor and rough access
   not_rings: Set<FileId> = Set(),  // anonymous inodes that have turned out to be something else
-  awaited: Set<FileId> = Set(),  // those that we've waited for, or had no need to
+  awaited: Set<FileId> = Set(),  // anonymous inodes that we won't wait for again
 }
   claim every key, access in @first_seen {
     is_alike(key.2, access) and @accesses.has((key.0, access))
@@ -179,7 +179,7 @@ fn Findings.add_descriptor(edit self, thread: Str, number: Str, files: Lookup) {
     }
   }
 
-  // One that may be an io_uring is looked into.
+  // A descriptor that may be an io_uring is looked into.
   claim if succeeds {
     last read_descriptor returned found
       and if found is some(:anonymous(_)) { Findings.add_ring returned _ }

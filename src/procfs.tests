@@ -32,7 +32,8 @@ test "a descriptor's flags give its access mode" {
 }
 
 fn ring_with(files: Str) -> Text {
-  "pos:\t0\nSQEs:\t1\n    0: opcode:NOP, fd:0\nUserFiles:\t16384\n{files}UserBufs:\t1\n    0: 0x10/8\n"
+  requests = "SQEs:\t1\n    0: opcode:NOP, fd:0\n"
+  "pos:\t0\n{requests}UserFiles:\t16384\n{files}UserBufs:\t1\n    0: 0x10/8\n"
 }
 
 test "a ring's files are those that it lists by their whole paths" {

@@ -30,7 +30,8 @@ def expect(code, name, answer):
     with running(RINGS + code) as pid:
         exit_code, output = plan(name, [pid])
     assert (exit_code, answers(output)) == (int(answer != OVERWRITE), [answer]), (code, output)
-    assert (f"(pid {pid}) has it registered with an io_uring\n" in output) == (answer == CLOSE), output
+    reason = f"(pid {pid}) has it registered with an io_uring\n"
+    assert (reason in output) == (answer == CLOSE), output
 
 
 make("shop log")
@@ -73,7 +74,8 @@ for seed in range(40):
 # A path that leads nowhere isn't taken for the file that has its name now, however long that is.
 for name in ["log", "l" * 255]:
     make(name, "next")
-    expect(f"register(os.open({name!r}, os.O_WRONLY)); os.rename('next', {name!r})", name, OVERWRITE)
+    code = f"register(os.open({name!r}, os.O_WRONLY)); os.rename('next', {name!r})"
+    expect(code, name, OVERWRITE)
 
 # The kernel shows nothing of a ring while it's at work, which this one is for most of the time. It
 # never touches its registered file, so there's no change to give that away.
