@@ -1,11 +1,9 @@
 # Notes
 
 ## Open questions about the spec
-- **Should an io_uring that couldn't be checked block the plan?** A ring with no listed file blocks
-  nothing. But we can't tell that of one that's too busy ever to show its files, or that has a path
-  which we're denied. We keep to rule 5, and count its process as unreadable, which
-  `--skip-unreadable` overrides. The alternative is to let it pass, like a thread that never holds
-  still.
+- **Should a file that changes while an update is being applied, but is idle again, be replaced?**
+  The look before its batch finds nobody using it. But someone has just saved work in it, so we
+  block it as changed, and a second run replaces it. The alternative is to replace it at once.
 
 ## Rules that must always hold
 1. A file that a program has mapped into memory is never cleared for overwriting in place.
@@ -16,10 +14,14 @@
    thread that never holds still and running in a container don't block a plan. README.md gives
    them as limits.
 6. Nothing is held back without a cause, and the plan names the cause.
-7. The tool only looks. It changes no file and disturbs no program, so it never pauses one or takes
-   a lease.
+7. Without `--apply`, the tool changes nothing. With it, it changes only files that were cleared.
+   It disturbs no program, so it never pauses one, takes a lease or opens a file that has one.
 8. A path that doesn't exist is never ready unless the update marks that file as new.
 9. A mark never changes the answer for a file that exists.
+10. Short of a kill or a power cut, a batch is applied whole or not at all, or the output says
+    what's left. `done` means safely on disk, and exit 2 means that nothing changed.
+11. A batch is begun only on a look at the processes that came after its new contents were copied,
+    and ended within the last second.
 
 ## Other rules
 - Any reader calls for a rename, since one that uses `pread` stays at byte 0 whatever it has read.
@@ -68,6 +70,27 @@
   slip through 1,000 listings counts as unreadable.
 - Each existing file is looked up before and after the scan. Any difference blocks it, even under
   `--skip-unreadable`, and that includes a change of its mode, its owner or its count of links.
-- Whether the updater has permission to make a change isn't checked.
+- The plan doesn't check for permission to make a change. Without it, applying the change fails.
 - In the text plan, control characters and bytes that aren't UTF-8 are shown as U+FFFD. In JSON,
   such a byte is written as the character U+10FE00 plus its value.
+
+## The release
+- A symbolic link in the release is followed.
+- A path that leads to no regular file, nor a place for one, gets no reason about the release.
+- Contents that can't be compared, as when a program has a lease on them, count as unreadable.
+- If several lines have a file's new contents, the first is copied, and gives a new file its mode.
+
+## Applying
+- Batches are applied in the order that the plan lists them. One that the first look blocks stays
+  blocked. Every process that any look couldn't examine is listed.
+- Each later look compares a file with what the first one found, and blocks it if it differs.
+- A `--pid` that ends after the first look counts as using nothing. If a later look can't be made,
+  its batch fails.
+- A batch fails if a file in the release has changed since the plan, if a new file's name has been
+  taken, or if a file that's replaced couldn't keep its owner, group and mode.
+- A batch that couldn't be copied, but that the next look blocks, is blocked and not failed.
+- A file that's replaced keeps its ACL and extended attributes too.
+- A working file or folder that can't be removed is named in the output.
+- SIGHUP is treated as Ctrl-C is. Until the update has been read, a signal just ends the tool.
+- In JSON, `is_ready` is still the plan's answer, so it's true of a change that failed.
+- If the output is lost, what was left changed is said on standard error.
