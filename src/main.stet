@@ -81,7 +81,7 @@ fn make_report(options: Options) -> Report {
     skips_unreadable: options.skip_unreadable,
   }
 
-  report.build(changes, plan.steps(changes, found, policy), found)
+  report.build(changes, plan.steps(changes, found, policy, Map()), found)
 }
 
 fn changes_in(entries: [Entry]) -> List<Change> {

@@ -1,7 +1,7 @@
 // Marks each change as ready or blocked.
 import ./batches
 import ./clashes { are_nested }
-import ./target { Place, Target }
+import ./target { Identity, Place, Target }
 import ./usage { Survey }
 import ./verdict { Action, Policy, is_mapping, is_writer_or_lock }
 
@@ -10,8 +10,32 @@ pub data Change { path: Text, group: Text?, is_marked_new: Bool, target: Target 
 // Why a file that doesn't exist has to be checked first.
 pub type Obstacle = unmarked | clash(path: Text)
 
-// `batch` is the same for all the changes that have to go together.
-pub data Step { action: Action, obstacle: Obstacle?, batch: Size, is_ready: Bool }
+// What's wrong with a file's new contents.
+pub table Flaw | reason: Str {
+  absent       | "the release has no readable file for it"
+  differing    | "its lines have different new contents"
+  listed       | "its new contents are in a file that the update changes"
+}
+
+pub type Flaws = Map<Identity, List<Flaw>>
+
+pub data Step {
+  action: Action,
+  is_in_doubt: Bool,  // The survey alone would make it "check first".
+  obstacle: Obstacle?,
+  flaws: List<Flaw>,
+  batch: Size,  // This is the same for all the changes that have to go together.
+  is_ready: Bool,
+}
+
+fn flaws_of(change: Change, flaws: Flaws) -> List<Flaw> {
+  identity = change.target.identity() else return []
+  flaws.get(identity) else []
+}
+
+fn allow_for(action: Action, flaws: [Flaw]) -> Action {
+  if flaws.is_empty() or action == :close_first { action } else { :check_first }
+}
 
 fn action_of(change: Change, obstacle: Obstacle?, survey: Survey, policy: Policy) -> Action {
   match change.target {
@@ -72,8 +96,16 @@ spec fn stands_apart(part: Set<Int>, changes: [Change]) -> Bool {
   }
 }
 
+spec fn is_right_for(step: Step, surveyed: Action) -> Bool {
+  step.is_in_doubt == (surveyed == :check_first) and match surveyed {
+    :close_first => step.action == :close_first
+    _ if step.flaws.is_empty() => step.action == surveyed
+    else => step.action == :check_first
+  }
+}
+
 // Returns one step for each change, in the same order.
-pub fn steps(changes: [Change], survey: Survey, policy: Policy) -> List<Step> {
+pub fn steps(changes: [Change], survey: Survey, policy: Policy, flaws: Flaws) -> List<Step> {
   claim result.size == changes.size
 
   // A mapped file is never overwritten, and a file with a writer or a lock is never ready.
@@ -126,11 +158,21 @@ pub fn steps(changes: [Change], survey: Survey, policy: Policy) -> List<Step> {
   // A missing file has an obstacle exactly when it isn't marked, or clashes with another that is.
   claim every i in 0..changes.size { is_right_obstacle(result[i].obstacle, changes[i], changes) }
 
+  // Each line of a file gets all of that file's flaws, and is then never ready.
+  claim every i in 0..changes.size {
+    if changes[i].target.identity() is some(identity) and flaws.get(identity) is some(found) {
+      result[i].flaws == found and (found.is_empty() or not result[i].is_ready)
+    } else {
+      result[i].flaws.is_empty()
+    }
+  }
+
   // Each change gets its own file's action, which for an existing file owes nothing to any mark.
   claim every i in 0..changes.size {
     match changes[i].target {
-      :existing(file) => result[i].action == verdict.action_for(file.id, survey, policy)
-      :missing(_) if result[i].obstacle is none => result[i].action == :create
+      :existing(file) => is_right_for(result[i], verdict.action_for(file.id, survey, policy))
+      :missing(_) if result[i].obstacle is none and result[i].flaws.is_empty() =>
+        result[i].action == :create
       :missing(_) => result[i].action == :check_first
       :unusable(_) => result[i].action == :check_first
     }
@@ -162,8 +204,10 @@ pub fn steps(changes: [Change], survey: Survey, policy: Policy) -> List<Step> {
   }
 
   obstacles = obstacles_for(changes)
-  actions =
+  unflawed =
     List.filled_by(changes.size, at => action_of(changes[at], obstacles[at], survey, policy))
+  own_flaws = changes.map(change => flaws_of(change, flaws))
+  actions = List.filled_by(changes.size, at => allow_for(unflawed[at], own_flaws[at]))
   batch_of = batches.number(
     changes.map(change => change.group),
     changes.map(change => change.target.identity()),
@@ -172,7 +216,9 @@ pub fn steps(changes: [Change], survey: Survey, policy: Policy) -> List<Step> {
   blocked = blocked_batches(actions, batch_of)
   List.filled_by(changes.size, at => Step {
     action: actions[at],
+    is_in_doubt: changes[at].target is :existing(_) and unflawed[at] == :check_first,
     obstacle: obstacles[at],
+    flaws: own_flaws[at],
     batch: batch_of[at],
     is_ready: not blocked.has(batch_of[at]),
   })

@@ -36,6 +36,7 @@ fn plan_for(
   uses: [(Inode, Access)],
   is_hidden: Bool = false,
   policy: Policy = Policy {},
+  flawed: [(Subject, Flaw)] = [],
 ) -> List<Step> {
   var survey = Survey {}
   for (inode, access) in uses {
@@ -46,7 +47,13 @@ fn plan_for(
     survey.unreadable.push(Unreadable { program: Program { pid: 1, name: "" }, reason: "denied" })
   }
 
-  steps(List.filled_by(proposals.size, at => change_of(proposals[at], at)), survey, policy)
+  var flaws: Flaws = Map()
+  for (subject, flaw) in flawed {
+    identity = change_of(Proposal { subject, group: none }, 0).target.identity() else continue
+    flaws.get_or_insert(identity, []).push(flaw)
+  }
+
+  steps(List.filled_by(proposals.size, at => change_of(proposals[at], at)), survey, policy, flaws)
 }
 
 test "an empty update has an empty plan" { expect plan_for([], [(0, :appending)]).is_empty() }
@@ -126,19 +133,23 @@ test "the plan matches a slow model" (
   uses: List<(Inode, Access)>,
   is_hidden: Bool,
   policy: Policy,
+  flawed: List<(Subject, Flaw)>,
 ) {
   var actions = List<Action>()
   for proposal in proposals {
-    actions.push(match proposal.subject {
+    action: Action = match proposal.subject {
       :existing(inode) =>
         model_action(uses.filter(use => use.0 == inode).map(use => use.1), is_hidden, policy)
       :missing(_) if model_obstacle(proposal, proposals) is none => :create
       :missing(_) => :check_first
       :unusable => :check_first
-    })
+    }
+
+    is_flawed = flawed.any(it => it.0 == proposal.subject)
+    actions.push(if is_flawed and action != :close_first { :check_first } else { action })
   }
 
-  for at, step in plan_for(proposals, uses, is_hidden, policy) {
+  for at, step in plan_for(proposals, uses, is_hidden, policy, flawed) {
     related = model_related(proposals, at)
     expect step.action == actions[at]
     expect step.obstacle == model_obstacle(proposals[at], proposals)

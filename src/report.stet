@@ -35,8 +35,8 @@ spec fn planned(change: Change, step: Step) -> Answer {
 
 // True if the item's reasons say what's the matter with its own file, and name each use of it.
 spec fn explains(reasons: [Text], change: Change, step: Step, survey: Survey) -> Bool {
-  match change.target {
-    :existing(file) => (step.action != :check_first
+  (every flaw in step.flaws { reasons.has(flaw.reason) }) and match change.target {
+    :existing(file) => (not step.is_in_doubt
         or reasons.has(if survey.changed.has(file.id) { was_changed } else { may_be_in_use }))
       and every use in survey.uses_of(file.id) { reasons.has(describe_use(use, file)) }
     :missing(_) => step.obstacle is not some(obstacle) or reasons.has(describe_obstacle(obstacle))
@@ -177,6 +177,7 @@ fn build_batch(members: [(Change, Step)], survey: Survey) -> Batch {
     if change.group is some(name) { _ = groups.add(name) }
 
     var reasons = own_reasons(change, step, survey)
+    reasons.append(link_advice(change, step))
     if change.target.identity() is some(identity) {
       first_path = first_paths.get_or_insert(identity, change.path)
       if first_path != change.path { reasons.push("it's the same file as {first_path}") }
@@ -211,17 +212,22 @@ const was_changed = "it was changed or replaced during the scan"
 fn own_reasons(change: Change, step: Step, survey: Survey) -> List<Text> {
   claim explains(result, change, step, survey)
 
-  file = match change.target {
-    :existing(file) => file
-    :missing(_) => return if step.obstacle is some(it) { [describe_obstacle(it)] } else { [] }
-    :unusable(reason) => return [reason]
+  var reasons: List<Text> = match change.target {
+    :existing(file) => survey.uses_of(file.id).map(use => describe_use(use, file))
+    :missing(_) => if step.obstacle is some(it) { [describe_obstacle(it)] } else { [] }
+    :unusable(reason) => [reason]
   }
 
-  var reasons = survey.uses_of(file.id).map(use => describe_use(use, file))
-  if step.action == :check_first {
+  if step.is_in_doubt and change.target is :existing(file) {
     reasons.push(if survey.changed.has(file.id) { was_changed } else { may_be_in_use })
   }
 
+  reasons + step.flaws.map(flaw => "{flaw.reason}")
+}
+
+fn link_advice(change: Change, step: Step) -> List<Text> {
+  :existing(file) = change.target else return []
+  var reasons = List<Text>()
   if file.is_symbolic_link {
     reasons.push("it's a symbolic link, so change the file it leads to")
   }

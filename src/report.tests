@@ -1,3 +1,4 @@
+import ./plan { Flaw, Flaws }
 import ./target { Place, Target }
 import ./usage { Access, FileId }
 import ./verdict { Policy }
@@ -13,19 +14,23 @@ data Scene {
   uses: List<(Inode, Use)>,
   unreadable: Unreadable?,
   policy: Policy,
-} where proposals.size <= 10 and uses.size <= 6
+  flaws: List<(Subject, Flaw)>,
+} where proposals.size <= 10 and uses.size <= 6 and flaws.size <= 4
 
 fn id(inode: Int) -> FileId { FileId { device: 1, inode } }
 
-// Each path begins with its index, which tells whose item is whose.
-fn Scene.change(self, at: Size) -> Change {
-  proposal = @proposals[at]
-  target: Target = match proposal.subject {
+fn target_of(subject: Subject) -> Target {
+  match subject {
     :existing(inode) => :existing(File { id: id(inode), size: 100 })
     :missing(name) => :missing(Place { folder: id(99), names: [name.name] })
     :unusable => :unusable("denied")
   }
+}
 
+// Each path begins with its index, which tells whose item is whose.
+fn Scene.change(self, at: Size) -> Change {
+  proposal = @proposals[at]
+  target = target_of(proposal.subject)
   group = proposal.group.map(it => "{it.name}")
   Change { path: "{at}/{proposal.name}", group, is_marked_new: proposal.is_marked_new, target }
 }
@@ -39,7 +44,12 @@ fn Scene.report(self) -> Report {
   for (inode, use) in @uses { survey.uses.get_or_insert(id(inode), []).push(use) }
   if @unreadable is some(process) { survey.unreadable.push(process) }
   changes = List.filled_by(@proposals.size, at => @change(at))
-  build(changes, plan.steps(changes, survey, @policy), survey)
+  var flaws: Flaws = Map()
+  for (subject, flaw) in @flaws {
+    flaws.get_or_insert(target_of(subject).identity() else continue, []).push(flaw)
+  }
+
+  build(changes, plan.steps(changes, survey, @policy, flaws), survey)
 }
 
 fn shown(text: Str) -> Text {
@@ -152,6 +162,9 @@ fn Scene.is_true(self, reason: Str, item: Item, batch: Batch) -> Bool {
       subject is :missing(_) and not @is_marked(subject)
     "a process that couldn't be examined may be using it" =>
       subject is :existing(_) and @unreadable is not none and not @policy.skips_unreadable
+    "the release has no readable file for it" => @flaws.has((subject, :absent))
+    "its lines have different new contents" => @flaws.has((subject, :differing))
+    "its new contents are in a file that the update changes" => @flaws.has((subject, :listed))
     else => false
   }
 }
