@@ -62,6 +62,12 @@ pub fn Thread.lock(self, number: Int, file: Str) {
   io.append_lines("/proc/locks", line)
 }
 
+// Takes an exclusive lease, for a process that isn't shown.
+pub fn lease(file: Str) {
+  line = "1: LEASE  ACTIVE  WRITE 7 {device_of(file)}:{id(file).inode} 0 EOF\n"
+  io.append_lines("/proc/locks", line)
+}
+
 fn device_of(file: Str) -> Text {
   device = id(file).device
   "{(device >> 8).hex(2)}:{(device & 0xff).hex(2)}"

@@ -2,6 +2,7 @@
 import cli
 import io
 import ./plan { Change }
+import ./release { Release }
 import ./report { Report }
 import ./survey { Pid }
 import ./target
@@ -15,13 +16,16 @@ import ./verdict { Policy }
 // if every change is ready, and 1 if any is blocked.
 data Options {
   update: cli.FileOrDash,
+  from: cli.File?,        // the release, which has each PATH's new contents at FOLDER/PATH
   pids: List<Pid> = [],   // examine only this process
   skip_unreadable: Bool,  // assume that processes which can't be examined use none of the files
   trust_positions: Bool,  // assume that a reader at byte 0 has read nothing yet
   json: Bool,             // print the plan as JSON
 }
 
-Options is cli.Cli { update as "UPDATE", pids as "-p --pid PID" }
+Options is cli.Cli {
+  update as "UPDATE", from as "--from FOLDER", pids as "-p --pid PID"
+}
 
 data EmptyUpdate {}
 
@@ -74,14 +78,21 @@ fn make_report(options: Options) -> Report {
   if entries.is_empty() { fail EmptyUpdate {} }
 
   changes = changes_in(entries)
-  var found = survey.run(existing_files(changes), options.pids)
+  files = existing_files(changes)
+  contents = if options.from is some(folder) {
+    release.examine(folder.text(), changes, files)
+  } else {
+    Release {}
+  }
+
+  var found = survey.run(files, options.pids)
   found.changed = changed_files(changes)
   policy = Policy {
     trusts_positions: options.trust_positions,
     skips_unreadable: options.skip_unreadable,
   }
 
-  report.build(changes, plan.steps(changes, found, policy, Map()), found)
+  report.build(changes, plan.steps(changes, found, policy, contents.flaws), found)
 }
 
 fn changes_in(entries: [Entry]) -> List<Change> {

@@ -351,3 +351,58 @@ test "a plan that couldn't be printed isn't a success" with scenarios {
     expect process.wait_for_exit(1m) == 3
   })
 }
+
+test "a file that the release lacks holds back its group" with scenarios {
+  expected = """
+    ready    create       notice.txt
+
+    [pump manual]
+    blocked  create       pump/2027.pdf
+                          - it's held back by pump/index.html
+    blocked  check first  pump/index.html
+                          - the release has no readable file for it
+
+    1 ready, 2 blocked
+
+    """
+  in_workshop(() => {
+    fake_proc.write("update", "+ notice.txt\n[pump manual]\n+ pump/2027.pdf\n+ pump/index.html\n")
+    fake_proc.write("release/notice.txt", "Bay 2 is closed.\n")
+    fake_proc.write("release/pump/2027.pdf", "new manual\n")
+    names = io.list_names(".")
+    expect run_command("update --from release") == CommandResult { exit_code: 1, stdout: expected }
+    expect io.list_names(".") == names
+    expect run_command("update --from update") == refusal("\"update\": it isn't a folder")
+  })
+}
+
+test "an absolute path's contents are below the release too" with scenarios {
+  in_workshop(() => {
+    fake_proc.write("release/example-workshop/codes.db", "new\n")
+    expect run_command("- --from release", input: "+ /example-workshop/codes.db\n")
+      == CommandResult {
+        stdout: "ready    create       /example-workshop/codes.db\n\n1 ready, 0 blocked\n",
+      }
+  })
+}
+
+test "a flaw adds to a file's other reasons, and close first comes before it" with scenarios {
+  expected = """
+    blocked  close first  /srv/codes.db
+                          - logger (pid 50) has it open for writing, at byte 4 of 10
+                          - its new contents are in a file that the update changes
+    blocked  check first  /srv/pump.pdf
+                          - viewer (pid 40) has it mapped into memory
+                          - its new contents are in a file that the update changes
+    blocked  check first  typo
+                          - it doesn't exist, and isn't marked as new
+                          - the release has no readable file for it
+
+    0 ready, 3 blocked
+
+    """
+  in_workshop(() => {
+    expect run_command("- --from /", input: "/srv/codes.db\n/srv/pump.pdf\ntypo")
+      == CommandResult { exit_code: 1, stdout: expected }
+  })
+}
