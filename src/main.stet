@@ -1,13 +1,12 @@
 // Reads an update's list of files, looks at what's running, and prints the plan.
 import cli
 import io
-import ./plan { Change }
+import ./look
+import ./plan
 import ./release { Release }
 import ./report { Report }
 import ./survey { Pid }
-import ./target
-import ./update { Entry }
-import ./usage { FileId, Survey }
+import ./update
 import ./verdict { Policy }
 
 // Says for each file in UPDATE whether it can be overwritten, has to be replaced by a rename, or
@@ -35,37 +34,26 @@ EmptyUpdate is Shown {
 
 fn make_report(options: Options) -> Report {
   // The plan is for all of the update's entries.
-  claim before plan.steps(proposed, _, _) {
-    last update.parse returned listed and last changes_in(listed) returned made and made == proposed
+  claim before plan.steps(proposed, _, _, _) {
+    last update.parse returned listed
+      and last look.changes_in(listed) returned made
+      and made == proposed
   }
 
-  // It's made from a survey that looked for every existing file, in the processes that were chosen.
-  claim before plan.steps(proposed, used, _) {
-    any survey.run(sought, chosen) returned surveyed {
-      identical(Survey { ..surveyed, changed: used.changed }, used)
-        and chosen == options.pids
-        and every change in proposed {
-          if change.target is :existing(file) { sought.has(file.id) }
-        }
-    }
-  }
-
-  // Once the survey is over, each path is looked up again to see whether its file has changed.
-  claim before plan.steps(proposed, used, _) {
-    after survey.run returned _ {
-      last changed_files(proposed) returned changed and changed == used.changed
-    }
+  // It's made from a look at those changes' files, in the processes that were chosen.
+  claim before plan.steps(proposed, used, _, _) {
+    last look.at_processes(proposed, options.pids) returned found and identical(found, used)
   }
 
   // It takes just the risks that the user has accepted.
-  claim before plan.steps(_, _, risks) {
+  claim before plan.steps(_, _, risks, _) {
     risks.trusts_positions == options.trust_positions
       and risks.skips_unreadable == options.skip_unreadable
   }
 
   // The report is of that plan and that survey.
   claim before report.build(reported, answers, cited) {
-    any plan.steps(proposed, used, _) returned steps {
+    any plan.steps(proposed, used, _, _) returned steps {
       proposed == reported and steps == answers and identical(used, cited)
     }
   }
@@ -77,80 +65,21 @@ fn make_report(options: Options) -> Report {
   // If the command that made the list has failed, "all ready" would be the wrong thing to say.
   if entries.is_empty() { fail EmptyUpdate {} }
 
-  changes = changes_in(entries)
-  files = existing_files(changes)
+  changes = look.changes_in(entries)
   contents = if options.from is some(folder) {
-    release.examine(folder.text(), changes, files)
+    release.examine(folder.text(), changes, look.existing_files(changes))
   } else {
     Release {}
   }
 
-  var found = survey.run(files, options.pids)
-  found.changed = changed_files(changes)
+  survey.check_chosen(options.pids)
+  found = look.at_processes(changes, options.pids)
   policy = Policy {
     trusts_positions: options.trust_positions,
     skips_unreadable: options.skip_unreadable,
   }
 
   report.build(changes, plan.steps(changes, found, policy, contents.flaws), found)
-}
-
-fn changes_in(entries: [Entry]) -> List<Change> {
-  // Each entry keeps its own group and mark, and is judged by what its own path leads to.
-  claim result.size == entries.size
-  claim every i in 0..entries.size { is_change_for(result[i], entries[i]) }
-
-  var changes = List<Change>()
-  for entry in entries {
-    changes.push(Change {
-      path: entry.path,
-      group: entry.group,
-      is_marked_new: entry.is_marked_new,
-      target: target.examine(entry.path),
-    })
-  }
-
-  changes
-}
-
-spec fn is_change_for(change: Change, entry: Entry) -> Bool {
-  change.path == entry.path
-    and change.group == entry.group
-    and change.is_marked_new == entry.is_marked_new
-    and was_found(change)
-}
-
-spec fn was_found(change: Change) -> Bool {
-  any target.examine(path) returned found { path == change.path and found == change.target }
-}
-
-fn existing_files(changes: [Change]) -> Set<FileId> {
-  claim every change in changes {
-    if change.target is :existing(file) { result.has(file.id) }
-  }
-
-  var files = Set<FileId>()
-  for change in changes {
-    if change.target is :existing(file) { _ = files.add(file.id) }
-  }
-
-  files
-}
-
-// The survey is only good for a path that still leads to the file that was looked for. And a file
-// that has been written meanwhile has a writer, whether or not the survey caught it.
-fn changed_files(changes: [Change]) -> Set<FileId> {
-  claim every change in changes {
-    if change.target is :existing(file) { result.has(file.id) or was_found(change) }
-  }
-
-  var files = Set<FileId>()
-  for change in changes {
-    :existing(file) = change.target else continue
-    if target.examine(change.path) != change.target { _ = files.add(file.id) }
-  }
-
-  files
 }
 
 fn main() -> u8 {

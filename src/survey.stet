@@ -28,6 +28,19 @@ pub NothingToExamine is Shown {
   }
 }
 
+// A wrong number would otherwise clear every file. A process that can't be read is reported later.
+pub fn check_chosen(chosen: [Pid]) {
+  own_pid = read_own_pid()
+  for pid in chosen {
+    if process.has_vanished("{pid}") { fail NoSuchProcess { pid } }
+    if pid == own_pid or (process.has_ended(pid) catch _ { false }) {
+      fail NothingToExamine { pid }
+    }
+  }
+}
+
+fn read_own_pid() -> Int { procfs.parse_status(io.read("/proc/self/stat")).pid }
+
 // Examines the chosen processes, or if none are chosen, all but this one.
 pub fn run(files: Set<FileId>, chosen: [Pid]) -> Survey {
   // The chosen processes are searched, each for all of the files.
@@ -54,22 +67,11 @@ pub fn run(files: Set<FileId>, chosen: [Pid]) -> Survey {
     }
   }
 
-  own_pid = procfs.parse_status(io.read("/proc/self/stat")).pid
-
-  // A wrong number would otherwise clear every file. A process that can't be read is reported
-  // later.
-  for pid in chosen {
-    if process.has_vanished("{pid}") { fail NoSuchProcess { pid } }
-    if pid == own_pid or (process.has_ended(pid) catch _ { false }) {
-      fail NothingToExamine { pid }
-    }
-  }
-
   // The list may have been run from the wrong folder, and unreadable processes would bury that.
   if files.is_empty() { return Survey {} }
 
   lookup = Lookup(files, procfs.parse_mounts(io.read("/proc/self/mountinfo")))
-  found = examine_all(chosen, own_pid, lookup)
+  found = examine_all(chosen, read_own_pid(), lookup)
   merge.into_survey(found, all_locks(), lookup)
 }
 

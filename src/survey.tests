@@ -28,7 +28,14 @@ test "every process is examined, apart from the tool itself" {
 test "only the chosen processes are examined, and they have to exist" {
   start_workshop()
   expect users([300, 300]) == ["logger"]
-  expect survey_of([300, 301]) fails NoSuchProcess { pid: 301 }
+  expect check_chosen([300, 301]) fails NoSuchProcess { pid: 301 }
+}
+
+test "a chosen process that has since ended uses nothing" {
+  start_workshop()
+  check_chosen([40, 300])
+  io.remove_tree("/proc/300")
+  expect users([40, 300]) == ["viewer"] and survey_of([40, 300]).unreadable.is_empty()
 }
 
 test "a lock is reported once, and even if its holder wasn't examined" {

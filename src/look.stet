@@ -1,0 +1,89 @@
+// Looks at an update's files, and at what's using them.
+import ./plan { Change }
+import ./survey { Pid }
+import ./target
+import ./update { Entry }
+import ./usage { FileId, Survey }
+
+pub fn changes_in(entries: [Entry]) -> List<Change> {
+  // Each entry keeps its own group and mark, and is judged by what its own path leads to.
+  claim result.size == entries.size
+  claim every i in 0..entries.size { is_change_for(result[i], entries[i]) }
+
+  var changes = List<Change>()
+  for entry in entries {
+    changes.push(Change {
+      path: entry.path,
+      group: entry.group,
+      is_marked_new: entry.is_marked_new,
+      target: target.examine(entry.path),
+    })
+  }
+
+  changes
+}
+
+spec fn is_change_for(change: Change, entry: Entry) -> Bool {
+  change.path == entry.path
+    and change.group == entry.group
+    and change.is_marked_new == entry.is_marked_new
+    and was_found(change)
+}
+
+spec fn was_found(change: Change) -> Bool {
+  any target.examine(path) returned found { path == change.path and found == change.target }
+}
+
+// Finds what the chosen processes are doing with the changes' files, and which files have changed.
+pub fn at_processes(changes: [Change], chosen: [Pid]) -> Survey {
+  // The survey looked for every existing file, in the processes that were chosen.
+  claim if succeeds {
+    any survey.run(sought, pids) returned surveyed {
+      identical(Survey { ..surveyed, changed: result.changed }, result)
+        and pids == chosen
+        and every change in changes {
+          if change.target is :existing(file) { sought.has(file.id) }
+        }
+    }
+  }
+
+  // Once the survey is over, each path is looked up again to see whether its file has changed.
+  claim if succeeds {
+    after survey.run returned _ {
+      last changed_files(changes) returned changed and changed == result.changed
+    }
+  }
+
+  var found = survey.run(existing_files(changes), chosen)
+  found.changed = changed_files(changes)
+  found
+}
+
+pub fn existing_files(changes: [Change]) -> Set<FileId> {
+  claim every change in changes {
+    if change.target is :existing(file) { result.has(file.id) }
+  }
+
+  var files = Set<FileId>()
+  for change in changes {
+    if change.target is :existing(file) { _ = files.add(file.id) }
+  }
+
+  files
+}
+
+// The survey is only good for a path that still leads to the file that was looked for. And a file
+// that has been written meanwhile has a writer, whether or not the survey caught it.
+fn changed_files(changes: [Change]) -> Set<FileId> {
+  claim every change in changes {
+    if change.target is :existing(file) { result.has(file.id) or was_found(change) }
+  }
+
+  var files = Set<FileId>()
+  for change in changes {
+    :existing(file) = change.target else continue
+    if target.examine(change.path) != change.target { _ = files.add(file.id) }
+  }
+
+  files
+}
