@@ -19,7 +19,8 @@ pub fn open(path: Str, file: File) -> io.File {
 
 pub fn check_can_open(path: Str, file: File) {
   check_path(path, file)
-  if is_leased(file.id) { fail io.error(system.any_path(path), :busy) }
+  is_busy = is_leased(file.id) catch procfs.Malformed(_) { fail io.error("/proc/locks", :other) }
+  if is_busy { fail io.error(system.any_path(path), :busy) }
 }
 
 pub fn check_path(path: Str, file: File) {
