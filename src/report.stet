@@ -6,13 +6,16 @@ import ./target { File, Identity }
 import ./usage { Program, Survey, Unreadable, Use }
 import ./verdict { Action }
 
-// `used_by` has the programs that `reasons` names.
+pub type Outcome = done | blocked | failed
+
+// `used_by` has the programs that `reasons` names. There's only an outcome if the plan was applied.
 pub data Item {
   path: Text,
   is_ready: Bool,
   action: Action,
   used_by: List<Program>,
   reasons: List<Text>,
+  outcome: Outcome? = none,
 }
 
 // Changes that have to go together. Groups that share a file are in one batch.
@@ -141,7 +144,28 @@ pub fn build(changes: [Change], steps: [Step], survey: Survey) -> Report {
   Report { is_ready: steps.all(step => step.is_ready), batches, unreadable: survey.unreadable }
 }
 
-fn build_batch(members: [(Change, Step)], survey: Survey) -> Batch {
+// `notes` has further reasons, each with the index of the member that it's about.
+pub fn applied_batch(
+  members: [(Change, Step)],
+  survey: Survey,
+  outcome: Outcome,
+  notes: [(Size, Text)] = [],
+) -> Batch {
+  claim result.items.size == members.size
+  claim every i in 0..members.size {
+    given(result.items[i]) == planned(members[i].0, members[i].1)
+      and result.items[i].outcome == outcome
+  }
+
+  claim every (at, note) in notes { result.items[at].reasons.has(note) }
+
+  var batch = build_batch(members, survey, is_done: outcome == :done)
+  for edit item in batch.items { item.outcome = outcome }
+  for (at, note) in notes { batch.items[at].reasons.push(note) }
+  batch
+}
+
+fn build_batch(members: [(Change, Step)], survey: Survey, is_done: Bool = false) -> Batch {
   claim result.items.size == members.size
   claim every i in 0..members.size {
     given(result.items[i]) == planned(members[i].0, members[i].1)
@@ -177,7 +201,7 @@ fn build_batch(members: [(Change, Step)], survey: Survey) -> Batch {
     if change.group is some(name) { _ = groups.add(name) }
 
     var reasons = own_reasons(change, step, survey)
-    reasons.append(link_advice(change, step))
+    reasons.append(link_advice(change, step, is_done))
     if change.target.identity() is some(identity) {
       first_path = first_paths.get_or_insert(identity, change.path)
       if first_path != change.path { reasons.push("it's the same file as {first_path}") }
@@ -225,14 +249,14 @@ fn own_reasons(change: Change, step: Step, survey: Survey) -> List<Text> {
   reasons + step.flaws.map(flaw => "{flaw.reason}")
 }
 
-fn link_advice(change: Change, step: Step) -> List<Text> {
+fn link_advice(change: Change, step: Step, is_done: Bool) -> List<Text> {
   :existing(file) = change.target else return []
   var reasons = List<Text>()
-  if file.is_symbolic_link {
+  if file.is_symbolic_link and not is_done {
     reasons.push("it's a symbolic link, so change the file it leads to")
   }
 
-  if file.link_count > 1 {
+  if file.link_count > 1 and not (is_done and step.action == :rename) {
     effect = if step.action == :rename {
       "a rename replaces only one"
     } else {
@@ -286,7 +310,7 @@ pub fn Report.to_text(self) -> Text {
     }
 
     for item in batch.items {
-      status = if item.is_ready { "ready" } else { "blocked" }
+      status = item.outcome?.name else if item.is_ready { "ready" } else { "blocked" }
       lines.push("{status.pad_end(7)}  {item.action.title.pad_end(11)}  {item.path}")
       for reason in item.reasons { lines.push("{" ".repeat(22)}- {reason}") }
     }
@@ -297,10 +321,24 @@ pub fn Report.to_text(self) -> Text {
     for it in @unreadable { lines.push("  {describe_program(it.program)}: {it.reason}") }
   }
 
-  ready = @batches.sum(batch => batch.items.count(item => item.is_ready))
-  blocked = @batches.sum(batch => batch.items.size) - ready
-  lines.append(["", "{ready} ready, {blocked} blocked"])
+  lines.append(["", @summary()])
 
   // Otherwise the name of a file or a program could forge a line of the plan.
   lines.map(line => "{replace_control_chars(line)}\n").join("")
+}
+
+fn Report.summary(self) -> Text {
+  if Outcome.all.any(outcome => @has(outcome)) {
+    return Outcome.all.map(it => "{@count(item => item.outcome == it)} {it.name}").join(", ")
+  }
+
+  "{@count(item => item.is_ready)} ready, {@count(item => not item.is_ready)} blocked"
+}
+
+fn Report.count(self, is_counted: fn(Item) -> Bool) -> Int {
+  @batches.sum(batch => batch.items.count(item => is_counted(item)))
+}
+
+pub fn Report.has(self, outcome: Outcome) -> Bool {
+  @batches.any(batch => batch.items.any(item => item.outcome == outcome))
 }

@@ -182,3 +182,33 @@ test "all that the report says is true, and each blocked change has a reason" (s
     }
   }
 }
+
+// Reports on a symbolic link to a file with two hard links, as if it had been applied.
+fn applied(action: Action, outcome: Outcome, notes: [(Size, Text)] = []) -> Report {
+  file = File { id: id(1), size: 100, link_count: 2, is_symbolic_link: true }
+  change = Change { path: "pump.pdf", group: none, is_marked_new: false, target: :existing(file) }
+  step = Step { action, is_in_doubt: false, obstacle: none, flaws: [], batch: 0, is_ready: true }
+  batch = applied_batch([(change, step)], Survey {}, outcome, notes)
+  Report { is_ready: true, batches: [batch], unreadable: [] }
+}
+
+test "a change that's done has only the advice that's still true" {
+  expect applied(:rename, :done).to_text()
+    == "done     rename       pump.pdf\n\n1 done, 0 blocked, 0 failed\n"
+  expect applied(:overwrite, :done).batches[0].items[0].reasons
+    == ["it has 2 hard links, and an overwrite changes all"]
+}
+
+test "a change that failed keeps its advice, and gains its cause and a last field" {
+  made = applied(:rename, :failed, [(0, "the disk is full")])
+  expect made.to_text() == """
+    failed   rename       pump.pdf
+                          - it's a symbolic link, so change the file it leads to
+                          - it has 2 hard links, and a rename replaces only one
+                          - the disk is full
+
+    0 done, 0 blocked, 1 failed
+
+    """
+  expect json.encode(made).contains(`"the disk is full"],"outcome":"failed"}`)
+}
