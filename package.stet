@@ -2,5 +2,6 @@ stet 55 sha384:26ddffcae810c9e652173bd82c143449b901fbec22662ef3d37be99e9c436ea6b
 
 // All that this program may access. If its code needs more, stet check says what to add.
 limits src/main.stet
-  // An update may name a file anywhere. With no other line, the tool can change nothing.
-  may read anything
+  // An update may name a file anywhere.
+  may edit anything
+  only src/drafts, src/install may use files except files.read

@@ -180,12 +180,13 @@ pub fn Workspace.link(edit self, file: Str, beside: Str) -> Text {
 pub fn Workspace.keep(edit self, path: Str) { _ = @paths.swap_remove(path) }
 
 // Removes the working files, and returns those that it couldn't.
-pub fn Workspace.clear(take self) -> List<Text> {
+pub fn Workspace.clear(edit self) -> List<Text> {
   var left = List<Text>()
   for path in @paths {
     io.remove(any_path(path), durable: false) catch _ { left.push(path) }
   }
 
+  @paths = Set.of(left)
   left
 }
 

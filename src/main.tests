@@ -4,6 +4,7 @@ import io
 import json
 import tasks
 import server/scenarios { CommandResult, run_command, start_command }
+import ./bench { tree }
 import ./fake_proc { append, read_only, read_write }
 
 fn in_workshop(scene: fn()) {
@@ -404,5 +405,95 @@ test "a flaw adds to a file's other reasons, and close first comes before it" wi
   in_workshop(() => {
     expect run_command("- --from /", input: "/srv/codes.db\n/srv/pump.pdf\ntypo")
       == CommandResult { exit_code: 1, stdout: expected }
+  })
+}
+
+test "the ready batches are applied, and the blocked ones aren't" with scenarios {
+  applied = """
+    done     create       notice.txt
+
+    [pump manual]
+    blocked  create       pump/2027.pdf
+                          - it's held back by pump/index.html
+    blocked  check first  pump/index.html
+                          - the release has no readable file for it
+
+    1 done, 2 blocked, 0 failed
+
+    """
+  afterwards = """
+    blocked  check first  notice.txt/x
+                          - part of the path isn't a folder
+    ready    create       pump
+
+    1 ready, 1 blocked
+
+    """
+  in_workshop(() => {
+    fake_proc.write("update", "+ notice.txt\n[pump manual]\n+ pump/2027.pdf\n+ pump/index.html\n")
+    fake_proc.write("release/notice.txt", "Bay 2 is closed.\n")
+    fake_proc.write("release/pump/2027.pdf", "new manual\n")
+    expected = (tree(".") + ["notice.txt 0:0 644 Bay 2 is closed.\n"]).sorted()
+    expect run_command("update --from release --apply")
+      == CommandResult { exit_code: 1, stdout: applied }
+    expect tree(".") == expected
+    expect run_command("-", input: "+ notice.txt/x\n+ pump\n")
+      == CommandResult { exit_code: 1, stdout: afterwards }
+  })
+}
+
+test "the JSON gives each outcome, and a new file's folders are made" with scenarios {
+  expected = """
+    \{"is_ready":true,"batches":[\{"groups":["lists"],"items":[
+    \{"path":"lists/2027/next","is_ready":true,"action":"create","used_by":[],"reasons":[],
+    "outcome":"done"},
+    \{"path":"./lists/2027/next","is_ready":true,"action":"create","used_by":[],
+    "reasons":["it's the same file as lists/2027/next"],"outcome":"done"},
+    \{"path":"lists/empty","is_ready":true,"action":"create","used_by":[],"reasons":[],
+    "outcome":"done"}]}],"unreadable":[]}
+    """
+  in_workshop(() => {
+    fake_proc.write("release/lists/2027/next", "+ hello.txt\n")
+    fake_proc.write("release/lists/empty", "")
+    update = "[lists]\n+ lists/2027/next\n./lists/2027/next\n+ lists/empty\n"
+    expect run_command("- --from release --apply --json", input: update)
+      == CommandResult { stdout: json.pretty(expected.replace("\n", "")) + "\n" }
+    expect tree("lists") == tree("release/lists")
+    expect run_command("lists/2027/next")
+      == CommandResult { stdout: "ready    create       hello.txt\n\n1 ready, 0 blocked\n" }
+  })
+}
+
+test "a path with .. only gets contents from another line for its file" with scenarios {
+  expected = """
+    blocked  check first  d/../a.txt
+                          - the release has no readable file for it
+    blocked  check first  manuals
+                          - the release has no readable file for it
+    done     create       b.txt
+    done     create       d/../b.txt
+                          - it's the same file as b.txt
+
+    2 done, 2 blocked, 0 failed
+
+    """
+  in_workshop(() => {
+    fake_proc.write("d/keep", "old\n")
+    for name in ["d/keep", "a.txt", "b.txt", "manuals/pump.pdf"] {
+      fake_proc.write("release/{name}", name)
+    }
+
+    files = (tree(".") + ["b.txt 0:0 644 b.txt"]).sorted()
+    update = "+ d/../a.txt\n+ manuals\n+ b.txt\n+ d/../b.txt\n"
+    expect run_command("- --from release --apply", input: update)
+      == CommandResult { exit_code: 1, stdout: expected }
+    expect tree(".") == files
+  })
+}
+
+test "there's no applying without a release" with scenarios {
+  in_workshop(() => {
+    refused = run_command("- --apply", input: "+ notice.txt\n")
+    expect refused.exit_code == 2 and refused.stdout == "" and refused.stderr.contains("--from")
   })
 }

@@ -1,0 +1,231 @@
+// Carries out a plan's ready batches. It works in rounds: it drafts some batches, looks at the
+// processes again, and then installs each one that's still ready.
+import ./drafts { Draft, Failure, Workspace }
+import ./install { Remnant, Setback }
+import ./look
+import ./plan { Change, Step }
+import ./release { Source }
+import ./report { Batch, Outcome, Report }
+import ./survey { Pid }
+import ./target { Identity }
+import ./usage { Survey, Unreadable }
+import ./verdict { Policy }
+
+// A look can be slow, so small batches share one. A batch that's larger has a round to itself.
+const round_changes = 1000
+const round_bytes = 16 << 20
+
+// A batch has to begin within a second of its look. This leaves time to work out the look's answer.
+const max_look_age = 500ms
+
+// What the first look found, and what's needed to look again.
+pub data Plan {
+  changes: List<Change>,
+  steps: List<Step>,
+  survey: Survey,
+  sources: Map<Identity, Source>,
+  chosen: List<Pid>,
+  policy: Policy,
+}
+
+// `left_changed` repeats what the report says of the things that couldn't be put back.
+pub data Applied { report: Report, left_changed: List<Text> }
+
+// A batch, and its place in the report.
+data Job { number: Size, changes: List<Change>, steps: List<Step> }
+
+type Drafting = drafted(List<Draft>) | failed(Failure) | stopped
+
+data Prepared { job: Job, drafting: Drafting, workspace: Workspace }
+
+data Look { survey: Survey, ended_at: MonotonicTime }
+
+// What has become of each batch so far.
+data Progress { batches: List<Batch>, unreadable: Set<Unreadable>, left_changed: List<Text> = [] }
+
+const stopped_note = "the update was stopped before it could be applied"
+
+// Once `should_stop` has returned true, it has to keep doing so.
+pub fn run(first: Plan, should_stop: fn() -> Bool) -> Applied {
+  jobs = jobs_in(first)
+  var progress = Progress {
+    batches: jobs.map(job => if job.is_ready() {
+      job.shown(first.survey, :failed, job.note_on_all(stopped_note))
+    } else {
+      job.shown(first.survey, :blocked, [])
+    }),
+    unreadable: Set.of(first.survey.unreadable),
+  }
+
+  ready = jobs.filter(job => job.is_ready())
+  var next = 0
+  while next < ready.size and not should_stop() {
+    round = prepare_round(ready[next..], first.sources, should_stop)
+    next += round.size
+    progress.finish_round(round, first.chosen, first.policy, should_stop)
+  }
+
+  is_ready = progress.batches.all(batch => batch.items.all(item => item.is_ready))
+  Applied {
+    report: Report { is_ready, batches: progress.batches, unreadable: progress.unreadable.keys() },
+    left_changed: progress.left_changed,
+  }
+}
+
+// Returns the batches in the order that a plan lists them.
+fn jobs_in(first: Plan) -> List<Job> {
+  var batches = Map<Size, Job>()
+  for at, step in first.steps {
+    edit job = batches.get_or_insert(step.batch, Job { number: 0, changes: [], steps: [] })
+    job.changes.push(first.changes[at])
+    job.steps.push(step)
+  }
+
+  var jobs = batches.values()
+  jobs.sort_by(job => job.changes.any(change => change.group is not none))
+  for number, edit job in jobs { job.number = number }
+  jobs
+}
+
+// Drafts at least the first of the jobs.
+fn prepare_round(
+  jobs: [Job],
+  sources: Map<Identity, Source>,
+  should_stop: fn() -> Bool,
+) -> List<Prepared> {
+  var round = List<Prepared>(), changes = 0, bytes: i128 = 0
+  for job in jobs {
+    changes += job.changes.size
+    bytes += job.bytes_to_copy(sources)
+    if not round.is_empty() and (changes > round_changes or bytes > round_bytes) { break }
+
+    var workspace = Workspace()
+    drafting = draft(job, sources, edit workspace, should_stop)
+
+    // There may be room for it once the round's other batches have freed their old contents.
+    if drafting is not :drafted(_)
+        and workspace.clear().is_empty()
+        and drafting is :failed(Failure { reason: :full, .. })
+        and round.any(other => other.drafting is :drafted(_)) {
+      break
+    }
+
+    round.push(Prepared { job, drafting, workspace })
+  }
+
+  round
+}
+
+fn draft(
+  job: Job,
+  sources: Map<Identity, Source>,
+  edit workspace: Workspace,
+  should_stop: fn() -> Bool,
+) -> Drafting {
+  Drafting.drafted(workspace.draft_all(job.changes, sources, should_stop)) catch e {
+    match e {
+      Failure(failure) => :failed(failure)
+      drafts.Stopped(_) => :stopped
+    }
+  }
+}
+
+fn Progress.finish_round(
+  edit self,
+  take round: List<Prepared>,
+  chosen: [Pid],
+  policy: Policy,
+  should_stop: fn() -> Bool,
+) {
+  var latest: Look? = none
+  for at in 0..round.size {
+    number = round[at].job.number
+    {
+      while not should_stop() and not is_fresh(latest) {
+        found = look.at_processes(round[at..].flat_map(it => it.job.changes), chosen)
+        latest = Look { survey: found, ended_at: Clock.monotonic() }
+        @unreadable.extend(found.unreadable)
+      }
+
+      if not should_stop() and latest is some(fresh) {
+        @finish(edit round[at], fresh.survey, policy)
+      }
+    } catch e {
+      for edit item in @batches[number].items {
+        item.reasons.retain(reason => reason != stopped_note)
+        item.reasons.push("the processes couldn't be examined again: {e}")
+      }
+    }
+
+    for path in round[at].workspace.clear() {
+      @batches[number].items[0].reasons.push("the working file {path} couldn't be removed")
+    }
+  }
+}
+
+fn is_fresh(latest: Look?) -> Bool {
+  latest is some(it) and Clock.monotonic() - it.ended_at <= max_look_age
+}
+
+// Follows the look's answer, which comes before any failure to draft the batch.
+fn Progress.finish(edit self, edit prepared: Prepared, found: Survey, policy: Policy) {
+  job = Job { ..prepared.job, steps: plan.steps(prepared.job.changes, found, policy, Map()) }
+  if not job.is_ready() {
+    @batches[job.number] = job.shown(found, :blocked, [])
+    return
+  }
+
+  setback = match prepared.drafting {
+    :drafted(batch) => install.run(batch, job.steps, edit prepared.workspace) else {
+      @batches[job.number] = job.shown(found, :done, job.notes_on_links(batch))
+      return
+    }
+    :failed(failure) => Setback { failure }
+    :stopped => return
+  }
+
+  @batches[job.number] = job.shown(found, :failed, job.notes_on(setback))
+  @left_changed.append(setback.remnants.map(remnant => describe_remnant(remnant)))
+}
+
+fn Job.is_ready(self) -> Bool { @steps.all(step => step.is_ready) }
+
+fn Job.bytes_to_copy(self, sources: Map<Identity, Source>) -> i128 {
+  var bytes: i128 = 0
+  for change in @changes {
+    if sources.get(change.target.identity() else continue) is some(source) {
+      bytes += source.file.size
+    }
+
+    if change.target is :existing(file) and file.link_count > 1 { bytes += file.size }
+  }
+
+  bytes
+}
+
+fn Job.shown(self, found: Survey, outcome: Outcome, notes: [(Size, Text)]) -> Batch {
+  members = List.filled_by(@changes.size, at => (@changes[at], @steps[at]))
+  report.applied_batch(members, found, outcome, notes)
+}
+
+fn Job.note_on_all(self, note: Str) -> List<(Size, Text)> {
+  List.filled_by(@changes.size, at => (at, "{note}"))
+}
+
+fn Job.notes_on(self, setback: Setback) -> List<(Size, Text)> {
+  failure = setback.failure
+  var notes = @note_on_all("its batch failed because of {@changes[failure.line].path}")
+  notes[failure.line].1 = "{failure.attempt}: {failure.reason}"
+  notes + setback.remnants.map(remnant => (remnant.line, describe_remnant(remnant)))
+}
+
+fn Job.notes_on_links(self, batch: [Draft]) -> List<(Size, Text)> {
+  batch
+    .filter(it => it.subject is :existing(_, some(_)) and @steps[it.line].action == :rename)
+    .map(it => (it.line, "its hard links that aren't listed keep the old contents"))
+}
+
+fn describe_remnant(remnant: Remnant) -> Text {
+  kept = remnant.old_contents else return "{remnant.path} was created, and couldn't be removed"
+  "{remnant.path} is left changed, and its old contents are kept in {kept}"
+}
