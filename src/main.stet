@@ -1,6 +1,7 @@
 // Reads an update's list of files, looks at what's running, and prints or applies the plan.
 import cli
 import io
+import sockets
 import system
 import ./apply { Plan }
 import ./look
@@ -139,13 +140,23 @@ fn apply_plan(entries: [Entry], options: Options) -> u8 {
       and code == result
   }
 
-  applied = apply.run(make_plan(entries, options), () => false)
-  exit_code = print(applied.report, options)
-  if exit_code == 3 {
-    for note in applied.left_changed { Log.line("safe-to-overwrite: {system.unquoted_line(note)}") }
-  }
+  // Signals are held until the report is out, since it says what has changed.
+  sockets.receive_signals([:int, :term, :hup], signals => {
+    var is_stopping = false
+    applied = apply.run(make_plan(entries, options), () => {
+      is_stopping = is_stopping or signals.next(wait: 0s) is not none
+      is_stopping
+    })
 
-  exit_code
+    exit_code = print(applied.report, options)
+    if exit_code == 3 {
+      for note in applied.left_changed {
+        Log.line("safe-to-overwrite: {system.unquoted_line(note)}")
+      }
+    }
+
+    exit_code
+  })
 }
 
 // Returns the exit code.
