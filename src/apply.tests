@@ -1,5 +1,6 @@
 // These tests run the real main on a simulated machine, and interfere with it.
 import file_details
+import io
 import tasks
 import unix
 import server/scenarios { CommandResult, HostProcess, run_command, start_command }
@@ -78,5 +79,178 @@ test "a signal leaves each batch done or untouched, and fails the rest" with sce
     expect ended.exit_code == if failed > 0 { 4 } else { 0 }
     if seconds == 0 { expect failed == 5 }
     if seconds == 11 { expect failed == 0 }
+  })
+}
+
+// This is while the second batch is being copied.
+const during_copying = 1500ms
+
+test "a program that begins writing during the copying blocks its batch" with scenarios {
+  in_workshop(() => {
+    ended = apply_slowly(during_copying, "", _ => {
+      fake_proc.start(50, "logger").open(3, "/srv/codes.db", fake_proc.append)
+      if each(true, false) { fake_proc.lease("/srv/manual.pdf") }
+    })
+
+    expect ended.exit_code == 1 and answers(ended.stdout)[1] == "blocked close first"
+    expect ended.stdout.contains("- logger (pid 50) has it open for appending\n")
+    expect tree("/srv") == tree_with(true, false, true)
+  })
+}
+
+test "a file that's mapped during the copying is renamed and not overwritten" with scenarios {
+  in_workshop(() => {
+    ended = apply_slowly(
+      during_copying,
+      "",
+      _ => fake_proc.start(40, "viewer").map("/srv/codes.db", "r--p"),
+    )
+    expect ended.exit_code == 0 and answers(ended.stdout)[1] == "done rename"
+    expect ended.stdout.contains("- its hard links that aren't listed keep the old contents\n")
+    expect tree("/srv")[..2] == ["codes.db 0:0 644 new", "codes.link 0:0 644 old codes.db"]
+  })
+}
+
+test "no batch is begun on a look that's over a second old" with scenarios {
+  seconds = each(0..9)
+  in_workshop(() => {
+    var had_begun = false
+    ended = apply_slowly(250ms + 1s * seconds, "", _ => {
+      fake_proc.start(50, "logger").open(3, "/srv/codes.link", fake_proc.append)
+      _ = tasks.sleep(1s)
+      had_begun = scenarios.read_file("/srv/codes.db") == "new"
+    })
+
+    expect had_begun or answers(ended.stdout)[1] == "blocked close first"
+    if seconds == 8 { expect had_begun }
+  })
+}
+
+test "each look is under the options that were given" with scenarios {
+  (options, expected) = each(
+    ("", "blocked check first"),
+    ("--skip-unreadable", "done rename"),
+    ("--skip-unreadable --trust-positions", "done overwrite"),
+    ("--pid 60", "done overwrite"),
+  )
+
+  in_workshop(() => {
+    _ = fake_proc.start(60, "brief")
+    ended = apply_slowly(during_copying, options, _ => {
+      io.remove_tree("/proc/60", durable: false)
+      fake_proc.start(40, "reader").open(3, "/srv/parts.csv", fake_proc.read_only)
+      scenarios.main_host().edit_disk(disk => { disk.denied = ["/proc/1/task/1/maps"] })
+    })
+
+    expect answers(ended.stdout)[4] == expected
+    expect ended.stdout.contains("init (pid 1)") == (options != "--pid 60")
+  })
+}
+
+test "what someone saves during the copying is kept" with scenarios {
+  (path, exit_code, reason) = each(
+    ("/srv/manual.pdf", 1, "it was changed or replaced during the scan"),
+    ("/srv/new/codes.idx", 4, "it couldn't be created: it already exists"),
+    ("/release/srv/manual.pdf", 4, "its file in the release couldn't be read: it has changed"),
+  )
+
+  in_workshop(() => {
+    ended = apply_slowly(during_copying, "", _ => scenarios.write_file(path, "theirs"))
+    expect ended.exit_code == exit_code and ended.stdout.contains("- {reason}")
+    expect scenarios.read_file(path) == "theirs"
+    expect scenarios.read_file("/srv/codes.db") == "old codes.db"
+    expect ended.stdout.contains("- its batch failed because of /srv/") == (exit_code == 4)
+  })
+}
+
+test "a batch fails if the processes can't be looked at again" with scenarios {
+  in_workshop(() => {
+    ended = apply_slowly(during_copying, "", _ => io.remove("/proc/999/mountinfo", durable: false))
+    expect ended.exit_code == 4 and tree("/srv") == tree_with(false, false, false)
+    expect ended.stdout.count("- the processes couldn't be examined again: ") == 5
+    expect not ended.stdout.contains(stopped_note)
+  })
+}
+
+test "a batch that doesn't fit fails, and the others each need room only for themselves"
+    with scenarios {
+  in_workshop(() => {
+    write("/release/srv/manual.pdf", "x".repeat(1000))
+    scenarios.main_host().edit_disk(disk => { disk.free_bytes = 4 })
+    ended = run_command(command)
+    expect ended.exit_code == 4 and tree("/srv") == tree_with(true, false, true)
+    expect ended.stdout.contains("- its new contents couldn't be copied: the disk is full\n")
+  })
+}
+
+// A run makes fewer changes than this.
+const last_change = 60
+
+test "whichever change fails, the output is true of the files" with scenarios {
+  change = each(0..=last_change)
+  in_workshop(() => {
+    scenarios.main_host().edit_disk(disk => { disk.failing_changes = [change] })
+    ended = run_command(command)
+    done = answers(ended.stdout).map(answer => answer.starts_with("done"))
+    (working, files) =
+      (tree("/srv").filter(is_working), tree("/srv").filter(it => not is_working(it)))
+    expect files == tree_with(done[0], done[1], done[4]) and done[1..4].all(it => it == done[1])
+    expect [done[0], done[1], done[4]].count(it => not it) <= 1
+    expect ended.exit_code == if done.has(false) { 4 } else { 0 }
+    expect working.all(it => ended.stdout.contains("{it.cut(' ').0} couldn't be removed"))
+    if change == last_change {
+      expect scenarios.main_host().edit_disk(disk => not disk.failing_changes.is_empty())
+    }
+  })
+}
+
+fn is_working(entry: Text) -> Bool { entry.starts_with(".safe-to-overwrite-") }
+
+test "after a kill or a power cut, the same command finishes the update" with scenarios {
+  (seconds, is_kill) = (each(0..9), each(true, false))
+  in_workshop(() => {
+    io.sync_tree("/")
+    scenarios.set_disk_fault(:slow(1s))
+    _ = start_command(command)
+    _ = tasks.sleep(500ms + 1s * seconds)
+    if is_kill { scenarios.kill() } else { scenarios.power_loss() }
+
+    scenarios.set_disk_fault(:ok)
+    expect run_command(command).exit_code == 0
+    expect tree("/srv").filter(it => not is_working(it)) == tree_with(true, true, true)
+  })
+}
+
+test "two runs at once leave each batch whole, and from one release" with scenarios {
+  delay = 500ms * each(0..18)
+  in_workshop(() => {
+    for name in ["notice.txt", "codes.db", "manual.pdf", "parts.csv", "new/codes.idx"] {
+      write("/rival/srv/{name}", "rival")
+    }
+
+    _ = apply_slowly(delay, "", _ => { _ = run_command("update --from /rival --apply") })
+    expect tree("/srv").map(it => it.replace(" rival", " new")) == tree_with(true, true, true)
+    texts =
+      ["codes.db", "new/codes.idx", "manual.pdf"].map(name => scenarios.read_file("/srv/{name}"))
+    expect texts.all(text => text == texts[0])
+  })
+}
+
+test "a file that can't be put back is named, even if the output is lost" with scenarios {
+  is_lost = each(true, false)
+  in_workshop(() => {
+    write("update", "/srv/codes.db")
+
+    // The draft and the backup are synced, and then nothing more is.
+    scenarios.set_disk_fault(:error_after(2), checks_next_run: false)
+    process = start_command(command)
+    if is_lost { process.close_output() }
+    expect process.wait_for_exit(1m) == if is_lost { 3 } else { 4 }
+
+    said = if is_lost { process.stderr() } else { process.stdout() }
+    (_, some(rest)) = said.cut_text(
+      "/srv/codes.db is left changed, and its old contents are kept in "
+    ) else panic("it said {said}")
+    expect scenarios.read_file(rest.cut('\n').0) == "old codes.db"
   })
 }

@@ -12,10 +12,16 @@ pub const running = 0x40_0000
 pub const ended = 0x40_0004
 pub const kernel_thread = 0x20_0040
 
+// Nothing here syncs, so a process can start at once even on a slow disk.
 pub fn write(path: Str, contents: Str) {
-  if path.cut_last('/') is (folder, some(_)) { io.make_folders(system.any_path(folder)) }
-  io.save(system.any_path(path), contents)
+  if path.cut_last('/') is (folder, some(_)) {
+    io.make_folders(system.any_path(folder), durable: false)
+  }
+
+  io.save(system.any_path(path), contents, durable: false)
 }
+
+fn add_lines(path: Str, lines: Str) { file_details.append(system.any_path(path), lines, 0o644) }
 
 pub fn id(file: Str) -> FileId {
   FileId.of(file_details.metadata(system.any_path(file), follow: true) else panic("no {file}"))
@@ -38,7 +44,7 @@ pub fn start_thread(pid: Int, thread_id: Int, flags: Int = running) -> Thread {
   write("{folder}/stat", "{thread_id} (thread) S 1 1 1 0 -1 {flags} 0\n")
   write("{folder}/status", status("S (sleeping)"))
   write("{folder}/maps", "")
-  io.make_folders(system.any_path("{folder}/fd"))
+  io.make_folders(system.any_path("{folder}/fd"), durable: false)
   count = io.list_names(system.any_path("/proc/{pid}/task")).size
   write("/proc/{pid}/status", "Name:\tprogram\nThreads:\t{count}\n")
   Thread { folder }
@@ -51,21 +57,21 @@ pub fn Thread.open(self, number: Int, file: Str, flags: Str, position: Int = 0) 
 
 pub fn Thread.map(self, file: Str, permissions: Str, vm_flags: Str = "rd mr") {
   line = "1000-2000 {permissions} 00000000 {device_of(file)} {id(file).inode}    {file}\n"
-  io.append_lines(system.any_path("{@folder}/maps"), line)
-  io.append_lines(system.any_path("{@folder}/smaps"), "{line}Size: 4 kB\nVmFlags: {vm_flags}\n")
+  add_lines("{@folder}/maps", line)
+  add_lines("{@folder}/smaps", "{line}Size: 4 kB\nVmFlags: {vm_flags}\n")
 }
 
 // Takes an exclusive flock through an open descriptor.
 pub fn Thread.lock(self, number: Int, file: Str) {
   line = "1: FLOCK  ADVISORY  WRITE 7 {device_of(file)}:{id(file).inode} 0 EOF\n"
-  io.append_lines(system.any_path("{@folder}/fdinfo/{number}"), "lock:\t{line}")
-  io.append_lines("/proc/locks", line)
+  add_lines("{@folder}/fdinfo/{number}", "lock:\t{line}")
+  add_lines("/proc/locks", line)
 }
 
 // Takes an exclusive lease, for a process that isn't shown.
 pub fn lease(file: Str) {
   line = "1: LEASE  ACTIVE  WRITE 7 {device_of(file)}:{id(file).inode} 0 EOF\n"
-  io.append_lines("/proc/locks", line)
+  add_lines("/proc/locks", line)
 }
 
 fn device_of(file: Str) -> Text {

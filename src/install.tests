@@ -41,7 +41,7 @@ fn start_workshop() {
   file_details.make_hard_link("/srv/pump.pdf", "/srv/current.pdf")
   file_details.make_symlink("pump.pdf", "/srv/latest.pdf")
   for name in ["codes.db", "current.pdf", "a/b/new.pdf"] { write("/release/srv/{name}", "new") }
-  io.sync_tree("/srv")
+  io.sync_tree("/")
 }
 
 // `meanwhile` happens between the drafting and the installing.
