@@ -1,6 +1,7 @@
 #!/usr/bin/env python3
-"""Plans a large update on a busy machine, and checks every answer."""
+"""Plans and applies large updates on a busy machine, and checks every answer."""
 import json
+import os
 import sys
 import time
 
@@ -54,3 +55,22 @@ for item in items:
     other = folder if below else f"{folder}/deep/f{number * GROUP_SIZE}"
     reasons = [] if number % 2 else [f"it can't be created along with {other}"]
     assert (item["is_ready"], item["reasons"]) == (not reasons, reasons), item
+
+# One large group is applied, half of it in new folders, and then each file as its own batch.
+APPLIED = 5_000
+paths = [f"f{number}" if number % 2 else f"new{number // 100}/f{number}" for number in range(APPLIED)]
+for heading in "[all]\n", "":
+    for path in paths:
+        os.makedirs(os.path.dirname(f"release/{path}"), exist_ok=True)
+        with open(f"release/{path}", "w") as file:
+            file.write(heading + path)
+    started = time.monotonic()
+    update = heading + "".join(f"+ {path}\n" for path in paths)
+    exit_code, output = plan(update, [], "--from=release", "--apply", "--skip-unreadable")
+    print(f"applying {APPLIED} files took {time.monotonic() - started:.1f} s")
+
+    assert exit_code == 0 and output.endswith(f"\n{APPLIED} done, 0 blocked, 0 failed\n")
+    for path in paths:
+        with open(path) as file:
+            assert file.read() == heading + path
+    assert not [name for name in os.listdir() if name.startswith(".")]

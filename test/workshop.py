@@ -49,4 +49,5 @@ def plan(update, pids, *options):
 def answers(output):
     """Returns the status and action of each change, such as "blocked close first"."""
     lines = output.splitlines()
-    return [" ".join(line[:22].split()) for line in lines if line.startswith(("ready", "blocked"))]
+    statuses = ("ready", "blocked", "done", "failed")
+    return [" ".join(line[:22].split()) for line in lines if line.startswith(statuses)]

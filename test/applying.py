@@ -1,0 +1,201 @@
+#!/usr/bin/env python3
+"""Applies updates to real files, while real programs use them."""
+import contextlib
+import glob
+import os
+import pathlib
+import resource
+import shutil
+import signal
+import subprocess
+import sys
+import tempfile
+import time
+
+sys.dont_write_bytecode = True
+from workshop import answers, running
+
+IS_ROOT = os.geteuid() == 0
+LARGE = 256 << 20
+
+# On one CPU, the tool can't finish a large copy while this script waits for its turn to pause it.
+os.sched_setaffinity(0, {max(os.sched_getaffinity(0))})
+
+
+@contextlib.contextmanager
+def workshop(files):
+    """Works in a new folder that has these files. A number stands for that many zeros."""
+    with tempfile.TemporaryDirectory(dir=".") as folder, contextlib.chdir(folder):
+        for name, contents in files.items():
+            path = pathlib.Path(name)
+            path.parent.mkdir(parents=True, exist_ok=True)
+            path.write_text(contents if isinstance(contents, str) else "")
+            if isinstance(contents, int):
+                os.truncate(path, contents)
+        yield
+
+
+def tree():
+    """Returns each name's inode, owner, mode and contents, or for a large file its size."""
+    def describe(path):
+        info = path.lstat()
+        contents = path.is_file() and (info.st_size if info.st_size > 1000 else path.read_text())
+        return info.st_ino, info.st_uid, info.st_gid, info.st_mode, contents
+    return {str(path): describe(path) for path in pathlib.Path().rglob("*")}
+
+
+def read(*names):
+    return [pathlib.Path(name).read_text() for name in names]
+
+
+def start(update, release="release", **settings):
+    command = [os.environ["PROGRAM"], "-", "--from", release, "--apply", "--skip-unreadable"]
+    pipes = dict(stdin=subprocess.PIPE, stdout=subprocess.PIPE, stderr=subprocess.PIPE)
+    tool = subprocess.Popen(command, **pipes, **settings)
+    tool.stdin.write(os.fsencode(update))
+    tool.stdin.close()
+    tool.stdin = None
+    return tool
+
+
+def expect(tool, exit_code, *rows):
+    output, errors = (stream.decode() for stream in tool.communicate(timeout=120))
+    assert (tool.returncode, answers(output), errors) == (exit_code, list(rows), ""), (output, errors)
+    return output
+
+
+@contextlib.contextmanager
+def paused_while_copying(tool):
+    """Holds the tool partway through its copy of a large file."""
+    def is_partial(name):
+        with contextlib.suppress(FileNotFoundError):
+            return 1000 < os.path.getsize(name) < LARGE
+    while True:
+        tool.send_signal(signal.SIGSTOP)
+        assert os.WIFSTOPPED(os.waitpid(tool.pid, os.WUNTRACED)[1]), "it ended too soon"
+        if any(is_partial(name) for name in glob.glob(".safe-to-overwrite-*")):
+            break
+        tool.send_signal(signal.SIGCONT)
+        time.sleep(0.001)
+    try:
+        yield
+    finally:
+        tool.send_signal(signal.SIGCONT)
+
+
+VIEWER = """
+import atexit
+view = mmap.mmap(os.open("pump.pdf", os.O_RDONLY), 0, prot=mmap.PROT_READ)
+atexit.register(lambda: os._exit(view[:] != b"old pump"))
+"""
+LEASE = "fcntl.fcntl(os.open({!r}, os.O_RDONLY), fcntl.F_SETLEASE, fcntl.F_WRLCK)"
+
+# Listed hard links stay one private file, and their viewer keeps the old contents.
+with workshop({"pump.pdf": "old pump", "release/pump.pdf": "new"}):
+    os.chmod("pump.pdf", 0o640)
+    os.link("pump.pdf", "current.pdf")
+    before = tree()
+    with running(VIEWER):
+        output = expect(start("pump.pdf\ncurrent.pdf"), 0, "done rename", "done rename")
+    after = tree()
+    assert after["pump.pdf"] == after["current.pdf"] and after.keys() == before.keys()
+    assert after["pump.pdf"][1:] == (*before["pump.pdf"][1:4], "new") and "only one" not in output
+
+with workshop({"pump.pdf": "old pump", "release/pump.pdf": "new", "release/current.pdf": "odd"}):
+    os.link("pump.pdf", "current.pdf")
+    before = tree()
+    with running(VIEWER):
+        expect(start("pump.pdf\ncurrent.pdf"), 1, "blocked check first", "blocked check first")
+    assert tree() == before
+
+# A file is only written in place if it has an unlisted hard link. Either way it keeps its owner,
+# its mode and its attributes, and a symbolic link to it stays.
+for has_link in True, False:
+    with workshop({"data/codes.db": "old codes", "release/codes.db": "new"}):
+        os.symlink("data/codes.db", "codes.db")
+        if has_link:
+            os.link("data/codes.db", "other.db")
+        if IS_ROOT:
+            os.chown("codes.db", 5, 6)
+        os.chmod("codes.db", 0o6750)
+        os.setxattr("codes.db", "user.origin", b"bay 2")
+        before = tree()
+        expect(start("codes.db"), 0, "done overwrite")
+        after = tree()
+        assert after.keys() == before.keys() and os.readlink("codes.db") == "data/codes.db"
+        assert after["data/codes.db"][1:] == (*before["data/codes.db"][1:4], "new")
+        assert (after["data/codes.db"][0] == before["data/codes.db"][0]) == has_link
+        assert os.getxattr("codes.db", "user.origin") == b"bay 2"
+        assert not has_link or read("other.db") == ["new"]
+
+# A new file and its folders get the modes that cp gives, whatever their names are.
+NAME, RELEASE = os.fsdecode(b"caf\xe9/" + b"\xe9" * 255), os.fsdecode(b"rel\xe9ase")
+with workshop({f"{RELEASE}/{NAME}": "new"}):
+    os.chmod(f"{RELEASE}/{NAME}", 0o4776)
+    expect(start(f"+ {NAME}", RELEASE, umask=0o027), 0, "done create")
+    assert [os.stat(name).st_mode & 0o7777 for name in (NAME, os.path.dirname(NAME))] == [0o750] * 2
+    os.symlink(NAME, "link")
+    pathlib.Path(RELEASE, "link").write_text("newer")
+    expect(start("link", RELEASE), 0, "done overwrite")
+    assert read(NAME) == ["newer"]
+
+# A program that arrives while the manual is being copied blocks the group, and isn't disturbed.
+GROUP = {"codes.db": "old", "manual": "old", "release/codes.db": "new", "release/manual": LARGE}
+for code in 'os.open("codes.db", os.O_WRONLY | os.O_APPEND)', LEASE.format("codes.db"):
+    with workshop(GROUP), contextlib.ExitStack() as programs:
+        before = tree()
+        tool = start("[group]\nmanual\ncodes.db")
+        with paused_while_copying(tool):
+            programs.enter_context(running(code))
+        expect(tool, 1, "blocked overwrite", "blocked close first")
+        programs.close()
+        assert tree() == before
+
+# A signal keeps what's done, and fails the rest. After a kill, the same command finishes the job.
+for sign in signal.SIGINT, signal.SIGTERM, signal.SIGKILL:
+    with workshop({**GROUP, "release/new/a": "new"}):
+        before = tree()
+        tool = start("codes.db\nmanual\n+ new/a")
+        with paused_while_copying(tool):
+            tool.send_signal(sign)
+        if sign == signal.SIGKILL:
+            expect(tool, -sign)
+            expect(start("codes.db\nmanual\n+ new/a"), 0, *["done overwrite"] * 2, "done create")
+            assert read("codes.db", "new/a") == ["new"] * 2 and os.path.getsize("manual") == LARGE
+        else:
+            expect(tool, 4, "done overwrite", "failed overwrite", "failed create")
+            assert read("codes.db", "manual") == ["new", "old"] and tree().keys() == before.keys()
+
+
+def expect_first_group_to_fail(**settings):
+    before = tree()
+    tool = start("[one]\nfirst\n+ new/page\nstuck/file\n[two]\nsecond", **settings)
+    output = expect(tool, 4, "failed overwrite", "failed create", "failed overwrite", "done overwrite")
+    after = tree()
+    assert output.count("because of stuck/file") == 2 and read("second") == ["new"]
+    assert {**after, "second": None} == {**before, "second": None}
+
+
+# A group is put back if one of its files can't be copied, or can't be replaced.
+GROUPS = {name: "old" for name in ("first", "stuck/file", "second")}
+GROUPS |= {f"release/{name}": "new" for name in (*GROUPS, "new/page")}
+with workshop({**GROUPS, "release/stuck/file": 5000}):
+    expect_first_group_to_fail(
+        preexec_fn=lambda: resource.setrlimit(resource.RLIMIT_FSIZE, (4096, 4096))
+    )
+
+with workshop(GROUPS):
+    if IS_ROOT and shutil.which("chattr") and subprocess.call(["chattr", "+i", "stuck/file"]) == 0:
+        try:
+            expect_first_group_to_fail()
+        finally:
+            subprocess.check_call(["chattr", "-i", "stuck/file"])
+    else:
+        print("this machine can't make a file immutable, so only the simulation tries that case")
+
+# A file can't be its own release, and finding that out doesn't break a lease.
+with workshop({"codes.db": "old", "leased": "old"}):
+    before = tree()
+    with running(LEASE.format("leased")):
+        expect(start("codes.db\nleased", "."), 1, "blocked check first", "blocked close first")
+    assert tree() == before
