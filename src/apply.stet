@@ -9,7 +9,7 @@ import ./report { Batch, Outcome, Report }
 import ./survey { Pid }
 import ./target { Identity }
 import ./usage { Survey, Unreadable }
-import ./verdict { Policy }
+import ./verdict { Policy, is_mapping, is_writer_or_lock }
 
 // A look can be slow, so small batches share one. A batch that's larger has a round to itself.
 const round_changes = 1000
@@ -47,6 +47,9 @@ const stopped_note = "the update was stopped before it could be applied"
 
 // Once `should_stop` has returned true, it has to keep doing so.
 pub fn run(first: Plan, should_stop: fn() -> Bool) -> Applied {
+  // Nothing but working files is touched, except by a batch that `finish` has cleared.
+  claim never uses files except [files.read, Workspace.draft_all, Workspace.clear, Progress.finish]
+
   jobs = jobs_in(first)
   var progress = Progress {
     batches: jobs.map(job => if job.is_ready() {
@@ -137,20 +140,38 @@ fn Progress.finish_round(
   policy: Policy,
   should_stop: fn() -> Bool,
 ) {
+  // All the copying is over before any of these looks.
+  claim Workspace.draft_all never called
+
+  // Each batch follows the latest look, which has just been found fresh. That was a look for all of
+  // its files, under the given options.
+  claim before Progress.finish(_, prepared, found, risks) {
+    risks == policy
+      and last is_fresh(seen) returned true
+      and identical(seen.survey, found)
+      and is_latest_for(found, [prepared], chosen)
+  }
+
   var latest: Look? = none
   for at in 0..round.size {
+    invariant if latest is some(seen) { is_latest_for(seen.survey, round[at..], chosen) }
+
     number = round[at].job.number
     {
-      while not should_stop() and not is_fresh(latest) {
+      while not should_stop() {
+        invariant if latest is some(seen) { is_latest_for(seen.survey, round[at..], chosen) }
+
+        if latest is some(seen) and is_fresh(seen) {
+          @finish(edit round[at], seen.survey, policy)
+          break
+        }
+
         found = look.at_processes(round[at..].flat_map(it => it.job.changes), chosen)
         latest = Look { survey: found, ended_at: Clock.monotonic() }
         @unreadable.extend(found.unreadable)
       }
-
-      if not should_stop() and latest is some(fresh) {
-        @finish(edit round[at], fresh.survey, policy)
-      }
     } catch e {
+      latest = none
       for edit item in @batches[number].items {
         item.reasons.retain(reason => reason != stopped_note)
         item.reasons.push("the processes couldn't be examined again: {e}")
@@ -163,12 +184,50 @@ fn Progress.finish_round(
   }
 }
 
-fn is_fresh(latest: Look?) -> Bool {
-  latest is some(it) and Clock.monotonic() - it.ended_at <= max_look_age
+spec fn is_latest_for(found: Survey, round: [Prepared], chosen: [Pid]) -> Bool {
+  last look.at_processes(sought, chosen) returned latest
+    and identical(latest, found)
+    and every it in round {
+      every change in it.job.changes { sought.has(change) }
+    }
+}
+
+fn is_fresh(seen: Look) -> Bool {
+  claim if result {
+    last Clock.monotonic returned now and now - seen.ended_at < 1s
+  }
+
+  Clock.monotonic() - seen.ended_at <= max_look_age
 }
 
 // Follows the look's answer, which comes before any failure to draft the batch.
 fn Progress.finish(edit self, edit prepared: Prepared, found: Survey, policy: Policy) {
+  // A batch is only installed if all of it is ready, and by the steps that this look gives.
+  claim before install.run(_, steps, _) {
+    last plan.steps(changes, used, policy, _) returned answer
+      and changes == (old prepared).job.changes
+      and identical(used, found)
+      and answer == steps
+      and every step in steps { step.is_ready }
+  }
+
+  // So the look found no writer or lock on any of its files, and no mapping on one to overwrite.
+  claim before install.run(_, steps, _) {
+    every i in 0..steps.size {
+      if (old prepared).job.changes.get(i)?.target is some(:existing(file)) {
+        every use in found.uses_of(file.id) {
+          not is_writer_or_lock(use.access)
+            and (not is_mapping(use.access) or steps[i].action != :overwrite)
+        }
+      }
+    }
+  }
+
+  // It's only shown as done once it has been installed with no setback.
+  claim before report.applied_batch(_, _, outcome, _) {
+    (outcome == :done) == (install.run returned none)
+  }
+
   job = Job { ..prepared.job, steps: plan.steps(prepared.job.changes, found, policy, Map()) }
   if not job.is_ready() {
     @batches[job.number] = job.shown(found, :blocked, [])

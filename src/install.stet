@@ -37,6 +37,13 @@ fn method_for(draft: Draft, step: Step) -> Method {
 
 // Returns none once all of the drafts are in place and on disk. `steps` has one for each line.
 pub fn run(batch: [Draft], steps: [Step], edit workspace: Workspace) -> Setback? {
+  // A file is only written in place if its step says so, and it has a backup.
+  claim before overwrite(draft, _, _, _) {
+    steps.get(draft.line)?.action == :overwrite and draft.subject is :existing(_, some(_))
+  }
+
+  claim never uses io.open_to_write except [overwrite, undo]
+
   var moves = List<(Size, Move)>()
   {
     make_moves(batch, steps, edit workspace, edit moves)
@@ -72,6 +79,9 @@ fn make_moves(
 }
 
 fn create(draft: Draft, folders: [Text], edit moves: List<(Size, Move)>) {
+  // Neither of these can replace what has appeared meanwhile.
+  claim never uses files except [files.read, file_details.make_folder, io.rename_new]
+
   for folder in folders {
     // An earlier change may have made it.
     if file_details.metadata(any_path(folder), follow: false)?.kind == :folder { continue }
@@ -160,6 +170,13 @@ fn sync_folders(moves: [(Size, Move)]) {
 }
 
 fn undo_all(moves: [(Size, Move)], edit workspace: Workspace) -> List<Remnant> {
+  // Each move is undone, or is reported along with where the old contents are.
+  claim every (_, move) in moves {
+    undo(move) returned _ or any remnant in result {
+      remnant.path == move.path() and remnant.old_contents == move.old_contents()
+    }
+  }
+
   var remnants = List<Remnant>()
   for (line, move) in reverse moves {
     undo(move) catch _ {

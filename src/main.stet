@@ -69,7 +69,11 @@ fn make_plan(entries: [Entry], options: Options) -> Plan {
     if options.from is none {
       flaws.is_empty()
     } else {
-      last release.examine(_, proposed, _) returned found and identical(found.flaws, flaws)
+      last release.examine(_, proposed, listed) returned found
+        and identical(found.flaws, flaws)
+        and every change in proposed {
+          if change.target is :existing(file) { listed.has(file.id) }
+        }
     }
   }
 

@@ -17,11 +17,21 @@ pub data Release { sources: Map<Identity, Source> = Map(), flaws: Flaws = Map() 
 
 // `listed` has the update's existing files.
 pub fn examine(folder: Str, changes: [Change], listed: Set<FileId>) -> Release {
+  // A file that has no flaw has new contents, and they aren't in a listed file.
+  claim if succeeds {
+    every change in changes {
+      if change.target.identity() is some(identity) { result.is_settled(identity, listed) }
+    }
+  }
+
   details = file_details.metadata(system.any_path(folder), follow: true)
   if details?.kind != :folder { fail io.error(system.any_path(folder), :not_folder) }
 
   var release = Release {}
-  for identity, sources in sources_by_file(folder, changes) {
+  found = sources_by_file(folder, changes)
+  for identity, sources in found {
+    invariant every done, _ in found { _rest.has(done) or release.is_settled(done, listed) }
+
     if sources.first() is some(first) { release.sources[identity] = first }
     release.flaws[identity] = flaws_in(sources, listed)
   }
@@ -29,7 +39,18 @@ pub fn examine(folder: Str, changes: [Change], listed: Set<FileId>) -> Release {
   release
 }
 
+spec fn Release.is_settled(self, identity: Identity, listed: Set<FileId>) -> Bool {
+  @flaws.get(identity) is some(flaws)
+    and if flaws.is_empty() {
+      @sources.get(identity) is some(source) and not listed.has(source.file.id)
+    }
+}
+
 fn sources_by_file(folder: Str, changes: [Change]) -> Map<Identity, List<Source>> {
+  claim every change in changes {
+    if change.target.identity() is some(identity) { result.has(identity) }
+  }
+
   var found = Map<Identity, List<Source>>()
   for change in changes {
     edit sources = found.get_or_insert(change.target.identity() else continue, [])
@@ -49,6 +70,10 @@ fn source_for(folder: Str, line: Str) -> Source? {
 }
 
 fn flaws_in(sources: [Source], listed: Set<FileId>) -> List<Flaw> {
+  claim if result.is_empty() {
+    not sources.is_empty() and every source in sources { not listed.has(source.file.id) }
+  }
+
   first = sources.first() else return [:absent]
   var flaws = List<Flaw>()
   {
