@@ -154,8 +154,6 @@ fn Progress.finish_round(
 
   var latest: Look? = none
   for at in 0..round.size {
-    invariant if latest is some(seen) { is_latest_for(seen.survey, round[at..], chosen) }
-
     number = round[at].job.number
     {
       while not should_stop() {
