@@ -49,6 +49,7 @@ const stopped_note = "the update was stopped before it could be applied"
 pub fn run(first: Plan, should_stop: fn() -> Bool) -> Applied {
   // Nothing but working files is touched, except by a batch that `finish` has cleared.
   claim never uses files except [files.read, Workspace.draft_all, Workspace.clear, Progress.finish]
+  claim never uses Progress.finish except [Progress.finish_round]
 
   jobs = jobs_in(first)
   var progress = Progress {

@@ -60,7 +60,8 @@ def start(update, release="release", **settings):
 
 def expect(tool, exit_code, *rows):
     output, errors = (stream.decode() for stream in tool.communicate(timeout=120))
-    assert (tool.returncode, answers(output), errors) == (exit_code, list(rows), ""), (output, errors)
+    assert errors == "", errors
+    assert (tool.returncode, answers(output)) == (exit_code, list(rows)), output
     return output
 
 
@@ -170,7 +171,8 @@ for sign in signal.SIGINT, signal.SIGTERM, signal.SIGKILL:
 def expect_first_group_to_fail(**settings):
     before = tree()
     tool = start("[one]\nfirst\n+ new/page\nstuck/file\n[two]\nsecond", **settings)
-    output = expect(tool, 4, "failed overwrite", "failed create", "failed overwrite", "done overwrite")
+    rows = "failed overwrite", "failed create", "failed overwrite", "done overwrite"
+    output = expect(tool, 4, *rows)
     after = tree()
     assert output.count("because of stuck/file") == 2 and read("second") == ["new"]
     assert {**after, "second": None} == {**before, "second": None}

@@ -58,7 +58,7 @@ for item in items:
 
 # One large group is applied, half of it in new folders, and then each file as its own batch.
 APPLIED = 5_000
-paths = [f"f{number}" if number % 2 else f"new{number // 100}/f{number}" for number in range(APPLIED)]
+paths = [f"f{at}" if at % 2 else f"new{at // 100}/f{at}" for at in range(APPLIED)]
 for heading in "[all]\n", "":
     for path in paths:
         os.makedirs(os.path.dirname(f"release/{path}"), exist_ok=True)
