@@ -15,7 +15,7 @@
    them as limits.
 6. Nothing is held back without a cause, and the plan names the cause.
 7. Without `--apply`, the tool changes nothing. With it, it changes only files that were cleared.
-   It disturbs no program, so it never pauses one, takes a lease or opens a file that has one.
+   It disturbs no program, so it never pauses one, takes a lease or breaks one that it can see.
 8. A path that doesn't exist is never ready unless the update marks that file as new.
 9. A mark never changes the answer for a file that exists.
 10. Short of a kill or a power cut, a batch is applied whole or not at all, or the output says
@@ -71,6 +71,7 @@
 - Each existing file is looked up before and after the scan. Any difference blocks it, even under
   `--skip-unreadable`, and that includes a change of its mode, its owner or its count of links.
 - The plan doesn't check for permission to make a change. Without it, applying the change fails.
+  Applying always needs permission to read the file's folder and write in it.
 - In the text plan, control characters and bytes that aren't UTF-8 are shown as U+FFFD. In JSON,
   such a byte is written as the character U+10FE00 plus its value.
 
@@ -83,13 +84,17 @@
 ## Applying
 - Batches are applied in the order that the plan lists them. One that the first look blocks stays
   blocked. Every process that any look couldn't examine is listed.
-- Each later look compares a file with what the first one found, and blocks it if it differs.
+- Each later look ends by comparing its files with what the first one found, and blocks any that
+  differ.
 - A `--pid` that ends after the first look counts as using nothing. If a later look can't be made,
   its batch fails.
 - A batch fails if a file in the release has changed since the plan, if a new file's name has been
   taken, or if a file that's replaced couldn't keep its owner, group and mode.
 - A batch that couldn't be copied, but that the next look blocks, is blocked and not failed.
-- A file that's replaced keeps its ACL and extended attributes too.
+- An existing file keeps its ACL and extended attributes too, apart from any capabilities, which
+  Linux drops at a write.
+- A file isn't opened while a program has an exclusive lease on it. If the file is in the release,
+  its batch fails.
 - A working file or folder that can't be removed is named in the output.
 - SIGHUP is treated as Ctrl-C is. Until the update has been read, a signal just ends the tool.
 - In JSON, `is_ready` is still the plan's answer, so it's true of a change that failed.
