@@ -64,6 +64,12 @@ fn add_findings(edit survey: Survey, findings: Findings) {
 
   program = findings.program
   for (file, access) in findings.accesses {
+    // The prover can find these by itself, but only by its longer search.
+    invariant keeps_all(survey, old survey)
+    invariant every done in findings.accesses {
+      _rest.has(done) or survey.uses_of(done.0).has(Use { program, access: done.1 })
+    }
+
     survey.uses.get_or_insert(file, []).push(Use { program, access })
   }
 
