@@ -1,13 +1,12 @@
 # Notes
 
 ## Open questions about the spec
-- **Should a file that changes while an update is being applied, but is idle again, be replaced?**
-  The look before its batch finds nobody using it. But someone has just saved work in it, so we
-  block it as changed, and a second run replaces it. The alternative is to replace it at once.
+None.
 
 ## Rules that must always hold
 1. A file that a program has mapped into memory is never cleared for overwriting in place.
-2. A file that a program is writing, or has locked, is never cleared for any change.
+2. A file that a program is writing, or has locked, is never cleared for any change. Keeping it
+   changes nothing.
 3. Hard links are one file: a use of one name is a use of all, and they get the same answer.
 4. One blocked member holds back its whole group.
 5. What couldn't be checked is never passed off as safe. But a file that's waiting in a socket, a
@@ -22,6 +21,8 @@
     what's left. `done` means safely on disk, and exit 2 means that nothing changed.
 11. A batch is begun only on a look at the processes that came after its new contents were copied,
     and ended within the last second.
+12. A file that differs from its new contents by even one byte is never kept.
+13. Applying never rewrites or replaces a kept file.
 
 ## Other rules
 - Any reader calls for a rename, since one that uses `pread` stays at byte 0 whatever it has read.
@@ -57,8 +58,8 @@
   since /proc's device numbers can't be relied on there.
 - A lock whose holder wasn't found is shown as held by "some program", unless the plan already
   shows one on that file that the kernel lists in the same way.
-- If no listed path leads to an existing regular file, no process is examined or listed as
-  unreadable. A bad `--pid` is still refused.
+- If no listed path leads to an existing regular file, or all such files are kept, no process is
+  examined or listed as unreadable. A bad `--pid` is still refused.
 - If /proc hides process 1, as `hidepid` does, that counts as an unreadable process.
 - Without `--pid`, a process that starts during the scan is examined too, since it may have been
   handed a file. One that's still new after 1,000 rounds of that counts as unreadable.
@@ -71,7 +72,8 @@
 - Each existing file is looked up before and after the scan. Any difference blocks it, even under
   `--skip-unreadable`, and that includes a change of its mode, its owner or its count of links.
 - The plan doesn't check for permission to make a change. Without it, applying the change fails.
-  Applying always needs permission to read the file's folder and write in it.
+  Applying always needs permission to read the file's folder, and to write in it unless the file
+  is kept.
 - In the text plan, control characters and bytes that aren't UTF-8 are shown as U+FFFD. In JSON,
   such a byte is written as the character U+10FE00 plus its value.
 
@@ -81,11 +83,24 @@
 - Contents that can't be compared, as when a program has a lease on them, count as unreadable.
 - If several lines have a file's new contents, the first is copied, and gives a new file its mode.
 
+## Keeping
+- A file isn't kept if it can't be read, or if it changes in any way between being looked up and
+  the end of the scan, even to the same bytes.
+- Nor is it kept if a program has an exclusive lease on it or on its new contents, since opening it
+  to compare would break that (rule 7). No other lock matters.
+- Comparing reads a file, which may move its access time.
+- A kept file and its folder are synced before it's `done` (rule 10), as it may only just have been
+  written. If that fails, so does its batch.
+- Each later look compares the kept files again, since a write through a mapping needn't move any
+  date. One that now differs is blocked as changed, and one that can't be compared fails its batch,
+  unless the look blocks it. Neither is replaced in that run.
+- Ctrl-C ends the comparing. If that's the first look's, the files that remain aren't kept.
+
 ## Applying
 - Batches are applied in the order that the plan lists them. One that the first look blocks stays
   blocked. Every process that any look couldn't examine is listed.
 - Each later look ends by comparing its files with what the first one found, and blocks any that
-  differ.
+  differ. That's so even if nobody is using the file any more, and a second run then replaces it.
 - A `--pid` that ends after the first look counts as using nothing. If a later look can't be made,
   its batch fails.
 - A batch fails if a file in the release has changed since the plan, if a new file's name has been
