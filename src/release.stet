@@ -1,4 +1,4 @@
-// Finds each file's new contents in the release.
+// Finds each file's new contents in the release, and the files that already hold them.
 import file_details
 import io
 import system
@@ -13,7 +13,15 @@ const chunk_bytes = 1 << 20
 // A readable regular file in the release.
 pub data Source { path: Text, file: File }
 
+// A file that has a flaw has no source.
 pub data Release { sources: Map<Identity, Source> = Map(), flaws: Flaws = Map() }
+
+// How existing files compare with their new contents.
+pub data Comparison {
+  same: Set<FileId> = Set(),
+  different: Set<FileId> = Set(),
+  failures: Map<FileId, io.Error> = Map(),
+}
 
 // `listed` has the update's existing files.
 pub fn examine(folder: Str, changes: [Change], listed: Set<FileId>) -> Release {
@@ -32,8 +40,9 @@ pub fn examine(folder: Str, changes: [Change], listed: Set<FileId>) -> Release {
   for identity, sources in found {
     invariant every done, _ in found { _rest.has(done) or release.is_settled(done, listed) }
 
-    if sources.first() is some(first) { release.sources[identity] = first }
-    release.flaws[identity] = flaws_in(sources, listed)
+    flaws = flaws_in(sources, listed)
+    if flaws.is_empty() { release.sources[identity] = sources[0] }
+    release.flaws[identity] = flaws
   }
 
   release
@@ -77,7 +86,9 @@ fn flaws_in(sources: [Source], listed: Set<FileId>) -> List<Flaw> {
   first = sources.first() else return [:absent]
   var flaws = List<Flaw>()
   {
-    if sources.any(other => not have_same_bytes(first, other)) { flaws.push(:differing) }
+    if sources.any(other => not have_same_bytes(first, other, () => false)) {
+      flaws.push(:differing)
+    }
   } catch _ {
     flaws.push(:absent)
   }
@@ -86,15 +97,54 @@ fn flaws_in(sources: [Source], listed: Set<FileId>) -> List<Flaw> {
   flaws
 }
 
-fn have_same_bytes(a: Source, b: Source) -> Bool {
-  if a.file.id == b.file.id { return true }
-  if a.file.size != b.file.size { return false }
+// Compares each of the changes' existing files that has a source, once.
+pub fn compare(
+  changes: [Change],
+  sources: Map<Identity, Source>,
+  should_stop: fn() -> Bool,
+) -> Comparison {
+  var comparison = Comparison {}, seen = Set<FileId>()
+  for change in changes {
+    :existing(file) = change.target else continue
+    source = sources.get(:file(file.id)) else continue
+    if not seen.add(file.id) { continue }
 
-  (first, second) = (examined.open(a.path, a.file), examined.open(b.path, b.file))
-  for at in 0..a.file.size by chunk_bytes {
-    size = min(chunk_bytes, a.file.size - at)
-    if first.read_exact(at, size) != second.read_exact(at, size) { return false }
+    is_same = have_same_bytes(Source { path: change.path, file }, source, should_stop) catch e {
+      comparison.failures[file.id] = e
+      continue
+    }
+
+    _ = if is_same { comparison.same.add(file.id) } else { comparison.different.add(file.id) }
   }
 
-  true
+  comparison
+}
+
+// Fails if it can't make sure, as when a file changes or `should_stop` returns true.
+fn have_same_bytes(a: Source, b: Source, should_stop: fn() -> Bool) -> Bool {
+  if a.file.id == b.file.id { return true }
+  if a.file.size != b.file.size { return false }
+  if should_stop() { fail io.error(system.any_path(a.path), :canceled) }
+
+  (first, second) = (examined.open(a.path, a.file), examined.open(b.path, b.file))
+  is_same = read_alike(first, second, a.file.size, should_stop)
+  examined.check_unchanged(first, a.file)
+  examined.check_unchanged(second, b.file)
+  is_same
+}
+
+// True if both files have `size` bytes, and the same ones.
+fn read_alike(first: io.File, second: io.File, size: Int, should_stop: fn() -> Bool) -> Bool {
+  var at = 0
+  while at < size {
+    if should_stop() { fail first.error(:canceled) }
+
+    count = min(chunk_bytes, size - at)
+    chunk = first.read_exact(at, count) else return false
+    if second.read_exact(at, count) != chunk { return false }
+    at += count
+  }
+
+  // A file may hold more than its size says, as those in /proc do.
+  first.read_exact(at, 1) is none and second.read_exact(at, 1) is none
 }

@@ -1,4 +1,5 @@
 import system { FakeDisk }
+import ./bench { prepare }
 import ./fake_proc { id, write }
 
 with Fs, Disk, FileInfo, FileControl = FakeDisk.new()
@@ -79,4 +80,84 @@ test "a release has to be a folder" {
     reason: :not_folder,
     ..,
   }
+}
+
+fn comparison_for(lines: Str, should_stop: fn() -> Bool) -> Comparison {
+  (changes, sources) = prepare(lines)
+  compare(changes, sources, should_stop)
+}
+
+fn is_found_same(lines: Str) -> Bool { not comparison_for(lines, () => false).same.is_empty() }
+
+test "a file is compared with its new contents by its bytes alone" {
+  start_workshop()
+  start = "x".repeat(each(0, chunk_bytes - 1, chunk_bytes))
+  (had, given) = (each("", "a"), each("", "a", "b", "aa"))
+  write("pump.idx", "{start}{had}")
+  write("/release/pump.idx", "{start}{given}")
+  file_details.chown("pump.idx", 5, 6)
+  file_details.chmod("pump.idx", 0o400)
+  files = Set.of([id("pump.idx")])
+  expect comparison_for("pump.idx", () => false)
+    == if had == given { Comparison { same: files } } else { Comparison { different: files } }
+}
+
+test "one byte anywhere makes a file different" {
+  start_workshop()
+  at = each(0, chunk_bytes - 1, chunk_bytes, 2 * chunk_bytes)
+  for name in ["codes.db", "/release/codes.db"] { write(name, "x".repeat(2 * chunk_bytes + 1)) }
+  expect is_found_same("codes.db")
+  io.open_to_write("codes.db").write_at(at, "y")
+  expect not is_found_same("codes.db")
+}
+
+test "a file whose new contents have a flaw isn't compared" {
+  start_workshop()
+  write("/release/pump.pdf", "old")
+  expect is_found_same("current.pdf\npump.pdf")
+  write("/release/current.pdf", "odd")
+  file_details.make_hard_link("codes.db", "/release/codes.db")
+  expect comparison_for("pump.pdf\ncurrent.pdf\ncodes.db", () => false) == Comparison {}
+}
+
+test "a file that can't be read, or has a lease, isn't found to be the same" {
+  start_workshop()
+  write("/release/codes.db", "old")
+  (changes, sources) = prepare("codes.db")
+  (path, is_leased) = (each("codes.db", "/release/codes.db"), each(true, false))
+  if is_leased { fake_proc.lease(path) } else { Fs.denied = [path] }
+
+  found = compare(changes, sources, () => false)
+  expect found.same.is_empty() and found.failures.size == 1
+}
+
+test "nor is one that changes behind the part that has been compared, or that we stop comparing" {
+  start_workshop()
+  for name in ["codes.db", "/release/codes.db"] { write(name, "x".repeat(chunk_bytes + 1)) }
+  changed = each<Str?>("codes.db", "/release/codes.db", none)
+  var asks_left = each(1..=3)
+  found = comparison_for("codes.db", () => {
+    asks_left -= 1
+    if asks_left != 0 { return false }
+    path = changed else return true
+    (io.open_to_write(system.any_path(path)).write_at(0, "y")) catch e { panic("{e}") }
+    false
+  })
+
+  expect found.same.is_empty()
+  expect found.failures.values().map(e => e.reason)
+    == [if changed is none { :canceled } else { :changed }]
+}
+
+test "a file that holds more or less than its size says is different" {
+  start_workshop()
+  write("short", "ol")
+  write("long", "older")
+  (first, second) = each(("codes.db", "long"), ("long", "codes.db"), ("short", "short"))
+  expect not read_alike(
+    io.open(system.any_path(first)),
+    io.open(system.any_path(second)),
+    3,
+    () => false,
+  )
 }
