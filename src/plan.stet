@@ -21,7 +21,7 @@ pub type Flaws = Map<Identity, List<Flaw>>
 
 pub data Step {
   action: Action,
-  is_in_doubt: Bool,  // The survey alone would make it "check first".
+  is_in_doubt: Bool,  // It isn't kept, and the survey alone would make it "check first".
   obstacle: Obstacle?,
   flaws: List<Flaw>,
   batch: Size,  // This is the same for all the changes that have to go together.
@@ -37,8 +37,15 @@ fn allow_for(action: Action, flaws: [Flaw]) -> Action {
   if flaws.is_empty() or action == :close_first { action } else { :check_first }
 }
 
-fn action_of(change: Change, obstacle: Obstacle?, survey: Survey, policy: Policy) -> Action {
+fn action_of(
+  change: Change,
+  obstacle: Obstacle?,
+  flaws: [Flaw],
+  survey: Survey,
+  policy: Policy,
+) -> Action {
   match change.target {
+    :existing(file) if flaws.is_empty() and survey.is_up_to_date(file.id) => :keep
     :existing(file) => verdict.action_for(file.id, survey, policy)
     :missing(_) => if obstacle is none { :create } else { :check_first }
     :unusable(_) => :check_first
@@ -108,14 +115,26 @@ spec fn is_right_for(step: Step, surveyed: Action) -> Bool {
 pub fn steps(changes: [Change], survey: Survey, policy: Policy, flaws: Flaws) -> List<Step> {
   claim result.size == changes.size
 
-  // A mapped file is never overwritten, and a file with a writer or a lock is never ready.
+  // A mapped file is never overwritten, and one with a writer or a lock is only ready to be kept.
   claim every i in 0..changes.size {
     if changes[i].target is :existing(file) {
       result[i].action != :create and every use in survey.uses_of(file.id) {
         (not is_mapping(use.access) or result[i].action != :overwrite)
-          and (not is_writer_or_lock(use.access) or not result[i].is_ready)
+          and (not is_writer_or_lock(use.access)
+            or not result[i].is_ready
+            or result[i].action == :keep)
       }
     }
+  }
+
+  // A file is kept exactly if it was found to hold its new contents, hasn't changed since and has
+  // no flaw. What programs do with it, and which of them can be examined, play no part.
+  claim every i in 0..changes.size {
+    (result[i].action == :keep)
+      == (changes[i].target is :existing(file)
+        and survey.matching.has(file.id)
+        and not survey.changed.has(file.id)
+        and result[i].flaws.is_empty())
   }
 
   // Hard links get the same answer.
@@ -136,8 +155,8 @@ pub fn steps(changes: [Change], survey: Survey, policy: Policy, flaws: Flaws) ->
   claim every i in 0..changes.size {
     if result[i].is_ready {
       match changes[i].target {
-        :existing(file) => (survey.unreadable.is_empty() or policy.skips_unreadable)
-          and not survey.changed.has(file.id)
+        :existing(file) => not survey.changed.has(file.id)
+          and (survey.unreadable.is_empty() or policy.skips_unreadable or result[i].action == :keep)
         :missing(_) => is_meant_to_be_new(changes[i], changes)
         :unusable(_) => false
       }
@@ -170,6 +189,7 @@ pub fn steps(changes: [Change], survey: Survey, policy: Policy, flaws: Flaws) ->
   // Each change gets its own file's action, which for an existing file owes nothing to any mark.
   claim every i in 0..changes.size {
     match changes[i].target {
+      :existing(_) if result[i].action == :keep => not result[i].is_in_doubt
       :existing(file) => is_right_for(result[i], verdict.action_for(file.id, survey, policy))
       :missing(_) if result[i].obstacle is none and result[i].flaws.is_empty() =>
         result[i].action == :create
@@ -204,9 +224,11 @@ pub fn steps(changes: [Change], survey: Survey, policy: Policy, flaws: Flaws) ->
   }
 
   obstacles = obstacles_for(changes)
-  unflawed =
-    List.filled_by(changes.size, at => action_of(changes[at], obstacles[at], survey, policy))
   own_flaws = changes.map(change => flaws_of(change, flaws))
+  unflawed = List.filled_by(changes.size, at => {
+    action_of(changes[at], obstacles[at], own_flaws[at], survey, policy)
+  })
+
   actions = List.filled_by(changes.size, at => allow_for(unflawed[at], own_flaws[at]))
   batch_of = batches.number(
     changes.map(change => change.group),

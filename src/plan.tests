@@ -37,8 +37,11 @@ fn plan_for(
   is_hidden: Bool = false,
   policy: Policy = Policy {},
   flawed: [(Subject, Flaw)] = [],
+  matching: [Inode] = [],
+  changed: Inode? = none,
 ) -> List<Step> {
-  var survey = Survey {}
+  var survey = Survey { matching: Set.of(matching.map(inode => id(inode))) }
+  if changed is some(inode) { _ = survey.changed.add(id(inode)) }
   for (inode, access) in uses {
     survey.uses.get_or_insert(id(inode), []).push(Use { program: none, access })
   }
@@ -76,6 +79,16 @@ test "a writer holds back its group, and another that shares a hard link with it
   expect plan.map(step => step.is_ready) == [true, true, false, false, false, true]
 }
 
+test "a writer doesn't block a kept file, unless that has changed or has a flaw" {
+  group = [0, 1].map(inode => Proposal { subject: :existing(inode), group: :pump })
+  uses: List<(Inode, Access)> = [(0, :appending)]
+  expect plan_for(group, uses, matching: [0]).map(step => (step.action, step.is_ready))
+    == [(:keep, true), (:overwrite, true)]
+  expect plan_for(group, uses, matching: [0], changed: 0)[0].action == :close_first
+  expect plan_for(group, uses, flawed: [(:existing(0), :listed)], matching: [0])[0].action
+    == :close_first
+}
+
 test "only marked files clash, and the reason names the first line for the other file" {
   upper = Proposal { subject: :missing(:a), group: none, is_marked_new: true }
   lower = Proposal { subject: :missing(:a_b_c), group: none }
@@ -87,9 +100,9 @@ test "only marked files clash, and the reason names the first line for the other
 }
 
 // The rest is a slow model, written from the spec and the notes.
-fn model_action(accesses: [Access], is_hidden: Bool, policy: Policy) -> Action {
+fn model_action(accesses: [Access], is_hidden: Bool, is_changed: Bool, policy: Policy) -> Action {
   if accesses.any(access => access is not :reading(_) | :mapping) { return :close_first }
-  if is_hidden and not policy.skips_unreadable { return :check_first }
+  if is_changed or (is_hidden and not policy.skips_unreadable) { return :check_first }
   if accesses.is_empty() { return :overwrite }
   if policy.trusts_positions and accesses.all(access => access == :reading(0)) { return :overwrite }
   :rename
@@ -134,26 +147,32 @@ test "the plan matches a slow model" (
   is_hidden: Bool,
   policy: Policy,
   flawed: List<(Subject, Flaw)>,
+  matching: List<Inode>,
+  changed: Inode?,
 ) {
   var actions = List<Action>()
   for proposal in proposals {
+    is_flawed = flawed.any(it => it.0 == proposal.subject)
     action: Action = match proposal.subject {
-      :existing(inode) =>
-        model_action(uses.filter(use => use.0 == inode).map(use => use.1), is_hidden, policy)
+      :existing(inode) if matching.has(inode) and changed != inode and not is_flawed => :keep
+      :existing(inode) => {
+        accesses = uses.filter(use => use.0 == inode).map(use => use.1)
+        model_action(accesses, is_hidden, changed == inode, policy)
+      }
       :missing(_) if model_obstacle(proposal, proposals) is none => :create
       :missing(_) => :check_first
       :unusable => :check_first
     }
 
-    is_flawed = flawed.any(it => it.0 == proposal.subject)
     actions.push(if is_flawed and action != :close_first { :check_first } else { action })
   }
 
-  for at, step in plan_for(proposals, uses, is_hidden, policy, flawed) {
+  for at, step in plan_for(proposals, uses, is_hidden, policy, flawed, matching, changed) {
     related = model_related(proposals, at)
     expect step.action == actions[at]
     expect step.obstacle == model_obstacle(proposals[at], proposals)
     expect related.min() == step.batch
-    expect step.is_ready == related.all(other => actions[other] is :create | :overwrite | :rename)
+    expect step.is_ready
+      == related.all(other => actions[other] is :keep | :create | :overwrite | :rename)
   }
 }

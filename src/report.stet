@@ -36,9 +36,11 @@ spec fn planned(change: Change, step: Step) -> Answer {
   Answer { path: change.path, action: step.action, is_ready: step.is_ready }
 }
 
-// True if the item's reasons say what's the matter with its own file, and name each use of it.
+// True if the item's reasons say what's the matter with its own file, and name each use of it
+// unless it's kept.
 spec fn explains(reasons: [Text], change: Change, step: Step, survey: Survey) -> Bool {
   (every flaw in step.flaws { reasons.has(flaw.reason) }) and match change.target {
+    :existing(_) if step.action == :keep => true
     :existing(file) => (not step.is_in_doubt
         or reasons.has(if survey.changed.has(file.id) { was_changed } else { may_be_in_use }))
       and every use in survey.uses_of(file.id) { reasons.has(describe_use(use, file)) }
@@ -215,7 +217,7 @@ fn build_batch(members: [(Change, Step)], survey: Survey, is_done: Bool = false)
       path: change.path,
       is_ready: step.is_ready,
       action: step.action,
-      used_by: users_of(change, survey),
+      used_by: users_of(change, step, survey),
       reasons,
     })
   }
@@ -225,7 +227,8 @@ fn build_batch(members: [(Change, Step)], survey: Survey, is_done: Bool = false)
 
 fn held_back_by(path: Str) -> Text { "it's held back by {path}" }
 
-fn users_of(change: Change, survey: Survey) -> List<Program> {
+fn users_of(change: Change, step: Step, survey: Survey) -> List<Program> {
+  if step.action == :keep { return [] }
   :existing(file) = change.target else return []
   Set.of(survey.uses_of(file.id).filter_map(use => use.program)).keys()
 }
@@ -237,6 +240,7 @@ fn own_reasons(change: Change, step: Step, survey: Survey) -> List<Text> {
   claim explains(result, change, step, survey)
 
   var reasons: List<Text> = match change.target {
+    :existing(_) if step.action == :keep => []
     :existing(file) => survey.uses_of(file.id).map(use => describe_use(use, file))
     :missing(_) => if step.obstacle is some(it) { [describe_obstacle(it)] } else { [] }
     :unusable(reason) => [reason]
@@ -250,6 +254,7 @@ fn own_reasons(change: Change, step: Step, survey: Survey) -> List<Text> {
 }
 
 fn link_advice(change: Change, step: Step, is_done: Bool) -> List<Text> {
+  if step.action == :keep { return [] }
   :existing(file) = change.target else return []
   var reasons = List<Text>()
   if file.is_symbolic_link and not is_done {

@@ -15,7 +15,8 @@ data Scene {
   unreadable: Unreadable?,
   policy: Policy,
   flaws: List<(Subject, Flaw)>,
-} where proposals.size <= 10 and uses.size <= 6 and flaws.size <= 4
+  matching: List<Inode>,
+} where proposals.size <= 10 and uses.size <= 6 and flaws.size <= 4 and matching.size <= 2
 
 fn id(inode: Int) -> FileId { FileId { device: 1, inode } }
 
@@ -40,7 +41,7 @@ fn Scene.proposal_for(self, item: Item) -> Proposal {
 }
 
 fn Scene.report(self) -> Report {
-  var survey = Survey {}
+  var survey = Survey { matching: Set.of(@matching.map(inode => id(inode))) }
   for (inode, use) in @uses { survey.uses.get_or_insert(id(inode), []).push(use) }
   if @unreadable is some(process) { survey.unreadable.push(process) }
   changes = List.filled_by(@proposals.size, at => @change(at))
@@ -128,7 +129,13 @@ fn tells_of(reason: Str, use: Use) -> Bool {
   reason.starts_with(program.name) and reason.contains("pid {program.pid}")
 }
 
+fn Scene.is_kept(self, subject: Subject) -> Bool {
+  subject is :existing(inode) and @matching.has(inode) and not @flaws.any(it => it.0 == subject)
+}
+
+// Returns the uses that the item has to tell of.
 fn Scene.uses_for(self, item: Item) -> List<Use> {
+  if @is_kept(@proposal_for(item).subject) { return [] }
   :existing(inode) = @proposal_for(item).subject else return []
   @uses.filter(use => use.0 == inode).map(use => use.1)
 }
@@ -160,8 +167,10 @@ fn Scene.is_true(self, reason: Str, item: Item, batch: Batch) -> Bool {
     "denied" => subject == :unusable
     "it doesn't exist, and isn't marked as new" =>
       subject is :missing(_) and not @is_marked(subject)
-    "a process that couldn't be examined may be using it" =>
-      subject is :existing(_) and @unreadable is not none and not @policy.skips_unreadable
+    "a process that couldn't be examined may be using it" => subject is :existing(_)
+      and not @is_kept(subject)
+      and @unreadable is not none
+      and not @policy.skips_unreadable
     "the release has no readable file for it" => @flaws.has((subject, :absent))
     "its lines have different new contents" => @flaws.has((subject, :differing))
     "its new contents are in a file that the update changes" => @flaws.has((subject, :listed))
@@ -197,6 +206,10 @@ test "a change that's done has only the advice that's still true" {
     == "done     rename       pump.pdf\n\n1 done, 0 blocked, 0 failed\n"
   expect applied(:overwrite, :done).batches[0].items[0].reasons
     == ["it has 2 hard links, and an overwrite changes all"]
+}
+
+test "a kept file has no advice, whatever becomes of its batch" {
+  expect applied(:keep, each(Outcome.all)).batches[0].items[0].reasons == []
 }
 
 test "a change that failed keeps its advice, and gains its cause and a last field" {

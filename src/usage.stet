@@ -37,11 +37,16 @@ pub data Unreadable { program: Program, reason: Text }
 pub data Survey {
   uses: Map<FileId, List<Use>> = Map(),
   unreadable: List<Unreadable> = [],
-  changed: Set<FileId> = Set(),  // the files that were changed or replaced during the scan
+  changed: Set<FileId> = Set(),   // the files that were changed or replaced during the scan
+  matching: Set<FileId> = Set(),  // the files that held their new contents just before it
 }
 
 pub fn Survey.uses_of(self, file: FileId) -> [Use] {
   claim if @uses.get(file) is some(found) { result == found } else { result.is_empty() }
 
   @uses.get(file) else return []
+}
+
+pub fn Survey.is_up_to_date(self, file: FileId) -> Bool {
+  @matching.has(file) and not @changed.has(file)
 }

@@ -6,6 +6,7 @@ pub data Policy { trusts_positions: Bool = false, skips_unreadable: Bool = false
 
 // A file that can be overwritten can also be replaced by a rename.
 pub table Action | title: Str    | is_blocking: Bool {
+  keep           | "keep"        | false
   create         | "create"      | false
   overwrite      | "overwrite"   | false
   rename         | "rename"      | false
