@@ -126,7 +126,7 @@ fn draft(
   edit workspace: Workspace,
   should_stop: fn() -> Bool,
 ) -> Drafting {
-  Drafting.drafted(workspace.draft_all(job.changes, sources, should_stop)) catch e {
+  Drafting.drafted(workspace.draft_all(job.changes, job.steps, sources, should_stop)) catch e {
     match e {
       Failure(failure) => :failed(failure)
       drafts.Stopped(_) => :stopped

@@ -3,15 +3,22 @@ import file_details
 import io
 import system { any_path }
 import ./look
-import ./plan { Change }
+import ./plan { Change, Step }
 import ./release { Source }
 import ./target { Identity }
 import ./update
+import ./usage { FileId, Survey }
+import ./verdict { Policy }
 
 // Returns an update's changes, and their new contents in the folder /release.
 pub fn prepare(lines: Str) -> (List<Change>, Map<Identity, Source>) {
   changes = look.changes_in(update.parse(lines))
   (changes, release.examine("/release", changes, look.existing_files(changes)).sources)
+}
+
+// Returns the steps for files that nobody is using.
+pub fn idle_steps(changes: [Change], kept: [FileId] = []) -> List<Step> {
+  plan.steps(changes, Survey { matching: Set.of(kept) }, Policy {}, Map())
 }
 
 // Describes all that's below a folder. A further hard link is shown as the first name of its file.

@@ -4,7 +4,7 @@ import io
 import system { FileTime, any_path }
 import unix { Metadata }
 import ./examined
-import ./plan { Change }
+import ./plan { Change, Step }
 import ./release { Source }
 import ./target { File, Identity, Place }
 import ./usage { FileId }
@@ -34,29 +34,42 @@ pub type Workspace { paths: Set<Text> = Set() }
 
 pub fn Workspace.new() -> Workspace { Workspace {} }
 
-// Returns a draft for each of the changes' files. `should_stop` is asked often.
+// Returns a draft for each of the changes' files, apart from the kept ones, which are only synced.
+// `should_stop` is asked often.
 pub fn Workspace.draft_all(
   edit self,
   changes: [Change],
+  steps: [Step],
   sources: Map<Identity, Source>,
   should_stop: fn() -> Bool,
 ) -> List<Draft> {
+  claim if succeeds { spares_kept(result, steps) }
+
   var lines = Map<Identity, List<Size>>()
   for at, change in changes {
     identity = change.target.identity() else panic("an unusable path is never ready")
     lines.get_or_insert(identity, []).push(at)
   }
 
-  var drafts = List<Draft>()
+  var drafts = List<Draft>(), synced_folders = Set<Text>()
   for identity, own in lines {
     if should_stop() { fail Stopped {} }
 
-    (line, source) = (own[0], sources.get(identity) else panic("a ready file has new contents"))
+    (line, paths) = (own[0], own.map(at => changes[at].path))
+    if steps[line].action == :keep {
+      :existing(file) = changes[line].target else panic("a kept file exists")
+      sync_kept(file, paths, edit synced_folders) catch e {
+        fail Failure { line, attempt: "it couldn't be saved to the disk", reason: e.reason }
+      }
+
+      continue
+    }
+
+    source = sources.get(identity) else panic("a ready file has new contents")
     input = examined.open(source.path, source.file) catch e { fail unreadable(line, e) }
     {
       drafts.push(match changes[line].target {
-        :existing(file) =>
-          @draft_existing(line, file, own.map(at => changes[at].path), input, should_stop)
+        :existing(file) => @draft_existing(line, file, paths, input, should_stop)
         :missing(place) => @draft_new(line, place, changes[line].path, input, should_stop)
         :unusable(_) => panic("an unusable path has no identity")
       })
@@ -68,6 +81,21 @@ pub fn Workspace.draft_all(
   }
 
   drafts
+}
+
+pub spec fn spares_kept(batch: [Draft], steps: [Step]) -> Bool {
+  every draft in batch { steps.get(draft.line) is some(step) and step.action != :keep }
+}
+
+// Whoever put its bytes there, such as a run that was killed, may not have waited for the disk.
+fn sync_kept(file: File, paths: [Text], edit synced_folders: Set<Text>) {
+  claim never uses files except [files.read, io.File.sync, io.sync]
+
+  examined.open(paths[0], file).sync()
+  for path in distinct_names(paths) {
+    folder = split(path).0
+    if synced_folders.add(folder) { io.sync(any_path(folder)) }
+  }
 }
 
 fn unreadable(line: Size, error: io.Error) -> Failure {

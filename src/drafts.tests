@@ -1,5 +1,5 @@
 import system { FakeDisk }
-import ./bench { prepare, tree }
+import ./bench { idle_steps, prepare, tree }
 import ./fake_proc { id, write }
 
 with Fs, Disk, FileInfo, FileControl = FakeDisk.new()
@@ -12,10 +12,10 @@ fn start_workshop() {
   for name in ["pump.pdf", "a/b/new.pdf"] { write("/release/srv/{name}", "new") }
 }
 
-fn drafts_for(lines: Str) -> List<Draft> {
+fn drafts_for(lines: Str, kept: [FileId] = []) -> List<Draft> {
   (changes, sources) = prepare(lines)
   var workspace = Workspace()
-  workspace.draft_all(changes, sources, () => false)
+  workspace.draft_all(changes, idle_steps(changes, kept), sources, () => false)
 }
 
 fn text_of(path: Str) -> Text { io.read_text(any_path(path)) }
@@ -61,7 +61,12 @@ test "a file that has changed or been leased since it was examined isn't opened"
 
   var workspace = Workspace()
   expected: system.FsError = if is_leased { :busy } else { :changed }
-  _ = workspace.draft_all(changes, sources, () => false) catch Failure(failure) {
+  _ = workspace.draft_all(
+    changes,
+    idle_steps(changes),
+    sources,
+    () => false,
+  ) catch Failure(failure) {
     expect failure.reason == expected
     return
   }
@@ -74,10 +79,31 @@ test "wherever the copying stops, clearing leaves no working file" {
   before = tree("/srv")
   (changes, sources) = prepare("/srv/pump.pdf\n+ /srv/a/b/new.pdf")
   var workspace = Workspace(), asks_left = each(1..=5)
-  expect workspace.draft_all(changes, sources, () => {
+  expect workspace.draft_all(changes, idle_steps(changes), sources, () => {
     asks_left -= 1
     asks_left == 0
   }) fails Stopped {}
 
   expect workspace.clear() == [] and tree("/srv") == before
+}
+
+test "a kept file gets no draft or working file, and its names survive a power cut" {
+  start_workshop()
+  io.make_folders("/bay")
+  io.sync("/")
+  file_details.make_hard_link("/srv/pump.pdf", "/bay/pump.pdf")
+  before = (tree("/srv"), tree("/bay"))
+  expect drafts_for("/srv/pump.pdf\n/bay/pump.pdf", [id("/srv/pump.pdf")]).is_empty()
+
+  Disk.restart(each(0..10))
+  expect (tree("/srv"), tree("/bay")) == before
+}
+
+test "a kept file that can't be synced, or has been leased, fails its batch" {
+  start_workshop()
+  if each(true, false) { fake_proc.lease("/srv/pump.pdf") } else { Fs.failing_syncs = 1 }
+  expect drafts_for("/srv/pump.pdf", [id("/srv/pump.pdf")]) fails Failure {
+    attempt: "it couldn't be saved to the disk",
+    ..,
+  }
 }

@@ -1,5 +1,5 @@
 import system { FakeDisk }
-import ./bench { prepare, tree }
+import ./bench { idle_steps, prepare, tree }
 import ./fake_proc { id, write }
 import ./usage { Survey, Use }
 import ./verdict { Policy }
@@ -48,7 +48,7 @@ fn start_workshop() {
 fn install(survey: Survey, meanwhile: fn()) -> Setback? {
   (changes, sources) = prepare(update)
   var workspace = Workspace()
-  batch = workspace.draft_all(changes, sources, () => false)
+  batch = workspace.draft_all(changes, idle_steps(changes), sources, () => false)
   meanwhile()
   setback = run(batch, plan.steps(changes, survey, Policy {}, Map()), edit workspace)
   Fs.failing_calls = []
