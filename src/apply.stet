@@ -1,6 +1,7 @@
 // Carries out a plan's ready batches. It works in rounds: it drafts some batches, looks at the
 // processes again, and then installs each one that's still ready.
-import ./drafts { Draft, Failure, Workspace }
+import io
+import ./drafts { Draft, Failure, Workspace, spares_kept }
 import ./install { Remnant, Setback }
 import ./look
 import ./plan { Change, Step }
@@ -8,7 +9,7 @@ import ./release { Source }
 import ./report { Batch, Outcome, Report }
 import ./survey { Pid }
 import ./target { Identity }
-import ./usage { Survey, Unreadable }
+import ./usage { FileId, Survey, Unreadable }
 import ./verdict { Policy, is_mapping, is_writer_or_lock }
 
 // A look can be slow, so small batches share one. A batch that's larger has a round to itself.
@@ -38,7 +39,8 @@ type Drafting = drafted(List<Draft>) | failed(Failure) | stopped
 
 data Prepared { job: Job, drafting: Drafting, workspace: Workspace }
 
-data Look { survey: Survey, ended_at: MonotonicTime }
+// `uncompared` has the files that were to be kept, but couldn't be compared again.
+data Look { survey: Survey, uncompared: Map<FileId, io.Error>, ended_at: MonotonicTime }
 
 // What has become of each batch so far.
 data Progress { batches: List<Batch>, unreadable: Set<Unreadable>, left_changed: List<Text> = [] }
@@ -66,7 +68,7 @@ pub fn run(first: Plan, should_stop: fn() -> Bool) -> Applied {
   while next < ready.size and not should_stop() {
     round = prepare_round(ready[next..], first.sources, should_stop)
     next += round.size
-    progress.finish_round(round, first.chosen, first.policy, should_stop)
+    progress.finish_round(round, first.sources, first.chosen, first.policy, should_stop)
   }
 
   is_ready = progress.batches.all(batch => batch.items.all(item => item.is_ready))
@@ -137,6 +139,7 @@ fn draft(
 fn Progress.finish_round(
   edit self,
   take round: List<Prepared>,
+  sources: Map<Identity, Source>,
   chosen: [Pid],
   policy: Policy,
   should_stop: fn() -> Bool,
@@ -146,7 +149,7 @@ fn Progress.finish_round(
 
   // Each batch follows the latest look, which has just been found fresh. That was a look for all of
   // its files, under the given options.
-  claim before Progress.finish(_, prepared, found, risks) {
+  claim before Progress.finish(_, prepared, found, _, risks) {
     risks == policy
       and last is_fresh(seen) returned true
       and identical(seen.survey, found)
@@ -161,12 +164,18 @@ fn Progress.finish_round(
         invariant if latest is some(seen) { is_latest_for(seen.survey, round[at..], chosen) }
 
         if latest is some(seen) and is_fresh(seen) {
-          @finish(edit round[at], seen.survey, policy)
+          @finish(edit round[at], seen.survey, seen.uncompared, policy)
           break
         }
 
-        found = look.at_processes(round[at..].flat_map(it => it.job.changes), chosen)
-        latest = Look { survey: found, ended_at: Clock.monotonic() }
+        // A write through a mapping needn't move a file's dates, so only its bytes can tell.
+        kept = round[at..].flat_map(it => it.job.kept_changes())
+        compared = release.compare(kept, sources, should_stop)
+        if should_stop() { break }
+
+        changes = round[at..].flat_map(it => it.job.changes)
+        found = look.at_processes(changes, chosen, compared.same, altered: compared.different)
+        latest = Look { survey: found, uncompared: compared.failures, ended_at: Clock.monotonic() }
         @unreadable.extend(found.unreadable)
       }
     } catch e {
@@ -184,7 +193,7 @@ fn Progress.finish_round(
 }
 
 spec fn is_latest_for(found: Survey, round: [Prepared], chosen: [Pid]) -> Bool {
-  last look.at_processes(sought, chosen) returned latest
+  last look.at_processes(sought, chosen, _, _) returned latest
     and identical(latest, found)
     and every it in round {
       every change in it.job.changes { sought.has(change) }
@@ -200,7 +209,13 @@ fn is_fresh(seen: Look) -> Bool {
 }
 
 // Follows the look's answer, which comes before any failure to draft the batch.
-fn Progress.finish(edit self, edit prepared: Prepared, found: Survey, policy: Policy) {
+fn Progress.finish(
+  edit self,
+  edit prepared: Prepared,
+  found: Survey,
+  uncompared: Map<FileId, io.Error>,
+  policy: Policy,
+) {
   // A batch is only installed if all of it is ready, and by the steps that this look gives.
   claim before install.run(_, steps, _) {
     last plan.steps(changes, used, policy, _) returned answer
@@ -210,12 +225,13 @@ fn Progress.finish(edit self, edit prepared: Prepared, found: Survey, policy: Po
       and every step in steps { step.is_ready }
   }
 
-  // So the look found no writer or lock on any of its files, and no mapping on one to overwrite.
+  // So the look found no writer or lock on a file that isn't kept, and no mapping on one to
+  // overwrite.
   claim before install.run(_, steps, _) {
     every i in 0..steps.size {
       if (old prepared).job.changes.get(i)?.target is some(:existing(file)) {
         every use in found.uses_of(file.id) {
-          not is_writer_or_lock(use.access)
+          (not is_writer_or_lock(use.access) or steps[i].action == :keep)
             and (not is_mapping(use.access) or steps[i].action != :overwrite)
         }
       }
@@ -233,6 +249,10 @@ fn Progress.finish(edit self, edit prepared: Prepared, found: Survey, policy: Po
     return
   }
 
+  if job.failure_to_keep(prepared.job.steps, uncompared) is some(failure) {
+    prepared.drafting = :failed(failure)
+  }
+
   setback = match prepared.drafting {
     :drafted(batch) => install.run(batch, job.steps, edit prepared.workspace) else {
       @batches[job.number] = job.shown(found, :done, job.notes_on_links(batch))
@@ -248,6 +268,29 @@ fn Progress.finish(edit self, edit prepared: Prepared, found: Survey, policy: Po
 
 fn Job.is_ready(self) -> Bool { @steps.all(step => step.is_ready) }
 
+fn Job.kept_changes(self) -> List<Change> {
+  var kept = List<Change>()
+  for at, step in @steps {
+    if step.action == :keep { kept.push(@changes[at]) }
+  }
+
+  kept
+}
+
+// Takes a ready batch. Its drafts only suit it if it keeps the files that the first look kept.
+fn Job.failure_to_keep(self, first: [Step], uncompared: Map<FileId, io.Error>) -> Failure? {
+  for line, step in @steps {
+    if (step.action == :keep) == (first[line].action == :keep) { continue }
+
+    :existing(file) = @changes[line].target else panic("a kept file exists")
+    e = uncompared.get(file.id) else panic("a kept file that has changed is blocked")
+    return Failure { line, attempt: "{e.path} couldn't be compared again", reason: e.reason }
+  }
+
+  none
+}
+
+// A kept file counts too, since each look reads it.
 fn Job.bytes_to_copy(self, sources: Map<Identity, Source>) -> i128 {
   var bytes: i128 = 0
   for change in @changes {

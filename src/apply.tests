@@ -4,7 +4,7 @@ import io
 import tasks
 import unix
 import server/scenarios { CommandResult, HostProcess, run_command, start_command }
-import ./bench { tree }
+import ./bench { stamps, tree }
 import ./fake_proc { write }
 import ./main
 

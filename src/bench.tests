@@ -37,3 +37,11 @@ pub fn tree(folder: Str) -> List<Text> {
     "{entry.name} {details.user}:{details.group} {details.mode.to_radix(8, 3)} {io.read_text(path)}"
   })
 }
+
+// Returns what would show that each file had been rewritten or replaced: its inode and its dates.
+pub fn stamps(paths: [Str]) -> List<(Int, system.FileTime, system.FileTime)> {
+  paths.map(path => {
+    details = file_details.metadata(any_path(path), follow: true) else panic("no {path}")
+    (details.inode, details.modified, details.changed)
+  })
+}

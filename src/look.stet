@@ -35,33 +35,67 @@ spec fn was_found(change: Change) -> Bool {
 }
 
 // Finds what the chosen processes are doing with the changes' files, and which files have changed.
-pub fn at_processes(changes: [Change], chosen: [Pid]) -> Survey {
-  // The survey looked for every existing file, in the processes that were chosen.
+// `matching` have just been found to hold their new contents, and `altered` to have lost them.
+pub fn at_processes(
+  changes: [Change],
+  chosen: [Pid],
+  matching: Set<FileId>,
+  altered: Set<FileId>,
+) -> Survey {
   claim if succeeds {
-    any survey.run(sought, pids) returned surveyed {
-      identical(Survey { ..surveyed, changed: result.changed }, result)
-        and pids == chosen
-        and every change in changes {
-          if change.target is :existing(file) { sought.has(file.id) }
-        }
+    result.matching == matching and result.changed.has_all(altered)
+  }
+
+  // If every existing file is up to date, no process is examined or listed. Otherwise the survey
+  // looked for all of them, in the processes that were chosen.
+  claim if succeeds {
+    if are_all_up_to_date(changes, result) {
+      survey.run never called and result.unreadable.is_empty()
+    } else {
+      any survey.run(sought, pids) returned surveyed {
+        identical(Survey { ..surveyed, changed: result.changed, matching: result.matching }, result)
+          and pids == chosen
+          and every change in changes {
+            if change.target is :existing(file) { sought.has(file.id) }
+          }
+      }
     }
   }
 
-  // Once the survey is over, each path is looked up again to see whether its file has changed.
+  // Once any survey is over, each path is looked up again to see whether its file has changed.
   claim if succeeds {
-    after survey.run returned _ {
-      last changed_files(changes) returned changed and changed == result.changed
-    }
+    last changed_files(changes) returned changed and result.changed.has_all(changed)
   }
 
-  var found = survey.run(existing_files(changes), chosen)
-  found.changed = changed_files(changes)
-  found
+  claim if succeeds {
+    after survey.run returned _ { changed_files(changes) returned _ }
+  }
+
+  files = existing_files(changes)
+  var known = Survey { matching, changed: altered }
+  if matching.has_all(files) {
+    known.changed.add_all(changed_files(changes))
+    if not known.changed.has_any(files) { return known }
+  }
+
+  found = survey.run(files, chosen)
+  known.changed.add_all(changed_files(changes))
+  Survey { ..found, changed: known.changed, matching }
+}
+
+spec fn are_all_up_to_date(changes: [Change], found: Survey) -> Bool {
+  every change in changes {
+    if change.target is :existing(file) { found.is_up_to_date(file.id) }
+  }
 }
 
 pub fn existing_files(changes: [Change]) -> Set<FileId> {
   claim every change in changes {
     if change.target is :existing(file) { result.has(file.id) }
+  }
+
+  claim every id in result {
+    any change in changes { change.target is :existing(file) and file.id == id }
   }
 
   var files = Set<FileId>()

@@ -47,7 +47,7 @@ fn read_update(options: Options) -> List<Entry> {
   entries
 }
 
-fn make_plan(entries: [Entry], options: Options) -> Plan {
+fn make_plan(entries: [Entry], options: Options, should_stop: fn() -> Bool) -> Plan {
   // The plan is for all of the update's entries.
   claim before plan.steps(proposed, _, _, _) {
     last look.changes_in(entries) returned made and made == proposed
@@ -55,7 +55,18 @@ fn make_plan(entries: [Entry], options: Options) -> Plan {
 
   // It's made from a look at those changes' files, in the processes that were chosen.
   claim before plan.steps(proposed, used, _, _) {
-    last look.at_processes(proposed, options.pids) returned found and identical(found, used)
+    last look.at_processes(proposed, options.pids, _, _) returned found and identical(found, used)
+  }
+
+  // A file only counts as up to date if it was compared with the release, and found to be the same.
+  claim before look.at_processes(proposed, _, matching, _) {
+    last release.compare(proposed, sources, _) returned compared
+      and compared.same == matching
+      and if options.from is none {
+        matching.is_empty()
+      } else {
+        last release.examine returned found and identical(found.sources, sources)
+      }
   }
 
   // It takes just the risks that the user has accepted, and so will any later look.
@@ -100,7 +111,10 @@ fn make_plan(entries: [Entry], options: Options) -> Plan {
   }
 
   survey.check_chosen(options.pids)
-  found = look.at_processes(changes, options.pids)
+
+  // Comparing can be slow, so it comes first, and doesn't make the survey stale.
+  compared = release.compare(changes, contents.sources, should_stop)
+  found = look.at_processes(changes, options.pids, compared.same, altered: Set())
   policy = Policy {
     trusts_positions: options.trust_positions,
     skips_unreadable: options.skip_unreadable,
@@ -118,7 +132,7 @@ spec fn is_accepted(risks: Policy, options: Options) -> Bool {
 fn show_plan(entries: [Entry], options: Options) -> u8 {
   // What's printed is the report of the plan.
   claim before report.build(changes, steps, cited) {
-    last make_plan(entries, options) returned made
+    last make_plan(entries, options, _) returned made
       and changes == made.changes
       and steps == made.steps
       and identical(cited, made.survey)
@@ -128,14 +142,14 @@ fn show_plan(entries: [Entry], options: Options) -> u8 {
     last report.build returned built and last print(built, options) returned code and code == result
   }
 
-  made = make_plan(entries, options)
+  made = make_plan(entries, options, () => false)
   print(report.build(made.changes, made.steps, made.survey), options)
 }
 
 fn apply_plan(entries: [Entry], options: Options) -> u8 {
   // What's applied is the plan, and what's printed is the report of that.
   claim before apply.run(followed, _) {
-    last make_plan(entries, options) returned made and identical(made, followed)
+    last make_plan(entries, options, _) returned made and identical(made, followed)
   }
 
   claim if succeeds {
@@ -147,11 +161,8 @@ fn apply_plan(entries: [Entry], options: Options) -> u8 {
   // Signals are held until the report is out, since it says what has changed.
   sockets.receive_signals([:int, :term, :hup], signals => {
     var is_stopping = false
-    applied = apply.run(make_plan(entries, options), () => {
-      is_stopping = is_stopping or signals.next(wait: 0s) is not none
-      is_stopping
-    })
-
+    first = make_plan(entries, options, () => is_signaled(signals, edit is_stopping))
+    applied = apply.run(first, () => is_signaled(signals, edit is_stopping))
     exit_code = print(applied.report, options)
     if exit_code == 3 {
       for note in applied.left_changed {
@@ -161,6 +172,11 @@ fn apply_plan(entries: [Entry], options: Options) -> u8 {
 
     exit_code
   })
+}
+
+fn is_signaled(signals: sockets.SignalQueue, edit was_signaled: Bool) -> Bool {
+  was_signaled = was_signaled or signals.next(wait: 0s) is not none
+  was_signaled
 }
 
 // Returns the exit code.

@@ -103,6 +103,15 @@ pub fn compare(
   sources: Map<Identity, Source>,
   should_stop: fn() -> Bool,
 ) -> Comparison {
+  // A file is only the same if it has a source, and its own path was found to hold the same bytes.
+  claim every id in result.same {
+    any have_same_bytes(own, source, _) returned is_same {
+      is_same and own.file.id == id and sources.get(:file(id)) == source and any change in changes {
+        change.path == own.path and change.target == :existing(own.file)
+      }
+    }
+  }
+
   var comparison = Comparison {}, seen = Set<FileId>()
   for change in changes {
     :existing(file) = change.target else continue
