@@ -254,3 +254,95 @@ test "a file that can't be put back is named, even if the output is lost" with s
     expect scenarios.read_file(rest.cut('\n').0) == "old codes.db"
   })
 }
+
+// codes.db is up to date, and the rest of its group isn't.
+fn with_codes_kept(scene: fn()) {
+  in_workshop(() => {
+    write("/release/srv/codes.db", "old codes.db")
+    scene()
+  })
+}
+
+// This is after codes.db has been synced, while the rest of its batch is being copied.
+const after_keeping = 3500ms
+
+test "a program that begins using a kept file doesn't block its batch" with scenarios {
+  with_codes_kept(() => {
+    before = stamps(["/srv/codes.db", "/srv/codes.link"])
+    ended = apply_slowly(each(during_copying, after_keeping), "", _ => {
+      logger = fake_proc.start(50, "logger")
+      logger.open(3, "/srv/codes.db", fake_proc.append)
+      logger.lock(3, "/srv/codes.db")
+      logger.map("/srv/codes.db", "rw-s")
+    })
+
+    expect ended.exit_code == 0 and ended.stdout.contains("keep         /srv/codes.db\ndone ")
+    expect stamps(["/srv/codes.db", "/srv/codes.link"]) == before
+    expect scenarios.read_file("/srv/manual.pdf") == "new"
+  })
+}
+
+type Lapse = saved | leased | release_saved | release_leased
+
+test "a file that's no longer sure to be up to date is neither kept nor replaced" with scenarios {
+  not_compared = "/release//srv/codes.db couldn't be compared again"
+  (lapse, answer, reason) = each<(Lapse, Str, Text)>(
+    (:saved, "blocked check first", "it was changed or replaced during the scan"),
+    (:leased, "blocked close first", "some program holds an exclusive lease"),
+    (:release_saved, "failed overwrite", "{not_compared}: it has changed"),
+    (:release_leased, "failed overwrite", "{not_compared}: "),
+  )
+
+  with_codes_kept(() => {
+    ended = apply_slowly(each(during_copying, after_keeping), "", _ => match lapse {
+      :saved => io.open_to_write("/srv/codes.db", create: false).write_at(0, "new")
+      :leased => fake_proc.lease("/srv/codes.db")
+      :release_saved => write("/release/srv/codes.db", "new codes.db")
+      :release_leased => fake_proc.lease("/release/srv/codes.db")
+    })
+
+    expect answers(ended.stdout)[1] == answer
+    expect ended.stdout.contains("- {reason}")
+    expect ended.exit_code == if answer.starts_with("failed") { 4 } else { 1 }
+    expect tree("/srv").map(it => it.replace("new codes", "old codes"))
+      == tree_with(true, false, true)
+    expect (scenarios.read_file("/srv/codes.db") == "new codes.db") == (lapse == :saved)
+  })
+}
+
+test "whichever change fails, a kept file is untouched, and shares its batch's outcome"
+    with scenarios {
+  change = each(0..=last_change)
+  with_codes_kept(() => {
+    before = stamps(["/srv/codes.db"])
+    scenarios.main_host().edit_disk(disk => { disk.failing_changes = [change] })
+    rows = answers(run_command(command).stdout)
+    status = if scenarios.read_file("/srv/manual.pdf") == "new" { "done" } else { "failed" }
+    expect rows[1..4] == ["{status} keep", "{status} create", "{status} overwrite"]
+    expect stamps(["/srv/codes.db"]) == before
+  })
+}
+
+test "a signal fails a kept file along with its batch" with scenarios {
+  with_codes_kept(() => {
+    ended = apply_slowly(after_keeping, "", process => process.signal(:int))
+    expect ended.exit_code == 4 and answers(ended.stdout)[1] == "failed keep"
+    expect ended.stdout.count(stopped_note) == 5
+  })
+}
+
+test "what a killed run left is on disk once the next run has kept it" with scenarios {
+  seconds = each(0..9)
+  in_workshop(() => {
+    io.sync_tree("/")
+    scenarios.set_disk_fault(:slow(1s))
+    _ = start_command(command)
+    _ = tasks.sleep(500ms + 1s * seconds)
+    scenarios.kill()
+
+    scenarios.set_disk_fault(:ok)
+    expect run_command(command).exit_code == 0
+    scenarios.power_loss()
+    expect tree("/srv").filter(it => not is_working(it)) == tree_with(true, true, true)
+  })
+}
