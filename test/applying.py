@@ -2,6 +2,7 @@
 """Applies updates to real files, while real programs use them."""
 import contextlib
 import glob
+import mmap
 import os
 import pathlib
 import resource
@@ -13,7 +14,7 @@ import tempfile
 import time
 
 sys.dont_write_bytecode = True
-from workshop import answers, running
+from workshop import answers, plan, running, stamp
 
 IS_ROOT = os.geteuid() == 0
 LARGE = 256 << 20
@@ -161,7 +162,8 @@ for sign in signal.SIGINT, signal.SIGTERM, signal.SIGKILL:
             tool.send_signal(sign)
         if sign == signal.SIGKILL:
             expect(tool, -sign)
-            expect(start("codes.db\nmanual\n+ new/a"), 0, *["done overwrite"] * 2, "done create")
+            rows = "done keep", "done overwrite", "done create"
+            expect(start("codes.db\nmanual\n+ new/a"), 0, *rows)
             assert read("codes.db", "new/a") == ["new"] * 2 and os.path.getsize("manual") == LARGE
         else:
             expect(tool, 4, "done overwrite", "failed overwrite", "failed create")
@@ -201,3 +203,69 @@ with workshop({"codes.db": "old", "leased": "old"}):
     with running(LEASE.format("leased")):
         expect(start("codes.db\nleased", "."), 1, "blocked check first", "blocked close first")
     assert tree() == before
+
+# A program that's appending to a kept file doesn't hold back its group, and loses nothing.
+CODES = {"codes.db": "v1", "codes.idx": "v1", "release/codes.db": "v1", "release/codes.idx": "v2"}
+with workshop(CODES), open("codes.db", "a") as log:
+    os.chmod("codes.db", 0o600)
+    os.link("codes.db", "other.db")
+    before = stamp("codes.db")
+    output = expect(start("[codes]\ncodes.db\ncodes.idx"), 0, "done keep", "done overwrite")
+    assert stamp("codes.db") == before and " " * 22 not in output
+    log.write(" more")
+    log.flush()
+    assert read("codes.db", "codes.idx") == ["v1 more", "v2"]
+
+with workshop(CODES), open("codes.idx", "a"):
+    before = tree(), stamp("codes.db")
+    output = expect(start("[codes]\ncodes.db\ncodes.idx"), 1, "blocked keep", "blocked close first")
+    assert "it's held back by codes.idx" in output and (tree(), stamp("codes.db")) == before
+
+# No lock blocks a kept file, but it can't be compared without breaking an exclusive lease.
+for code in [
+    'fcntl.flock(os.open("codes.db", os.O_RDWR), fcntl.LOCK_EX)',
+    'fcntl.lockf(os.open("codes.db", os.O_RDWR), fcntl.LOCK_EX)',
+    LEASE.format("codes.db").replace("F_WRLCK", "F_RDLCK"),
+]:
+    with workshop(CODES), running(code):
+        expect(start("[codes]\ncodes.db\ncodes.idx"), 0, "done keep", "done overwrite")
+
+with workshop(CODES), running(LEASE.format("codes.db")):
+    expect(start("[codes]\ncodes.db\ncodes.idx"), 1, "blocked close first", "blocked overwrite")
+
+# Only the bytes count, down to the last one.
+for last, answer in ("x", "ready keep"), ("y", "ready overwrite"):
+    with workshop({"manual": "x" * 3_000_000, "release/manual": "x" * 2_999_999 + last}):
+        os.utime("manual", (0, 0))
+        if last == "y":
+            os.utime("release/manual", (0, 0))
+        assert answers(plan("manual", [], "--from=release", "--skip-unreadable")[1]) == [answer]
+
+# A second write to a mapped page moves no date. It's still noticed, even if its writer has gone.
+for has_gone in False, True:
+    with workshop({**GROUP, "codes.db": "xew"}), open("codes.db", "r+b") as file:
+        view = mmap.mmap(file.fileno(), 0)
+        file.close()
+        view[0] = ord("n")
+        tool = start("[group]\nmanual\ncodes.db")
+        with paused_while_copying(tool):
+            view[0] = ord("f")
+            if has_gone:
+                view.close()
+        expect(tool, 1, "blocked overwrite", f"blocked {'check' if has_gone else 'close'} first")
+        view.close()
+        assert read("codes.db", "manual") == ["few", "old"]
+
+# Ctrl-C doesn't have to wait for a comparison that would take minutes.
+with workshop({"manual": 1 << 40, "release/manual": 1 << 40}):
+    before = stamp("manual")
+    tool = start("manual")
+    try:
+        while int(pathlib.Path(f"/proc/{tool.pid}/io").read_text().split()[1]) < 16 << 20:
+            assert tool.poll() is None, "it ended too soon"
+            time.sleep(0.001)
+        tool.send_signal(signal.SIGINT)
+        expect(tool, 4, "failed overwrite")
+    finally:
+        tool.kill()
+    assert stamp("manual") == before

@@ -6,7 +6,7 @@ import sys
 import time
 
 sys.dont_write_bytecode = True
-from workshop import plan, running
+from workshop import plan, running, stamp
 
 FILES, GROUP_SIZE, OPEN_FILES, THREADS = 50_000, 10, 900, 200
 
@@ -74,3 +74,13 @@ for heading in "[all]\n", "":
         with open(path) as file:
             assert file.read() == heading + path
     assert not [name for name in os.listdir() if name.startswith(".")]
+
+# The same command then keeps them all.
+before = [stamp(path) for path in paths]
+started = time.monotonic()
+exit_code, output = plan(update, [], "--from=release", "--apply")
+print(f"keeping {APPLIED} files took {time.monotonic() - started:.1f} s")
+
+rows = "".join(f"done     keep         {path}\n" for path in paths)
+assert (exit_code, output) == (0, f"{rows}\n{APPLIED} done, 0 blocked, 0 failed\n")
+assert [stamp(path) for path in paths] == before

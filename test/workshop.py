@@ -26,6 +26,12 @@ def make(*names):
             file.write(b"x" * 8192)
 
 
+def stamp(name):
+    """Returns what would show that a file had been rewritten, replaced or relinked."""
+    info = os.stat(name)
+    return info.st_ino, info.st_mtime_ns, info.st_ctime_ns, info.st_mode, info.st_nlink
+
+
 @contextlib.contextmanager
 def running(code):
     """Runs Python code in a process that then waits for its input to close. Yields its pid."""
