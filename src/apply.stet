@@ -37,7 +37,8 @@ data Job { number: Size, changes: List<Change>, steps: List<Step> }
 
 type Drafting = drafted(List<Draft>) | failed(Failure) | stopped
 
-data Prepared { job: Job, drafting: Drafting, workspace: Workspace }
+type Prepared { job: Job, drafting: Drafting, workspace: Workspace }
+  claim if @drafting is :drafted(batch) { spares_kept(batch, @job.steps) }
 
 // `uncompared` has the files that were to be kept, but couldn't be compared again.
 data Look { survey: Survey, uncompared: Map<FileId, io.Error>, ended_at: MonotonicTime }
@@ -154,6 +155,13 @@ fn Progress.finish_round(
       and last is_fresh(seen) returned true
       and identical(seen.survey, found)
       and is_latest_for(found, [prepared], chosen)
+  }
+
+  // A look only takes a file to be up to date if it has just been compared again.
+  claim before look.at_processes(_, _, matching, _) {
+    last release.compare(_, given, _) returned compared
+      and identical(given, sources)
+      and compared.same == matching
   }
 
   var latest: Look? = none
@@ -279,6 +287,8 @@ fn Job.kept_changes(self) -> List<Change> {
 
 // Takes a ready batch. Its drafts only suit it if it keeps the files that the first look kept.
 fn Job.failure_to_keep(self, first: [Step], uncompared: Map<FileId, io.Error>) -> Failure? {
+  require first.size == @steps.size
+
   for line, step in @steps {
     if (step.action == :keep) == (first[line].action == :keep) { continue }
 

@@ -3,7 +3,7 @@ import file_details
 import io
 import system { FileTime, any_path, raw_name_bytes }
 import unix { FileControl }
-import ./drafts { Backup, Draft, Failure, Name, Workspace, details_of, id_of, split }
+import ./drafts { Backup, Draft, Failure, Name, Workspace, details_of, id_of, spares_kept, split }
 import ./examined
 import ./plan { Step }
 import ./target { File }
@@ -37,6 +37,10 @@ fn method_for(draft: Draft, step: Step) -> Method {
 
 // Returns none once all of the drafts are in place and on disk. `steps` has one for each line.
 pub fn run(batch: [Draft], steps: [Step], edit workspace: Workspace) -> Setback? {
+  // A kept file is never replaced, nor written in place, as the next claim has it.
+  proved require spares_kept(batch, steps)
+  claim before replace_all(draft, _, _, _) { steps.get(draft.line)?.action != :keep }
+
   // A file is only written in place if its step says so, and it has a backup.
   claim before overwrite(draft, _, _, _) {
     steps.get(draft.line)?.action == :overwrite and draft.subject is :existing(_, some(_))

@@ -112,6 +112,8 @@ pub fn compare(
     }
   }
 
+  claim if sources.is_empty() { result.same.is_empty() }
+
   var comparison = Comparison {}, seen = Set<FileId>()
   for change in changes {
     :existing(file) = change.target else continue
@@ -131,6 +133,17 @@ pub fn compare(
 
 // Fails if it can't make sure, as when a file changes or `should_stop` returns true.
 fn have_same_bytes(a: Source, b: Source, should_stop: fn() -> Bool) -> Bool {
+  // Two files are only the same if both were read, and neither had changed by the end of that.
+  claim if succeeds and result and a.file.id != b.file.id {
+    last read_alike(one, other, _, _) returned true
+      and was_opened_as(one.name, a)
+      and was_opened_as(other.name, b)
+      and after read_alike returned _ {
+        examined.check_unchanged(_, a.file) returned _
+          and examined.check_unchanged(_, b.file) returned _
+      }
+  }
+
   if a.file.id == b.file.id { return true }
   if a.file.size != b.file.size { return false }
   if should_stop() { fail io.error(system.any_path(a.path), :canceled) }
@@ -142,10 +155,29 @@ fn have_same_bytes(a: Source, b: Source, should_stop: fn() -> Bool) -> Bool {
   is_same
 }
 
+spec fn was_opened_as(name: Str, source: Source) -> Bool {
+  any examined.open(path, file) returned opened {
+    path == source.path and file == source.file and opened.name == name
+  }
+}
+
 // True if both files have `size` bytes, and the same ones.
 fn read_alike(first: io.File, second: io.File, size: Int, should_stop: fn() -> Bool) -> Bool {
+  claim never uses files except [files.read, should_stop]
+  claim every one: List<u8>, other: List<u8> {
+    if succeeds and result and io.holds(first.name, one) and io.holds(second.name, other) {
+      one == other
+    }
+  }
+
   var at = 0
   while at < size {
+    invariant every one: List<u8>, other: List<u8> {
+      if io.holds(first.name, one) and io.holds(second.name, other) {
+        0 <= at <= min(one.size, other.size) and one[..at] == other[..at]
+      }
+    }
+
     if should_stop() { fail first.error(:canceled) }
 
     count = min(chunk_bytes, size - at)
