@@ -4,7 +4,8 @@ import io
 import system
 import unix { Metadata }
 import ./lookup { Lookup }
-import ./procfs
+import ./procfs { HeldLock }
+import ./survey
 import ./target { File }
 import ./usage { FileId, Lock }
 
@@ -41,7 +42,25 @@ fn is_unchanged(details: Metadata, file: File) -> Bool {
 // Even opening a file to read breaks an exclusive lease, and the signal for that can end its
 // holder.
 fn is_leased(file: FileId) -> Bool {
-  leases = procfs.parse_lock_table(io.read("/proc/locks")).filter(held => {
+  has_lease(procfs.parse_lock_table(io.read("/proc/locks")), file)
+}
+
+// The one read of the kernel's table that `open` makes can miss a lease. So before opening files
+// that no survey has looked at, get these, and pass them to `check_not_leased`.
+pub fn all_leases() -> List<HeldLock> {
+  survey.all_locks().filter(held => held.lock.kind == :lease)
+}
+
+pub fn check_not_leased(path: Str, file: File, leases: [HeldLock]) {
+  is_busy = has_lease(leases, file.id) catch procfs.Malformed(_) {
+    fail io.error("/proc/self/mountinfo", :other)
+  }
+
+  if is_busy { fail io.error(system.any_path(path), :busy) }
+}
+
+fn has_lease(locks: [HeldLock], file: FileId) -> Bool {
+  leases = locks.filter(held => {
     held.file.inode == file.inode and held.lock == Lock { kind: :lease, is_exclusive: true }
   })
 

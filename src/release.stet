@@ -104,23 +104,37 @@ pub fn compare(
   should_stop: fn() -> Bool,
 ) -> Comparison {
   // A file is only the same if it has a source, and its own path was found to hold the same bytes.
-  claim every id in result.same {
-    any have_same_bytes(own, source, _) returned is_same {
-      is_same and own.file.id == id and sources.get(:file(id)) == source and any change in changes {
-        change.path == own.path and change.target == :existing(own.file)
+  claim if succeeds {
+    every id in result.same {
+      any have_same_bytes(own, source, _) returned is_same {
+        is_same
+          and own.file.id == id
+          and sources.get(:file(id)) == source
+          and any change in changes {
+            change.path == own.path and change.target == :existing(own.file)
+          }
       }
     }
   }
 
-  claim if sources.is_empty() { result.same.is_empty() }
+  claim if succeeds and sources.is_empty() { result.same.is_empty() }
 
+  if not changes.any(it => it.target is :existing(file) and sources.has(:file(file.id))) {
+    return Comparison {}
+  }
+
+  leases = examined.all_leases()
   var comparison = Comparison {}, seen = Set<FileId>()
   for change in changes {
     :existing(file) = change.target else continue
     source = sources.get(:file(file.id)) else continue
     if not seen.add(file.id) { continue }
 
-    is_same = have_same_bytes(Source { path: change.path, file }, source, should_stop) catch e {
+    is_same = {
+      examined.check_not_leased(change.path, file, leases)
+      examined.check_not_leased(source.path, source.file, leases)
+      have_same_bytes(Source { path: change.path, file }, source, should_stop)
+    } catch e {
       comparison.failures[file.id] = e
       continue
     }

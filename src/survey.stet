@@ -77,7 +77,7 @@ pub fn run(files: Set<FileId>, chosen: [Pid]) -> Survey {
 
 // The kernel gives out its table a page at a time, and skips an entry if earlier ones go between
 // two pages. Nothing shows that it has, so the table is read several times over.
-fn all_locks() -> List<HeldLock> {
+pub fn all_locks() -> List<HeldLock> {
   claim if succeeds {
     procfs.parse_lock_table returned _ and every procfs.parse_lock_table returned locks {
       every held in locks { result.has(held) }

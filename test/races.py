@@ -2,6 +2,7 @@
 """Checks the plan against real programs that never hold still, but never let go of their file."""
 import collections
 import itertools
+import os
 import subprocess
 import sys
 
@@ -139,4 +140,22 @@ others = [os.open(f"other{{number}}", os.O_CREAT) for number in range(20)]
     seen = collections.Counter()
     for _ in range(100):
         seen.update(answers(plan("\n".join(HELD), [idle])[1]))
+assert set(seen) == {CLOSE}, seen
+
+# Nor is a lease missed, and so broken, when its file is compared. That would end its holder.
+os.mkdir("release")
+make(*(f"release/{name}" for name in HELD))
+with running(f"""
+import select
+for name in {HELD}:
+    fcntl.fcntl(os.open(name, os.O_RDONLY), fcntl.F_SETLEASE, fcntl.F_WRLCK)
+others = [os.open(f"other{{number}}", os.O_CREAT) for number in range(20)]
+""" + forever("""
+    for operation in [fcntl.LOCK_EX, fcntl.LOCK_UN]:
+        for other in others:
+            fcntl.flock(other, operation)
+""")), running("") as idle:
+    seen = collections.Counter()
+    for _ in range(30):
+        seen.update(answers(plan("\n".join(HELD), [idle], "--from=release")[1]))
 assert set(seen) == {CLOSE}, seen
