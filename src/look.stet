@@ -71,6 +71,13 @@ pub fn at_processes(
     after survey.run returned _ { changed_files(changes) returned _ }
   }
 
+  // No other file counts as changed.
+  claim if succeeds {
+    every id in result.changed {
+      altered.has(id) or any changed_files returned changed { changed.has(id) }
+    }
+  }
+
   files = existing_files(changes)
   var known = Survey { matching, changed: altered }
   if matching.has_all(files) {

@@ -55,7 +55,9 @@ fn make_plan(entries: [Entry], options: Options, should_stop: fn() -> Bool) -> P
 
   // It's made from a look at those changes' files, in the processes that were chosen.
   claim before plan.steps(proposed, used, _, _) {
-    last look.at_processes(proposed, options.pids, _, _) returned found and identical(found, used)
+    last look.at_processes(proposed, options.pids, _, altered) returned found
+      and altered.is_empty()
+      and identical(found, used)
   }
 
   // A file only counts as up to date if it was compared with the release, and found to be the same.
