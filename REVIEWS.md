@@ -78,3 +78,78 @@ These follow README.md or NOTES.md, or neither rules them out, but each did harm
   blocked, if the release has only one of the names.
 - **A file that's overwritten in place and then put back loses its capabilities,** and the output
   doesn't say so.
+
+## 2027-01-09, second review, at c44f508
+The code is the same as above, so those findings stand, and aren't repeated. Tried on the built
+tool, as root with `--pid`, on ext4 and tmpfs: one batch's effect on another, a release that's
+linked to the live files, folders and releases that change during a run, running again after a kill,
+the tool updating itself, `nohup`, closed standard streams, a limit of 32 descriptors, extreme
+dates, paths through /proc, and applying 60,000 files or hard links.
+
+Nothing was wrong in 2,500 drawn updates of linked folders, links, odd names, owners, modes, readers
+and writers, each checked against the files afterwards. Nor was the scan misled by odd descriptors,
+locks, process names or a 10,000-byte path. Still not tried: scans without `--pid`, btrfs, overlays,
+FUSE, containers, loop devices, full disks, power cuts and running as another user.
+
+Each run below has `--from release --apply`, unless it's called a plan.
+
+### Bugs, worst first
+1. **The tool destroys new contents that it has just said are needed, and can change the release.**
+   - Input: a release keeps last year's manual under a new name, made by `ln manual.pdf
+     release/manual-2026.pdf`, and has the 2027 edition as release/manual.pdf. The update is
+     `manual.pdf` and `+ manual-2026.pdf`, in no group.
+   - Right: the 2026 edition survives. The tool knows that the second line's contents are in
+     manual.pdf, and it's to be checked first, which is no use once they're gone.
+   - Got: manual-2026.pdf is blocked, as "its new contents are in a file that the update changes",
+     but manual.pdf is "done overwrite". It and both files in the release now have the 2027
+     edition, and the 2026 one is nowhere. A symbolic link in the release does the same. When the
+     blocked file was then applied by itself, it got the other file's contents, as `done`.
+2. **Running again after a kill can leave a hard link corrupt, and say that it's still old.**
+   - Input: a 300 MB file has an unlisted hard link. Kill the tool while it's writing that in place.
+     Let a program open the file to read, and run the same command again, as README.md says to.
+   - Right: the link ends up all old or all new, or the output says that it's neither.
+   - Got: "done rename", exit 0, and "its hard links that aren't listed keep the old contents". The
+     link had 393,216 new bytes, and the rest old. A third run says "done keep", so it stays that
+     way. Its old contents are only in a working file, which README.md says is yours to remove.
+3. **A file that many groups share can take minutes, and SIGTERM doesn't end that.**
+   - Input: codes.db, of 300 MB, has the hard link shared.db, and the release has a copy under each
+     name. List codes.db first, and then 500 groups that each have a tiny file and shared.db.
+   - Right: under a second. With the line for codes.db moved to the end, the plan takes 0.4 s.
+   - Got: the plan took 83 s. With `--apply`, it went on for 92 s after a SIGTERM, though NOTES.md
+     says that Ctrl-C ends the comparing, and README.md treats the two alike.
+4. **A change to the release during a run can go unnoticed, so a file that differs is kept.**
+   - Input: a group has a 300 MB file, and then the hard links a and b, which are up to date with
+     release/a and release/b. Rewrite release/b once the first working file appears.
+   - Right: the batch fails, as it does if release/a is rewritten (NOTES.md, "Applying").
+   - Got: b is "done keep", with exit 0, though it differs from release/b. If a and b are out of
+     date, b is "done overwrite" with the earlier contents. So is an ordinary file whose new
+     contents are rewritten after they're copied, while the rest of its batch is being copied.
+5. **A working file is left behind without a word if its folder moves.**
+   - Input: apply 300 MB to current/manual, where current is a symbolic link to v1. Once the working
+     file appears, point current at v2. Renaming a plain folder does the same.
+   - Right: it's blocked, and the working file is removed or named (NOTES.md, "Applying").
+   - Got: it's blocked, but a hidden file of 300 MB stays in v1, and the output doesn't mention it.
+6. **The tool clears its own running program for overwriting, and then can't update it.**
+   - Input: the update lists the tool's own executable, which has an unlisted hard link.
+   - Right: "done rename", since it's mapped (rule 1).
+   - Got: "failed overwrite", "it's busy" and exit 4, each time. Without the link it's done.
+
+### For the owner to decide
+These follow README.md or NOTES.md, or neither rules them out, but each did harm when I tried it.
+- **Whoever can make a symbolic link chooses what root writes or reveals.** A listed name was
+  another user's link, in that user's folder, to root's file of mode 600, which was replaced. And
+  another user's link in the release got a file of mode 600 copied into one that everyone can read.
+  Both were `done`, and the output didn't mention a link.
+- **Putting a batch back deletes what was saved meanwhile.** A note was appended to a file that had
+  just been replaced, synced and closed. A later member failed, and the note was gone, unreported.
+- **A private folder in the release becomes public.** One of mode 700 was created as 755, which let
+  everyone read the file of mode 644 in it.
+- **A list that's made by `ls` silently leaves files out.** `#12 ladder.pdf` was taken for a
+  comment and `[draft]` for a heading. Both stayed old, with exit 0.
+- **An update that's cut short applies part of a group,** with exit 0, even if its last line has no
+  line break.
+- **A replaced file silently loses its capabilities,** even if the release's file has them too, and
+  its `chattr` flags, such as synchronous writes.
+- **A kill during a write in place can lose a set-ID bit for good,** if the tool lacks CAP_FSETID.
+  A file of mode 2755 was 755 after the second run, which said `done`.
+- **A sparse file is filled in.** One of 2 GB, which took no room in the release, took 2 GB.
