@@ -1,7 +1,6 @@
 #!/usr/bin/env python3
 """Applies updates to real files, while real programs use them."""
 import contextlib
-import glob
 import mmap
 import os
 import pathlib
@@ -10,87 +9,22 @@ import shutil
 import signal
 import subprocess
 import sys
-import tempfile
 import time
 
 sys.dont_write_bytecode = True
-from workshop import answers, plan, running, stamp
+from workshop import LARGE, LEASE, answers, expect, paused_while_copying, plan, read, running
+from workshop import stamp, start, tree, workshop
 
 IS_ROOT = os.geteuid() == 0
-LARGE = 256 << 20
 
 # On one CPU, the tool can't finish a large copy while this script waits for its turn to pause it.
 os.sched_setaffinity(0, {max(os.sched_getaffinity(0))})
-
-
-@contextlib.contextmanager
-def workshop(files):
-    """Works in a new folder that has these files. A number stands for that many zeros."""
-    with tempfile.TemporaryDirectory(dir=".") as folder, contextlib.chdir(folder):
-        for name, contents in files.items():
-            path = pathlib.Path(name)
-            path.parent.mkdir(parents=True, exist_ok=True)
-            path.write_text(contents if isinstance(contents, str) else "")
-            if isinstance(contents, int):
-                os.truncate(path, contents)
-        yield
-
-
-def tree():
-    """Returns each name's inode, owner, mode and contents, or for a large file its size."""
-    def describe(path):
-        info = path.lstat()
-        contents = path.is_file() and (info.st_size if info.st_size > 1000 else path.read_text())
-        return info.st_ino, info.st_uid, info.st_gid, info.st_mode, contents
-    return {str(path): describe(path) for path in pathlib.Path().rglob("*")}
-
-
-def read(*names):
-    return [pathlib.Path(name).read_text() for name in names]
-
-
-def start(update, release="release", **settings):
-    command = [os.environ["PROGRAM"], "-", "--from", release, "--apply", "--skip-unreadable"]
-    pipes = dict(stdin=subprocess.PIPE, stdout=subprocess.PIPE, stderr=subprocess.PIPE)
-    tool = subprocess.Popen(command, **pipes, **settings)
-    tool.stdin.write(os.fsencode(update))
-    tool.stdin.close()
-    tool.stdin = None
-    return tool
-
-
-def expect(tool, exit_code, *rows):
-    output, errors = (stream.decode() for stream in tool.communicate(timeout=120))
-    assert errors == "", errors
-    assert (tool.returncode, answers(output)) == (exit_code, list(rows)), output
-    return output
-
-
-@contextlib.contextmanager
-def paused_while_copying(tool):
-    """Holds the tool partway through its copy of a large file."""
-    def is_partial(name):
-        with contextlib.suppress(FileNotFoundError):
-            return 1000 < os.path.getsize(name) < LARGE
-    while True:
-        tool.send_signal(signal.SIGSTOP)
-        assert os.WIFSTOPPED(os.waitpid(tool.pid, os.WUNTRACED)[1]), "it ended too soon"
-        if any(is_partial(name) for name in glob.glob(".safe-to-overwrite-*")):
-            break
-        tool.send_signal(signal.SIGCONT)
-        time.sleep(0.001)
-    try:
-        yield
-    finally:
-        tool.send_signal(signal.SIGCONT)
-
 
 VIEWER = """
 import atexit
 view = mmap.mmap(os.open("pump.pdf", os.O_RDONLY), 0, prot=mmap.PROT_READ)
 atexit.register(lambda: os._exit(view[:] != b"old pump"))
 """
-LEASE = "fcntl.fcntl(os.open({!r}, os.O_RDONLY), fcntl.F_SETLEASE, fcntl.F_WRLCK)"
 
 # Listed hard links stay one private file, and their viewer keeps the old contents.
 with workshop({"pump.pdf": "old pump", "release/pump.pdf": "new"}):

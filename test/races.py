@@ -7,19 +7,9 @@ import subprocess
 import sys
 
 sys.dont_write_bytecode = True
-from workshop import answers, make, plan, running
+from workshop import answers, forever, make, plan, running
 
 RENAME, CLOSE, CHECK = "ready rename", "blocked close first", "blocked check first"
-
-
-def forever(step):
-    """Returns code that repeats a step until the program's input closes."""
-    return f"""
-print(flush=True)
-while not select.select([sys.stdin], [], [], 0)[0]:
-    {step}
-os._exit(0)
-"""
 
 
 def count_answers(option, runs):

@@ -1,9 +1,16 @@
 """Helpers for the scripts that try the built tool on real files and processes."""
 import contextlib
+import glob
 import os
+import pathlib
+import signal
 import subprocess
 import sys
+import tempfile
+import time
 
+LARGE = 256 << 20
+LEASE = "fcntl.fcntl(os.open({!r}, os.O_RDONLY), fcntl.F_SETLEASE, fcntl.F_WRLCK)"
 PRELUDE = "import ctypes, fcntl, mmap, os, sys, threading, time\n"
 
 # Python's own mmap keeps a descriptor, which would give the mapping away.
@@ -18,6 +25,16 @@ os.close(fd)
 
 def mapping(flags, protection, sharing, before_closing="", path='"link"'):
     return MAP_AND_CLOSE.format(**locals())
+
+
+def forever(step):
+    """Returns code that repeats a step until the program's input closes."""
+    return f"""
+print(flush=True)
+while not select.select([sys.stdin], [], [], 0)[0]:
+    {step}
+os._exit(0)
+"""
 
 
 def make(*names):
@@ -57,3 +74,66 @@ def answers(output):
     lines = output.splitlines()
     statuses = ("ready", "blocked", "done", "failed")
     return [" ".join(line[:22].split()) for line in lines if line.startswith(statuses)]
+
+
+@contextlib.contextmanager
+def workshop(files):
+    """Works in a new folder that has these files. A number stands for that many zeros."""
+    with tempfile.TemporaryDirectory(dir=".") as folder, contextlib.chdir(folder):
+        for name, contents in files.items():
+            path = pathlib.Path(name)
+            path.parent.mkdir(parents=True, exist_ok=True)
+            path.write_text(contents if isinstance(contents, str) else "")
+            if isinstance(contents, int):
+                os.truncate(path, contents)
+        yield
+
+
+def tree():
+    """Returns each name's inode, owner, mode and contents, or for a large file its size."""
+    def describe(path):
+        info = path.lstat()
+        contents = path.is_file() and (info.st_size if info.st_size > 1000 else path.read_text())
+        return info.st_ino, info.st_uid, info.st_gid, info.st_mode, contents
+    return {str(path): describe(path) for path in pathlib.Path().rglob("*")}
+
+
+def read(*names):
+    return [pathlib.Path(name).read_text() for name in names]
+
+
+def start(update, release="release", pids=(), **settings):
+    scope = [f"--pid={pid}" for pid in pids] or ["--skip-unreadable"]
+    command = [os.environ["PROGRAM"], "-", "--from", release, "--apply", *scope]
+    pipes = dict(stdin=subprocess.PIPE, stdout=subprocess.PIPE, stderr=subprocess.PIPE)
+    tool = subprocess.Popen(command, **pipes, **settings)
+    tool.stdin.write(os.fsencode(update))
+    tool.stdin.close()
+    tool.stdin = None
+    return tool
+
+
+def expect(tool, exit_code, *rows):
+    output, errors = (stream.decode() for stream in tool.communicate(timeout=120))
+    assert errors == "", errors
+    assert (tool.returncode, answers(output)) == (exit_code, list(rows)), output
+    return output
+
+
+@contextlib.contextmanager
+def paused_while_copying(tool):
+    """Holds the tool partway through its copy of a large file."""
+    def is_partial(name):
+        with contextlib.suppress(FileNotFoundError):
+            return 1000 < os.path.getsize(name) < LARGE
+    while True:
+        tool.send_signal(signal.SIGSTOP)
+        assert os.WIFSTOPPED(os.waitpid(tool.pid, os.WUNTRACED)[1]), "it ended too soon"
+        if any(is_partial(name) for name in glob.glob(".safe-to-overwrite-*")):
+            break
+        tool.send_signal(signal.SIGCONT)
+        time.sleep(0.001)
+    try:
+        yield
+    finally:
+        tool.send_signal(signal.SIGCONT)
