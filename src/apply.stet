@@ -246,6 +246,12 @@ fn Progress.finish(
     }
   }
 
+  // Nor can a program have been using such a file unseen for a second, however long the look took.
+  claim before install.run(_, steps, _) {
+    (every step in steps { step.action is :keep | :create })
+      or (last Clock.monotonic returned now and now - found.began_at < 1s)
+  }
+
   // It's only shown as done once it has been installed with no setback.
   claim before report.applied_batch(_, _, outcome, _) {
     (outcome == :done) == (install.run returned none)

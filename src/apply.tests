@@ -126,6 +126,45 @@ test "no batch is begun on a look that's over a second old" with scenarios {
   })
 }
 
+// Holds up the tool's calls on a path, or with none, lets them go on.
+fn stall(path: Text?) {
+  scenarios.main_host().edit_disk(disk => { _ = disk.stall(path) })
+}
+
+type Arrival = writes | maps | starts_and_writes | locks_unseen
+
+test "wherever a run is held up, a program that came a second before a batch is allowed for"
+    with scenarios {
+  (seconds, arrival) = (each(0..5), each(Arrival.all))
+  place = each<Text>("/proc/1", "/proc/60", "/proc/999/mountinfo", "/srv/parts.csv")
+  in_workshop(() => {
+    write("update", "/srv/codes.db\n/srv/parts.csv")
+    program = fake_proc.start(50, "latecomer")
+    _ = fake_proc.start(60, "server")
+    var had_begun = false
+    ended = apply_slowly(250ms + 1s * seconds, "", _ => {
+      stall(place)
+      _ = tasks.sleep(10s)
+      had_begun = scenarios.read_file("/srv/codes.db") == "new"
+      match arrival {
+        :writes => program.open(3, "/srv/codes.link", fake_proc.append)
+        :maps => program.map("/srv/codes.link", "r--p")
+        :starts_and_writes =>
+          fake_proc.start(55, "logger").open(3, "/srv/codes.link", fake_proc.append)
+        :locks_unseen => fake_proc.lease("/srv/codes.link")
+      }
+
+      _ = tasks.sleep(1s)
+      stall(none)
+    })
+
+    expected = if arrival == :maps { "done rename" } else { "blocked close first" }
+    expect answers(ended.stdout)
+      == [if had_begun { "done overwrite" } else { expected }, "done overwrite"]
+    expect (io.read_text("/srv/codes.link") == "new") == had_begun
+  })
+}
+
 test "each look is under the options that were given" with scenarios {
   (options, expected) = each(
     ("", "blocked check first"),

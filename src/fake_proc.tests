@@ -2,6 +2,7 @@
 import file_details
 import io
 import system
+import ./procfs
 import ./usage { FileId }
 
 pub const read_only = "0100000"
@@ -27,8 +28,8 @@ pub fn id(file: Str) -> FileId {
   FileId.of(file_details.metadata(system.any_path(file), follow: true) else panic("no {file}"))
 }
 
-pub fn status(state: Str) -> Text {
-  "State:\t{state}\nvoluntary_ctxt_switches:\t5\nnonvoluntary_ctxt_switches:\t2\n"
+pub fn status(state: Str, waits: Int = 5) -> Text {
+  "State:\t{state}\nvoluntary_ctxt_switches:\t{waits}\nnonvoluntary_ctxt_switches:\t2\n"
 }
 
 pub data Thread { folder: Text }
@@ -50,12 +51,20 @@ pub fn start_thread(pid: Int, thread_id: Int, flags: Int = running) -> Thread {
   Thread { folder }
 }
 
+// The thread runs, and goes back to sleep.
+pub fn Thread.wake(self) {
+  mark = procfs.parse_sleep_mark(io.read(system.any_path("{@folder}/status"))) else return
+  write("{@folder}/status", status("S (sleeping)", waits: mark))
+}
+
 pub fn Thread.open(self, number: Int, file: Str, flags: Str, position: Int = 0) {
+  @wake()
   file_details.make_symlink(system.any_path(file), system.any_path("{@folder}/fd/{number}"))
   write("{@folder}/fdinfo/{number}", "pos:\t{position}\nflags:\t{flags}\nino:\t{id(file).inode}\n")
 }
 
 pub fn Thread.map(self, file: Str, permissions: Str, vm_flags: Str = "rd mr") {
+  @wake()
   line = "1000-2000 {permissions} 00000000 {device_of(file)} {id(file).inode}    {file}\n"
   add_lines("{@folder}/maps", line)
   add_lines("{@folder}/smaps", "{line}Size: 4 kB\nVmFlags: {vm_flags}\n")

@@ -67,13 +67,24 @@ pub fn run(files: Set<FileId>, chosen: [Pid]) -> Survey {
     }
   }
 
+  // The processes and the locks were all looked at after the time that the survey gives.
+  claim if succeeds and not files.is_empty() {
+    start_time returned _ and after start_time returned began_at {
+      result.began_at == began_at and examine_all returned _ and all_locks returned _
+    }
+  }
+
   // The list may have been run from the wrong folder, and unreadable processes would bury that.
   if files.is_empty() { return Survey {} }
 
   lookup = Lookup(files, procfs.parse_mounts(io.read("/proc/self/mountinfo")))
+  began_at = start_time()
   found = examine_all(chosen, read_own_pid(), lookup)
-  merge.into_survey(found, all_locks(), lookup)
+  Survey { ..merge.into_survey(found, all_locks(), lookup), began_at }
 }
+
+// A claim can tell this reading of the clock from the others.
+fn start_time() -> MonotonicTime { Clock.monotonic() }
 
 // The kernel gives out its table a page at a time, and skips an entry if earlier ones go between
 // two pages. Nothing shows that it has, so the table is read several times over.

@@ -37,8 +37,9 @@ pub data Unreadable { program: Program, reason: Text }
 pub data Survey {
   uses: Map<FileId, List<Use>> = Map(),
   unreadable: List<Unreadable> = [],
-  changed: Set<FileId> = Set(),   // the files that were changed or replaced during the scan
+  changed: Set<FileId> = Set(),  // the files that were changed or replaced during the scan
   matching: Set<FileId> = Set(),  // the files that held their new contents just before it
+  began_at: MonotonicTime = MonotonicTime.distant_past(),  // A use that began later may be missing.
 }
 
 pub fn Survey.uses_of(self, file: FileId) -> [Use] {
