@@ -1,7 +1,10 @@
 # Notes
 
 ## Open questions about the spec
-None.
+- Should a very busy server be able to hold up files that nobody uses? Each thread that runs has to
+  be examined, since /proc doesn't show which threads share their descriptors. So beside 300 threads
+  that all wake every second, with 3,000 sockets, no scan takes under a second, and no existing file
+  is changed. Guessing that they share would be quick, but would break rule 5.
 
 ## Rules that must always hold
 1. A file that a program has mapped into memory is never cleared for overwriting in place.
@@ -20,7 +23,8 @@ None.
 10. Short of a kill or a power cut, a batch is applied whole or not at all, or the output says
     what's left. `done` means safely on disk, and exit 2 means that nothing changed.
 11. A batch is begun only on a look at the processes that came after its new contents were copied,
-    and ended within the last second.
+    and ended within the last second. If it changes an existing file, that look's last scan also
+    began within the last second.
 12. A file that differs from its new contents by even one byte is never kept.
 13. Applying never rewrites or replaces a kept file.
 
@@ -99,8 +103,14 @@ None.
 ## Applying
 - Batches are applied in the order that the plan lists them. One that the first look blocks stays
   blocked. Every process that any look couldn't examine is listed.
-- Each later look ends by comparing its files with what the first one found, and blocks any that
-  differ. That's so even if nobody is using the file any more, and a second run then replaces it.
+- Each later look compares its files with what the first one found, after its first scan, and blocks
+  any that differ. That's so even if nobody is using the file any more, and a second run then
+  replaces it.
+- Small batches are copied together and share their looks. A use or an unreadable process that one
+  of those looks finds counts in the rest, for as long as the process lives. A process that's
+  examined again only gets repeated looks at a running thread in the scan's first 250 ms.
+- A batch fails after three looks that are too slow, of two scans each. The rest that were copied
+  with it then fail at the first slow scan, unless they're blocked or change no existing file.
 - A `--pid` that ends after the first look counts as using nothing. If a later look can't be made,
   its batch fails.
 - A batch fails if a file in the release has changed since the plan, if a new file's name has been

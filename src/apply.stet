@@ -7,7 +7,7 @@ import ./look
 import ./plan { Change, Step }
 import ./release { Source }
 import ./report { Batch, Outcome, Report }
-import ./survey { Pid }
+import ./survey { Pid, Trail }
 import ./target { Identity }
 import ./usage { FileId, Survey, Unreadable }
 import ./verdict { Policy, is_mapping, is_writer_or_lock }
@@ -16,8 +16,14 @@ import ./verdict { Policy, is_mapping, is_writer_or_lock }
 const round_changes = 1000
 const round_bytes = 16 << 20
 
-// A batch has to begin within a second of its look. This leaves time to work out the look's answer.
+// A batch has to begin within a second of its look's end, with time left to work out the answer.
 const max_look_age = 500ms
+
+// If it changes an existing file, it also has to begin within a second of the start of the scan.
+const max_scan_age = 900ms
+
+// A batch fails after this many looks that are too slow for that.
+const max_slow_looks = 3
 
 // What the first look found, and what's needed to look again.
 pub data Plan {
@@ -47,6 +53,7 @@ data Look { survey: Survey, uncompared: Map<FileId, io.Error>, ended_at: Monoton
 data Progress { batches: List<Batch>, unreadable: Set<Unreadable>, left_changed: List<Text> = [] }
 
 const stopped_note = "the update was stopped before it could be applied"
+const too_slow_note = "the processes couldn't all be examined within a second"
 
 // Once `should_stop` has returned true, it has to keep doing so.
 pub fn run(first: Plan, should_stop: fn() -> Bool) -> Applied {
@@ -153,8 +160,13 @@ fn Progress.finish_round(
   claim before Progress.finish(_, prepared, found, _, risks) {
     risks == policy
       and last is_fresh(seen) returned true
-      and identical(seen.survey, found)
-      and is_latest_for(found, [prepared], chosen)
+      and if identical(seen.survey, found) {
+        is_latest_for(found, [prepared], chosen)
+      } else {
+        last look.catch_up(_, _, stale) returned _
+          and identical(seen.survey, stale)
+          and is_latest_for(found, [prepared], chosen)
+      }
   }
 
   // A look only takes a file to be up to date if it has just been compared again.
@@ -164,16 +176,30 @@ fn Progress.finish_round(
       and compared.same == matching
   }
 
-  var latest: Look? = none
+  var latest: Look? = none, trail = Trail(), has_given_up = false
   for at in 0..round.size {
     number = round[at].job.number
+    var slow_looks = 0
     {
       while not should_stop() {
         invariant if latest is some(seen) { is_latest_for(seen.survey, round[at..], chosen) }
 
-        if latest is some(seen) and is_fresh(seen) {
-          @finish(edit round[at], seen.survey, seen.uncompared, policy)
-          break
+        if edit latest is some(seen) and is_fresh(seen) {
+          if @finish(edit round[at], seen.survey, seen.uncompared, policy) { break }
+
+          // A second scan is quick unless many threads are busy, and no file is looked up after it.
+          if not has_given_up {
+            seen.survey = look.catch_up(changes_in(round[at..]), chosen, seen.survey, edit trail)
+            @unreadable.extend(seen.survey.unreadable)
+            if @finish(edit round[at], seen.survey, seen.uncompared, policy) { break }
+          }
+
+          slow_looks += 1
+          if has_given_up or slow_looks == max_slow_looks {
+            has_given_up = true
+            @give_up(number, too_slow_note)
+            break
+          }
         }
 
         // A write through a mapping needn't move a file's dates, so only its bytes can tell.
@@ -181,17 +207,14 @@ fn Progress.finish_round(
         compared = release.compare(kept, sources, should_stop)
         if should_stop() { break }
 
-        changes = round[at..].flat_map(it => it.job.changes)
-        found = look.at_processes(changes, chosen, compared.same, altered: compared.different)
+        changes = changes_in(round[at..])
+        found = look.at_processes(changes, chosen, compared.same, compared.different, edit trail)
         latest = Look { survey: found, uncompared: compared.failures, ended_at: Clock.monotonic() }
         @unreadable.extend(found.unreadable)
       }
     } catch e {
       latest = none
-      for edit item in @batches[number].items {
-        item.reasons.retain(reason => reason != stopped_note)
-        item.reasons.push("the processes couldn't be examined again: {e}")
-      }
+      @give_up(number, "the processes couldn't be examined again: {e}")
     }
 
     for path in round[at].workspace.clear() {
@@ -200,12 +223,32 @@ fn Progress.finish_round(
   }
 }
 
+fn changes_in(round: [Prepared]) -> List<Change> { round.flat_map(it => it.job.changes) }
+
+// Says why a batch is left alone. Until it's finished, it's already shown as failed.
+fn Progress.give_up(edit self, number: Size, note: Str) {
+  for edit item in @batches[number].items {
+    item.reasons.retain(reason => reason != stopped_note)
+    item.reasons.push(note)
+  }
+}
+
+// True if it's the latest look, or that look with its processes scanned again.
 spec fn is_latest_for(found: Survey, round: [Prepared], chosen: [Pid]) -> Bool {
-  last look.at_processes(sought, chosen, _, _) returned latest
-    and identical(latest, found)
-    and every it in round {
-      every change in it.job.changes { sought.has(change) }
-    }
+  last look.at_processes(sought, chosen) returned latest
+    and covers(sought, round)
+    and identical(found.changed, latest.changed)
+    and identical(found.matching, latest.matching)
+    and (identical(latest, found)
+      or (last look.catch_up(still_sought, chosen) returned caught_up
+        and identical(caught_up, found)
+        and covers(still_sought, round)))
+}
+
+spec fn covers(sought: [Change], round: [Prepared]) -> Bool {
+  every it in round {
+    every change in it.job.changes { sought.has(change) }
+  }
 }
 
 fn is_fresh(seen: Look) -> Bool {
@@ -216,14 +259,19 @@ fn is_fresh(seen: Look) -> Bool {
   Clock.monotonic() - seen.ended_at <= max_look_age
 }
 
-// Follows the look's answer, which comes before any failure to draft the batch.
+// Follows the look's answer, which comes before any failure to draft the batch. Returns false,
+// having done nothing, if its scan began too long ago.
 fn Progress.finish(
   edit self,
   edit prepared: Prepared,
   found: Survey,
   uncompared: Map<FileId, io.Error>,
   policy: Policy,
-) {
+) -> Bool {
+  claim if not result {
+    install.run never called and identical(prepared, old prepared)
+  }
+
   // A batch is only installed if all of it is ready, and by the steps that this look gives.
   claim before install.run(_, steps, _) {
     last plan.steps(changes, used, policy, _) returned answer
@@ -260,7 +308,7 @@ fn Progress.finish(
   job = Job { ..prepared.job, steps: plan.steps(prepared.job.changes, found, policy, Map()) }
   if not job.is_ready() {
     @batches[job.number] = job.shown(found, :blocked, [])
-    return
+    return true
   }
 
   if job.failure_to_keep(prepared.job.steps, uncompared) is some(failure) {
@@ -268,19 +316,27 @@ fn Progress.finish(
   }
 
   setback = match prepared.drafting {
+    :drafted(_)
+      if job.changes_existing_files() and Clock.monotonic() - found.began_at > max_scan_age =>
+        return false
     :drafted(batch) => install.run(batch, job.steps, edit prepared.workspace) else {
       @batches[job.number] = job.shown(found, :done, job.notes_on_links(batch))
-      return
+      return true
     }
     :failed(failure) => Setback { failure }
-    :stopped => return
+    :stopped => return true
   }
 
   @batches[job.number] = job.shown(found, :failed, job.notes_on(setback))
   @left_changed.append(setback.remnants.map(remnant => describe_remnant(remnant)))
+  true
 }
 
 fn Job.is_ready(self) -> Bool { @steps.all(step => step.is_ready) }
+
+fn Job.changes_existing_files(self) -> Bool {
+  @steps.any(step => step.action is not :keep | :create)
+}
 
 fn Job.kept_changes(self) -> List<Change> {
   var kept = List<Change>()

@@ -165,6 +165,36 @@ test "wherever a run is held up, a program that came a second before a batch is 
   })
 }
 
+test "if no scan is ever quick, only the batches that change no existing file are applied"
+    with scenarios {
+  in_workshop(() => {
+    write(
+      "update",
+      "/srv/codes.db\n/srv/manual.pdf\n/srv/parts.csv\n+ /srv/new/codes.idx\n/srv/notice.txt",
+    )
+    write("/release/srv/notice.txt", "old notice.txt")
+    logger = fake_proc.start(50, "logger")
+    ended = apply_slowly(during_copying, "", process => {
+      logger.open(3, "/srv/parts.csv", fake_proc.append)
+
+      // One process or the other is always held up, so each scan waits over a second.
+      for turn in 0..20 {
+        stall(if turn % 2 == 0 { "/proc/1" } else { "/proc/50" })
+        _ = tasks.sleep(2s)
+      }
+
+      expect process.exit_code() == 4
+      stall(none)
+    })
+
+    expect answers(ended.stdout)
+      == ["failed overwrite", "failed overwrite", "blocked close first", "done create", "done keep"]
+    expect ended.stdout.count("- the processes couldn't all be examined within a second\n") == 2
+    expect not ended.stdout.contains(stopped_note)
+    expect tree("/srv").filter(it => not it.starts_with("new/")) == tree_with(false, false, false)
+  })
+}
+
 test "each look is under the options that were given" with scenarios {
   (options, expected) = each(
     ("", "blocked check first"),

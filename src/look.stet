@@ -1,6 +1,6 @@
 // Looks at an update's files, and at what's using them.
 import ./plan { Change }
-import ./survey { Pid }
+import ./survey { Pid, Trail }
 import ./target
 import ./update { Entry }
 import ./usage { FileId, Survey }
@@ -41,6 +41,7 @@ pub fn at_processes(
   chosen: [Pid],
   matching: Set<FileId>,
   altered: Set<FileId>,
+  edit trail: Trail,
 ) -> Survey {
   claim if succeeds {
     result.matching == matching and result.changed.has_all(altered)
@@ -85,9 +86,23 @@ pub fn at_processes(
     if not known.changed.has_any(files) { return known }
   }
 
-  found = survey.run(files, chosen)
+  found = survey.run(files, chosen, edit trail)
   known.changed.add_all(changed_files(changes))
   Survey { ..found, changed: known.changed, matching }
+}
+
+// Scans the processes again, and leaves the rest of a look as it was.
+pub fn catch_up(changes: [Change], chosen: [Pid], take stale: Survey, edit trail: Trail) -> Survey {
+  claim if succeeds {
+    last survey.run(sought, chosen) returned surveyed
+      and identical(Survey { ..surveyed, changed: stale.changed, matching: stale.matching }, result)
+      and every change in changes {
+        if change.target is :existing(file) { sought.has(file.id) }
+      }
+  }
+
+  found = survey.run(existing_files(changes), chosen, edit trail)
+  Survey { ..found, changed: stale.changed, matching: stale.matching }
 }
 
 spec fn are_all_up_to_date(changes: [Change], found: Survey) -> Bool {

@@ -8,7 +8,7 @@ import ./look
 import ./plan
 import ./release { Release }
 import ./report { Report }
-import ./survey { Pid }
+import ./survey { Pid, Trail }
 import ./update { Entry }
 import ./verdict { Policy }
 
@@ -116,7 +116,8 @@ fn make_plan(entries: [Entry], options: Options, should_stop: fn() -> Bool) -> P
 
   // Comparing can be slow, so it comes first, and doesn't make the survey stale.
   compared = release.compare(changes, contents.sources, should_stop)
-  found = look.at_processes(changes, options.pids, compared.same, altered: Set())
+  var trail = Trail()
+  found = look.at_processes(changes, options.pids, compared.same, altered: Set(), edit trail)
   policy = Policy {
     trusts_positions: options.trust_positions,
     skips_unreadable: options.skip_unreadable,

@@ -22,6 +22,9 @@ ElusiveThreads is Shown {
   fn text(self) -> LogLine { "its threads end faster than they can be examined" }
 }
 
+// Each thread's folder, and its sleep mark if it was asleep.
+type Marks = Map<Text, Int?>
+
 // If `problem` is set, the process may have more accesses than the ones that were found.
 pub type Findings {
   pub readonly program: Program,
@@ -31,6 +34,8 @@ pub type Findings {
   first_seen: Map<(FileId, Text, Access), Access> = Map(),  // by file, descriptor and rough access
   not_rings: Set<FileId> = Set(),  // anonymous inodes that have turned out to be something else
   awaited: Set<FileId> = Set(),  // anonymous inodes that we won't wait for again
+  start_time: Int? = none,
+  marks: Marks = Map(),  // from before the threads were last examined
 }
   claim every key, access in @first_seen {
     is_alike(key.2, access) and @accesses.has((key.0, access))
@@ -65,13 +70,31 @@ pub fn unexamined(pid: Int, reason: Str) -> Findings {
   Findings { program: Program { pid, name: "" }, problem: reason }
 }
 
-pub fn examine(pid: Int, files: Lookup) -> Findings {
+// `earlier` is what was found of these files before, which is then only brought up to date. That
+// has to be quick, so all such processes share their patience, from the time that their scan began.
+pub fn examine(
+  pid: Int,
+  files: Lookup,
+  take earlier: Findings? = none,
+  began_at: MonotonicTime = MonotonicTime.distant_past(),
+) -> Findings {
   claim result.program.pid == pid
 
   var findings = Findings { program: Program { pid, name: "" } }
   {
-    findings.program.name = procfs.parse_status(read("{pid}/stat")).name
-    findings.add_threads(files)
+    status = read("{pid}/stat")
+    findings.program.name = procfs.parse_status(status).name
+    findings.start_time = procfs.parse_start_time(status)
+    if take earlier is some(known)
+        and (known.program, known.start_time) == (findings.program, findings.start_time) {
+      findings = known
+
+      // A ring may have been given more files, but it's no use waiting twice in vain.
+      if findings.problem is none { findings.awaited.clear() }
+      findings.add_threads(files, deadline: began_at + patience)
+    } else {
+      findings.add_threads(files, deadline: Clock.monotonic() + patience)
+    }
   } catch e {
     if not has_vanished("{pid}") { findings.problem = "{e}" }
   }
@@ -81,14 +104,32 @@ pub fn examine(pid: Int, files: Lookup) -> Findings {
 
 // A thread can have descriptors of its own, and /proc/PID shows nothing once the first thread has
 // ended, so each thread is examined. They all share one set of mappings.
-fn Findings.add_threads(edit self, files: Lookup) {
-  // It only stops once it has examined a live thread, or knows that there's none.
-  claim if succeeds { can_use_files returned true or last has_ended returned true }
+//
+// Only a thread that runs can open or map a file. So one that has slept since it was last examined
+// is passed over: what it has gained is in the descriptors of another, which has run.
+fn Findings.add_threads(edit self, files: Lookup, deadline: MonotonicTime) {
+  // It only stops once it has examined a live thread, or knows that there's none, or that none has
+  // run.
+  claim if succeeds {
+    can_use_files returned true
+      or last has_ended returned true
+      or (last thread_folders returned threads
+        and last sleepers returned idle
+        and every thread in threads { idle.has(thread) })
+  }
 
-  deadline = Clock.monotonic() + patience
+  earlier = replace(edit @marks, Map())
   for _ in 0..max_thread_listings {
+    threads = thread_folders(@program.pid)
+    @marks = marks_of(@program.pid, threads)
+    asleep = sleepers(earlier, @marks)
+    if not asleep.is_empty() and threads.all(thread => asleep.has(thread)) { return }
+
     var has_mappings = false
-    for folder in thread_folders(@program.pid) {
+    for folder in threads {
+      invariant if has_mappings { can_use_files returned true }
+
+      if has_mappings and asleep.has(folder) { continue }
       if @add_thread(folder, files, has_mappings, deadline) { has_mappings = true }
     }
 
@@ -96,6 +137,26 @@ fn Findings.add_threads(edit self, files: Lookup) {
   }
 
   fail ElusiveThreads {}
+}
+
+// Returns no marks if a thread isn't listed, since it could open a file and end without a trace.
+fn marks_of(pid: Int, threads: [Text]) -> Marks {
+  marks: Marks = Map.of(threads, thread => (thread, sleep_mark(thread)))
+  count = procfs.parse_thread_count(read("{pid}/status")) catch _ { return Map() }
+  if count == marks.size { marks } else { Map() }
+}
+
+// Returns the threads that haven't run. If one has ended, it may have left a file with any of them.
+fn sleepers(earlier: Marks, now: Marks) -> Set<Text> {
+  var asleep = Set<Text>()
+  for thread, mark in earlier {
+    later = now.get(thread) else return Set()
+
+    // This is a second reading, as in `has_slept`.
+    if mark is not none and later == mark and sleep_mark(thread) == mark { _ = asleep.add(thread) }
+  }
+
+  asleep
 }
 
 // A thread that runs while we look may move a descriptor or a mapping away and put it back. So we

@@ -216,6 +216,56 @@ test "a thread that sleeps gets one look" {
   expect Fs.list.calls.size - calls_before == 3
 }
 
+fn caught_up(take earlier: Findings) -> List<Access> {
+  examine(40, lookup(), earlier).accesses.map(found => found.1)
+}
+
+test "a second scan passes over the threads that have slept, but for the first if any has run" {
+  _ = start()
+  threads = [41, 42, 43].map(number => fake_proc.start_thread(40, number))
+  earlier = findings()
+  has_run = each(true, false)
+  if has_run { threads[1].wake() }
+
+  // There's one listing of the threads, and two of each one's descriptors.
+  calls_before = Fs.list.calls.size
+  expect caught_up(earlier).is_empty()
+  expect Fs.list.calls.size - calls_before == if has_run { 5 } else { 1 }
+}
+
+// The file turns up in a thread that hasn't run, or is made to look as if it hadn't.
+type Cause = sharer_ran | sharer_ended | sharer_was_unlisted | number_reused
+
+test "a second scan finds a file that's in a sleeping thread's descriptors" {
+  cause = each(Cause.all)
+  threads = [start(), fake_proc.start_thread(40, 41), fake_proc.start_thread(40, 42)]
+  if cause == :sharer_was_unlisted { Fs.list.answer_next(:ok(["40", "41"])) }
+  earlier = findings()
+
+  holder = threads[if cause == :sharer_ran { 0 } else { 1 }]
+  holder.open(3, manual, append)
+  fake_proc.write("{holder.folder}/status", fake_proc.status("S (sleeping)"))
+  match cause {
+    :sharer_ran => threads[2].wake()
+    :sharer_ended | :sharer_was_unlisted => {
+      io.remove_tree(system.any_path(threads[2].folder))
+      fake_proc.write("/proc/40/status", "Threads:\t2\n")
+    }
+    :number_reused => fake_proc.write("/proc/40/stat", "40 (viewer) S{" 0".repeat(18)} 7654\n")
+  }
+
+  expect caught_up(earlier) == [:appending]
+}
+
+test "a second scan finds what any thread that has run now has, and forgets nothing" {
+  threads = [start(), fake_proc.start_thread(40, 41)]
+  threads[0].open(3, manual, read_only)
+  earlier = findings()
+  thread = if each(true, false) { threads[each(0, 1)] } else { fake_proc.start_thread(40, 42) }
+  thread.open(4, manual, append)
+  expect caught_up(earlier) == [:reading(0), :appending]
+}
+
 test "what can't be read is reported, along with all that can" {
   thread = start()
   thread.open(3, other, read_only)

@@ -32,6 +32,11 @@ fn try_status(contents: [u8]) -> Status? {
   }
 }
 
+// Parses /proc/PID/stat. The time tells a process from a later one that has its number.
+pub fn parse_start_time(contents: [u8]) -> Int? {
+  (try (try contents.cut_last(')').1).words().get(19)).parse_digits(10)
+}
+
 // Parses /proc/PID/status.
 pub fn parse_thread_count(contents: [u8]) -> Int {
   field(contents, "Threads:")?.parse_digits(10) else fail Malformed { file: "status" }

@@ -6,6 +6,11 @@ test "a program's name can't hide its flags" {
   expect parse_status(each("", "412 (viewer) S 1")) fails Malformed { .. }
 }
 
+test "a process's start time is its 22nd field, whatever its name" {
+  fields = "S 1 412 412 0 -1 4194304 85 0 0 0 1 2 0 0 20 0 1 0 7654 2703360 286"
+  expect parse_start_time("412 (a) 1 2) {fields}\n") == 7654
+}
+
 test "a thread's status says whether it's asleep, and how many threads there are" {
   status = """
     Name:\tState:\\nThreads:

@@ -28,6 +28,11 @@ pub NothingToExamine is Shown {
   }
 }
 
+// What the last scan found in each process. With it, the next only examines what has run since.
+pub type Trail { files: Set<FileId> = Set(), by_pid: Map<Int, Findings> = Map() }
+
+pub fn Trail.new() -> Trail { Trail {} }
+
 // A wrong number would otherwise clear every file. A process that can't be read is reported later.
 pub fn check_chosen(chosen: [Pid]) {
   own_pid = read_own_pid()
@@ -42,7 +47,7 @@ pub fn check_chosen(chosen: [Pid]) {
 fn read_own_pid() -> Int { procfs.parse_status(io.read("/proc/self/stat")).pid }
 
 // Examines the chosen processes, or if none are chosen, all but this one.
-pub fn run(files: Set<FileId>, chosen: [Pid]) -> Survey {
+pub fn run(files: Set<FileId>, chosen: [Pid], edit trail: Trail) -> Survey {
   // The chosen processes are searched, each for all of the files.
   claim if succeeds and not files.is_empty() { examine_all(chosen) returned _ }
   claim before process.examine(_, sought) { sought.files == files }
@@ -78,8 +83,12 @@ pub fn run(files: Set<FileId>, chosen: [Pid]) -> Survey {
   if files.is_empty() { return Survey {} }
 
   lookup = Lookup(files, procfs.parse_mounts(io.read("/proc/self/mountinfo")))
+  if not trail.files.has_all(files) { trail.by_pid.clear() }
+  trail.files = files
+
   began_at = start_time()
-  found = examine_all(chosen, read_own_pid(), lookup)
+  found = examine_all(chosen, read_own_pid(), lookup, trail.by_pid, began_at)
+  trail.by_pid = Map.of(found, findings => (findings.program.pid, findings))
   Survey { ..merge.into_survey(found, all_locks(), lookup), began_at }
 }
 
@@ -111,7 +120,13 @@ spec fn covers(found: [Findings], pid: Int) -> Bool {
   any findings in found { findings.program.pid == pid }
 }
 
-fn examine_all(chosen: [Pid], own_pid: Int, files: Lookup) -> List<Findings> {
+fn examine_all(
+  chosen: [Pid],
+  own_pid: Int,
+  files: Lookup,
+  earlier: Map<Int, Findings>,
+  began_at: MonotonicTime,
+) -> List<Findings> {
   // Every process that was listed is examined or reported as unreadable, apart from this one.
   claim if succeeds {
     every list_pids returned pids {
@@ -145,7 +160,9 @@ fn examine_all(chosen: [Pid], own_pid: Int, files: Lookup) -> List<Findings> {
 
       invariant every process.examine returned findings { found.has(findings) }
 
-      if seen.add(pid) { found.push(process.examine(pid, files)) }
+      if seen.add(pid) {
+        found.push(process.examine(pid, files, earlier.get(pid), began_at))
+      }
     }
 
     listed = list_pids(chosen).filter(pid => not seen.has(pid))

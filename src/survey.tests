@@ -13,7 +13,12 @@ fn start_workshop() {
   fake_proc.start(300, "logger").open(3, manual, append)
 }
 
-fn survey_of(chosen: [Pid]) -> Survey { run(Set.of([id(manual)]), chosen) }
+fn first_survey(files: Set<FileId>, chosen: [Pid]) -> Survey {
+  var trail = Trail()
+  run(files, chosen, edit trail)
+}
+
+fn survey_of(chosen: [Pid]) -> Survey { first_survey(Set.of([id(manual)]), chosen) }
 
 fn users(chosen: [Pid]) -> List<Text> {
   survey_of(chosen).uses_of(id(manual)).filter_map(use => use.program?.name)
@@ -38,6 +43,13 @@ test "a chosen process that has since ended uses nothing" {
   expect users([40, 300]) == ["viewer"] and survey_of([40, 300]).unreadable.is_empty()
 }
 
+test "what was found of some files isn't relied on for others" {
+  start_workshop()
+  var trail = Trail()
+  _ = run(Set.of([id("/proc/locks")]), [], edit trail)
+  expect run(Set.of([id(manual)]), [], edit trail).uses == survey_of([]).uses
+}
+
 test "a lock is reported once, and even if its holder wasn't examined" {
   start_workshop()
   backup = fake_proc.start(500, "backup")
@@ -48,8 +60,8 @@ test "a lock is reported once, and even if its holder wasn't examined" {
   expect survey_of([500]).uses_of(id(manual)).filter(use => use.access is :locking(_))
     == [Use { program: Program { pid: 500, name: "backup" }, access: :locking(lock) }]
   expect survey_of([1]).uses_of(id(manual)) == [Use { program: none, access: :locking(lock) }]
-  expect run(Set(), [1]).uses.is_empty()
-  expect run(Set.of([id("/proc/locks")]), [1]).uses.is_empty()
+  expect first_survey(Set(), [1]).uses.is_empty()
+  expect first_survey(Set.of([id("/proc/locks")]), [1]).uses.is_empty()
 }
 
 test "a lock is found on btrfs, where the table gives another device" {
@@ -121,6 +133,6 @@ test "a lock that was traced to one file doesn't hide one that /proc lists alike
   // A btrfs snapshot keeps its inode numbers, and the table gives all subvolumes the same device.
   snapshot = FileId { device: id(manual).device + 1, inode: id(manual).inode }
   io.append_lines("/proc/locks", io.read("/proc/locks"))
-  expect run(Set.of([id(manual), snapshot]), [500]).uses_of(snapshot)
+  expect first_survey(Set.of([id(manual), snapshot]), [500]).uses_of(snapshot)
     == [Use { program: none, access: :locking(Lock { kind: :flock, is_exclusive: true }) }]
 }
