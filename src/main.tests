@@ -614,3 +614,78 @@ test "a file that changes after it has been compared isn't kept" with scenarios 
     expect process.stdout().contains("\nready    keep         /srv/notice.txt\n")
   })
 }
+
+test "a file isn't changed if it holds new contents for another" with scenarios {
+  expected = """
+    blocked  check first  manual.pdf
+                          - it holds the new contents of manual-2026.pdf
+    blocked  check first  manual-2026.pdf
+                          - its new contents are in a file that the update changes
+    done     create       notice.txt
+
+    1 done, 2 blocked, 0 failed
+
+    """
+  is_hard = each(true, false)
+  in_workshop(() => {
+    fake_proc.write("manual.pdf", "2026\n")
+    for name in ["manual.pdf", "notice.txt"] { fake_proc.write("release/{name}", "2027\n") }
+    if is_hard {
+      file_details.make_hard_link("manual.pdf", "release/manual-2026.pdf")
+    } else {
+      file_details.make_symlink("../manual.pdf", "release/manual-2026.pdf")
+    }
+
+    before = (tree("release"), stamps(["manual.pdf"]))
+    ended =
+      run_command("- --from release --apply", input: "manual.pdf\n+ manual-2026.pdf\n+ notice.txt")
+    expect (tree("release"), stamps(["manual.pdf"])) == before
+    expect ended.exit_code == 1
+    expect ended.stdout.replace(
+      "{" ".repeat(22)}- it has 2 hard links, and an overwrite changes all\n",
+      "",
+    ) == expected
+  })
+}
+
+test "a file that holds new contents for another isn't kept, though it's up to date"
+    with scenarios {
+  expected = """
+    [pair]
+    blocked  check first  a
+                          - its new contents are in a file that the update changes
+    blocked  check first  b
+                          - it holds the new contents of a
+                          - it has 2 hard links, and an overwrite changes all
+
+    0 ready, 2 blocked
+
+    """
+  in_workshop(() => {
+    for name in ["a", "b", "release/b"] { fake_proc.write(name, "old") }
+    file_details.make_hard_link("b", "release/a")
+    expect run_command("- --from release", input: "[pair]\na\nb")
+      == CommandResult { exit_code: 1, stdout: expected }
+  })
+}
+
+test "a file that only has the same bytes as another's new contents doesn't hold them"
+    with scenarios {
+  expected = """
+    done     keep         manual.pdf
+    done     create       manual-2026.pdf
+
+    2 done, 0 blocked, 0 failed
+
+    """
+  in_workshop(() => {
+    for name in ["manual.pdf", "release/manual.pdf", "release/manual-2026.pdf"] {
+      fake_proc.write(name, "2026\n")
+    }
+
+    before = stamps(["manual.pdf"])
+    expect run_command("- --from release --apply", input: "manual.pdf\n+ manual-2026.pdf\n")
+      == CommandResult { stdout: expected }
+    expect stamps(["manual.pdf"]) == before
+  })
+}
