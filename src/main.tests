@@ -689,3 +689,32 @@ test "a file that only has the same bytes as another's new contents doesn't hold
     expect stamps(["manual.pdf"]) == before
   })
 }
+
+// The first two are one file. The last two are a new file and a folder.
+type Name = a | twin | b | c | fresh | shelf
+type Live = Name where it is not :fresh | :shelf
+type Contents = old | new | hard_link(Live) | symbolic_link(Live)
+
+test "however the release is linked to the files, applying leaves every line's new contents" (
+  lines: Map<Name, Contents>,
+) with scenarios {
+  in_workshop(() => {
+    for name in ["a", "b", "c"] { fake_proc.write(name, "old") }
+    file_details.make_hard_link("a", "twin")
+    for folder in ["shelf", "release"] { io.make_folders("./{folder}") }
+    for name, contents in lines {
+      path: Path = "release/{name.name}"
+      match contents {
+        :old | :new => io.save(path, if contents == :old { "old" } else { "new" })
+        :hard_link(to) => file_details.make_hard_link("./{to.name}", path)
+        :symbolic_link(to) => file_details.make_symlink(system.any_path("../{to.name}"), path)
+      }
+    }
+
+    paths = lines.map((name, _) => "release/{name.name}")
+    before = stamps(paths.map(path => path[..]))
+    update = lines.map((name, _) => "+ {name.name}\n").join("")
+    expect run_command("- --from release --apply", input: "{update}absent").exit_code == 1
+    expect stamps(paths.map(path => path[..])) == before
+  })
+}

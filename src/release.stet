@@ -32,6 +32,15 @@ pub fn examine(folder: Str, changes: [Change], listed: Set<FileId>) -> Release {
     }
   }
 
+  // Every line's new contents are looked for, and a listed file that has any of them has a flaw.
+  claim if succeeds {
+    every change in changes {
+      any source_for(within, line) returned found {
+        within == folder and line == change.path and result.spares(found, listed)
+      }
+    }
+  }
+
   details = file_details.metadata(system.any_path(folder), follow: true)
   if details?.kind != :folder { fail io.error(system.any_path(folder), :not_folder) }
 
@@ -53,6 +62,14 @@ spec fn Release.is_settled(self, identity: Identity, listed: Set<FileId>) -> Boo
     and if flaws.is_empty() {
       @sources.get(identity) is some(source) and not listed.has(source.file.id)
     }
+}
+
+spec fn Release.spares(self, contents: Source?, listed: Set<FileId>) -> Bool {
+  if contents is some(source) and listed.has(source.file.id) {
+    @flaws.get(:file(source.file.id)) is some(flaws) and not flaws.is_empty()
+  } else {
+    true
+  }
 }
 
 fn sources_by_file(folder: Str, changes: [Change]) -> Map<Identity, List<Source>> {
