@@ -27,6 +27,7 @@
     began within the last second.
 12. A file that differs from its new contents by even one byte is never kept.
 13. Applying never rewrites or replaces a kept file.
+14. Applying never changes a file that holds any line's new contents.
 
 ## Other rules
 - Any reader calls for a rename, since one that uses `pread` stays at byte 0 whatever it has read.
@@ -83,7 +84,10 @@
 
 ## The release
 - A symbolic link in the release is followed.
-- A path that leads to no regular file, nor a place for one, gets no reason about the release.
+- A path that leads to no regular file, nor a place for one, gets no reason about the release. But
+  a listed file that holds that line's new contents is still blocked.
+- A file that holds others' new contents names the first of their lines, after its other reasons
+  about the release. One that only holds its own gets no such reason.
 - Contents that can't be compared, as when a program has a lease on them, count as unreadable.
 - If several lines have a file's new contents, the first is copied, and gives a new file its mode.
 

@@ -10,11 +10,16 @@ pub data Change { path: Text, group: Text?, is_marked_new: Bool, target: Target 
 // Why a file that doesn't exist has to be checked first.
 pub type Obstacle = unmarked | clash(path: Text)
 
-// What's wrong with a file's new contents.
-pub table Flaw | reason: Str {
-  absent       | "the release has no readable file for it"
-  differing    | "its lines have different new contents"
-  listed       | "its new contents are in a file that the update changes"
+// What's wrong with a file's new contents, or that it has those of the line with this path.
+pub type Flaw = absent | differing | listed | holding(path: Text)
+
+pub fn Flaw.reason(self) -> Text {
+  match self {
+    :absent => "the release has no readable file for it"
+    :differing => "its lines have different new contents"
+    :listed => "its new contents are in a file that the update changes"
+    :holding(path) => "it holds the new contents of {path}"
+  }
 }
 
 pub type Flaws = Map<Identity, List<Flaw>>

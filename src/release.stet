@@ -36,7 +36,11 @@ pub fn examine(folder: Str, changes: [Change], listed: Set<FileId>) -> Release {
   claim if succeeds {
     every change in changes {
       any source_for(within, line) returned found {
-        within == folder and line == change.path and result.spares(found, listed)
+        within == folder
+          and line == change.path
+          and if found is some(source) and listed.has(source.file.id) {
+            result.is_flawed(:file(source.file.id))
+          }
       }
     }
   }
@@ -45,13 +49,31 @@ pub fn examine(folder: Str, changes: [Change], listed: Set<FileId>) -> Release {
   if details?.kind != :folder { fail io.error(system.any_path(folder), :not_folder) }
 
   var release = Release {}
-  found = sources_by_file(folder, changes)
+  contents = contents_of(folder, changes)
+  found = sources_by_file(changes, contents)
   for identity, sources in found {
     invariant every done, _ in found { _rest.has(done) or release.is_settled(done, listed) }
+    invariant every done, own in found {
+      _rest.has(done)
+        or release.is_flawed(done)
+        or every source in own { not listed.has(source.file.id) }
+    }
 
     flaws = flaws_in(sources, listed)
     if flaws.is_empty() { release.sources[identity] = sources[0] }
     release.flaws[identity] = flaws
+  }
+
+  holding = holders(changes, contents, listed)
+  for file, path in holding {
+    invariant every i in 0..changes.size {
+      if contents[i] is some(source) and listed.has(source.file.id) {
+        _rest.has(source.file.id) or release.is_flawed(:file(source.file.id))
+      }
+    }
+
+    release.flaws.get_or_insert(:file(file), []).push(:holding(path))
+    _ = release.sources.swap_remove(:file(file))
   }
 
   release
@@ -64,23 +86,57 @@ spec fn Release.is_settled(self, identity: Identity, listed: Set<FileId>) -> Boo
     }
 }
 
-spec fn Release.spares(self, contents: Source?, listed: Set<FileId>) -> Bool {
-  if contents is some(source) and listed.has(source.file.id) {
-    @flaws.get(:file(source.file.id)) is some(flaws) and not flaws.is_empty()
-  } else {
-    true
-  }
+spec fn Release.is_flawed(self, identity: Identity) -> Bool {
+  @flaws.get(identity) is some(flaws) and not flaws.is_empty()
 }
 
-fn sources_by_file(folder: Str, changes: [Change]) -> Map<Identity, List<Source>> {
-  claim every change in changes {
-    if change.target.identity() is some(identity) { result.has(identity) }
+// Returns each line's new contents.
+fn contents_of(folder: Str, changes: [Change]) -> List<Source?> {
+  claim result.size == changes.size
+  claim every i in 0..changes.size {
+    any source_for(within, line) returned found {
+      within == folder and line == changes[i].path and found == result[i]
+    }
+  }
+
+  var contents = List<Source?>()
+  for change in changes { contents.push(source_for(folder, change.path)) }
+  contents
+}
+
+fn sources_by_file(changes: [Change], contents: [Source?]) -> Map<Identity, List<Source>> {
+  require changes.size == contents.size
+  claim every i in 0..changes.size {
+    if changes[i].target.identity() is some(identity) {
+      result.get(identity) is some(sources)
+        and if contents[i] is some(source) { sources.has(source) }
+    }
   }
 
   var found = Map<Identity, List<Source>>()
-  for change in changes {
+  for at, change in changes {
     edit sources = found.get_or_insert(change.target.identity() else continue, [])
-    if source_for(folder, change.path) is some(source) { sources.push(source) }
+    if contents[at] is some(source) { sources.push(source) }
+  }
+
+  found
+}
+
+// Returns the listed files that hold another's new contents, each with the first such line's path.
+fn holders(changes: [Change], contents: [Source?], listed: Set<FileId>) -> Map<FileId, Text> {
+  require changes.size == contents.size
+  claim every i in 0..changes.size {
+    if contents[i] is some(source) and listed.has(source.file.id) {
+      result.has(source.file.id) or changes[i].target.identity() == :file(source.file.id)
+    }
+  }
+
+  var found = Map<FileId, Text>()
+  for at, change in changes {
+    file = contents[at]?.file.id else continue
+    if listed.has(file) and change.target.identity() != :file(file) {
+      _ = found.get_or_insert(file, change.path)
+    }
   }
 
   found

@@ -67,6 +67,21 @@ test "contents can't come from a listed file, under any name" {
   expect flaws_for(["pump.pdf", "current.pdf"]) == [:differing, :listed]
 }
 
+test "a file that holds others' new contents names the first of their lines, and has no source" {
+  start_workshop()
+  write("release/codes.db", "new")
+  io.make_folders("shelf")
+  for name in ["pump.pdf", "shelf", "fresh"] {
+    file_details.make_hard_link("codes.db", "release/{name}")
+  }
+
+  first = each("pump.pdf", "shelf", "fresh")
+  paths = ["codes.db", "current.pdf", first, "fresh", "shelf", "pump.pdf"]
+  expect flaws_for(paths) == [:holding(first)]
+  file_details.make_symlink("/here/release", "/release")
+  expect prepare(paths.join("\n")).1.is_empty()
+}
+
 test "a file with a lease isn't opened to be compared" {
   start_workshop()
   for name in ["pump.pdf", "current.pdf"] { write("release/{name}", "new") }

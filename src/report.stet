@@ -39,7 +39,7 @@ spec fn planned(change: Change, step: Step) -> Answer {
 // True if the item's reasons say what's the matter with its own file, and name each use of it
 // unless it's kept.
 spec fn explains(reasons: [Text], change: Change, step: Step, survey: Survey) -> Bool {
-  (every flaw in step.flaws { reasons.has(flaw.reason) }) and match change.target {
+  (every flaw in step.flaws { reasons.has(flaw.reason()) }) and match change.target {
     :existing(_) if step.action == :keep => true
     :existing(file) => (not step.is_in_doubt
         or reasons.has(if survey.changed.has(file.id) { was_changed } else { may_be_in_use }))
@@ -250,7 +250,7 @@ fn own_reasons(change: Change, step: Step, survey: Survey) -> List<Text> {
     reasons.push(if survey.changed.has(file.id) { was_changed } else { may_be_in_use })
   }
 
-  reasons + step.flaws.map(flaw => "{flaw.reason}")
+  reasons + step.flaws.map(flaw => flaw.reason())
 }
 
 fn link_advice(change: Change, step: Step, is_done: Bool) -> List<Text> {

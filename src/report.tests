@@ -163,6 +163,10 @@ fn Scene.is_true(self, reason: Str, item: Item, batch: Batch) -> Bool {
       and batch.items.any(other => other.path == path and @proposal_for(other).subject == subject)
   }
 
+  if reason.strip_prefix("it holds the new contents of ") is some(path) {
+    return @flaws.has((subject, :holding(path)))
+  }
+
   match reason {
     "denied" => subject == :unusable
     "it doesn't exist, and isn't marked as new" =>
