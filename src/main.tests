@@ -718,3 +718,69 @@ test "however the release is linked to the files, applying leaves every line's n
     expect stamps(paths.map(path => path[..])) == before
   })
 }
+
+test "a file's name with a slash after it isn't called a link that leads nowhere" with scenarios {
+  alone = """
+    blocked  check first  codes.db/
+                          - the path doesn't end with a file's name
+
+    0 ready, 1 blocked
+
+    """
+  several = """
+    blocked  check first  codes.db//
+                          - the path doesn't end with a file's name
+    blocked  check first  ./manuals/pump.pdf/
+                          - the path doesn't end with a file's name
+    blocked  check first  codes.db/.
+                          - the path doesn't end with a file's name
+    blocked  check first  codes.db/x
+                          - part of the path isn't a folder
+    blocked  check first  manuals/
+                          - it isn't a regular file
+    blocked  check first  new/
+                          - the path doesn't end with a file's name
+
+    0 ready, 6 blocked
+
+    """
+  as_json = """
+    \{"is_ready":false,"batches":[\{"groups":[],"items":[
+    \{"path":"codes.db/","is_ready":false,"action":"check_first","used_by":[],
+    "reasons":["the path doesn't end with a file's name"]}]}],"unreadable":[]}
+    """
+  in_workshop(() => {
+    for name in ["codes.db", "manuals/pump.pdf"] { fake_proc.write(name, "old\n") }
+    expect run_command("-", input: "codes.db/\n") == CommandResult { exit_code: 1, stdout: alone }
+    expect run_command("- --json", input: "codes.db/\n")
+      == CommandResult { exit_code: 1, stdout: json.pretty(as_json.replace("\n", "")) + "\n" }
+
+    update = "+ codes.db//\n./manuals/pump.pdf/\ncodes.db/.\ncodes.db/x\nmanuals/\n+ new/\n"
+    expect run_command("-", input: update) == CommandResult { exit_code: 1, stdout: several }
+  })
+}
+
+test "a file's name with a slash after it holds back its group" with scenarios {
+  expected = """
+    done     create       notice.txt
+
+    [codes]
+    blocked  check first  codes.db/
+                          - the path doesn't end with a file's name
+    blocked  create       codes.idx
+                          - it's held back by codes.db/
+
+    1 done, 2 blocked, 0 failed
+
+    """
+  in_workshop(() => {
+    fake_proc.write("codes.db", "v1\n")
+    for name in ["codes.db", "codes.idx"] { fake_proc.write("release/{name}", "v2\n") }
+    fake_proc.write("release/notice.txt", "Bay 2 is closed.\n")
+    before = stamps(["codes.db"])
+    update = "+ notice.txt\n[codes]\ncodes.db/\n+ codes.idx\n"
+    expect run_command("- --from release --apply", input: update)
+      == CommandResult { exit_code: 1, stdout: expected }
+    expect stamps(["codes.db"]) == before
+  })
+}
