@@ -46,6 +46,46 @@ test "a path that no file could be saved at isn't taken for a new file" {
   expect examine(path) is :unusable(_)
 }
 
+table Thing | path: Str {
+  file      | "manuals/pump.pdf"
+  folder    | "manuals"
+  pipe      | "pipe"
+  nothing   | "gone"
+}
+
+test "whatever a path leads to, and however it ends, its reason is true" {
+  file_details.make_pipe("pipe", 0o666)
+  (thing, links, ending) = (each(Thing.all), each(0..=2), each("", "/", "///", "/.", "/./", "/x"))
+  var name: Text = thing.path
+  for at in 0..links {
+    file_details.make_symlink(system.any_path(name), "./link{at}")
+    name = "link{at}"
+  }
+
+  is_broken = thing == :nothing and links > 0
+  expected: Str? = match (thing, ending) {
+    (:file, "") | (:folder, "/x") => none
+    (:folder, _) | (:pipe, "") => "it isn't a regular file"
+    (_, "" | "/" | "///") if is_broken => "its symbolic link leads nowhere"
+    (:nothing, "" | "/x") if not is_broken => none
+    (_, "/x") => "part of the path isn't a folder"
+    else => "the path doesn't end with a file's name"
+  }
+
+  found = examine("{name}{ending}")
+  expect if expected is some(reason) {
+    found == :unusable(reason)
+  } else {
+    found is not :unusable(_)
+  }
+}
+
+test "a file that's removed as it's looked up isn't called a link" {
+  details = file_details.metadata("manuals/pump.pdf", follow: false) else panic("it's there")
+  FileInfo.stat.answer_next(:ok(details))
+  expect examine("gone") == :unusable("no such file or folder")
+}
+
 test "a file that can't be looked at isn't taken for a new file" {
   Fs.denied = ["manuals/pump.pdf"]
   expect examine("manuals/pump.pdf") == :unusable("access is denied")
