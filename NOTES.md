@@ -39,6 +39,8 @@
   groups that name the same missing file, marked or not. A heading that's repeated continues its
   group.
 - The plan lists the files in no group first, and then the batches in the update's order.
+- A path that ends with a slash "doesn't end with a file's name", unless what comes before it is a
+  folder or a symbolic link that leads nowhere.
 - A symbolic link is judged by the file that it leads to, and one that leads nowhere is blocked.
 - If one marked new file would have to be a folder above another, both are "check first". Each names
   the first line for any file that it clashes with, even if that file's mark is on a later line. A

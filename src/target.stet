@@ -1,5 +1,6 @@
 // What a path in the update leads to.
 import file_details
+import io
 import system { FileTime }
 import unix { Metadata }
 import ./usage { FileId }
@@ -52,7 +53,7 @@ pub fn examine(path: Str) -> Target {
 
 fn look_up(path: Str) -> Target {
   entry = metadata(path, follow: false) else return place_for(path)
-  details = metadata(path, follow: true) else return :unusable("its symbolic link leads nowhere")
+  details = metadata(path, follow: true) else return :unusable(why_no_file(path, entry))
   if details.kind != :file { return :unusable("it isn't a regular file") }
 
   :existing(File {
@@ -64,11 +65,22 @@ fn look_up(path: Str) -> Target {
   })
 }
 
+const no_file_name = "the path doesn't end with a file's name"
+
+// Takes a path that leads to nothing. Its entry was found by ignoring an ending such as "/".
+fn why_no_file(path: Str, entry: Metadata) -> Text {
+  var name = path
+  while name.ends_with("/") or name.ends_with("/.") { name = name[..name.size - 1] }
+  if name != path and metadata(name, follow: true) is not none { return no_file_name }
+  if entry.kind != :link { fail io.error(system.any_path(path), :missing) }
+  "its symbolic link leads nowhere"
+}
+
 // A path such as "manual.pdf/" or "new/../manual.pdf" leads nowhere, yet an updater may well tidy
 // it into the name of a file that's in use. So only a plain path below a folder counts as new.
 fn place_for(path: Str) -> Target {
   parts = path.split('/').list()
-  if parts.last() is some("" | ".") { return :unusable("the path doesn't end with a file's name") }
+  if parts.last() is some("" | ".") { return :unusable(no_file_name) }
 
   for count in reverse 0..parts.size {
     if parts[count] == ".." {

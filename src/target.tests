@@ -63,21 +63,17 @@ test "whatever a path leads to, and however it ends, its reason is true" {
   }
 
   is_broken = thing == :nothing and links > 0
-  expected: Str? = match (thing, ending) {
+  expected: Text? = match (thing, ending) {
     (:file, "") | (:folder, "/x") => none
     (:folder, _) | (:pipe, "") => "it isn't a regular file"
-    (_, "" | "/" | "///") if is_broken => "its symbolic link leads nowhere"
+    (_, "" | "/" | "///" | "/./") if is_broken => "its symbolic link leads nowhere"
     (:nothing, "" | "/x") if not is_broken => none
     (_, "/x") => "part of the path isn't a folder"
     else => "the path doesn't end with a file's name"
   }
 
-  found = examine("{name}{ending}")
-  expect if expected is some(reason) {
-    found == :unusable(reason)
-  } else {
-    found is not :unusable(_)
-  }
+  given: Text? = if examine("{name}{ending}") is :unusable(reason) { reason } else { none }
+  expect given == expected
 }
 
 test "a file that's removed as it's looked up isn't called a link" {
