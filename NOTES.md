@@ -125,7 +125,7 @@
 - An existing file keeps its ACL and extended attributes too, apart from any capabilities, which
   Linux drops at a write.
 - A file isn't opened while a program has an exclusive lease on it. If the file is in the release,
-  its batch fails.
+  its batch fails. A lease that has been seen may count for a second after it's given up.
 - A working file or folder that can't be removed is named in the output.
 - SIGHUP is treated as Ctrl-C is. Until the update has been read, a signal just ends the tool.
 - In JSON, `is_ready` is still the plan's answer, so it's true of a change that failed.

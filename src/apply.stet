@@ -3,6 +3,7 @@
 import io
 import ./drafts { Draft, Failure, Workspace, spares_kept }
 import ./install { Remnant, Setback }
+import ./leases { Leases }
 import ./look
 import ./plan { Change, Step }
 import ./release { Source }
@@ -72,9 +73,9 @@ pub fn run(first: Plan, should_stop: fn() -> Bool) -> Applied {
   }
 
   ready = jobs.filter(job => job.is_ready())
-  var next = 0
+  var next = 0, leases = Leases()
   while next < ready.size and not should_stop() {
-    round = prepare_round(ready[next..], first.sources, should_stop)
+    round = prepare_round(ready[next..], first.sources, edit leases, should_stop)
     next += round.size
     progress.finish_round(round, first.sources, first.chosen, first.policy, should_stop)
   }
@@ -105,6 +106,7 @@ fn jobs_in(first: Plan) -> List<Job> {
 fn prepare_round(
   jobs: [Job],
   sources: Map<Identity, Source>,
+  edit leases: Leases,
   should_stop: fn() -> Bool,
 ) -> List<Prepared> {
   var round = List<Prepared>(), changes = 0, bytes: i128 = 0
@@ -114,7 +116,7 @@ fn prepare_round(
     if not round.is_empty() and (changes > round_changes or bytes > round_bytes) { break }
 
     var workspace = Workspace()
-    drafting = draft(job, sources, edit workspace, should_stop)
+    drafting = draft(job, sources, edit workspace, edit leases, should_stop)
 
     // There may be room for it once the round's other batches have freed their old contents.
     if drafting is not :drafted(_)
@@ -134,14 +136,17 @@ fn draft(
   job: Job,
   sources: Map<Identity, Source>,
   edit workspace: Workspace,
+  edit leases: Leases,
   should_stop: fn() -> Bool,
 ) -> Drafting {
-  Drafting.drafted(workspace.draft_all(job.changes, job.steps, sources, should_stop)) catch e {
-    match e {
+  batch = workspace.draft_all(job.changes, job.steps, sources, edit leases, should_stop) catch e {
+    return match e {
       Failure(failure) => :failed(failure)
       drafts.Stopped(_) => :stopped
     }
   }
+
+  :drafted(batch)
 }
 
 fn Progress.finish_round(

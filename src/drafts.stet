@@ -4,6 +4,7 @@ import io
 import system { FileTime, any_path }
 import unix { Metadata }
 import ./examined
+import ./leases { Leases }
 import ./plan { Change, Step }
 import ./release { Source }
 import ./target { File, Identity, Place }
@@ -41,6 +42,7 @@ pub fn Workspace.draft_all(
   changes: [Change],
   steps: [Step],
   sources: Map<Identity, Source>,
+  edit leases: Leases,
   should_stop: fn() -> Bool,
 ) -> List<Draft> {
   claim if succeeds { spares_kept(result, steps) }
@@ -58,7 +60,7 @@ pub fn Workspace.draft_all(
     (line, paths) = (own[0], own.map(at => changes[at].path))
     if steps[line].action == :keep {
       :existing(file) = changes[line].target else panic("a kept file exists")
-      sync_kept(file, paths, edit synced_folders) catch e {
+      sync_kept(file, paths, edit leases, edit synced_folders) catch e {
         fail Failure { line, attempt: "it couldn't be saved to the disk", reason: e.reason }
       }
 
@@ -66,10 +68,13 @@ pub fn Workspace.draft_all(
     }
 
     source = sources.get(identity) else panic("a ready file has new contents")
-    input = examined.open(source.path, source.file) catch e { fail unreadable(line, e) }
+    input = examined.open(source.path, source.file, edit leases) catch e {
+      fail unreadable(line, e)
+    }
+
     {
       drafts.push(match changes[line].target {
-        :existing(file) => @draft_existing(line, file, paths, input, should_stop)
+        :existing(file) => @draft_existing(line, file, paths, input, edit leases, should_stop)
         :missing(place) => @draft_new(line, place, changes[line].path, input, should_stop)
         :unusable(_) => panic("an unusable path has no identity")
       })
@@ -88,10 +93,10 @@ pub spec fn spares_kept(batch: [Draft], steps: [Step]) -> Bool {
 }
 
 // Whoever put its bytes there, such as a run that was killed, may not have waited for the disk.
-fn sync_kept(file: File, paths: [Text], edit synced_folders: Set<Text>) {
+fn sync_kept(file: File, paths: [Text], edit leases: Leases, edit synced_folders: Set<Text>) {
   claim never uses files except [files.read, io.File.sync, io.sync]
 
-  examined.open(paths[0], file).sync()
+  examined.open(paths[0], file, edit leases).sync()
   for path in distinct_names(paths) {
     folder = split(path).0
     if synced_folders.add(folder) { io.sync(any_path(folder)) }
@@ -132,13 +137,14 @@ fn Workspace.draft_existing(
   file: File,
   paths: [Text],
   input: io.File,
+  edit leases: Leases,
   should_stop: fn() -> Bool,
 ) -> Draft {
   listed = distinct_names(paths)
   (folder, name) = split(listed[0])
 
   // Copying its permissions opens the old file.
-  examined.check_can_open(listed[0], file)
+  examined.check_can_open(listed[0], file, edit leases)
   (stand_in, output) = @create(folder, like: name)
   fill(output, input, should_stop)
   copy_special_bits(listed[0], output)
@@ -151,7 +157,7 @@ fn Workspace.draft_existing(
 
   // Only the last look tells whether it'll be overwritten in place, and then it's too late to copy.
   backup: Backup? = if file.link_count > names.size {
-    @back_up(listed[0], file, should_stop)
+    @back_up(listed[0], file, edit leases, should_stop)
   } else {
     none
   }
@@ -179,8 +185,14 @@ fn copy_special_bits(path: Str, output: io.File) {
   }
 }
 
-fn Workspace.back_up(edit self, path: Str, file: File, should_stop: fn() -> Bool) -> Backup {
-  input = examined.open(path, file)
+fn Workspace.back_up(
+  edit self,
+  path: Str,
+  file: File,
+  edit leases: Leases,
+  should_stop: fn() -> Bool,
+) -> Backup {
+  input = examined.open(path, file, edit leases)
   (kept, output) = @create(split(path).0, like: none)
   fill(output, input, should_stop)
   output.sync()

@@ -14,8 +14,8 @@ fn start_workshop() {
 
 fn drafts_for(lines: Str, kept: [FileId] = []) -> List<Draft> {
   (changes, sources) = prepare(lines)
-  var workspace = Workspace()
-  workspace.draft_all(changes, idle_steps(changes, kept), sources, () => false)
+  var workspace = Workspace(), leases = Leases()
+  workspace.draft_all(changes, idle_steps(changes, kept), sources, edit leases, () => false)
 }
 
 fn text_of(path: Str) -> Text { io.read_text(any_path(path)) }
@@ -59,12 +59,13 @@ test "a file that has changed or been leased since it was examined isn't opened"
   (path, is_leased) = (each("/srv/pump.pdf", "/release/srv/pump.pdf"), each(true, false))
   if is_leased { fake_proc.lease(path) } else { write(path, "abc") }
 
-  var workspace = Workspace()
+  var workspace = Workspace(), leases = Leases()
   expected: system.FsError = if is_leased { :busy } else { :changed }
   _ = workspace.draft_all(
     changes,
     idle_steps(changes),
     sources,
+    edit leases,
     () => false,
   ) catch Failure(failure) {
     expect failure.reason == expected
@@ -78,8 +79,8 @@ test "wherever the copying stops, clearing leaves no working file" {
   start_workshop()
   before = tree("/srv")
   (changes, sources) = prepare("/srv/pump.pdf\n+ /srv/a/b/new.pdf")
-  var workspace = Workspace(), asks_left = each(1..=5)
-  expect workspace.draft_all(changes, idle_steps(changes), sources, () => {
+  var workspace = Workspace(), leases = Leases(), asks_left = each(1..=5)
+  expect workspace.draft_all(changes, idle_steps(changes), sources, edit leases, () => {
     asks_left -= 1
     asks_left == 0
   }) fails Stopped {}

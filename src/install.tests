@@ -1,6 +1,7 @@
 import system { FakeDisk }
 import ./bench { idle_steps, prepare, tree }
 import ./fake_proc { id, write }
+import ./leases { Leases }
 import ./usage { Survey, Use }
 import ./verdict { Policy }
 
@@ -47,8 +48,8 @@ fn start_workshop() {
 // `meanwhile` happens between the drafting and the installing.
 fn install(survey: Survey, meanwhile: fn()) -> Setback? {
   (changes, sources) = prepare(update)
-  var workspace = Workspace()
-  batch = workspace.draft_all(changes, idle_steps(changes), sources, () => false)
+  var workspace = Workspace(), leases = Leases()
+  batch = workspace.draft_all(changes, idle_steps(changes), sources, edit leases, () => false)
   meanwhile()
   setback = run(batch, plan.steps(changes, survey, Policy {}, Map()), edit workspace)
   Fs.failing_calls = []

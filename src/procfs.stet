@@ -185,6 +185,15 @@ pub fn parse_lock_table(contents: [u8]) -> List<HeldLock> {
   locks
 }
 
+// Parses /proc/locks for its exclusive leases. That's done often, so it passes over other locks.
+pub fn parse_leased_files(contents: [u8]) -> List<FileId> {
+  contents.split('\n')
+    .filter(line => line.contains("LEASE") or line.contains("DELEG"))
+    .flat_map(line => parse_lock_table(line))
+    .filter(held => held.lock.is_exclusive)
+    .map(held => held.file)
+}
+
 // Returns the locks in /proc/PID/fdinfo/FD, which are held through that descriptor.
 pub fn parse_descriptor_locks(contents: [u8]) -> List<HeldLock> {
   var locks = List<HeldLock>()

@@ -4,6 +4,7 @@ import io
 import system
 import unix { FileInfo }
 import ./examined
+import ./leases { Leases }
 import ./plan { Change, Flaw, Flaws }
 import ./target { File, Identity }
 import ./usage { FileId }
@@ -48,7 +49,7 @@ pub fn examine(folder: Str, changes: [Change], listed: Set<FileId>) -> Release {
   details = file_details.metadata(system.any_path(folder), follow: true)
   if details?.kind != :folder { fail io.error(system.any_path(folder), :not_folder) }
 
-  var release = Release {}
+  var release = Release {}, leases = Leases()
   contents = contents_of(folder, changes)
   found = sources_by_file(changes, contents)
   for identity, sources in found {
@@ -59,7 +60,7 @@ pub fn examine(folder: Str, changes: [Change], listed: Set<FileId>) -> Release {
         or every source in own { not listed.has(source.file.id) }
     }
 
-    flaws = flaws_in(sources, listed)
+    flaws = flaws_in(sources, listed, edit leases)
     if flaws.is_empty() { release.sources[identity] = sources[0] }
     release.flaws[identity] = flaws
   }
@@ -151,7 +152,7 @@ fn source_for(folder: Str, line: Str) -> Source? {
   Source { path, file }
 }
 
-fn flaws_in(sources: [Source], listed: Set<FileId>) -> List<Flaw> {
+fn flaws_in(sources: [Source], listed: Set<FileId>, edit leases: Leases) -> List<Flaw> {
   claim if result.is_empty() {
     not sources.is_empty() and every source in sources { not listed.has(source.file.id) }
   }
@@ -159,7 +160,7 @@ fn flaws_in(sources: [Source], listed: Set<FileId>) -> List<Flaw> {
   first = sources.first() else return [:absent]
   var flaws = List<Flaw>()
   {
-    if sources.any(other => not have_same_bytes(first, other, () => false)) {
+    if sources.any(other => not have_same_bytes(first, other, edit leases, () => false)) {
       flaws.push(:differing)
     }
   } catch _ {
@@ -179,7 +180,7 @@ pub fn compare(
   // A file is only the same if it has a source, and its own path was found to hold the same bytes.
   claim if succeeds {
     every id in result.same {
-      any have_same_bytes(own, source, _) returned is_same {
+      any have_same_bytes(own, source) returned is_same {
         is_same
           and own.file.id == id
           and sources.get(:file(id)) == source
@@ -192,22 +193,14 @@ pub fn compare(
 
   claim if succeeds and sources.is_empty() { result.same.is_empty() }
 
-  if not changes.any(it => it.target is :existing(file) and sources.has(:file(file.id))) {
-    return Comparison {}
-  }
-
-  leases = examined.all_leases()
-  var comparison = Comparison {}, seen = Set<FileId>()
+  var comparison = Comparison {}, seen = Set<FileId>(), leases = Leases()
   for change in changes {
     :existing(file) = change.target else continue
     source = sources.get(:file(file.id)) else continue
     if not seen.add(file.id) { continue }
 
-    is_same = {
-      examined.check_not_leased(change.path, file, leases)
-      examined.check_not_leased(source.path, source.file, leases)
-      have_same_bytes(Source { path: change.path, file }, source, should_stop)
-    } catch e {
+    own = Source { path: change.path, file }
+    is_same = have_same_bytes(own, source, edit leases, should_stop) catch e {
       comparison.failures[file.id] = e
       continue
     }
@@ -219,7 +212,7 @@ pub fn compare(
 }
 
 // Fails if it can't make sure, as when a file changes or `should_stop` returns true.
-fn have_same_bytes(a: Source, b: Source, should_stop: fn() -> Bool) -> Bool {
+fn have_same_bytes(a: Source, b: Source, edit leases: Leases, should_stop: fn() -> Bool) -> Bool {
   // Two files are only the same if both were read, and neither had changed by the end of that.
   claim if succeeds and result and a.file.id != b.file.id {
     last read_alike(one, other, _, _) returned true
@@ -235,7 +228,8 @@ fn have_same_bytes(a: Source, b: Source, should_stop: fn() -> Bool) -> Bool {
   if a.file.size != b.file.size { return false }
   if should_stop() { fail io.error(system.any_path(a.path), :canceled) }
 
-  (first, second) = (examined.open(a.path, a.file), examined.open(b.path, b.file))
+  first = examined.open(a.path, a.file, edit leases)
+  second = examined.open(b.path, b.file, edit leases)
   is_same = read_alike(first, second, a.file.size, should_stop)
   examined.check_unchanged(first, a.file)
   examined.check_unchanged(second, b.file)

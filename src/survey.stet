@@ -97,7 +97,7 @@ fn start_time() -> MonotonicTime { Clock.monotonic() }
 
 // The kernel gives out its table a page at a time, and skips an entry if earlier ones go between
 // two pages. Nothing shows that it has, so the table is read several times over.
-pub fn all_locks() -> List<HeldLock> {
+fn all_locks() -> List<HeldLock> {
   claim if succeeds {
     procfs.parse_lock_table returned _ and every procfs.parse_lock_table returned locks {
       every held in locks { result.has(held) }
