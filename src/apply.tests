@@ -1,6 +1,8 @@
 // These tests run the real main on a simulated machine, and interfere with it.
 import file_details
 import io
+import sim
+import system { any_path }
 import tasks
 import unix
 import server/scenarios { CommandResult, HostProcess, run_command, start_command }
@@ -302,6 +304,76 @@ test "two runs at once leave each batch whole, and from one release" with scenar
     texts =
       ["codes.db", "new/codes.idx", "manual.pdf"].map(name => scenarios.read_file("/srv/{name}"))
     expect texts.all(text => text == texts[0])
+  })
+}
+
+// How a file starts out. If it has a hard link, the second update lists it by that name.
+type Start = old | linked | missing | as_in_first | as_in_second
+
+// Applies both at once, with either one paused before any of its calls, and returns what they say.
+fn apply_both() -> List<Text> {
+  simulate(only: [], () => {
+    sim.set_max_delay(100ms)
+    runs = ["first", "second"].map(name => start_command("{name}.list --from /{name} --apply"))
+    for process in runs { expect process.wait_for_exit(5m) is some(0 | 1 | 4) }
+    runs.map(process => process.stdout())
+  })
+}
+
+test "however two runs interleave, a group is untouched or all as one that's done left it"
+    with scenarios {
+  starts = each<List<Start>>(
+    [:old, :old],
+    [:linked, :linked],
+    [:missing, :old],
+    [:missing, :missing],
+    [:as_in_first, :as_in_second],
+  )
+
+  scenarios.run(main.main, autostart: false, () => {
+    _ = fake_proc.boot()
+    var firsts = List<Text>(), seconds = List<Text>()
+    for at, start in starts {
+      path = if start == :missing { "/srv/new/f{at}" } else { "/srv/f{at}" }
+      alias = if start == :linked { "{path}.link" } else { path }
+      if start != :missing { write(path, start.name.trim_prefix("as_in_")) }
+      if start == :linked { file_details.make_hard_link(any_path(path), any_path(alias)) }
+      write("/first{path}", "first")
+      write("/second{alias}", "second")
+      firsts.push(path)
+      seconds.insert(0, alias)
+    }
+
+    io.make_folders("/srv")
+    write("first.list", "[all]\n+ {firsts.join("\n+ ")}")
+    write("second.list", "[all]\n+ {seconds.join("\n+ ")}")
+    before = contents_of(firsts)
+    said = apply_both()
+    var allowed = List<List<Text?>>()
+    for at, name in ["first", "second"] {
+      if said[at].contains("\n2 done") { allowed.push([name, name]) }
+    }
+
+    if allowed.is_empty() { allowed.push(before) }
+    expect allowed.has(contents_of(firsts))
+    expect not tree("/srv").any(entry => entry.contains(".safe-to-overwrite-"))
+  })
+}
+
+fn contents_of(paths: [Text]) -> List<Text?> {
+  paths.map(path => if io.exists(any_path(path)) { io.read_text(any_path(path)) } else { none })
+}
+
+test "runs on unrelated files both succeed, even in a folder that both have to make"
+    with scenarios {
+  folder = each("/srv", "/srv/new/deep")
+  in_workshop(() => {
+    for (name, existing) in [("first", "/srv/notice.txt"), ("second", "/srv/parts.csv")] {
+      write("{name}.list", "[all]\n{existing}\n+ {folder}/{name}")
+      for path in [existing, "{folder}/{name}"] { write("/{name}{path}", name) }
+    }
+
+    expect apply_both().all(output => output.ends_with("\n2 done, 0 blocked, 0 failed\n"))
   })
 }
 

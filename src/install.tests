@@ -130,6 +130,16 @@ test "a file that appears or changes at the last moment is left as it is" {
   expect setback?.failure.line == line and setback?.remnants == [] and tree("/srv") == expected
 }
 
+test "a folder that another run makes at the last moment is used" {
+  start_workshop()
+  expect install(Survey {}, () => {
+    io.make_folders("/srv/a")
+    FileInfo.stat.answer_next(:failed(:missing))
+  }) is none
+
+  expect tree("/srv") == new_tree
+}
+
 test "a file isn't replaced by one that has another owner" {
   start_workshop()
   file_details.chmod("/srv/pump.pdf", 0o666)
