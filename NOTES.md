@@ -21,7 +21,8 @@
 8. A path that doesn't exist is never ready unless the update marks that file as new.
 9. A mark never changes the answer for a file that exists.
 10. Short of a kill or a power cut, a batch is applied whole or not at all, or the output says
-    what's left. `done` means safely on disk, and exit 2 means that nothing changed.
+    what's left, even with two runs at once. `done` means safely on disk, and exit 2 means that
+    nothing changed.
 11. A batch is begun only on a look at the processes that came after its new contents were copied,
     and ended within the last second. If it changes an existing file, that look's last scan also
     began within the last second.
@@ -117,6 +118,13 @@
   examined again only gets repeated looks at a running thread in the scan's first 250 ms.
 - A batch fails after three looks that are too slow, of two scans each. The rest that were copied
   with it then fail at the first slow scan, unless they're blocked or change no existing file.
+- A run waits for its turn after copying, and for all the batches that it copied together. It waits
+  as long as it takes, even for a run that's suspended. Runs may also wait without sharing a file, if
+  one has over 127 files in hand, or files on different disks have the same inode number.
+- Two runs don't wait for each other over a new file. The one that finds its name taken fails its
+  batch, and both may.
+- A turn is a shared record lock on parts of `/`, so applying needs permission to read that folder.
+  If it can't be locked, the batch fails.
 - A `--pid` that ends after the first look counts as using nothing. If a later look can't be made,
   its batch fails.
 - A batch fails if a file in the release has changed since the plan, if a new file's name has been

@@ -4,4 +4,4 @@ stet 55 sha384:26ddffcae810c9e652173bd82c143449b901fbec22662ef3d37be99e9c436ea6b
 limits src/main.stet
   // An update may name a file anywhere.
   may edit anything
-  only src/drafts, src/install may use files except files.read
+  only src/drafts, src/install, src/turns may use files except files.read

@@ -10,6 +10,7 @@ import ./release { Source }
 import ./report { Batch, Outcome, Report }
 import ./survey { Pid, Trail }
 import ./target { Identity }
+import ./turns
 import ./usage { FileId, Survey, Unreadable }
 import ./verdict { Policy, is_mapping, is_writer_or_lock }
 
@@ -59,7 +60,13 @@ const too_slow_note = "the processes couldn't all be examined within a second"
 // Once `should_stop` has returned true, it has to keep doing so.
 pub fn run(first: Plan, should_stop: fn() -> Bool) -> Applied {
   // Nothing but working files is touched, except by a batch that `finish` has cleared.
-  claim never uses files except [files.read, Workspace.draft_all, Workspace.clear, Progress.finish]
+  claim never uses files except [
+    files.read,
+    Workspace.draft_all,
+    Workspace.clear,
+    turns.wait_for,
+    Progress.finish,
+  ]
   claim never uses Progress.finish except [Progress.finish_round]
 
   jobs = jobs_in(first)
@@ -160,6 +167,13 @@ fn Progress.finish_round(
   // All the copying is over before any of these looks.
   claim Workspace.draft_all never called
 
+  // No look is made, and so no batch begun, until it's this run's turn with the round's files.
+  claim before look.at_processes(_, _, _, _) {
+    any turns.wait_for(files, _) returned turn {
+      turn is not none and last files_in returned all and all == files
+    }
+  }
+
   // Each batch follows the latest look, which has just been found fresh. That was a look for all of
   // its files, under the given options.
   claim before Progress.finish(_, prepared, found, _, risks) {
@@ -181,12 +195,21 @@ fn Progress.finish_round(
       and compared.same == matching
   }
 
+  // Whatever another run has done to the files by then, the look finds them changed.
+  turn = turns.wait_for(files_in(round), should_stop) catch e {
+    for it in round {
+      @give_up(it.job.number, "another run couldn't be kept out: {e}")
+    }
+
+    none
+  }
+
   var latest: Look? = none, trail = Trail(), has_given_up = false
   for at in 0..round.size {
     number = round[at].job.number
     var slow_looks = 0
     {
-      while not should_stop() {
+      while turn is not none and not should_stop() {
         invariant if latest is some(seen) { is_latest_for(seen.survey, round[at..], chosen) }
 
         if edit latest is some(seen) and is_fresh(seen) {
@@ -226,6 +249,16 @@ fn Progress.finish_round(
       @batches[number].items[0].reasons.push("the working file {path} couldn't be removed")
     }
   }
+}
+
+// The drafts count too, since another run can come across them once they're in place.
+fn files_in(round: [Prepared]) -> Set<FileId> {
+  var files = look.existing_files(changes_in(round))
+  for it in round {
+    if it.drafting is :drafted(batch) { files.extend(batch.map(drafted => drafted.id)) }
+  }
+
+  files
 }
 
 fn changes_in(round: [Prepared]) -> List<Change> { round.flat_map(it => it.job.changes) }

@@ -9,6 +9,7 @@ import server/scenarios { CommandResult, HostProcess, run_command, start_command
 import ./bench { stamps, tree }
 import ./fake_proc { write }
 import ./main
+import ./turns
 
 const command = "update --from /release --apply"
 
@@ -374,6 +375,19 @@ test "runs on unrelated files both succeed, even in a folder that both have to m
     }
 
     expect apply_both().all(output => output.ends_with("\n2 done, 0 blocked, 0 failed\n"))
+  })
+}
+
+test "a run waits for its turn, but a signal ends the wait" with scenarios {
+  is_signaled = each(true, false)
+  in_workshop(() => {
+    turn = turns.wait_for(Set.of([fake_proc.id("/srv/codes.link")]), () => false)
+    process = start_command(command)
+    expect process.wait_for_exit(10s) is none
+    if is_signaled { process.signal(:int) } else { _ = take turn }
+
+    expect process.wait_for_exit(1m) == if is_signaled { 4 } else { 0 }
+    expect tree("/srv") == tree_with(not is_signaled, not is_signaled, not is_signaled)
   })
 }
 

@@ -87,10 +87,14 @@ fn create(draft: Draft, folders: [Text], edit moves: List<(Size, Move)>) {
   claim never uses files except [files.read, file_details.make_folder, io.rename_new]
 
   for folder in folders {
-    // An earlier change may have made it.
-    if file_details.metadata(any_path(folder), follow: false)?.kind == :folder { continue }
+    // An earlier change may have made it, and another run may at any moment.
+    if is_folder(folder) { continue }
 
-    file_details.make_folder(any_path(folder), 0o777, durable: false)
+    file_details.make_folder(any_path(folder), 0o777, durable: false) catch e {
+      if e.reason == :exists and is_folder(folder) { continue }
+      fail e
+    }
+
     moves.push((draft.line, :made_folder(folder)))
   }
 
@@ -98,6 +102,10 @@ fn create(draft: Draft, folders: [Text], edit moves: List<(Size, Move)>) {
   check_is(name.stand_in, draft.id)
   io.rename_new(any_path(name.stand_in), any_path(name.path), durable: false)
   moves.push((draft.line, :created(name.path, draft.id)))
+}
+
+fn is_folder(path: Str) -> Bool {
+  file_details.metadata(any_path(path), follow: false)?.kind == :folder
 }
 
 fn replace_all(
