@@ -56,6 +56,8 @@ for is_suspended in False, True:
             while len(glob.glob(".safe-to-overwrite-*")) < 5:
                 assert tool.poll() is None, "it ended too soon"
                 time.sleep(0.001)
+
+            # By now it has passed the first two programs, and has seconds to go with the server.
             time.sleep(0.3)
             if is_suspended:
                 tool.send_signal(signal.SIGSTOP)
