@@ -1,11 +1,5 @@
 # Notes
 
-## Open questions about the spec
-- Should a very busy server be able to hold up files that nobody uses? Each thread that runs has to
-  be examined, since /proc doesn't show which threads share their descriptors. So beside 300 threads
-  that all wake every second, with 3,000 sockets, no scan takes under a second, and no existing file
-  is changed. Guessing that they share would be quick, but would break rule 5.
-
 ## Rules that must always hold
 1. A file that a program has mapped into memory is never cleared for overwriting in place.
 2. A file that a program is writing, or has locked, is never cleared for any change. Keeping it
