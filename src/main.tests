@@ -86,6 +86,21 @@ test "a list that's run from the wrong folder isn't ready" with scenarios {
   })
 }
 
+test "a missing file that isn't marked is blocked, and isn't made" with scenarios {
+  expected = """
+    blocked  check first  notice.txt
+                          - it doesn't exist, and isn't marked as new
+
+    0 ready, 1 blocked
+
+    """
+  in_workshop(() => {
+    expect run_command("-", input: "notice.txt\n")
+      == CommandResult { exit_code: 1, stdout: expected }
+    expect not io.exists("notice.txt")
+  })
+}
+
 test "a file that's marked as new is ready to create" with scenarios {
   expected = """
     ready    create       notice.txt
@@ -782,5 +797,127 @@ test "a file's name with a slash after it holds back its group" with scenarios {
     expect run_command("- --from release --apply", input: update)
       == CommandResult { exit_code: 1, stdout: expected }
     expect stamps(["codes.db"]) == before
+  })
+}
+
+test "joined lists are read as one, and a repeated heading continues its group" with scenarios {
+  expected = """
+    ready    create       notice.txt
+
+    [pump manual]
+    blocked  create       pump.pdf
+                          - it's held back by pump.idx
+    blocked  check first  pump.idx
+                          - it doesn't exist, and isn't marked as new
+
+    [codes]
+    ready    create       codes.db
+
+    2 ready, 2 blocked
+
+    """
+  first = "\u{feff}# January\r\n+ notice.txt\r\n\r\n[ pump manual ]\r\n  + pump.pdf\r\n"
+  update = "{first}[codes]\r\n+ codes.db\r\n\u{feff}[pump manual]\r\n\tpump.idx\r\n"
+  in_workshop(() => {
+    expect run_command("-", input: update) == CommandResult { exit_code: 1, stdout: expected }
+  })
+}
+
+test "a mistake is refused before anything is applied" with scenarios {
+  trailing_space = "line 2: the path ends with a space, so remove that or put the path in quotes"
+  (release, update, message) = each(
+    ("release", "+ notice.txt\n+ codes.db \n", trailing_space),
+    ("release", "# Nothing yet\n[codes]\n", "the update lists no files"),
+    ("release.tar", "+ notice.txt\n", "\"release.tar\": it isn't a folder"),
+  )
+
+  in_workshop(() => {
+    for name in ["release/notice.txt", "release/codes.db", "release.tar"] {
+      fake_proc.write(name, "v2\n")
+    }
+
+    before = tree(".")
+    expect run_command("- --from {release} --apply", input: update) == refusal(message)
+    expect tree(".") == before
+  })
+}
+
+test "a mark on an unusable path doesn't mark the name in it" with scenarios {
+  expected = """
+    blocked  check first  new/
+                          - the path doesn't end with a file's name
+    blocked  check first  other/../new
+                          - the path has .. after something that's no folder
+    blocked  check first  new
+                          - it doesn't exist, and isn't marked as new
+
+    0 ready, 3 blocked
+
+    """
+  in_workshop(() => {
+    expect run_command("-", input: "+ new/\n+ other/../new\nnew\n")
+      == CommandResult { exit_code: 1, stdout: expected }
+  })
+}
+
+test "a line break in a name is replaced wherever the plan shows it" with scenarios {
+  expected = """
+    [codes]
+    blocked  check first  x\u{fffd}ready
+                          - it doesn't exist, and isn't marked as new
+    blocked  create       codes.idx
+                          - it's held back by x\u{fffd}ready
+
+    0 ready, 2 blocked
+
+    """
+  in_workshop(() => {
+    expect run_command("-", input: "[codes]\n\"x\\nready\"\n+ codes.idx\n")
+      == CommandResult { exit_code: 1, stdout: expected }
+  })
+}
+
+test "a kept file ties its groups together, and the other batches are applied" with scenarios {
+  expected = """
+    done     create       notice.txt
+
+    [engine] + [ladder]
+    blocked  keep         codes.db
+                          - it's held back by ladder.idx
+    blocked  keep         ./codes.db
+                          - it's the same file as codes.db
+                          - it's held back by ladder.idx
+    blocked  create       engine.idx
+                          - it's held back by ladder.idx
+    blocked  check first  ladder.idx
+                          - the release has no readable file for it
+    blocked  keep         codes.db
+                          - it's held back by ladder.idx
+
+    [hose]
+    done     create       hose.txt
+
+    2 done, 5 blocked, 0 failed
+
+    """
+  update = """
+    codes.db
+    + notice.txt
+    [engine]
+    ./codes.db
+    + engine.idx
+    [ladder]
+    + ladder.idx
+    codes.db
+    [hose]
+    + hose.txt
+    """
+  in_workshop(() => {
+    for name in ["codes.db", "release/codes.db"] { fake_proc.write(name, "v1\n") }
+    for name in ["notice.txt", "engine.idx", "hose.txt"] { fake_proc.write("release/{name}", name) }
+    files = (tree(".") + ["hose.txt 0:0 644 hose.txt", "notice.txt 0:0 644 notice.txt"]).sorted()
+    expect run_command("- --from release --apply", input: update)
+      == CommandResult { exit_code: 1, stdout: expected }
+    expect tree(".") == files
   })
 }
