@@ -1,13 +1,13 @@
 // Carries out a plan's ready batches. It works in rounds: it drafts some batches, looks at the
 // processes again, and then installs each one that's still ready.
 import io
-import ./drafts { Draft, Failure, Workspace, spares_kept }
+import ./drafts { Draft, Failure, Stopped, Workspace, spares_kept }
 import ./install { Remnant, Setback }
 import ./leases { Leases }
 import ./look
 import ./plan { Change, Step }
 import ./release { Source }
-import ./report { Batch, Outcome, Report }
+import ./report { BatchReport, Outcome, Report }
 import ./survey { Pid, Trail }
 import ./target { Identity }
 import ./turns
@@ -16,7 +16,7 @@ import ./verdict { Policy, is_mapping, is_writer_or_lock }
 
 // A look can be slow, so small batches share one. A batch that's larger has a round to itself.
 const round_changes = 1000
-const round_bytes = 16 << 20
+const round_weight = 16 << 20
 
 // A batch has to begin within a second of its look's end, with time left to work out the answer.
 const max_look_age = 500ms
@@ -41,18 +41,22 @@ pub data Plan {
 pub data Applied { report: Report, left_changed: List<Text> }
 
 // A batch, and its place in the report.
-data Job { number: Size, changes: List<Change>, steps: List<Step> }
+data Batch { place: Size, changes: List<Change>, steps: List<Step> }
 
 type Drafting = drafted(List<Draft>) | failed(Failure) | stopped
 
-type Prepared { job: Job, drafting: Drafting, workspace: Workspace }
-  claim if @drafting is :drafted(batch) { spares_kept(batch, @job.steps) }
+type Prepared { batch: Batch, drafting: Drafting, workspace: Workspace }
+  claim if @drafting is :drafted(drafts) { spares_kept(drafts, @batch.steps) }
 
 // `uncompared` has the files that were to be kept, but couldn't be compared again.
 data Look { survey: Survey, uncompared: Map<FileId, io.Error>, ended_at: MonotonicTime }
 
 // What has become of each batch so far.
-data Progress { batches: List<Batch>, unreadable: Set<Unreadable>, left_changed: List<Text> = [] }
+data Progress {
+  reports: List<BatchReport>,
+  unreadable: Set<Unreadable>,
+  left_changed: List<Text> = [],
+}
 
 const stopped_note = "the update was stopped before it could be applied"
 const too_slow_note = "the processes couldn't all be examined within a second"
@@ -69,17 +73,17 @@ pub fn run(first: Plan, should_stop: fn() -> Bool) -> Applied {
   ]
   claim never uses Progress.finish except [Progress.finish_round]
 
-  jobs = jobs_in(first)
+  batches = batches_in(first)
   var progress = Progress {
-    batches: jobs.map(job => if job.is_ready() {
-      job.shown(first.survey, :failed, job.note_on_all(stopped_note))
+    reports: batches.map(batch => if batch.is_ready() {
+      batch.shown(first.survey, :failed, batch.note_on_all(stopped_note))
     } else {
-      job.shown(first.survey, :blocked, [])
+      batch.shown(first.survey, :blocked, [])
     }),
     unreadable: Set.of(first.survey.unreadable),
   }
 
-  ready = jobs.filter(job => job.is_ready())
+  ready = batches.filter(batch => batch.is_ready())
   var next = 0, leases = Leases()
   while next < ready.size and not should_stop() {
     round = prepare_round(ready[next..], first.sources, edit leases, should_stop)
@@ -87,43 +91,44 @@ pub fn run(first: Plan, should_stop: fn() -> Bool) -> Applied {
     progress.finish_round(round, first.sources, first.chosen, first.policy, should_stop)
   }
 
-  is_ready = progress.batches.all(batch => batch.items.all(item => item.is_ready))
+  is_ready = progress.reports.all(it => it.items.all(item => item.is_ready))
   Applied {
-    report: Report { is_ready, batches: progress.batches, unreadable: progress.unreadable.keys() },
+    report: Report { is_ready, batches: progress.reports, unreadable: progress.unreadable.keys() },
     left_changed: progress.left_changed,
   }
 }
 
 // Returns the batches in the order that a plan lists them.
-fn jobs_in(first: Plan) -> List<Job> {
-  var batches = Map<Size, Job>()
+fn batches_in(first: Plan) -> List<Batch> {
+  var by_number = Map<Size, Batch>()
   for at, step in first.steps {
-    edit job = batches.get_or_insert(step.batch, Job { number: 0, changes: [], steps: [] })
-    job.changes.push(first.changes[at])
-    job.steps.push(step)
+    edit batch =
+      by_number.get_or_insert(step.batch_number, Batch { place: 0, changes: [], steps: [] })
+    batch.changes.push(first.changes[at])
+    batch.steps.push(step)
   }
 
-  var jobs = batches.values()
-  jobs.sort_by(job => job.changes.any(change => change.group is not none))
-  for number, edit job in jobs { job.number = number }
-  jobs
+  var batches = by_number.values()
+  batches.sort_by(batch => batch.changes.any(change => change.group is not none))
+  for place, edit batch in batches { batch.place = place }
+  batches
 }
 
-// Drafts at least the first of the jobs.
+// Drafts at least the first of the batches.
 fn prepare_round(
-  jobs: [Job],
+  batches: [Batch],
   sources: Map<Identity, Source>,
   edit leases: Leases,
   should_stop: fn() -> Bool,
 ) -> List<Prepared> {
-  var round = List<Prepared>(), changes = 0, bytes: i128 = 0
-  for job in jobs {
-    changes += job.changes.size
-    bytes += job.bytes_to_copy(sources)
-    if not round.is_empty() and (changes > round_changes or bytes > round_bytes) { break }
+  var round = List<Prepared>(), changes = 0, weight: i128 = 0
+  for batch in batches {
+    changes += batch.changes.size
+    weight += batch.weight(sources)
+    if not round.is_empty() and (changes > round_changes or weight > round_weight) { break }
 
     var workspace = Workspace()
-    drafting = draft(job, sources, edit workspace, edit leases, should_stop)
+    drafting = draft(batch, sources, edit workspace, edit leases, should_stop)
 
     // There may be room for it once the round's other batches have freed their old contents.
     if drafting is not :drafted(_)
@@ -133,27 +138,33 @@ fn prepare_round(
       break
     }
 
-    round.push(Prepared { job, drafting, workspace })
+    round.push(Prepared { batch, drafting, workspace })
   }
 
   round
 }
 
 fn draft(
-  job: Job,
+  batch: Batch,
   sources: Map<Identity, Source>,
   edit workspace: Workspace,
   edit leases: Leases,
   should_stop: fn() -> Bool,
 ) -> Drafting {
-  batch = workspace.draft_all(job.changes, job.steps, sources, edit leases, should_stop) catch e {
+  drafts = workspace.draft_all(
+    batch.changes,
+    batch.steps,
+    sources,
+    edit leases,
+    should_stop,
+  ) catch e {
     return match e {
       Failure(failure) => :failed(failure)
-      drafts.Stopped(_) => :stopped
+      Stopped(_) => :stopped
     }
   }
 
-  :drafted(batch)
+  :drafted(drafts)
 }
 
 fn Progress.finish_round(
@@ -198,7 +209,7 @@ fn Progress.finish_round(
   // Whatever another run has done to the files by then, the look finds them changed.
   turn = turns.wait_for(files_in(round), should_stop) catch e {
     for it in round {
-      @give_up(it.job.number, "another run couldn't be kept out: {e}")
+      @give_up(it.batch.place, "another run couldn't be kept out: {e}")
     }
 
     none
@@ -206,7 +217,7 @@ fn Progress.finish_round(
 
   var latest: Look? = none, trail = Trail(), has_given_up = false
   for at in 0..round.size {
-    number = round[at].job.number
+    place = round[at].batch.place
     var slow_looks = 0
     {
       while turn is not none and not should_stop() {
@@ -225,13 +236,13 @@ fn Progress.finish_round(
           slow_looks += 1
           if has_given_up or slow_looks == max_slow_looks {
             has_given_up = true
-            @give_up(number, too_slow_note)
+            @give_up(place, too_slow_note)
             break
           }
         }
 
         // A write through a mapping needn't move a file's dates, so only its bytes can tell.
-        kept = round[at..].flat_map(it => it.job.kept_changes())
+        kept = round[at..].flat_map(it => it.batch.kept_changes())
         compared = release.compare(kept, sources, should_stop)
         if should_stop() { break }
 
@@ -242,11 +253,11 @@ fn Progress.finish_round(
       }
     } catch e {
       latest = none
-      @give_up(number, "the processes couldn't be examined again: {e}")
+      @give_up(place, "the processes couldn't be examined again: {e}")
     }
 
     for path in round[at].workspace.clear() {
-      @batches[number].items[0].reasons.push("the working file {path} couldn't be removed")
+      @reports[place].items[0].reasons.push("the working file {path} couldn't be removed")
     }
   }
 }
@@ -255,17 +266,17 @@ fn Progress.finish_round(
 fn files_in(round: [Prepared]) -> Set<FileId> {
   var files = look.existing_files(changes_in(round))
   for it in round {
-    if it.drafting is :drafted(batch) { files.extend(batch.map(drafted => drafted.id)) }
+    if it.drafting is :drafted(drafts) { files.extend(drafts.map(drafted => drafted.id)) }
   }
 
   files
 }
 
-fn changes_in(round: [Prepared]) -> List<Change> { round.flat_map(it => it.job.changes) }
+fn changes_in(round: [Prepared]) -> List<Change> { round.flat_map(it => it.batch.changes) }
 
 // Says why a batch is left alone. Until it's finished, it's already shown as failed.
-fn Progress.give_up(edit self, number: Size, note: Str) {
-  for edit item in @batches[number].items {
+fn Progress.give_up(edit self, place: Size, note: Str) {
+  for edit item in @reports[place].items {
     item.reasons.retain(reason => reason != stopped_note)
     item.reasons.push(note)
   }
@@ -285,7 +296,7 @@ spec fn is_latest_for(found: Survey, round: [Prepared], chosen: [Pid]) -> Bool {
 
 spec fn covers(sought: [Change], round: [Prepared]) -> Bool {
   every it in round {
-    every change in it.job.changes { sought.has(change) }
+    every change in it.batch.changes { sought.has(change) }
   }
 }
 
@@ -313,7 +324,7 @@ fn Progress.finish(
   // A batch is only installed if all of it is ready, and by the steps that this look gives.
   claim before install.run(_, steps, _) {
     last plan.steps(changes, used, policy, _) returned answer
-      and changes == (old prepared).job.changes
+      and changes == (old prepared).batch.changes
       and identical(used, found)
       and answer == steps
       and every step in steps { step.is_ready }
@@ -323,7 +334,7 @@ fn Progress.finish(
   // overwrite.
   claim before install.run(_, steps, _) {
     every i in 0..steps.size {
-      if (old prepared).job.changes.get(i)?.target is some(:existing(file)) {
+      if (old prepared).batch.changes.get(i)?.target is some(:existing(file)) {
         every use in found.uses_of(file.id) {
           (not is_writer_or_lock(use.access) or steps[i].action == :keep)
             and (not is_mapping(use.access) or steps[i].action != :overwrite)
@@ -343,40 +354,44 @@ fn Progress.finish(
     (outcome == :done) == (install.run returned none)
   }
 
-  job = Job { ..prepared.job, steps: plan.steps(prepared.job.changes, found, policy, Map()) }
-  if not job.is_ready() {
-    @batches[job.number] = job.shown(found, :blocked, [])
+  batch = Batch {
+    ..prepared.batch,
+    steps: plan.steps(prepared.batch.changes, found, policy, Map()),
+  }
+
+  if not batch.is_ready() {
+    @reports[batch.place] = batch.shown(found, :blocked, [])
     return true
   }
 
-  if job.failure_to_keep(prepared.job.steps, uncompared) is some(failure) {
+  if batch.failure_to_keep(prepared.batch.steps, uncompared) is some(failure) {
     prepared.drafting = :failed(failure)
   }
 
   setback = match prepared.drafting {
     :drafted(_)
-      if job.changes_existing_files() and Clock.monotonic() - found.began_at > max_scan_age =>
+      if batch.changes_existing_files() and Clock.monotonic() - found.began_at > max_scan_age =>
         return false
-    :drafted(batch) => install.run(batch, job.steps, edit prepared.workspace) else {
-      @batches[job.number] = job.shown(found, :done, job.notes_on_links(batch))
+    :drafted(drafts) => install.run(drafts, batch.steps, edit prepared.workspace) else {
+      @reports[batch.place] = batch.shown(found, :done, batch.notes_on_links(drafts))
       return true
     }
     :failed(failure) => Setback { failure }
     :stopped => return true
   }
 
-  @batches[job.number] = job.shown(found, :failed, job.notes_on(setback))
+  @reports[batch.place] = batch.shown(found, :failed, batch.notes_on(setback))
   @left_changed.append(setback.remnants.map(remnant => describe_remnant(remnant)))
   true
 }
 
-fn Job.is_ready(self) -> Bool { @steps.all(step => step.is_ready) }
+fn Batch.is_ready(self) -> Bool { @steps.all(step => step.is_ready) }
 
-fn Job.changes_existing_files(self) -> Bool {
+fn Batch.changes_existing_files(self) -> Bool {
   @steps.any(step => step.action is not :keep | :create)
 }
 
-fn Job.kept_changes(self) -> List<Change> {
+fn Batch.kept_changes(self) -> List<Change> {
   var kept = List<Change>()
   for at, step in @steps {
     if step.action == :keep { kept.push(@changes[at]) }
@@ -386,7 +401,7 @@ fn Job.kept_changes(self) -> List<Change> {
 }
 
 // Takes a ready batch. Its drafts only suit it if it keeps the files that the first look kept.
-fn Job.failure_to_keep(self, first: [Step], uncompared: Map<FileId, io.Error>) -> Failure? {
+fn Batch.failure_to_keep(self, first: [Step], uncompared: Map<FileId, io.Error>) -> Failure? {
   require first.size == @steps.size
 
   for line, step in @steps {
@@ -400,8 +415,9 @@ fn Job.failure_to_keep(self, first: [Step], uncompared: Map<FileId, io.Error>) -
   none
 }
 
-// A kept file counts too, since each look reads it.
-fn Job.bytes_to_copy(self, sources: Map<Identity, Source>) -> i128 {
+// Roughly how many bytes the batch may have to read. Its kept files count, since each look compares
+// them, and so do the old contents of any that may need a backup.
+fn Batch.weight(self, sources: Map<Identity, Source>) -> i128 {
   var bytes: i128 = 0
   for change in @changes {
     if sources.get(change.target.identity() else continue) is some(source) {
@@ -414,24 +430,24 @@ fn Job.bytes_to_copy(self, sources: Map<Identity, Source>) -> i128 {
   bytes
 }
 
-fn Job.shown(self, found: Survey, outcome: Outcome, notes: [(Size, Text)]) -> Batch {
+fn Batch.shown(self, found: Survey, outcome: Outcome, notes: [(Size, Text)]) -> BatchReport {
   members = List.filled_by(@changes.size, at => (@changes[at], @steps[at]))
   report.applied_batch(members, found, outcome, notes)
 }
 
-fn Job.note_on_all(self, note: Str) -> List<(Size, Text)> {
+fn Batch.note_on_all(self, note: Str) -> List<(Size, Text)> {
   List.filled_by(@changes.size, at => (at, "{note}"))
 }
 
-fn Job.notes_on(self, setback: Setback) -> List<(Size, Text)> {
+fn Batch.notes_on(self, setback: Setback) -> List<(Size, Text)> {
   failure = setback.failure
   var notes = @note_on_all("its batch failed because of {@changes[failure.line].path}")
   notes[failure.line].1 = "{failure.attempt}: {failure.reason}"
   notes + setback.remnants.map(remnant => (remnant.line, describe_remnant(remnant)))
 }
 
-fn Job.notes_on_links(self, batch: [Draft]) -> List<(Size, Text)> {
-  batch
+fn Batch.notes_on_links(self, drafts: [Draft]) -> List<(Size, Text)> {
+  drafts
     .filter(it => it.subject is :existing(_, some(_)) and @steps[it.line].action == :rename)
     .map(it => (it.line, "its hard links that aren't listed keep the old contents"))
 }

@@ -88,8 +88,8 @@ pub fn Workspace.draft_all(
   drafts
 }
 
-pub spec fn spares_kept(batch: [Draft], steps: [Step]) -> Bool {
-  every draft in batch { steps.get(draft.line) is some(step) and step.action != :keep }
+pub spec fn spares_kept(drafts: [Draft], steps: [Step]) -> Bool {
+  every draft in drafts { steps.get(draft.line) is some(step) and step.action != :keep }
 }
 
 // Whoever put its bytes there, such as a run that was killed, may not have waited for the disk.

@@ -36,9 +36,9 @@ fn method_for(draft: Draft, step: Step) -> Method {
 }
 
 // Returns none once all of the drafts are in place and on disk. `steps` has one for each line.
-pub fn run(batch: [Draft], steps: [Step], edit workspace: Workspace) -> Setback? {
+pub fn run(drafts: [Draft], steps: [Step], edit workspace: Workspace) -> Setback? {
   // A kept file is never replaced, nor written in place, as the next claim has it.
-  proved require spares_kept(batch, steps)
+  proved require spares_kept(drafts, steps)
   claim before replace_all(draft, _, _, _) { steps.get(draft.line)?.action != :keep }
 
   // A file is only written in place if its step says so, and it has a backup.
@@ -50,7 +50,7 @@ pub fn run(batch: [Draft], steps: [Step], edit workspace: Workspace) -> Setback?
 
   var moves = List<(Size, Move)>()
   {
-    make_moves(batch, steps, edit workspace, edit moves)
+    make_moves(drafts, steps, edit workspace, edit moves)
     sync_folders(moves)
   } catch failure {
     return Setback { failure, remnants: undo_all(moves, edit workspace) }
@@ -61,13 +61,13 @@ pub fn run(batch: [Draft], steps: [Step], edit workspace: Workspace) -> Setback?
 
 // Overwrites come last. They're slow, and the only moves that take more than a rename to undo.
 fn make_moves(
-  batch: [Draft],
+  drafts: [Draft],
   steps: [Step],
   edit workspace: Workspace,
   edit moves: List<(Size, Move)>,
 ) {
   for method in Method.all {
-    for draft in batch {
+    for draft in drafts {
       if method_for(draft, steps[draft.line]) != method { continue }
 
       match draft.subject {

@@ -49,9 +49,9 @@ fn start_workshop() {
 fn install(survey: Survey, meanwhile: fn()) -> Setback? {
   (changes, sources) = prepare(update)
   var workspace = Workspace(), leases = Leases()
-  batch = workspace.draft_all(changes, idle_steps(changes), sources, edit leases, () => false)
+  drafts = workspace.draft_all(changes, idle_steps(changes), sources, edit leases, () => false)
   meanwhile()
-  setback = run(batch, plan.steps(changes, survey, Policy {}, Map()), edit workspace)
+  setback = run(drafts, plan.steps(changes, survey, Policy {}, Map()), edit workspace)
   Fs.failing_calls = []
   Fs.failing_changes = []
   expect workspace.clear() == []

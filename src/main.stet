@@ -100,7 +100,7 @@ fn make_plan(entries: [Entry], options: Options, should_stop: fn() -> Bool) -> P
   claim if succeeds {
     every step in result.steps {
       step.is_ready or any other in result.steps {
-        other.batch == step.batch and other.action is :close_first | :check_first
+        other.batch_number == step.batch_number and other.action is :close_first | :check_first
       }
     }
   }

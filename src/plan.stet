@@ -1,5 +1,5 @@
 // Marks each change as ready or blocked.
-import ./batches
+import ./ties
 import ./clashes { are_nested }
 import ./target { Identity, Place, Target }
 import ./usage { Survey }
@@ -29,7 +29,7 @@ pub data Step {
   is_in_doubt: Bool,  // It isn't kept, and the survey alone would make it "check first".
   obstacle: Obstacle?,
   flaws: List<Flaw>,
-  batch: Size,  // This is the same for all the changes that have to go together.
+  batch_number: Size,  // This is the same for all the changes that have to go together.
   is_ready: Bool,
 }
 
@@ -206,14 +206,14 @@ pub fn steps(changes: [Change], survey: Survey, policy: Policy, flaws: Flaws) ->
   // A change is held back exactly when a member of its batch has to be closed or checked first.
   claim every step in result {
     step.is_ready == every other in result {
-      other.batch != step.batch or other.action is not :close_first | :check_first
+      other.batch_number != step.batch_number or other.action is not :close_first | :check_first
     }
   }
 
   // Changes that share a group or a file, even one that's yet to be created, are in one batch.
   claim every i in 0..changes.size {
     every j in 0..changes.size {
-      if are_tied(changes[i], changes[j]) { result[i].batch == result[j].batch }
+      if are_tied(changes[i], changes[j]) { result[i].batch_number == result[j].batch_number }
     }
   }
 
@@ -222,7 +222,7 @@ pub fn steps(changes: [Change], survey: Survey, policy: Policy, flaws: Flaws) ->
     if stands_apart(part, changes) {
       every i in 0..changes.size {
         every j in 0..changes.size {
-          if result[i].batch == result[j].batch { part.has(i) == part.has(j) }
+          if result[i].batch_number == result[j].batch_number { part.has(i) == part.has(j) }
         }
       }
     }
@@ -235,19 +235,19 @@ pub fn steps(changes: [Change], survey: Survey, policy: Policy, flaws: Flaws) ->
   })
 
   actions = List.filled_by(changes.size, at => allow_for(unflawed[at], own_flaws[at]))
-  batch_of = batches.number(
+  batch_numbers = ties.batch_numbers(
     changes.map(change => change.group),
     changes.map(change => change.target.identity()),
   )
 
-  blocked = blocked_batches(actions, batch_of)
+  blocked = blocked_batches(actions, batch_numbers)
   List.filled_by(changes.size, at => Step {
     action: actions[at],
     is_in_doubt: changes[at].target is :existing(_) and unflawed[at] == :check_first,
     obstacle: obstacles[at],
     flaws: own_flaws[at],
-    batch: batch_of[at],
-    is_ready: not blocked.has(batch_of[at]),
+    batch_number: batch_numbers[at],
+    is_ready: not blocked.has(batch_numbers[at]),
   })
 }
 
@@ -299,19 +299,19 @@ fn marked_places(changes: [Change]) -> Set<Place> {
   places
 }
 
-fn blocked_batches(actions: [Action], batch_of: [Size]) -> Set<Size> {
-  require actions.size == batch_of.size
+fn blocked_batches(actions: [Action], batch_numbers: [Size]) -> Set<Size> {
+  require actions.size == batch_numbers.size
   claim every i in 0..actions.size {
-    if actions[i].is_blocking { result.has(batch_of[i]) }
+    if actions[i].is_blocking { result.has(batch_numbers[i]) }
   }
 
-  claim every batch in result {
-    any i in 0..actions.size { actions[i].is_blocking and batch_of[i] == batch }
+  claim every number in result {
+    any i in 0..actions.size { actions[i].is_blocking and batch_numbers[i] == number }
   }
 
   var blocked = Set<Size>()
   for at, action in actions {
-    if action.is_blocking { _ = blocked.add(batch_of[at]) }
+    if action.is_blocking { _ = blocked.add(batch_numbers[at]) }
   }
 
   blocked

@@ -96,7 +96,7 @@ test "only marked files clash, and the reason names the first line for the other
 
   plan = plan_for([lower, upper, Proposal { ..lower, is_marked_new: true }], [])
   expect plan.map(step => step.obstacle) == [:clash("line 1"), :clash("line 0"), :clash("line 1")]
-  expect plan.map(step => step.batch) == [0, 1, 0]
+  expect plan.map(step => step.batch_number) == [0, 1, 0]
 }
 
 // The rest is a slow model, written from the spec and the notes.
@@ -171,7 +171,7 @@ test "the plan matches a slow model" (
     related = model_related(proposals, at)
     expect step.action == actions[at]
     expect step.obstacle == model_obstacle(proposals[at], proposals)
-    expect related.min() == step.batch
+    expect related.min() == step.batch_number
     expect step.is_ready
       == related.all(other => actions[other] is :keep | :create | :overwrite | :rename)
   }

@@ -18,10 +18,10 @@ pub data Item {
   outcome: Outcome? = none,
 }
 
-// Changes that have to go together. Groups that share a file are in one batch.
-pub data Batch { groups: List<Text>, items: List<Item> }
+// What's said of one batch. It has several groups if they share a file.
+pub data BatchReport { groups: List<Text>, items: List<Item> }
 
-pub data Report { is_ready: Bool, batches: List<Batch>, unreadable: List<Unreadable> }
+pub data Report { is_ready: Bool, batches: List<BatchReport>, unreadable: List<Unreadable> }
 
 pub Report is Json
 
@@ -50,7 +50,7 @@ spec fn explains(reasons: [Text], change: Change, step: Step, survey: Survey) ->
 }
 
 // True if the item names a member of its batch that has to be closed or checked first.
-spec fn names_a_blocker(item: Item, batch: Batch) -> Bool {
+spec fn names_a_blocker(item: Item, batch: BatchReport) -> Bool {
   any other in batch.items {
     other.action is :close_first | :check_first and item.reasons.has(held_back_by(other.path))
   }
@@ -60,7 +60,7 @@ pub fn build(changes: [Change], steps: [Step], survey: Survey) -> Report {
   require changes.size == steps.size
   proved require every step in steps {
     step.is_ready or any other in steps {
-      other.batch == step.batch and other.action is :close_first | :check_first
+      other.batch_number == step.batch_number and other.action is :close_first | :check_first
     }
   }
 
@@ -93,31 +93,31 @@ pub fn build(changes: [Change], steps: [Step], survey: Survey) -> Report {
   var members = Map<Size, List<(Change, Step)>>()
   for at, step in steps {
     invariant every answer: Answer {
-      members.values().sum(batch => batch.count(member => planned(member.0, member.1) == answer))
+      members.values().sum(own => own.count(member => planned(member.0, member.1) == answer))
         == range_list(0, at).count(i => planned(changes[i], steps[i]) == answer)
     }
 
-    invariant every number, batch in members {
-      every member in batch {
-        member.1.batch == number and any i in 0..at { member == (changes[i], steps[i]) }
+    invariant every number, own in members {
+      every member in own {
+        member.1.batch_number == number and any i in 0..at { member == (changes[i], steps[i]) }
       }
     }
 
     invariant every i in 0..at {
-      members.get(steps[i].batch) is some(batch) and batch.has((changes[i], steps[i]))
+      members.get(steps[i].batch_number) is some(own) and own.has((changes[i], steps[i]))
     }
 
-    members.get_or_insert(step.batch, []).push((changes[at], step))
+    members.get_or_insert(step.batch_number, []).push((changes[at], step))
   }
 
-  prove every _, batch in members {
-    every member in batch {
-      member.1.is_ready or any other in batch { other.1.action.is_blocking }
+  prove every _, own in members {
+    every member in own {
+      member.1.is_ready or any other in own { other.1.action.is_blocking }
     }
   }
 
   // Files in no group come first, so that they don't appear to be under a heading.
-  var batches = members.map((_, batch) => build_batch(batch, survey))
+  var batches = members.map((_, own) => build_batch(own, survey))
   prove every answer: Answer {
     every i in 0..batches.size {
       batches[i].items.count(item => given(item) == answer)
@@ -127,7 +127,7 @@ pub fn build(changes: [Change], steps: [Step], survey: Survey) -> Report {
 
   prove every answer: Answer {
     batches.sum(batch => batch.items.count(item => given(item) == answer))
-      == members.values().sum(batch => batch.count(member => planned(member.0, member.1) == answer))
+      == members.values().sum(own => own.count(member => planned(member.0, member.1) == answer))
   }
 
   prove every batch in batches {
@@ -152,7 +152,7 @@ pub fn applied_batch(
   survey: Survey,
   outcome: Outcome,
   notes: [(Size, Text)] = [],
-) -> Batch {
+) -> BatchReport {
   claim result.items.size == members.size
   claim every i in 0..members.size {
     given(result.items[i]) == planned(members[i].0, members[i].1)
@@ -167,7 +167,7 @@ pub fn applied_batch(
   batch
 }
 
-fn build_batch(members: [(Change, Step)], survey: Survey, is_done: Bool = false) -> Batch {
+fn build_batch(members: [(Change, Step)], survey: Survey, is_done: Bool = false) -> BatchReport {
   claim result.items.size == members.size
   claim every i in 0..members.size {
     given(result.items[i]) == planned(members[i].0, members[i].1)
@@ -222,7 +222,7 @@ fn build_batch(members: [(Change, Step)], survey: Survey, is_done: Bool = false)
     })
   }
 
-  Batch { groups: groups.keys(), items }
+  BatchReport { groups: groups.keys(), items }
 }
 
 fn held_back_by(path: Str) -> Text { "it's held back by {path}" }

@@ -144,7 +144,7 @@ fn Scene.is_marked(self, subject: Subject) -> Bool {
   @proposals.any(proposal => proposal.subject == subject and proposal.is_marked_new)
 }
 
-fn Scene.is_true(self, reason: Str, item: Item, batch: Batch) -> Bool {
+fn Scene.is_true(self, reason: Str, item: Item, batch: BatchReport) -> Bool {
   // This comes first, since a program's name may begin as any other reason does.
   if @uses_for(item).any(use => tells_of(reason, use)) { return true }
 
@@ -200,7 +200,15 @@ test "all that the report says is true, and each blocked change has a reason" (s
 fn applied(action: Action, outcome: Outcome, notes: [(Size, Text)] = []) -> Report {
   file = File { id: id(1), size: 100, link_count: 2, is_symbolic_link: true }
   change = Change { path: "pump.pdf", group: none, is_marked_new: false, target: :existing(file) }
-  step = Step { action, is_in_doubt: false, obstacle: none, flaws: [], batch: 0, is_ready: true }
+  step = Step {
+    action,
+    is_in_doubt: false,
+    obstacle: none,
+    flaws: [],
+    batch_number: 0,
+    is_ready: true,
+  }
+
   batch = applied_batch([(change, step)], Survey {}, outcome, notes)
   Report { is_ready: true, batches: [batch], unreadable: [] }
 }

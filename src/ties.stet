@@ -3,7 +3,7 @@ import graph { UnionFind }
 
 // Takes two keys for each change, and returns the number of each one's batch, which is the index of
 // the batch's first member. Changes that share either key are in one batch, and so on transitively.
-pub fn number<A: Key + Copy + Owned, B: Key + Copy + Owned>(
+pub fn batch_numbers<A: Key + Copy + Owned, B: Key + Copy + Owned>(
   groups: [A?],
   files: [B?],
 ) -> List<Size> {
@@ -96,5 +96,5 @@ fn join_equal<K: Key + Copy + Owned>(edit sets: UnionFind, keys: [K?]) {
 test "changes are joined through a chain of shared keys" {
   groups: List<Int?> = [1, 2, none, 1, 2, none]
   files: List<Int?> = [none, none, none, 7, 7, none]
-  expect number(groups, files) == [0, 0, 2, 0, 0, 5]
+  expect batch_numbers(groups, files) == [0, 0, 2, 0, 0, 5]
 }
