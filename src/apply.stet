@@ -1,13 +1,14 @@
 // Carries out a plan's ready batches. It works in rounds: it drafts some batches, looks at the
 // processes again, and then installs each one that's still ready.
 import io
+import ./batch { Batch, describe_remnant }
 import ./drafts { Draft, Failure, Stopped, Workspace, spares_kept }
-import ./install { Remnant, Setback }
+import ./install { Setback }
 import ./leases { Leases }
 import ./look
 import ./plan { Change, Step }
 import ./release { Source }
-import ./report { BatchReport, Outcome, Report }
+import ./report { BatchReport, Report }
 import ./survey { Pid, Trail }
 import ./target { Identity }
 import ./turns
@@ -40,9 +41,6 @@ pub data Plan {
 // `left_changed` repeats what the report says of the things that couldn't be put back.
 pub data Applied { report: Report, left_changed: List<Text> }
 
-// A batch, and its place in the report.
-data Batch { place: Size, changes: List<Change>, steps: List<Step> }
-
 type Drafting = drafted(List<Draft>) | failed(Failure) | stopped
 
 type Prepared { batch: Batch, drafting: Drafting, workspace: Workspace }
@@ -58,9 +56,6 @@ data Progress {
   left_changed: List<Text> = [],
 }
 
-const stopped_note = "the update was stopped before it could be applied"
-const too_slow_note = "the processes couldn't all be examined within a second"
-
 // Once `should_stop` has returned true, it has to keep doing so.
 pub fn run(first: Plan, should_stop: fn() -> Bool) -> Applied {
   // Nothing but working files is touched, except by a batch that `finish` has cleared.
@@ -73,12 +68,10 @@ pub fn run(first: Plan, should_stop: fn() -> Bool) -> Applied {
   ]
   claim never uses Progress.finish except [Progress.finish_round]
 
-  batches = batches_in(first)
+  batches = batch.all_in(first.changes, first.steps)
   var progress = Progress {
-    reports: batches.map(batch => if batch.is_ready() {
-      batch.shown(first.survey, :failed, batch.note_on_all(stopped_note))
-    } else {
-      batch.shown(first.survey, :blocked, [])
+    reports: batches.map(it => {
+      it.report(first.survey, if it.is_ready() { :abandoned(:stopped) } else { :blocked })
     }),
     unreadable: Set.of(first.survey.unreadable),
   }
@@ -88,7 +81,7 @@ pub fn run(first: Plan, should_stop: fn() -> Bool) -> Applied {
   while next < ready.size and not should_stop() {
     round = prepare_round(ready[next..], first.sources, edit leases, should_stop)
     next += round.size
-    progress.finish_round(round, first.sources, first.chosen, first.policy, should_stop)
+    progress.finish_round(round, first, should_stop)
   }
 
   is_ready = progress.reports.all(it => it.items.all(item => item.is_ready))
@@ -96,22 +89,6 @@ pub fn run(first: Plan, should_stop: fn() -> Bool) -> Applied {
     report: Report { is_ready, batches: progress.reports, unreadable: progress.unreadable.keys() },
     left_changed: progress.left_changed,
   }
-}
-
-// Returns the batches in the order that a plan lists them.
-fn batches_in(first: Plan) -> List<Batch> {
-  var by_number = Map<Size, Batch>()
-  for at, step in first.steps {
-    edit batch =
-      by_number.get_or_insert(step.batch_number, Batch { place: 0, changes: [], steps: [] })
-    batch.changes.push(first.changes[at])
-    batch.steps.push(step)
-  }
-
-  var batches = by_number.values()
-  batches.sort_by(batch => batch.changes.any(change => change.group is not none))
-  for place, edit batch in batches { batch.place = place }
-  batches
 }
 
 // Drafts at least the first of the batches.
@@ -124,7 +101,7 @@ fn prepare_round(
   var round = List<Prepared>(), changes = 0, weight: i128 = 0
   for batch in batches {
     changes += batch.changes.size
-    weight += batch.weight(sources)
+    weight += weight_of(batch, sources)
     if not round.is_empty() and (changes > round_changes or weight > round_weight) { break }
 
     var workspace = Workspace()
@@ -170,9 +147,7 @@ fn draft(
 fn Progress.finish_round(
   edit self,
   take round: List<Prepared>,
-  sources: Map<Identity, Source>,
-  chosen: [Pid],
-  policy: Policy,
+  first: Plan,
   should_stop: fn() -> Bool,
 ) {
   // All the copying is over before any of these looks.
@@ -188,28 +163,28 @@ fn Progress.finish_round(
   // Each batch follows the latest look, which has just been found fresh. That was a look for all of
   // its files, under the given options.
   claim before Progress.finish(_, prepared, found, _, risks) {
-    risks == policy
+    risks == first.policy
       and last is_fresh(seen) returned true
       and if identical(seen.survey, found) {
-        is_latest_for(found, [prepared], chosen)
+        is_latest_for(found, [prepared], first.chosen)
       } else {
         last look.catch_up(_, _, stale) returned _
           and identical(seen.survey, stale)
-          and is_latest_for(found, [prepared], chosen)
+          and is_latest_for(found, [prepared], first.chosen)
       }
   }
 
   // A look only takes a file to be up to date if it has just been compared again.
   claim before look.at_processes(_, _, matching, _) {
     last release.compare(_, given, _) returned compared
-      and identical(given, sources)
+      and identical(given, first.sources)
       and compared.same == matching
   }
 
   // Whatever another run has done to the files by then, the look finds them changed.
   turn = turns.wait_for(files_in(round), should_stop) catch e {
     for it in round {
-      @give_up(it.batch.place, "another run couldn't be kept out: {e}")
+      @reports[it.batch.place] = it.batch.report(first.survey, :abandoned(:no_turn("{e}")))
     }
 
     none
@@ -221,39 +196,41 @@ fn Progress.finish_round(
     var slow_looks = 0
     {
       while turn is not none and not should_stop() {
-        invariant if latest is some(seen) { is_latest_for(seen.survey, round[at..], chosen) }
+        invariant if latest is some(seen) { is_latest_for(seen.survey, round[at..], first.chosen) }
 
         if edit latest is some(seen) and is_fresh(seen) {
-          if @finish(edit round[at], seen.survey, seen.uncompared, policy) { break }
+          if @finish(edit round[at], seen.survey, seen.uncompared, first.policy) { break }
 
           // A second scan is quick unless many threads are busy, and no file is looked up after it.
           if not has_given_up {
-            seen.survey = look.catch_up(changes_in(round[at..]), chosen, seen.survey, edit trail)
+            seen.survey =
+              look.catch_up(changes_in(round[at..]), first.chosen, seen.survey, edit trail)
             @unreadable.extend(seen.survey.unreadable)
-            if @finish(edit round[at], seen.survey, seen.uncompared, policy) { break }
+            if @finish(edit round[at], seen.survey, seen.uncompared, first.policy) { break }
           }
 
           slow_looks += 1
           if has_given_up or slow_looks == max_slow_looks {
             has_given_up = true
-            @give_up(place, too_slow_note)
+            @reports[place] = round[at].batch.report(first.survey, :abandoned(:too_slow))
             break
           }
         }
 
         // A write through a mapping needn't move a file's dates, so only its bytes can tell.
         kept = round[at..].flat_map(it => it.batch.kept_changes())
-        compared = release.compare(kept, sources, should_stop)
+        compared = release.compare(kept, first.sources, should_stop)
         if should_stop() { break }
 
         changes = changes_in(round[at..])
-        found = look.at_processes(changes, chosen, compared.same, compared.different, edit trail)
+        found =
+          look.at_processes(changes, first.chosen, compared.same, compared.different, edit trail)
         latest = Look { survey: found, uncompared: compared.failures, ended_at: Clock.monotonic() }
         @unreadable.extend(found.unreadable)
       }
     } catch e {
       latest = none
-      @give_up(place, "the processes couldn't be examined again: {e}")
+      @reports[place] = round[at].batch.report(first.survey, :abandoned(:no_look("{e}")))
     }
 
     for path in round[at].workspace.clear() {
@@ -273,14 +250,6 @@ fn files_in(round: [Prepared]) -> Set<FileId> {
 }
 
 fn changes_in(round: [Prepared]) -> List<Change> { round.flat_map(it => it.batch.changes) }
-
-// Says why a batch is left alone. Until it's finished, it's already shown as failed.
-fn Progress.give_up(edit self, place: Size, note: Str) {
-  for edit item in @reports[place].items {
-    item.reasons.retain(reason => reason != stopped_note)
-    item.reasons.push(note)
-  }
-}
 
 // True if it's the latest look, or that look with its processes scanned again.
 spec fn is_latest_for(found: Survey, round: [Prepared], chosen: [Pid]) -> Bool {
@@ -360,11 +329,11 @@ fn Progress.finish(
   }
 
   if not batch.is_ready() {
-    @reports[batch.place] = batch.shown(found, :blocked, [])
+    @reports[batch.place] = batch.report(found, :blocked)
     return true
   }
 
-  if batch.failure_to_keep(prepared.batch.steps, uncompared) is some(failure) {
+  if failure_to_keep(batch, prepared.batch.steps, uncompared) is some(failure) {
     prepared.drafting = :failed(failure)
   }
 
@@ -373,41 +342,26 @@ fn Progress.finish(
       if batch.changes_existing_files() and Clock.monotonic() - found.began_at > max_scan_age =>
         return false
     :drafted(drafts) => install.run(drafts, batch.steps, edit prepared.workspace) else {
-      @reports[batch.place] = batch.shown(found, :done, batch.notes_on_links(drafts))
+      @reports[batch.place] = batch.report(found, :done(drafts))
       return true
     }
     :failed(failure) => Setback { failure }
     :stopped => return true
   }
 
-  @reports[batch.place] = batch.shown(found, :failed, batch.notes_on(setback))
+  @reports[batch.place] = batch.report(found, :failed(setback))
   @left_changed.append(setback.remnants.map(remnant => describe_remnant(remnant)))
   true
 }
 
-fn Batch.is_ready(self) -> Bool { @steps.all(step => step.is_ready) }
-
-fn Batch.changes_existing_files(self) -> Bool {
-  @steps.any(step => step.action is not :keep | :create)
-}
-
-fn Batch.kept_changes(self) -> List<Change> {
-  var kept = List<Change>()
-  for at, step in @steps {
-    if step.action == :keep { kept.push(@changes[at]) }
-  }
-
-  kept
-}
-
 // Takes a ready batch. Its drafts only suit it if it keeps the files that the first look kept.
-fn Batch.failure_to_keep(self, first: [Step], uncompared: Map<FileId, io.Error>) -> Failure? {
-  require first.size == @steps.size
+fn failure_to_keep(batch: Batch, first: [Step], uncompared: Map<FileId, io.Error>) -> Failure? {
+  require first.size == batch.steps.size
 
-  for line, step in @steps {
+  for line, step in batch.steps {
     if (step.action == :keep) == (first[line].action == :keep) { continue }
 
-    :existing(file) = @changes[line].target else panic("a kept file exists")
+    :existing(file) = batch.changes[line].target else panic("a kept file exists")
     e = uncompared.get(file.id) else panic("a kept file that has changed is blocked")
     return Failure { line, attempt: "{e.path} couldn't be compared again", reason: e.reason }
   }
@@ -417,9 +371,9 @@ fn Batch.failure_to_keep(self, first: [Step], uncompared: Map<FileId, io.Error>)
 
 // Roughly how many bytes the batch may have to read. Its kept files count, since each look compares
 // them, and so do the old contents of any that may need a backup.
-fn Batch.weight(self, sources: Map<Identity, Source>) -> i128 {
+fn weight_of(batch: Batch, sources: Map<Identity, Source>) -> i128 {
   var bytes: i128 = 0
-  for change in @changes {
+  for change in batch.changes {
     if sources.get(change.target.identity() else continue) is some(source) {
       bytes += source.file.size
     }
@@ -428,31 +382,4 @@ fn Batch.weight(self, sources: Map<Identity, Source>) -> i128 {
   }
 
   bytes
-}
-
-fn Batch.shown(self, found: Survey, outcome: Outcome, notes: [(Size, Text)]) -> BatchReport {
-  members = List.filled_by(@changes.size, at => (@changes[at], @steps[at]))
-  report.applied_batch(members, found, outcome, notes)
-}
-
-fn Batch.note_on_all(self, note: Str) -> List<(Size, Text)> {
-  List.filled_by(@changes.size, at => (at, "{note}"))
-}
-
-fn Batch.notes_on(self, setback: Setback) -> List<(Size, Text)> {
-  failure = setback.failure
-  var notes = @note_on_all("its batch failed because of {@changes[failure.line].path}")
-  notes[failure.line].1 = "{failure.attempt}: {failure.reason}"
-  notes + setback.remnants.map(remnant => (remnant.line, describe_remnant(remnant)))
-}
-
-fn Batch.notes_on_links(self, drafts: [Draft]) -> List<(Size, Text)> {
-  drafts
-    .filter(it => it.subject is :existing(_, some(_)) and @steps[it.line].action == :rename)
-    .map(it => (it.line, "its hard links that aren't listed keep the old contents"))
-}
-
-fn describe_remnant(remnant: Remnant) -> Text {
-  kept = remnant.old_contents else return "{remnant.path} was created, and couldn't be removed"
-  "{remnant.path} is left changed, and its old contents are kept in {kept}"
 }

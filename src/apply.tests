@@ -13,6 +13,8 @@ import ./turns
 
 const command = "update --from /release --apply"
 
+const stopped_note = "the update was stopped before it could be applied"
+
 const update = """
   /srv/notice.txt
   [codes]
@@ -375,6 +377,17 @@ test "runs on unrelated files both succeed, even in a folder that both have to m
     }
 
     expect apply_both().all(output => output.ends_with("\n2 done, 0 blocked, 0 failed\n"))
+  })
+}
+
+test "every batch fails, and says why, if there's no way to take a turn" with scenarios {
+  in_workshop(() => {
+    ended = apply_slowly(during_copying, "", _ => {
+      scenarios.main_host().edit_disk(disk => { disk.denied = ["/"] })
+    })
+
+    expect ended.exit_code == 4 and not ended.stdout.contains(stopped_note)
+    expect ended.stdout.count("- another run couldn't be kept out: ") == 5
   })
 }
 
