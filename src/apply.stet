@@ -1,7 +1,7 @@
 // Carries out a plan's ready batches. It works in rounds: it drafts some batches, looks at the
 // processes again, and then installs each one that's still ready.
 import io
-import ./batch { Batch, describe_remnant }
+import ./batch { Batch, Cause, Ending, describe_remnant }
 import ./drafts { Draft, Failure, Stopped, Workspace, spares_kept }
 import ./install { Setback }
 import ./leases { Leases }
@@ -49,44 +49,54 @@ type Prepared { batch: Batch, drafting: Drafting, workspace: Workspace }
 // `uncompared` has the files that were to be kept, but couldn't be compared again.
 data Look { survey: Survey, uncompared: Map<FileId, io.Error>, ended_at: MonotonicTime }
 
-// What has become of each batch so far.
+// Batches that were drafted together, and so share a turn and their looks. They end in order.
+type Round {
+  waiting: Deque<Prepared>,
+  trail: Trail = Trail(),
+  slow_looks: Int = 0,         // that the next batch has had
+  has_given_up: Bool = false,  // Once a batch has had too many, the rest each get just one scan.
+}
+
+// What a look means for a batch. Each case's Batch has the steps that this look gives.
+type Ruling = cleared(Batch) | refused(Batch, Ending) | scan_too_old
+
+// `reports` has one for each ready batch that has ended so far.
 data Progress {
-  reports: List<BatchReport>,
+  reports: Deque<BatchReport> = Deque(),
   unreadable: Set<Unreadable>,
   left_changed: List<Text> = [],
 }
 
 // Once `should_stop` has returned true, it has to keep doing so.
 pub fn run(first: Plan, should_stop: fn() -> Bool) -> Applied {
-  // Nothing but working files is touched, except by a batch that `finish` has cleared.
+  // Nothing but working files is touched, except by a batch that `Round.follow` has cleared.
   claim never uses files except [
     files.read,
     Workspace.draft_all,
     Workspace.clear,
     turns.wait_for,
-    Progress.finish,
+    install.run,
   ]
-  claim never uses Progress.finish except [Progress.finish_round]
+  claim never uses install.run except [Round.follow]
+  claim never uses Round.follow except [Round.finish]
 
   batches = batch.all_in(first.changes, first.steps)
-  var progress = Progress {
-    reports: batches.map(it => {
-      it.report(first.survey, if it.is_ready() { :abandoned(:stopped) } else { :blocked })
-    }),
-    unreadable: Set.of(first.survey.unreadable),
+  ready = batches.filter(it => it.is_ready())
+  var progress = Progress { unreadable: Set.of(first.survey.unreadable) }, leases = Leases()
+  while progress.reports.size < ready.size and not should_stop() {
+    var round =
+      prepare_round(ready[progress.reports.size..], first.sources, edit leases, should_stop)
+    round.finish(first, edit progress, should_stop)
   }
 
-  ready = batches.filter(batch => batch.is_ready())
-  var next = 0, leases = Leases()
-  while next < ready.size and not should_stop() {
-    round = prepare_round(ready[next..], first.sources, edit leases, should_stop)
-    next += round.size
-    progress.finish_round(round, first, should_stop)
-  }
+  reports = batches.map(it => {
+    if not it.is_ready() { return it.report(first.survey, :blocked) }
+    progress.reports.pop_front() else it.report(first.survey, :abandoned(:stopped))
+  })
 
-  is_ready = progress.reports.all(it => it.items.all(item => item.is_ready))
+  is_ready = reports.all(it => it.items.all(item => item.is_ready))
   Applied {
-    report: Report { is_ready, batches: progress.reports, unreadable: progress.unreadable.keys() },
+    report: Report { is_ready, batches: reports, unreadable: progress.unreadable.keys() },
     left_changed: progress.left_changed,
   }
 }
@@ -97,12 +107,12 @@ fn prepare_round(
   sources: Map<Identity, Source>,
   edit leases: Leases,
   should_stop: fn() -> Bool,
-) -> List<Prepared> {
-  var round = List<Prepared>(), changes = 0, weight: i128 = 0
+) -> Round {
+  var waiting = Deque<Prepared>(), changes = 0, weight: i128 = 0
   for batch in batches {
     changes += batch.changes.size
     weight += weight_of(batch, sources)
-    if not round.is_empty() and (changes > round_changes or weight > round_weight) { break }
+    if not waiting.is_empty() and (changes > round_changes or weight > round_weight) { break }
 
     var workspace = Workspace()
     drafting = draft(batch, sources, edit workspace, edit leases, should_stop)
@@ -111,14 +121,29 @@ fn prepare_round(
     if drafting is not :drafted(_)
         and workspace.clear().is_empty()
         and drafting is :failed(Failure { reason: :full, .. })
-        and round.any(other => other.drafting is :drafted(_)) {
+        and waiting.any(other => other.drafting is :drafted(_)) {
       break
     }
 
-    round.push(Prepared { batch, drafting, workspace })
+    waiting.push_back(Prepared { batch, drafting, workspace })
   }
 
-  round
+  Round { waiting }
+}
+
+// Roughly how many bytes the batch may have to read. Its kept files count, since each look compares
+// them, and so do the old contents of any that may need a backup.
+fn weight_of(batch: Batch, sources: Map<Identity, Source>) -> i128 {
+  var bytes: i128 = 0
+  for change in batch.changes {
+    if sources.get(change.target.identity() else continue) is some(source) {
+      bytes += source.file.size
+    }
+
+    if change.target is :existing(file) and file.link_count > 1 { bytes += file.size }
+  }
+
+  bytes
 }
 
 fn draft(
@@ -144,36 +169,69 @@ fn draft(
   :drafted(drafts)
 }
 
-fn Progress.finish_round(
-  edit self,
-  take round: List<Prepared>,
-  first: Plan,
-  should_stop: fn() -> Bool,
-) {
+// Ends each of the round's batches, one way or another.
+fn Round.finish(edit self, first: Plan, edit progress: Progress, should_stop: fn() -> Bool) {
   // All the copying is over before any of these looks.
   claim Workspace.draft_all never called
 
   // No look is made, and so no batch begun, until it's this run's turn with the round's files.
   claim before look.at_processes(_, _, _, _) {
     any turns.wait_for(files, _) returned turn {
-      turn is not none and last files_in returned all and all == files
+      turn is not none and last Round.files returned all and all == files
     }
   }
 
-  // Each batch follows the latest look, which has just been found fresh. That was a look for all of
-  // its files, under the given options.
-  claim before Progress.finish(_, prepared, found, _, risks) {
-    risks == first.policy
-      and last is_fresh(seen) returned true
-      and if identical(seen.survey, found) {
-        is_latest_for(found, [prepared], first.chosen)
-      } else {
-        last look.catch_up(_, _, stale) returned _
-          and identical(seen.survey, stale)
-          and is_latest_for(found, [prepared], first.chosen)
-      }
+  // What's followed is the latest look, which was for all the files of the batches that are left,
+  // under the given options.
+  claim before Round.follow(round, found, given) {
+    identical(given, first)
+      and last look.at_processes(sought, first.chosen) returned latest
+      and identical(latest, found.survey)
+      and every it in round.waiting { covers(sought, it.batch) }
   }
 
+  // Whatever another run has done to the files by then, the look finds them changed.
+  turn = turns.wait_for(@files(), should_stop) catch e {
+    return @abandon_all(:no_turn("{e}"), first, edit progress)
+  }
+
+  while turn is not none and not @waiting.is_empty() and not should_stop() {
+    {
+      found = @look_again(first, should_stop) else break
+      progress.unreadable.extend(found.survey.unreadable)
+      @follow(found, first, edit progress, should_stop)
+    } catch e {
+      @abandon_next(:no_look("{e}"), first, edit progress)
+    }
+  }
+
+  @abandon_all(:stopped, first, edit progress)
+}
+
+// The drafts count too, since another run can come across them once they're in place.
+fn Round.files(self) -> Set<FileId> {
+  var files = look.existing_files(@changes())
+  for it in @waiting {
+    if it.drafting is :drafted(drafts) { files.extend(drafts.map(drafted => drafted.id)) }
+  }
+
+  files
+}
+
+fn Round.changes(self) -> List<Change> {
+  claim every it in @waiting { covers(result, it.batch) }
+
+  var changes = List<Change>()
+  for it in @waiting { changes.extend(it.batch.changes) }
+  changes
+}
+
+spec fn covers(sought: [Change], batch: Batch) -> Bool {
+  every change in batch.changes { sought.has(change) }
+}
+
+// Returns none if `should_stop` returns true first.
+fn Round.look_again(edit self, first: Plan, should_stop: fn() -> Bool) -> Look? {
   // A look only takes a file to be up to date if it has just been compared again.
   claim before look.at_processes(_, _, matching, _) {
     last release.compare(_, given, _) returned compared
@@ -181,178 +239,186 @@ fn Progress.finish_round(
       and compared.same == matching
   }
 
-  // Whatever another run has done to the files by then, the look finds them changed.
-  turn = turns.wait_for(files_in(round), should_stop) catch e {
-    for it in round {
-      @reports[it.batch.place] = it.batch.report(first.survey, :abandoned(:no_turn("{e}")))
-    }
+  // A write through a mapping needn't move a file's dates, so only its bytes can tell.
+  kept = @waiting.map(it => it.batch.kept_changes()).join([])
+  compared = release.compare(kept, first.sources, should_stop)
+  if should_stop() { return none }
 
-    none
-  }
-
-  var latest: Look? = none, trail = Trail(), has_given_up = false
-  for at in 0..round.size {
-    place = round[at].batch.place
-    var slow_looks = 0
-    {
-      while turn is not none and not should_stop() {
-        invariant if latest is some(seen) { is_latest_for(seen.survey, round[at..], first.chosen) }
-
-        if edit latest is some(seen) and is_fresh(seen) {
-          if @finish(edit round[at], seen.survey, seen.uncompared, first.policy) { break }
-
-          // A second scan is quick unless many threads are busy, and no file is looked up after it.
-          if not has_given_up {
-            seen.survey =
-              look.catch_up(changes_in(round[at..]), first.chosen, seen.survey, edit trail)
-            @unreadable.extend(seen.survey.unreadable)
-            if @finish(edit round[at], seen.survey, seen.uncompared, first.policy) { break }
-          }
-
-          slow_looks += 1
-          if has_given_up or slow_looks == max_slow_looks {
-            has_given_up = true
-            @reports[place] = round[at].batch.report(first.survey, :abandoned(:too_slow))
-            break
-          }
-        }
-
-        // A write through a mapping needn't move a file's dates, so only its bytes can tell.
-        kept = round[at..].flat_map(it => it.batch.kept_changes())
-        compared = release.compare(kept, first.sources, should_stop)
-        if should_stop() { break }
-
-        changes = changes_in(round[at..])
-        found =
-          look.at_processes(changes, first.chosen, compared.same, compared.different, edit trail)
-        latest = Look { survey: found, uncompared: compared.failures, ended_at: Clock.monotonic() }
-        @unreadable.extend(found.unreadable)
-      }
-    } catch e {
-      latest = none
-      @reports[place] = round[at].batch.report(first.survey, :abandoned(:no_look("{e}")))
-    }
-
-    for path in round[at].workspace.clear() {
-      @reports[place].items[0].reasons.push("the working file {path} couldn't be removed")
-    }
-  }
+  found =
+    look.at_processes(@changes(), first.chosen, compared.same, compared.different, edit @trail)
+  Look { survey: found, uncompared: compared.failures, ended_at: Clock.monotonic() }
 }
 
-// The drafts count too, since another run can come across them once they're in place.
-fn files_in(round: [Prepared]) -> Set<FileId> {
-  var files = look.existing_files(changes_in(round))
-  for it in round {
-    if it.drafting is :drafted(drafts) { files.extend(drafts.map(drafted => drafted.id)) }
-  }
-
-  files
-}
-
-fn changes_in(round: [Prepared]) -> List<Change> { round.flat_map(it => it.batch.changes) }
-
-// True if it's the latest look, or that look with its processes scanned again.
-spec fn is_latest_for(found: Survey, round: [Prepared], chosen: [Pid]) -> Bool {
-  last look.at_processes(sought, chosen) returned latest
-    and covers(sought, round)
-    and identical(found.changed, latest.changed)
-    and identical(found.matching, latest.matching)
-    and (identical(latest, found)
-      or (last look.catch_up(still_sought, chosen) returned caught_up
-        and identical(caught_up, found)
-        and covers(still_sought, round)))
-}
-
-spec fn covers(sought: [Change], round: [Prepared]) -> Bool {
-  every it in round {
-    every change in it.batch.changes { sought.has(change) }
-  }
-}
-
-fn is_fresh(seen: Look) -> Bool {
-  claim if result {
-    last Clock.monotonic returned now and now - seen.ended_at < 1s
-  }
-
-  Clock.monotonic() - seen.ended_at <= max_look_age
-}
-
-// Follows the look's answer, which comes before any failure to draft the batch. Returns false,
-// having done nothing, if its scan began too long ago.
-fn Progress.finish(
+// Ends batches for as long as this look will do for them.
+fn Round.follow(
   edit self,
-  edit prepared: Prepared,
-  found: Survey,
-  uncompared: Map<FileId, io.Error>,
-  policy: Policy,
-) -> Bool {
-  claim if not result {
-    install.run never called and identical(prepared, old prepared)
+  take found: Look,
+  first: Plan,
+  edit progress: Progress,
+  should_stop: fn() -> Bool,
+) {
+  claim look.at_processes never called
+
+  // A batch is only installed if this look has just been found fresh, and has cleared it under the
+  // given options. If the processes have been scanned again, it's the latest scan that did.
+  claim before Round.install_next(round, batch, _) {
+    last is_fresh(checked) returned true
+      and checked.ended_at == (old found).ended_at
+      and last Prepared.judge(judged, used, first.policy) returned :cleared(cleared)
+      and identical(judged, round.waiting[0])
+      and cleared == batch
+      and is_latest_for(used.survey, (old found).survey, judged.batch, first.chosen)
+      and (old self).has(judged.batch)
   }
 
-  // A batch is only installed if all of it is ready, and by the steps that this look gives.
-  claim before install.run(_, steps, _) {
-    last plan.steps(changes, used, policy, _) returned answer
-      and changes == (old prepared).batch.changes
-      and identical(used, found)
-      and answer == steps
+  while not @waiting.is_empty() and not should_stop() and is_fresh(found) {
+    invariant every it in @waiting { (old self).has(it.batch) }
+    invariant every it in @waiting {
+      is_latest_for(found.survey, (old found).survey, it.batch, first.chosen)
+    }
+
+    var ruling = @waiting[0].judge(found, first.policy)
+
+    // A second scan is quick unless many threads are busy, and no file is looked up after it.
+    if ruling is :scan_too_old and not @has_given_up {
+      found.survey = look.catch_up(@changes(), first.chosen, found.survey, edit @trail)
+      progress.unreadable.extend(found.survey.unreadable)
+      ruling = @waiting[0].judge(found, first.policy)
+    }
+
+    match ruling {
+      :cleared(batch) => @install_next(batch, found.survey, edit progress)
+      :refused(batch, ending) => @end_next(batch.report(found.survey, ending), edit progress)
+      :scan_too_old => {
+        @count_slow_look()
+        if not @has_given_up { return }
+        @abandon_next(:too_slow, first, edit progress)
+      }
+    }
+  }
+}
+
+spec fn Round.has(self, batch: Batch) -> Bool {
+  any it in @waiting { it.batch == batch }
+}
+
+// True if it's the look that was given, or that look with its processes scanned again.
+spec fn is_latest_for(used: Survey, given: Survey, batch: Batch, chosen: [Pid]) -> Bool {
+  identical(used.changed, given.changed)
+    and identical(used.matching, given.matching)
+    and (identical(used, given)
+      or (last look.catch_up(sought, chosen) returned caught_up
+        and identical(caught_up, used)
+        and covers(sought, batch)))
+}
+
+fn is_fresh(found: Look) -> Bool {
+  claim if result {
+    last Clock.monotonic returned now and now - found.ended_at < 1s
+  }
+
+  Clock.monotonic() - found.ended_at <= max_look_age
+}
+
+fn Round.count_slow_look(edit self) {
+  @slow_looks += 1
+  if @slow_looks == max_slow_looks { @has_given_up = true }
+}
+
+// `cleared` is the next batch, with the steps that `found` gives.
+fn Round.install_next(edit self, cleared: Batch, found: Survey, edit progress: Progress) {
+  proved require not @waiting.is_empty() and @waiting[0].suits(cleared)
+  claim before install.run(_, steps, _) { steps == cleared.steps }
+
+  // It's only shown as done once it has been installed with no setback.
+  claim before Batch.report(_, _, ending) { (ending is :done(_)) == (install.run returned none) }
+
+  edit next = @waiting[0]
+  :drafted(drafts) = next.drafting else panic("only a drafted batch is cleared")
+  setback = install.run(drafts, cleared.steps, edit next.workspace)
+    else return @end_next(cleared.report(found, :done(drafts)), edit progress)
+
+  progress.left_changed.append(setback.remnants.map(remnant => describe_remnant(remnant)))
+  @end_next(cleared.report(found, :failed(setback)), edit progress)
+}
+
+fn Round.abandon_all(edit self, cause: Cause, first: Plan, edit progress: Progress) {
+  while not @waiting.is_empty() { @abandon_next(cause, first, edit progress) }
+}
+
+// No later look has ruled on the batch, so it's shown as the first one found it.
+fn Round.abandon_next(edit self, cause: Cause, first: Plan, edit progress: Progress) {
+  @end_next(@waiting[0].batch.report(first.survey, :abandoned(cause)), edit progress)
+}
+
+// Clears away the next batch's working files, and records what's said of it.
+fn Round.end_next(edit self, take said: BatchReport, edit progress: Progress) {
+  var ended = @waiting.remove(0)
+  for path in ended.workspace.clear() {
+    said.items[0].reasons.push("the working file {path} couldn't be removed")
+  }
+
+  progress.reports.push_back(said)
+  @slow_looks = 0
+}
+
+spec fn Prepared.suits(self, cleared: Batch) -> Bool {
+  @drafting is :drafted(drafts) and spares_kept(drafts, cleared.steps)
+}
+
+// The look's answer comes before any failure to draft the batch.
+fn Prepared.judge(self, found: Look, policy: Policy) -> Ruling {
+  claim never uses files
+  claim result is not :refused(_, :done(_))
+  claim if result is :cleared(batch) { @suits(batch) }
+
+  // A batch is only cleared if all of it is ready, and by the steps that this look gives.
+  claim if result is :cleared(batch) {
+    last plan.steps(changes, used, policy, _) returned steps
+      and changes == @batch.changes
+      and identical(used, found.survey)
+      and batch == Batch { changes, steps }
       and every step in steps { step.is_ready }
   }
 
   // So the look found no writer or lock on a file that isn't kept, and no mapping on one to
   // overwrite.
-  claim before install.run(_, steps, _) {
-    every i in 0..steps.size {
-      if (old prepared).batch.changes.get(i)?.target is some(:existing(file)) {
-        every use in found.uses_of(file.id) {
-          (not is_writer_or_lock(use.access) or steps[i].action == :keep)
-            and (not is_mapping(use.access) or steps[i].action != :overwrite)
+  claim if result is :cleared(batch) {
+    every i in 0..batch.steps.size {
+      if @batch.changes.get(i)?.target is some(:existing(file)) {
+        every use in found.survey.uses_of(file.id) {
+          (not is_writer_or_lock(use.access) or batch.steps[i].action == :keep)
+            and (not is_mapping(use.access) or batch.steps[i].action != :overwrite)
         }
       }
     }
   }
 
   // Nor can a program have been using such a file unseen for a second, however long the look took.
-  claim before install.run(_, steps, _) {
-    (every step in steps { step.action is :keep | :create })
-      or (last Clock.monotonic returned now and now - found.began_at < 1s)
-  }
-
-  // It's only shown as done once it has been installed with no setback.
-  claim before report.applied_batch(_, _, outcome, _) {
-    (outcome == :done) == (install.run returned none)
+  claim if result is :cleared(batch) {
+    (every step in batch.steps { step.action is :keep | :create })
+      or (last Clock.monotonic returned now and now - found.survey.began_at < 1s)
   }
 
   batch = Batch {
-    ..prepared.batch,
-    steps: plan.steps(prepared.batch.changes, found, policy, Map()),
+    changes: @batch.changes,
+    steps: plan.steps(@batch.changes, found.survey, policy, Map()),
   }
 
-  if not batch.is_ready() {
-    @reports[batch.place] = batch.report(found, :blocked)
-    return true
+  if not batch.is_ready() { return :refused(batch, :blocked) }
+  if failure_to_keep(batch, @batch.steps, found.uncompared) is some(failure) {
+    return :refused(batch, :failed(Setback { failure }))
   }
 
-  if failure_to_keep(batch, prepared.batch.steps, uncompared) is some(failure) {
-    prepared.drafting = :failed(failure)
+  match @drafting {
+    :drafted(_) if batch.changes_existing_files() and has_old_scan(found) => :scan_too_old
+    :drafted(_) => :cleared(batch)
+    :failed(failure) => :refused(batch, :failed(Setback { failure }))
+    :stopped => :refused(batch, :abandoned(:stopped))
   }
-
-  setback = match prepared.drafting {
-    :drafted(_)
-      if batch.changes_existing_files() and Clock.monotonic() - found.began_at > max_scan_age =>
-        return false
-    :drafted(drafts) => install.run(drafts, batch.steps, edit prepared.workspace) else {
-      @reports[batch.place] = batch.report(found, :done(drafts))
-      return true
-    }
-    :failed(failure) => Setback { failure }
-    :stopped => return true
-  }
-
-  @reports[batch.place] = batch.report(found, :failed(setback))
-  @left_changed.append(setback.remnants.map(remnant => describe_remnant(remnant)))
-  true
 }
+
+fn has_old_scan(found: Look) -> Bool { Clock.monotonic() - found.survey.began_at > max_scan_age }
 
 // Takes a ready batch. Its drafts only suit it if it keeps the files that the first look kept.
 fn failure_to_keep(batch: Batch, first: [Step], uncompared: Map<FileId, io.Error>) -> Failure? {
@@ -367,19 +433,4 @@ fn failure_to_keep(batch: Batch, first: [Step], uncompared: Map<FileId, io.Error
   }
 
   none
-}
-
-// Roughly how many bytes the batch may have to read. Its kept files count, since each look compares
-// them, and so do the old contents of any that may need a backup.
-fn weight_of(batch: Batch, sources: Map<Identity, Source>) -> i128 {
-  var bytes: i128 = 0
-  for change in batch.changes {
-    if sources.get(change.target.identity() else continue) is some(source) {
-      bytes += source.file.size
-    }
-
-    if change.target is :existing(file) and file.link_count > 1 { bytes += file.size }
-  }
-
-  bytes
 }

@@ -5,8 +5,7 @@ import ./plan { Change, Step }
 import ./report { BatchReport, Outcome }
 import ./usage { Survey }
 
-// `place` is its place in the report.
-pub data Batch { place: Size, changes: List<Change>, steps: List<Step> }
+pub data Batch { changes: List<Change>, steps: List<Step> }
 
 pub type Ending =
   | done(List<Draft>)
@@ -20,15 +19,13 @@ pub type Cause = stopped | no_turn(error: Text) | no_look(error: Text) | too_slo
 pub fn all_in(changes: [Change], steps: [Step]) -> List<Batch> {
   var by_number = Map<Size, Batch>()
   for at, step in steps {
-    edit batch =
-      by_number.get_or_insert(step.batch_number, Batch { place: 0, changes: [], steps: [] })
+    edit batch = by_number.get_or_insert(step.batch_number, Batch { changes: [], steps: [] })
     batch.changes.push(changes[at])
     batch.steps.push(step)
   }
 
   var batches = by_number.values()
   batches.sort_by(batch => batch.changes.any(change => change.group is not none))
-  for place, edit batch in batches { batch.place = place }
   batches
 }
 
@@ -49,6 +46,8 @@ pub fn Batch.kept_changes(self) -> List<Change> {
 
 // `found` is what the batch's steps were worked out from.
 pub fn Batch.report(self, found: Survey, ending: Ending) -> BatchReport {
+  claim before report.applied_batch(_, _, outcome, _) { (outcome == :done) == (ending is :done(_)) }
+
   members = List.filled_by(@changes.size, at => (@changes[at], @steps[at]))
   report.applied_batch(members, found, ending.outcome(), @notes_on(ending))
 }
