@@ -9,10 +9,10 @@ import ./look
 import ./plan { Change, Step }
 import ./release { Source }
 import ./report { BatchReport, Report }
-import ./survey { Pid, Trail }
+import ./scan { Pid, Trail }
 import ./target { Identity }
 import ./turns
-import ./usage { FileId, Survey, Unreadable }
+import ./usage { FileId, Look, Unreadable }
 import ./verdict { Policy, is_mapping, is_writer_or_lock }
 
 // A look can be slow, so small batches share one. A batch that's larger has a round to itself.
@@ -32,7 +32,7 @@ const max_slow_looks = 3
 pub data Plan {
   changes: List<Change>,
   steps: List<Step>,
-  survey: Survey,
+  look: Look,
   sources: Map<Identity, Source>,
   chosen: List<Pid>,
   policy: Policy,
@@ -45,9 +45,6 @@ type Drafting = drafted(List<Draft>) | failed(Failure) | stopped
 
 type Prepared { batch: Batch, drafting: Drafting, workspace: Workspace }
   claim if @drafting is :drafted(drafts) { spares_kept(drafts, @batch.steps) }
-
-// `uncompared` has the files that were to be kept, but couldn't be compared again.
-data Look { survey: Survey, uncompared: Map<FileId, io.Error>, ended_at: MonotonicTime }
 
 // Batches that were drafted together, and so share a turn and their looks. They end in order.
 type Round {
@@ -82,7 +79,7 @@ pub fn run(first: Plan, should_stop: fn() -> Bool) -> Applied {
 
   batches = batch.all_in(first.changes, first.steps)
   ready = batches.filter(it => it.is_ready())
-  var progress = Progress { unreadable: Set.of(first.survey.unreadable) }, leases = Leases()
+  var progress = Progress { unreadable: Set.of(first.look.scan.unreadable) }, leases = Leases()
   while progress.reports.size < ready.size and not should_stop() {
     var round =
       prepare_round(ready[progress.reports.size..], first.sources, edit leases, should_stop)
@@ -90,8 +87,8 @@ pub fn run(first: Plan, should_stop: fn() -> Bool) -> Applied {
   }
 
   reports = batches.map(it => {
-    if not it.is_ready() { return it.report(first.survey, :blocked) }
-    progress.reports.pop_front() else it.report(first.survey, :abandoned(:stopped))
+    if not it.is_ready() { return it.report(first.look, :blocked) }
+    progress.reports.pop_front() else it.report(first.look, :abandoned(:stopped))
   })
 
   is_ready = reports.all(it => it.items.all(item => item.is_ready))
@@ -175,7 +172,7 @@ fn Round.finish(edit self, first: Plan, edit progress: Progress, should_stop: fn
   claim Workspace.draft_all never called
 
   // No look is made, and so no batch begun, until it's this run's turn with the round's files.
-  claim before look.at_processes(_, _, _, _) {
+  claim before look.again(_, _, _, _, _, _) {
     any turns.wait_for(files, _) returned turn {
       turn is not none and last Round.files returned all and all == files
     }
@@ -185,8 +182,9 @@ fn Round.finish(edit self, first: Plan, edit progress: Progress, should_stop: fn
   // under the given options.
   claim before Round.follow(round, found, given) {
     identical(given, first)
-      and last look.at_processes(sought, first.chosen) returned latest
-      and identical(latest, found.survey)
+      and last look.again(sought, _, sources, first.chosen) returned some(latest)
+      and identical(latest, found)
+      and identical(sources, first.sources)
       and every it in round.waiting { covers(sought, it.batch) }
   }
 
@@ -198,7 +196,7 @@ fn Round.finish(edit self, first: Plan, edit progress: Progress, should_stop: fn
   while turn is not none and not @waiting.is_empty() and not should_stop() {
     {
       found = @look_again(first, should_stop) else break
-      progress.unreadable.extend(found.survey.unreadable)
+      progress.unreadable.extend(found.scan.unreadable)
       @follow(found, first, edit progress, should_stop)
     } catch e {
       @abandon_next(:no_look("{e}"), first, edit progress)
@@ -230,23 +228,10 @@ spec fn covers(sought: [Change], batch: Batch) -> Bool {
   every change in batch.changes { sought.has(change) }
 }
 
-// Returns none if `should_stop` returns true first.
 fn Round.look_again(edit self, first: Plan, should_stop: fn() -> Bool) -> Look? {
-  // A look only takes a file to be up to date if it has just been compared again.
-  claim before look.at_processes(_, _, matching, _) {
-    last release.compare(_, given, _) returned compared
-      and identical(given, first.sources)
-      and compared.same == matching
-  }
-
-  // A write through a mapping needn't move a file's dates, so only its bytes can tell.
-  kept = @waiting.map(it => it.batch.kept_changes()).join([])
-  compared = release.compare(kept, first.sources, should_stop)
-  if should_stop() { return none }
-
-  found =
-    look.at_processes(@changes(), first.chosen, compared.same, compared.different, edit @trail)
-  Look { survey: found, uncompared: compared.failures, ended_at: Clock.monotonic() }
+  var kept = List<Change>()
+  for it in @waiting { kept.append(it.batch.kept_changes()) }
+  look.again(@changes(), kept, first.sources, first.chosen, edit @trail, should_stop)
 }
 
 // Ends batches for as long as this look will do for them.
@@ -257,7 +242,7 @@ fn Round.follow(
   edit progress: Progress,
   should_stop: fn() -> Bool,
 ) {
-  claim look.at_processes never called
+  claim look.again never called
 
   // A batch is only installed if this look has just been found fresh, and has cleared it under the
   // given options. If the processes have been scanned again, it's the latest scan that did.
@@ -267,28 +252,26 @@ fn Round.follow(
       and last Prepared.judge(judged, used, first.policy) returned :cleared(cleared)
       and identical(judged, round.waiting[0])
       and cleared == batch
-      and is_latest_for(used.survey, (old found).survey, judged.batch, first.chosen)
+      and is_latest_for(used, old found, judged.batch, first.chosen)
       and (old self).has(judged.batch)
   }
 
   while not @waiting.is_empty() and not should_stop() and is_fresh(found) {
     invariant every it in @waiting { (old self).has(it.batch) }
-    invariant every it in @waiting {
-      is_latest_for(found.survey, (old found).survey, it.batch, first.chosen)
-    }
+    invariant every it in @waiting { is_latest_for(found, old found, it.batch, first.chosen) }
 
     var ruling = @waiting[0].judge(found, first.policy)
 
     // A second scan is quick unless many threads are busy, and no file is looked up after it.
     if ruling is :scan_too_old and not @has_given_up {
-      found.survey = look.catch_up(@changes(), first.chosen, found.survey, edit @trail)
-      progress.unreadable.extend(found.survey.unreadable)
+      found.scan = scan.run(look.existing_files(@changes()), first.chosen, edit @trail)
+      progress.unreadable.extend(found.scan.unreadable)
       ruling = @waiting[0].judge(found, first.policy)
     }
 
     match ruling {
-      :cleared(batch) => @install_next(batch, found.survey, edit progress)
-      :refused(batch, ending) => @end_next(batch.report(found.survey, ending), edit progress)
+      :cleared(batch) => @install_next(batch, found, edit progress)
+      :refused(batch, ending) => @end_next(batch.report(found, ending), edit progress)
       :scan_too_old => {
         @count_slow_look()
         if not @has_given_up { return }
@@ -303,13 +286,11 @@ spec fn Round.has(self, batch: Batch) -> Bool {
 }
 
 // True if it's the look that was given, or that look with its processes scanned again.
-spec fn is_latest_for(used: Survey, given: Survey, batch: Batch, chosen: [Pid]) -> Bool {
-  identical(used.changed, given.changed)
-    and identical(used.matching, given.matching)
-    and (identical(used, given)
-      or (last look.catch_up(sought, chosen) returned caught_up
-        and identical(caught_up, used)
-        and covers(sought, batch)))
+spec fn is_latest_for(used: Look, given: Look, batch: Batch, chosen: [Pid]) -> Bool {
+  identical(used, given)
+    or (last scan.run(sought, chosen) returned latest
+      and identical(used, Look { ..given, scan: latest })
+      and look.has_files_of(sought, batch.changes))
 }
 
 fn is_fresh(found: Look) -> Bool {
@@ -326,7 +307,7 @@ fn Round.count_slow_look(edit self) {
 }
 
 // `cleared` is the next batch, with the steps that `found` gives.
-fn Round.install_next(edit self, cleared: Batch, found: Survey, edit progress: Progress) {
+fn Round.install_next(edit self, cleared: Batch, found: Look, edit progress: Progress) {
   proved require not @waiting.is_empty() and @waiting[0].suits(cleared)
   claim before install.run(_, steps, _) { steps == cleared.steps }
 
@@ -348,7 +329,7 @@ fn Round.abandon_all(edit self, cause: Cause, first: Plan, edit progress: Progre
 
 // No later look has ruled on the batch, so it's shown as the first one found it.
 fn Round.abandon_next(edit self, cause: Cause, first: Plan, edit progress: Progress) {
-  @end_next(@waiting[0].batch.report(first.survey, :abandoned(cause)), edit progress)
+  @end_next(@waiting[0].batch.report(first.look, :abandoned(cause)), edit progress)
 }
 
 // Clears away the next batch's working files, and records what's said of it.
@@ -376,7 +357,7 @@ fn Prepared.judge(self, found: Look, policy: Policy) -> Ruling {
   claim if result is :cleared(batch) {
     last plan.steps(changes, used, policy, _) returned steps
       and changes == @batch.changes
-      and identical(used, found.survey)
+      and identical(used, found)
       and batch == Batch { changes, steps }
       and every step in steps { step.is_ready }
   }
@@ -386,7 +367,7 @@ fn Prepared.judge(self, found: Look, policy: Policy) -> Ruling {
   claim if result is :cleared(batch) {
     every i in 0..batch.steps.size {
       if @batch.changes.get(i)?.target is some(:existing(file)) {
-        every use in found.survey.uses_of(file.id) {
+        every use in found.scan.uses_of(file.id) {
           (not is_writer_or_lock(use.access) or batch.steps[i].action == :keep)
             and (not is_mapping(use.access) or batch.steps[i].action != :overwrite)
         }
@@ -397,13 +378,10 @@ fn Prepared.judge(self, found: Look, policy: Policy) -> Ruling {
   // Nor can a program have been using such a file unseen for a second, however long the look took.
   claim if result is :cleared(batch) {
     (every step in batch.steps { step.action is :keep | :create })
-      or (last Clock.monotonic returned now and now - found.survey.began_at < 1s)
+      or (last Clock.monotonic returned now and now - found.scan.began_at < 1s)
   }
 
-  batch = Batch {
-    changes: @batch.changes,
-    steps: plan.steps(@batch.changes, found.survey, policy, Map()),
-  }
+  batch = Batch { changes: @batch.changes, steps: plan.steps(@batch.changes, found, policy, Map()) }
 
   if not batch.is_ready() { return :refused(batch, :blocked) }
   if failure_to_keep(batch, @batch.steps, found.uncompared) is some(failure) {
@@ -418,7 +396,7 @@ fn Prepared.judge(self, found: Look, policy: Policy) -> Ruling {
   }
 }
 
-fn has_old_scan(found: Look) -> Bool { Clock.monotonic() - found.survey.began_at > max_scan_age }
+fn has_old_scan(found: Look) -> Bool { Clock.monotonic() - found.scan.began_at > max_scan_age }
 
 // Takes a ready batch. Its drafts only suit it if it keeps the files that the first look kept.
 fn failure_to_keep(batch: Batch, first: [Step], uncompared: Map<FileId, io.Error>) -> Failure? {

@@ -3,7 +3,7 @@ import ./drafts { Draft }
 import ./install { Remnant, Setback }
 import ./plan { Change, Step }
 import ./report { BatchReport, Outcome }
-import ./usage { Survey }
+import ./usage { Look }
 
 pub data Batch { changes: List<Change>, steps: List<Step> }
 
@@ -44,8 +44,8 @@ pub fn Batch.kept_changes(self) -> List<Change> {
   kept
 }
 
-// `found` is what the batch's steps were worked out from.
-pub fn Batch.report(self, found: Survey, ending: Ending) -> BatchReport {
+// `found` is the look that the batch's steps were worked out from.
+pub fn Batch.report(self, found: Look, ending: Ending) -> BatchReport {
   claim before report.applied_batch(_, _, outcome, _) { (outcome == :done) == (ending is :done(_)) }
 
   members = List.filled_by(@changes.size, at => (@changes[at], @steps[at]))

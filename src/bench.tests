@@ -7,7 +7,7 @@ import ./plan { Change, Step }
 import ./release { Source }
 import ./target { Identity }
 import ./update
-import ./usage { FileId, Survey }
+import ./usage { FileId, Look }
 import ./verdict { Policy }
 
 // Returns an update's changes, and their new contents in the folder /release.
@@ -18,7 +18,7 @@ pub fn prepare(lines: Str) -> (List<Change>, Map<Identity, Source>) {
 
 // Returns the steps for files that nobody is using.
 pub fn idle_steps(changes: [Change], kept: [FileId] = []) -> List<Step> {
-  plan.steps(changes, Survey { matching: Set.of(kept) }, Policy {}, Map())
+  plan.steps(changes, Look { same: Set.of(kept) }, Policy {}, Map())
 }
 
 // Describes all that's below a folder. A further hard link is shown as the first name of its file.

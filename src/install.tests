@@ -2,7 +2,7 @@ import system { FakeDisk }
 import ./bench { idle_steps, prepare, tree }
 import ./fake_proc { id, write }
 import ./leases { Leases }
-import ./usage { Survey, Use }
+import ./usage { Look, Use }
 import ./verdict { Policy }
 
 with Fs, Disk, FileInfo, FileControl = FakeDisk.new()
@@ -46,12 +46,12 @@ fn start_workshop() {
 }
 
 // `meanwhile` happens between the drafting and the installing.
-fn install(survey: Survey, meanwhile: fn()) -> Setback? {
+fn install(look: Look, meanwhile: fn()) -> Setback? {
   (changes, sources) = prepare(update)
   var workspace = Workspace(), leases = Leases()
   drafts = workspace.draft_all(changes, idle_steps(changes), sources, edit leases, () => false)
   meanwhile()
-  setback = run(drafts, plan.steps(changes, survey, Policy {}, Map()), edit workspace)
+  setback = run(drafts, plan.steps(changes, look, Policy {}, Map()), edit workspace)
   Fs.failing_calls = []
   Fs.failing_changes = []
   expect workspace.clear() == []
@@ -62,7 +62,7 @@ test "a batch keeps its links, owners and modes, and survives a power cut" {
   start_workshop()
   Fs.supports_swaps = each(true, false)
   (codes, pump) = (id("/srv/codes.db"), id("/srv/pump.pdf"))
-  expect install(Survey {}, () => {}) is none
+  expect install(Look {}, () => {}) is none
   expect tree("/srv") == new_tree and id("/srv/codes.db") == codes and id("/srv/pump.pdf") != pump
 
   Disk.restart(each(0..10))
@@ -75,9 +75,9 @@ test "a batch keeps its links, owners and modes, and survives a power cut" {
 
 test "a rename leaves the old contents to an unlisted hard link" {
   start_workshop()
-  var survey = Survey {}
-  survey.uses[id("/srv/codes.db")] = [Use { program: none, access: :mapping }]
-  expect install(survey, () => {}) is none
+  var look = Look {}
+  look.scan.uses[id("/srv/codes.db")] = [Use { program: none, access: :mapping }]
+  expect install(look, () => {}) is none
   expect io.read_text("/srv/codes.db") == "new" and io.read_text("/srv/codes.link") == "old codes"
 }
 
@@ -85,7 +85,7 @@ test "whichever call fails, a batch is installed whole or put back" {
   start_workshop()
   Fs.supports_swaps = each(true, false)
   (call, modified) = (each(0..=last_call), details_of("/srv/codes.db").modified)
-  setback = install(Survey {}, () => { Fs.failing_calls = [call] })
+  setback = install(Look {}, () => { Fs.failing_calls = [call] })
   if setback is some(it) {
     expect it.remnants == [] and tree("/srv") == old_tree and call < last_call
     expect details_of("/srv/codes.db").modified == modified
@@ -97,7 +97,7 @@ test "whichever call fails, a batch is installed whole or put back" {
 test "if putting it back fails too, each file that's left changed is named with its old contents" {
   start_workshop()
   (first, second) = (each(0..14), each(0..10))
-  setback = install(Survey {}, () => { Fs.failing_changes = [first, second] }) else return
+  setback = install(Look {}, () => { Fs.failing_changes = [first, second] }) else return
   left = Map.of(setback.remnants, it => (it.path, it.old_contents))
   for (path, text) in [
     ("codes.db", "old codes"),
@@ -122,7 +122,7 @@ test "a file that appears or changes at the last moment is left as it is" {
     ("/srv/codes.db", 0),
   )
   var expected = List<Text>()
-  setback = install(Survey {}, () => {
+  setback = install(Look {}, () => {
     write(path, "theirs")
     expected = tree("/srv").filter(entry => not entry.starts_with(".safe"))
   })
@@ -132,7 +132,7 @@ test "a file that appears or changes at the last moment is left as it is" {
 
 test "a folder that another run makes at the last moment is used" {
   start_workshop()
-  expect install(Survey {}, () => {
+  expect install(Look {}, () => {
     io.make_folders("/srv/a")
     FileInfo.stat.answer_next(:failed(:missing))
   }) is none
@@ -144,7 +144,7 @@ test "a file isn't replaced by one that has another owner" {
   start_workshop()
   file_details.chmod("/srv/pump.pdf", 0o666)
   Fs.user = 7
-  setback = install(Survey {}, () => {})
+  setback = install(Look {}, () => {})
   expect setback?.failure
     == Failure { line: 1, attempt: "it couldn't be replaced", reason: :denied }
   expect io.read_text("/srv/pump.pdf") == "old pump"

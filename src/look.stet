@@ -1,9 +1,11 @@
-// Looks at an update's files, and at what's using them.
+// Looks at an update's files, and at what's using them. The first look gives the plan, and later
+// ones are made just before it's applied.
 import ./plan { Change }
-import ./survey { Pid, Trail }
-import ./target
+import ./release { Comparison, Source }
+import ./scan { Pid, Trail }
+import ./target { Identity }
 import ./update { Entry }
-import ./usage { FileId, Survey }
+import ./usage { FileId, Look, Scan }
 
 pub fn changes_in(entries: [Entry]) -> List<Change> {
   // Each entry keeps its own group and mark, and is judged by what its own path leads to.
@@ -34,88 +36,127 @@ spec fn was_found(change: Change) -> Bool {
   any target.examine(path) returned found { path == change.path and found == change.target }
 }
 
-// Finds what the chosen processes are doing with the changes' files, and which files have changed.
-// `matching` have just been found to hold their new contents, and `altered` to have lost them.
-pub fn at_processes(
+pub fn first(
   changes: [Change],
+  sources: Map<Identity, Source>,
   chosen: [Pid],
-  matching: Set<FileId>,
-  altered: Set<FileId>,
-  edit trail: Trail,
-) -> Survey {
+  should_stop: fn() -> Bool,
+) -> Look {
+  // A file only counts as the same if it was compared with its source, and none counts as changed
+  // for being different.
   claim if succeeds {
-    result.matching == matching and result.changed.has_all(altered)
+    last release.compare(changes, given, _) returned compared
+      and identical(given, sources)
+      and last after_comparing(known, changes, chosen) returned found
+      and known.same == compared.same
+      and known.different.is_empty()
+      and identical(found, result)
   }
 
-  // If every existing file is up to date, no process is examined or listed. Otherwise the survey
-  // looked for all of them, in the processes that were chosen.
+  same = release.compare(changes, sources, should_stop).same
+  var trail = Trail()
+  after_comparing(Comparison { same }, changes, chosen, edit trail)
+}
+
+// `kept` has the changes whose files were the same at the first look. Returns none if `should_stop`
+// returns true first.
+pub fn again(
+  changes: [Change],
+  kept: [Change],
+  sources: Map<Identity, Source>,
+  chosen: [Pid],
+  edit trail: Trail,
+  should_stop: fn() -> Bool,
+) -> Look? {
+  // A file only counts as the same if it has just been compared again.
+  claim if succeeds and result is some(made) {
+    last release.compare(kept, given, _) returned compared
+      and identical(given, sources)
+      and last after_comparing(known, changes, chosen) returned found
+      and known.same == compared.same
+      and known.different == compared.different
+      and identical(found, made)
+  }
+
+  // A write through a mapping needn't move a file's dates, so only its bytes can tell.
+  compared = release.compare(kept, sources, should_stop)
+  if should_stop() { return none }
+  after_comparing(compared, changes, chosen, edit trail)
+}
+
+// Comparing can be slow, so it comes first, and doesn't make the scan stale. `compared` is of files
+// that ought to be the same, so any that's different has changed.
+fn after_comparing(
+  take compared: Comparison,
+  changes: [Change],
+  chosen: [Pid],
+  edit trail: Trail,
+) -> Look {
   claim if succeeds {
-    if are_all_up_to_date(changes, result) {
-      survey.run never called and result.unreadable.is_empty()
+    result.same == compared.same and result.changed.has_all(compared.different)
+  }
+
+  // If every existing file is still the same, no process is examined or listed. Otherwise the scan
+  // was for all of them, in the processes that were chosen.
+  claim if succeeds {
+    if are_all_still_same(changes, result) {
+      scan.run never called and result.scan.unreadable.is_empty()
     } else {
-      any survey.run(sought, pids) returned surveyed {
-        identical(Survey { ..surveyed, changed: result.changed, matching: result.matching }, result)
-          and pids == chosen
-          and every change in changes {
-            if change.target is :existing(file) { sought.has(file.id) }
-          }
-      }
+      last scan.run(sought, chosen) returned made
+        and identical(made, result.scan)
+        and has_files_of(sought, changes)
     }
   }
 
-  // Once any survey is over, each path is looked up again to see whether its file has changed.
+  // Once any scan is over, each path is looked up again to see whether its file has changed.
   claim if succeeds {
     last changed_files(changes) returned changed and result.changed.has_all(changed)
   }
 
   claim if succeeds {
-    after survey.run returned _ { changed_files(changes) returned _ }
+    after scan.run returned _ { changed_files(changes) returned _ }
   }
 
   // No other file counts as changed.
   claim if succeeds {
     every id in result.changed {
-      altered.has(id) or any changed_files returned changed { changed.has(id) }
+      compared.different.has(id) or any changed_files returned changed { changed.has(id) }
     }
   }
 
   files = existing_files(changes)
-  var known = Survey { matching, changed: altered }
-  if matching.has_all(files) {
-    known.changed.add_all(changed_files(changes))
-    if not known.changed.has_any(files) { return known }
+  var changed = compared.different, made = Scan {}
+  are_all_same = compared.same.has_all(files)
+  if are_all_same { changed.add_all(changed_files(changes)) }
+
+  if not are_all_same or changed.has_any(files) {
+    made = scan.run(files, chosen, edit trail)
+    changed.add_all(changed_files(changes))
   }
 
-  found = survey.run(files, chosen, edit trail)
-  known.changed.add_all(changed_files(changes))
-  Survey { ..found, changed: known.changed, matching }
-}
-
-// Scans the processes again, and leaves the rest of a look as it was.
-pub fn catch_up(changes: [Change], chosen: [Pid], take stale: Survey, edit trail: Trail) -> Survey {
-  claim if succeeds {
-    last survey.run(sought, chosen) returned surveyed
-      and identical(Survey { ..surveyed, changed: stale.changed, matching: stale.matching }, result)
-      and every change in changes {
-        if change.target is :existing(file) { sought.has(file.id) }
-      }
+  Look {
+    same: compared.same,
+    uncompared: compared.uncompared,
+    scan: made,
+    changed,
+    ended_at: Clock.monotonic(),
   }
-
-  found = survey.run(existing_files(changes), chosen, edit trail)
-  Survey { ..found, changed: stale.changed, matching: stale.matching }
 }
 
-spec fn are_all_up_to_date(changes: [Change], found: Survey) -> Bool {
+spec fn are_all_still_same(changes: [Change], found: Look) -> Bool {
   every change in changes {
-    if change.target is :existing(file) { found.is_up_to_date(file.id) }
+    if change.target is :existing(file) { found.is_still_same(file.id) }
+  }
+}
+
+pub spec fn has_files_of(files: Set<FileId>, changes: [Change]) -> Bool {
+  every change in changes {
+    if change.target is :existing(file) { files.has(file.id) }
   }
 }
 
 pub fn existing_files(changes: [Change]) -> Set<FileId> {
-  claim every change in changes {
-    if change.target is :existing(file) { result.has(file.id) }
-  }
-
+  claim has_files_of(result, changes)
   claim every id in result {
     any change in changes { change.target is :existing(file) and file.id == id }
   }
@@ -128,8 +169,8 @@ pub fn existing_files(changes: [Change]) -> Set<FileId> {
   files
 }
 
-// The survey is only good for a path that still leads to the file that was looked for. And a file
-// that has been written meanwhile has a writer, whether or not the survey caught it.
+// The scan is only good for a path that still leads to the file that was looked for. And a file
+// that has been written meanwhile has a writer, whether or not the scan caught it.
 fn changed_files(changes: [Change]) -> Set<FileId> {
   claim every change in changes {
     if change.target is :existing(file) { result.has(file.id) or was_found(change) }

@@ -8,7 +8,7 @@ import ./look
 import ./plan
 import ./release { Release }
 import ./report { Report }
-import ./survey { Pid, Trail }
+import ./scan { Pid }
 import ./update { Entry }
 import ./verdict { Policy }
 
@@ -53,21 +53,15 @@ fn make_plan(entries: [Entry], options: Options, should_stop: fn() -> Bool) -> P
     last look.changes_in(entries) returned made and made == proposed
   }
 
-  // It's made from a look at those changes' files, in the processes that were chosen.
+  // It's made from a look at those changes' files, in the processes that were chosen. They were
+  // compared with the release, and without one, none counts as the same.
   claim before plan.steps(proposed, used, _, _) {
-    last look.at_processes(proposed, options.pids, _, altered) returned found
-      and altered.is_empty()
+    last look.first(proposed, sources, options.pids, _) returned found
       and identical(found, used)
-  }
-
-  // A file only counts as up to date if it was compared with the release, and found to be the same.
-  claim before look.at_processes(proposed, _, matching, _) {
-    last release.compare(proposed, sources, _) returned compared
-      and compared.same == matching
       and if options.from is none {
-        matching.is_empty()
+        found.same.is_empty()
       } else {
-        last release.examine returned found and identical(found.sources, sources)
+        last release.examine returned examined and identical(examined.sources, sources)
       }
   }
 
@@ -84,16 +78,14 @@ fn make_plan(entries: [Entry], options: Options, should_stop: fn() -> Bool) -> P
     } else {
       last release.examine(_, proposed, listed) returned found
         and identical(found.flaws, flaws)
-        and every change in proposed {
-          if change.target is :existing(file) { listed.has(file.id) }
-        }
+        and look.has_files_of(listed, proposed)
     }
   }
 
-  // The result is that plan and that survey, and each change that it blocks has a cause.
+  // The result is that plan and that look, and each change that it blocks has a cause.
   claim if succeeds {
     any plan.steps(proposed, used, _, _) returned steps {
-      proposed == result.changes and steps == result.steps and identical(used, result.survey)
+      proposed == result.changes and steps == result.steps and identical(used, result.look)
     }
   }
 
@@ -112,19 +104,15 @@ fn make_plan(entries: [Entry], options: Options, should_stop: fn() -> Bool) -> P
     Release {}
   }
 
-  survey.check_chosen(options.pids)
-
-  // Comparing can be slow, so it comes first, and doesn't make the survey stale.
-  compared = release.compare(changes, contents.sources, should_stop)
-  var trail = Trail()
-  found = look.at_processes(changes, options.pids, compared.same, altered: Set(), edit trail)
+  scan.check_chosen(options.pids)
+  found = look.first(changes, contents.sources, options.pids, should_stop)
   policy = Policy {
     trusts_positions: options.trust_positions,
     skips_unreadable: options.skip_unreadable,
   }
 
   steps = plan.steps(changes, found, policy, contents.flaws)
-  Plan { changes, steps, survey: found, sources: contents.sources, chosen: options.pids, policy }
+  Plan { changes, steps, look: found, sources: contents.sources, chosen: options.pids, policy }
 }
 
 spec fn is_accepted(risks: Policy, options: Options) -> Bool {
@@ -138,7 +126,7 @@ fn show_plan(entries: [Entry], options: Options) -> u8 {
     last make_plan(entries, options, _) returned made
       and changes == made.changes
       and steps == made.steps
-      and identical(cited, made.survey)
+      and identical(cited, made.look)
   }
 
   claim if succeeds {
@@ -146,7 +134,7 @@ fn show_plan(entries: [Entry], options: Options) -> u8 {
   }
 
   made = make_plan(entries, options, () => false)
-  print(report.build(made.changes, made.steps, made.survey), options)
+  print(report.build(made.changes, made.steps, made.look), options)
 }
 
 fn apply_plan(entries: [Entry], options: Options) -> u8 {

@@ -2,7 +2,7 @@
 import ./ties
 import ./clashes { are_nested }
 import ./target { Identity, Place, Target }
-import ./usage { Survey }
+import ./usage { Look }
 import ./verdict { Action, Policy, is_mapping, is_writer_or_lock }
 
 pub data Change { path: Text, group: Text?, is_marked_new: Bool, target: Target }
@@ -26,7 +26,7 @@ pub type Flaws = Map<Identity, List<Flaw>>
 
 pub data Step {
   action: Action,
-  is_in_doubt: Bool,  // It isn't kept, and the survey alone would make it "check first".
+  is_in_doubt: Bool,  // It isn't kept, and the look alone would make it "check first".
   obstacle: Obstacle?,
   flaws: List<Flaw>,
   batch_number: Size,  // This is the same for all the changes that have to go together.
@@ -46,12 +46,12 @@ fn action_of(
   change: Change,
   obstacle: Obstacle?,
   flaws: [Flaw],
-  survey: Survey,
+  look: Look,
   policy: Policy,
 ) -> Action {
   match change.target {
-    :existing(file) if flaws.is_empty() and survey.is_up_to_date(file.id) => :keep
-    :existing(file) => verdict.action_for(file.id, survey, policy)
+    :existing(file) if flaws.is_empty() and look.is_still_same(file.id) => :keep
+    :existing(file) => verdict.action_for(file.id, look, policy)
     :missing(_) => if obstacle is none { :create } else { :check_first }
     :unusable(_) => :check_first
   }
@@ -108,22 +108,22 @@ spec fn stands_apart(part: Set<Int>, changes: [Change]) -> Bool {
   }
 }
 
-spec fn is_right_for(step: Step, surveyed: Action) -> Bool {
-  step.is_in_doubt == (surveyed == :check_first) and match surveyed {
+spec fn is_right_for(step: Step, unflawed: Action) -> Bool {
+  step.is_in_doubt == (unflawed == :check_first) and match unflawed {
     :close_first => step.action == :close_first
-    _ if step.flaws.is_empty() => step.action == surveyed
+    _ if step.flaws.is_empty() => step.action == unflawed
     else => step.action == :check_first
   }
 }
 
 // Returns one step for each change, in the same order.
-pub fn steps(changes: [Change], survey: Survey, policy: Policy, flaws: Flaws) -> List<Step> {
+pub fn steps(changes: [Change], look: Look, policy: Policy, flaws: Flaws) -> List<Step> {
   claim result.size == changes.size
 
   // A mapped file is never overwritten, and one with a writer or a lock is only ready to be kept.
   claim every i in 0..changes.size {
     if changes[i].target is :existing(file) {
-      result[i].action != :create and every use in survey.uses_of(file.id) {
+      result[i].action != :create and every use in look.scan.uses_of(file.id) {
         (not is_mapping(use.access) or result[i].action != :overwrite)
           and (not is_writer_or_lock(use.access)
             or not result[i].is_ready
@@ -137,8 +137,8 @@ pub fn steps(changes: [Change], survey: Survey, policy: Policy, flaws: Flaws) ->
   claim every i in 0..changes.size {
     (result[i].action == :keep)
       == (changes[i].target is :existing(file)
-        and survey.matching.has(file.id)
-        and not survey.changed.has(file.id)
+        and look.same.has(file.id)
+        and not look.changed.has(file.id)
         and result[i].flaws.is_empty())
   }
 
@@ -160,8 +160,10 @@ pub fn steps(changes: [Change], survey: Survey, policy: Policy, flaws: Flaws) ->
   claim every i in 0..changes.size {
     if result[i].is_ready {
       match changes[i].target {
-        :existing(file) => not survey.changed.has(file.id)
-          and (survey.unreadable.is_empty() or policy.skips_unreadable or result[i].action == :keep)
+        :existing(file) => not look.changed.has(file.id)
+          and (look.scan.unreadable.is_empty()
+            or policy.skips_unreadable
+            or result[i].action == :keep)
         :missing(_) => is_meant_to_be_new(changes[i], changes)
         :unusable(_) => false
       }
@@ -195,7 +197,7 @@ pub fn steps(changes: [Change], survey: Survey, policy: Policy, flaws: Flaws) ->
   claim every i in 0..changes.size {
     match changes[i].target {
       :existing(_) if result[i].action == :keep => not result[i].is_in_doubt
-      :existing(file) => is_right_for(result[i], verdict.action_for(file.id, survey, policy))
+      :existing(file) => is_right_for(result[i], verdict.action_for(file.id, look, policy))
       :missing(_) if result[i].obstacle is none and result[i].flaws.is_empty() =>
         result[i].action == :create
       :missing(_) => result[i].action == :check_first
@@ -231,7 +233,7 @@ pub fn steps(changes: [Change], survey: Survey, policy: Policy, flaws: Flaws) ->
   obstacles = obstacles_for(changes)
   own_flaws = changes.map(change => flaws_of(change, flaws))
   unflawed = List.filled_by(changes.size, at => {
-    action_of(changes[at], obstacles[at], own_flaws[at], survey, policy)
+    action_of(changes[at], obstacles[at], own_flaws[at], look, policy)
   })
 
   actions = List.filled_by(changes.size, at => allow_for(unflawed[at], own_flaws[at]))

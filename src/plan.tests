@@ -37,17 +37,20 @@ fn plan_for(
   is_hidden: Bool = false,
   policy: Policy = Policy {},
   flawed: [(Subject, Flaw)] = [],
-  matching: [Inode] = [],
+  same: [Inode] = [],
   changed: Inode? = none,
 ) -> List<Step> {
-  var survey = Survey { matching: Set.of(matching.map(inode => id(inode))) }
-  if changed is some(inode) { _ = survey.changed.add(id(inode)) }
+  var look = Look { same: Set.of(same.map(inode => id(inode))) }
+  if changed is some(inode) { _ = look.changed.add(id(inode)) }
   for (inode, access) in uses {
-    survey.uses.get_or_insert(id(inode), []).push(Use { program: none, access })
+    look.scan.uses.get_or_insert(id(inode), []).push(Use { program: none, access })
   }
 
   if is_hidden {
-    survey.unreadable.push(Unreadable { program: Program { pid: 1, name: "" }, reason: "denied" })
+    look.scan.unreadable.push(Unreadable {
+      program: Program { pid: 1, name: "" },
+      reason: "denied",
+    })
   }
 
   var flaws: Flaws = Map()
@@ -56,7 +59,7 @@ fn plan_for(
     flaws.get_or_insert(identity, []).push(flaw)
   }
 
-  steps(List.filled_by(proposals.size, at => change_of(proposals[at], at)), survey, policy, flaws)
+  steps(List.filled_by(proposals.size, at => change_of(proposals[at], at)), look, policy, flaws)
 }
 
 test "an empty update has an empty plan" { expect plan_for([], [(0, :appending)]).is_empty() }
@@ -82,10 +85,10 @@ test "a writer holds back its group, and another that shares a hard link with it
 test "a writer doesn't block a kept file, unless that has changed or has a flaw" {
   group = [0, 1].map(inode => Proposal { subject: :existing(inode), group: :pump })
   uses: List<(Inode, Access)> = [(0, :appending)]
-  expect plan_for(group, uses, matching: [0]).map(step => (step.action, step.is_ready))
+  expect plan_for(group, uses, same: [0]).map(step => (step.action, step.is_ready))
     == [(:keep, true), (:overwrite, true)]
-  expect plan_for(group, uses, matching: [0], changed: 0)[0].action == :close_first
-  expect plan_for(group, uses, flawed: [(:existing(0), :listed)], matching: [0])[0].action
+  expect plan_for(group, uses, same: [0], changed: 0)[0].action == :close_first
+  expect plan_for(group, uses, flawed: [(:existing(0), :listed)], same: [0])[0].action
     == :close_first
 }
 
@@ -147,14 +150,14 @@ test "the plan matches a slow model" (
   is_hidden: Bool,
   policy: Policy,
   flawed: List<(Subject, Flaw)>,
-  matching: List<Inode>,
+  same: List<Inode>,
   changed: Inode?,
 ) {
   var actions = List<Action>()
   for proposal in proposals {
     is_flawed = flawed.any(it => it.0 == proposal.subject)
     action: Action = match proposal.subject {
-      :existing(inode) if matching.has(inode) and changed != inode and not is_flawed => :keep
+      :existing(inode) if same.has(inode) and changed != inode and not is_flawed => :keep
       :existing(inode) => {
         accesses = uses.filter(use => use.0 == inode).map(use => use.1)
         model_action(accesses, is_hidden, changed == inode, policy)
@@ -167,7 +170,7 @@ test "the plan matches a slow model" (
     actions.push(if is_flawed and action != :close_first { :check_first } else { action })
   }
 
-  for at, step in plan_for(proposals, uses, is_hidden, policy, flawed, matching, changed) {
+  for at, step in plan_for(proposals, uses, is_hidden, policy, flawed, same, changed) {
     related = model_related(proposals, at)
     expect step.action == actions[at]
     expect step.obstacle == model_obstacle(proposals[at], proposals)

@@ -8,13 +8,13 @@ import ./procfs { HeldLock, Mapping }
 import ./target
 import ./usage { Access, FileId, Program }
 
-// A busy server never holds still, so there are limits to how often we look.
+// A busy server never holds still, so there are limits to how often we try.
 const max_thread_listings = 1000  // to find a live thread
-const max_looks = 32              // at one thread
-const max_passes = 3              // over its descriptors, in one look
+const max_visits = 32             // to one thread
+const max_passes = 3              // over its descriptors, in one visit
 const max_descriptor_tries = 32   // to read one descriptor's file and mode together
 const max_ring_tries = 100_000    // to catch an io_uring between two jobs, which takes about 1 s
-const patience = 250ms            // with one process, after which each thread gets just one look
+const patience = 250ms            // with one process, after which each thread gets just one visit
 
 data ElusiveThreads {}
 
@@ -159,8 +159,9 @@ fn sleepers(earlier: Marks, now: Marks) -> Set<Text> {
   asleep
 }
 
-// A thread that runs while we look may move a descriptor or a mapping away and put it back. So we
-// look until it has slept through a whole look. Returns false if it didn't outlive any of them.
+// A thread that runs while it's read may move a descriptor or a mapping away and put it back. So
+// it's visited until it has slept through a whole visit. Returns false if it didn't outlive any of
+// them.
 fn Findings.add_thread(
   edit self,
   thread: Str,
@@ -170,18 +171,18 @@ fn Findings.add_thread(
 ) -> Bool {
   claim if succeeds and result { can_use_files returned true }
 
-  for look in 0..max_looks {
+  for visit in 0..max_visits {
     mark = sleep_mark(thread)
     var problem: Text? = none
 
     // Descriptors come first, so that a file that's being mapped and then closed is seen.
     @add_descriptors(thread, files) catch e { problem = "{e}" }
-    if look > 0 or not has_mappings {
+    if visit > 0 or not has_mappings {
       @add_mappings(thread, files) catch e { problem = "{e}" }
     }
 
     // Failed reads and empty ones only mean something if the thread outlived them.
-    if not can_use_files(thread) { return look > 0 }
+    if not can_use_files(thread) { return visit > 0 }
     @problem = @problem else problem
 
     if has_slept(thread, since: mark) or Clock.monotonic() > deadline { break }
@@ -201,7 +202,7 @@ fn sleep_mark(thread: Str) -> Int? {
 }
 
 // A program can move an open file to another number, as a shell does for each redirection, and so
-// slip between our listing and our look. If the numbers changed meanwhile, we look again.
+// slip between our listing and our reading. If the numbers changed meanwhile, we read them again.
 fn Findings.add_descriptors(edit self, thread: Str, files: Lookup) {
   var numbers = list("{thread}/fd"), failure: io.Error? = none
   for _ in 0..max_passes {
@@ -252,7 +253,7 @@ fn Findings.add_descriptor(edit self, thread: Str, number: Str, files: Lookup) {
     none => return
   }
 
-  // A descriptor is seen once for each thread and each look, and its position may have moved.
+  // A descriptor is seen once for each thread and each visit, and its position may have moved.
   if procfs.parse_descriptor(info) is some(access) {
     _ = @accesses.add((file, @first_seen.get_or_insert((file, number, roughly(access)), access)))
   }
@@ -448,7 +449,7 @@ fn read_mappings(name: Str, files: Lookup) -> List<(FileId, Mapping)> {
 
 // True if no thread of the process can use files, now or later, as for a zombie or a kernel thread.
 // A listing can leave threads out while others end. So the threads are also counted, between two
-// looks that show that the listed ones were all there and all ending.
+// passes that show that the listed ones were all there and all ending.
 pub fn has_ended(pid: Int) -> Bool {
   threads = thread_folders(pid)
   threads.all(thread => is_ending(thread))

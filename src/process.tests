@@ -181,7 +181,7 @@ test "a descriptor is found though it moves to another number after the listing"
   expect accesses() == [:appending]
 }
 
-test "a descriptor that's away for many looks is found if its thread may be running" {
+test "a descriptor that's away for many visits is found if its thread may be running" {
   thread = start()
   thread.open(3, manual, append)
   fake_proc.write("{thread.folder}/status", each(fake_proc.status("R (running)"), ""))
@@ -209,7 +209,7 @@ test "a writer is found where fdinfo never gives stat's inode number" {
   expect accesses() == [:appending]
 }
 
-test "a thread that sleeps gets one look" {
+test "a thread that sleeps gets one visit" {
   start().open(3, manual, append)
   calls_before = Fs.list.calls.size
   expect accesses() == [:appending]

@@ -21,7 +21,7 @@ pub data Release { sources: Map<Identity, Source> = Map(), flaws: Flaws = Map() 
 pub data Comparison {
   same: Set<FileId> = Set(),
   different: Set<FileId> = Set(),
-  failures: Map<FileId, io.Error> = Map(),
+  uncompared: Map<FileId, io.Error> = Map(),
 }
 
 // `listed` has the update's existing files.
@@ -201,7 +201,7 @@ pub fn compare(
 
     own = Source { path: change.path, file }
     is_same = have_same_bytes(own, source, edit leases, should_stop) catch e {
-      comparison.failures[file.id] = e
+      comparison.uncompared[file.id] = e
       continue
     }
 

@@ -143,7 +143,7 @@ test "a file that can't be read, or has a lease, isn't found to be the same" {
   if is_leased { fake_proc.lease(path) } else { Fs.denied = [path] }
 
   found = compare(changes, sources, () => false)
-  expect found.same.is_empty() and found.failures.size == 1
+  expect found.same.is_empty() and found.uncompared.size == 1
 }
 
 test "nor is one that changes behind the part that has been compared, or that we stop comparing" {
@@ -160,7 +160,7 @@ test "nor is one that changes behind the part that has been compared, or that we
   })
 
   expect found.same.is_empty()
-  expect found.failures.values().map(e => e.reason)
+  expect found.uncompared.values().map(e => e.reason)
     == [if changed is none { :canceled } else { :changed }]
 }
 

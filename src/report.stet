@@ -3,7 +3,7 @@ import json { Json }
 import printf { replace_control_chars }
 import ./plan { Change, Obstacle, Step }
 import ./target { File, Identity }
-import ./usage { Program, Survey, Unreadable, Use }
+import ./usage { Program, Look, Unreadable, Use }
 import ./verdict { Action }
 
 pub type Outcome = done | blocked | failed
@@ -38,12 +38,12 @@ spec fn planned(change: Change, step: Step) -> Answer {
 
 // True if the item's reasons say what's the matter with its own file, and name each use of it
 // unless it's kept.
-spec fn explains(reasons: [Text], change: Change, step: Step, survey: Survey) -> Bool {
+spec fn explains(reasons: [Text], change: Change, step: Step, look: Look) -> Bool {
   (every flaw in step.flaws { reasons.has(flaw.reason()) }) and match change.target {
     :existing(_) if step.action == :keep => true
     :existing(file) => (not step.is_in_doubt
-        or reasons.has(if survey.changed.has(file.id) { was_changed } else { may_be_in_use }))
-      and every use in survey.uses_of(file.id) { reasons.has(describe_use(use, file)) }
+        or reasons.has(if look.changed.has(file.id) { was_changed } else { may_be_in_use }))
+      and every use in look.scan.uses_of(file.id) { reasons.has(describe_use(use, file)) }
     :missing(_) => step.obstacle is not some(obstacle) or reasons.has(describe_obstacle(obstacle))
     :unusable(reason) => reasons.has(reason)
   }
@@ -56,7 +56,7 @@ spec fn names_a_blocker(item: Item, batch: BatchReport) -> Bool {
   }
 }
 
-pub fn build(changes: [Change], steps: [Step], survey: Survey) -> Report {
+pub fn build(changes: [Change], steps: [Step], look: Look) -> Report {
   require changes.size == steps.size
   proved require every step in steps {
     step.is_ready or any other in steps {
@@ -75,7 +75,7 @@ pub fn build(changes: [Change], steps: [Step], survey: Survey) -> Report {
     every item in batch.items {
       any i in 0..steps.size {
         given(item) == planned(changes[i], steps[i])
-          and explains(item.reasons, changes[i], steps[i], survey)
+          and explains(item.reasons, changes[i], steps[i], look)
       }
     }
   }
@@ -88,7 +88,7 @@ pub fn build(changes: [Change], steps: [Step], survey: Survey) -> Report {
   }
 
   claim result.is_ready == every step in steps { step.is_ready }
-  claim result.unreadable == survey.unreadable
+  claim result.unreadable == look.scan.unreadable
 
   var members = Map<Size, List<(Change, Step)>>()
   for at, step in steps {
@@ -117,7 +117,7 @@ pub fn build(changes: [Change], steps: [Step], survey: Survey) -> Report {
   }
 
   // Files in no group come first, so that they don't appear to be under a heading.
-  var batches = members.map((_, own) => build_batch(own, survey))
+  var batches = members.map((_, own) => build_batch(own, look))
   prove every answer: Answer {
     every i in 0..batches.size {
       batches[i].items.count(item => given(item) == answer)
@@ -143,13 +143,13 @@ pub fn build(changes: [Change], steps: [Step], survey: Survey) -> Report {
       == unsorted.sum(batch => batch.items.count(item => given(item) == answer))
   }
 
-  Report { is_ready: steps.all(step => step.is_ready), batches, unreadable: survey.unreadable }
+  Report { is_ready: steps.all(step => step.is_ready), batches, unreadable: look.scan.unreadable }
 }
 
 // `notes` has further reasons, each with the index of the member that it's about.
 pub fn applied_batch(
   members: [(Change, Step)],
-  survey: Survey,
+  look: Look,
   outcome: Outcome,
   notes: [(Size, Text)] = [],
 ) -> BatchReport {
@@ -161,13 +161,13 @@ pub fn applied_batch(
 
   claim every (at, note) in notes { result.items[at].reasons.has(note) }
 
-  var batch = build_batch(members, survey, is_done: outcome == :done)
+  var batch = build_batch(members, look, is_done: outcome == :done)
   for edit item in batch.items { item.outcome = outcome }
   for (at, note) in notes { batch.items[at].reasons.push(note) }
   batch
 }
 
-fn build_batch(members: [(Change, Step)], survey: Survey, is_done: Bool = false) -> BatchReport {
+fn build_batch(members: [(Change, Step)], look: Look, is_done: Bool = false) -> BatchReport {
   claim result.items.size == members.size
   claim every i in 0..members.size {
     given(result.items[i]) == planned(members[i].0, members[i].1)
@@ -179,7 +179,7 @@ fn build_batch(members: [(Change, Step)], survey: Survey, is_done: Bool = false)
   }
 
   claim every i in 0..members.size {
-    explains(result.items[i].reasons, members[i].0, members[i].1, survey)
+    explains(result.items[i].reasons, members[i].0, members[i].1, look)
   }
 
   claim if members.any(member => member.1.action.is_blocking)
@@ -202,7 +202,7 @@ fn build_batch(members: [(Change, Step)], survey: Survey, is_done: Bool = false)
 
     if change.group is some(name) { _ = groups.add(name) }
 
-    var reasons = own_reasons(change, step, survey)
+    var reasons = own_reasons(change, step, look)
     reasons.append(link_advice(change, step, is_done))
     if change.target.identity() is some(identity) {
       first_path = first_paths.get_or_insert(identity, change.path)
@@ -217,7 +217,7 @@ fn build_batch(members: [(Change, Step)], survey: Survey, is_done: Bool = false)
       path: change.path,
       is_ready: step.is_ready,
       action: step.action,
-      used_by: users_of(change, step, survey),
+      used_by: users_of(change, step, look),
       reasons,
     })
   }
@@ -227,27 +227,27 @@ fn build_batch(members: [(Change, Step)], survey: Survey, is_done: Bool = false)
 
 fn held_back_by(path: Str) -> Text { "it's held back by {path}" }
 
-fn users_of(change: Change, step: Step, survey: Survey) -> List<Program> {
+fn users_of(change: Change, step: Step, look: Look) -> List<Program> {
   if step.action == :keep { return [] }
   :existing(file) = change.target else return []
-  Set.of(survey.uses_of(file.id).filter_map(use => use.program)).keys()
+  Set.of(look.scan.uses_of(file.id).filter_map(use => use.program)).keys()
 }
 
 const may_be_in_use = "a process that couldn't be examined may be using it"
 const was_changed = "it was changed or replaced during the scan"
 
-fn own_reasons(change: Change, step: Step, survey: Survey) -> List<Text> {
-  claim explains(result, change, step, survey)
+fn own_reasons(change: Change, step: Step, look: Look) -> List<Text> {
+  claim explains(result, change, step, look)
 
   var reasons: List<Text> = match change.target {
     :existing(_) if step.action == :keep => []
-    :existing(file) => survey.uses_of(file.id).map(use => describe_use(use, file))
+    :existing(file) => look.scan.uses_of(file.id).map(use => describe_use(use, file))
     :missing(_) => if step.obstacle is some(it) { [describe_obstacle(it)] } else { [] }
     :unusable(reason) => [reason]
   }
 
   if step.is_in_doubt and change.target is :existing(file) {
-    reasons.push(if survey.changed.has(file.id) { was_changed } else { may_be_in_use })
+    reasons.push(if look.changed.has(file.id) { was_changed } else { may_be_in_use })
   }
 
   reasons + step.flaws.map(flaw => flaw.reason())

@@ -15,8 +15,8 @@ data Scene {
   unreadable: Unreadable?,
   policy: Policy,
   flaws: List<(Subject, Flaw)>,
-  matching: List<Inode>,
-} where proposals.size <= 10 and uses.size <= 6 and flaws.size <= 4 and matching.size <= 2
+  same: List<Inode>,
+} where proposals.size <= 10 and uses.size <= 6 and flaws.size <= 4 and same.size <= 2
 
 fn id(inode: Int) -> FileId { FileId { device: 1, inode } }
 
@@ -41,16 +41,16 @@ fn Scene.proposal_for(self, item: Item) -> Proposal {
 }
 
 fn Scene.report(self) -> Report {
-  var survey = Survey { matching: Set.of(@matching.map(inode => id(inode))) }
-  for (inode, use) in @uses { survey.uses.get_or_insert(id(inode), []).push(use) }
-  if @unreadable is some(process) { survey.unreadable.push(process) }
+  var look = Look { same: Set.of(@same.map(inode => id(inode))) }
+  for (inode, use) in @uses { look.scan.uses.get_or_insert(id(inode), []).push(use) }
+  if @unreadable is some(process) { look.scan.unreadable.push(process) }
   changes = List.filled_by(@proposals.size, at => @change(at))
   var flaws: Flaws = Map()
   for (subject, flaw) in @flaws {
     flaws.get_or_insert(target_of(subject).identity() else continue, []).push(flaw)
   }
 
-  build(changes, plan.steps(changes, survey, @policy, flaws), survey)
+  build(changes, plan.steps(changes, look, @policy, flaws), look)
 }
 
 fn shown(text: Str) -> Text {
@@ -130,7 +130,7 @@ fn tells_of(reason: Str, use: Use) -> Bool {
 }
 
 fn Scene.is_kept(self, subject: Subject) -> Bool {
-  subject is :existing(inode) and @matching.has(inode) and not @flaws.any(it => it.0 == subject)
+  subject is :existing(inode) and @same.has(inode) and not @flaws.any(it => it.0 == subject)
 }
 
 // Returns the uses that the item has to tell of.
@@ -209,7 +209,7 @@ fn applied(action: Action, outcome: Outcome, notes: [(Size, Text)] = []) -> Repo
     is_ready: true,
   }
 
-  batch = applied_batch([(change, step)], Survey {}, outcome, notes)
+  batch = applied_batch([(change, step)], Look {}, outcome, notes)
   Report { is_ready: true, batches: [batch], unreadable: [] }
 }
 

@@ -1,4 +1,5 @@
-// What running programs are doing with files.
+// What a scan and a look find: how running programs are using files, and which files have changed.
+import io
 import unix { Metadata }
 
 // Names a file whatever its path, so all of a file's hard links have the same FileId.
@@ -34,20 +35,27 @@ pub data Use { program: Program?, access: Access }
 // A process that may be using any file, for all that we could see.
 pub data Unreadable { program: Program, reason: Text }
 
-pub data Survey {
+// What one pass over the processes and the kernel's table of locks found.
+pub data Scan {
   uses: Map<FileId, List<Use>> = Map(),
   unreadable: List<Unreadable> = [],
-  changed: Set<FileId> = Set(),  // the files that were changed or replaced during the scan
-  matching: Set<FileId> = Set(),  // the files that held their new contents just before it
   began_at: MonotonicTime = MonotonicTime.distant_past(),  // A use that began later may be missing.
 }
 
-pub fn Survey.uses_of(self, file: FileId) -> [Use] {
+pub fn Scan.uses_of(self, file: FileId) -> [Use] {
   claim if @uses.get(file) is some(found) { result == found } else { result.is_empty() }
 
   @uses.get(file) else return []
 }
 
-pub fn Survey.is_up_to_date(self, file: FileId) -> Bool {
-  @matching.has(file) and not @changed.has(file)
+// All that's known of the existing files at one time. A look compares them with their new contents,
+// makes a scan, and then looks each one up again.
+pub data Look {
+  same: Set<FileId> = Set(),                  // the files that held their new contents
+  uncompared: Map<FileId, io.Error> = Map(),  // the files for which that couldn't be told
+  scan: Scan = Scan {},
+  changed: Set<FileId> = Set(),  // the files that have been changed or replaced during this run
+  ended_at: MonotonicTime = MonotonicTime.distant_past(),
 }
+
+pub fn Look.is_still_same(self, file: FileId) -> Bool { @same.has(file) and not @changed.has(file) }

@@ -1,5 +1,5 @@
 // Decides how one existing file can be changed, given what programs are doing with it.
-import ./usage { Access, FileId, Survey }
+import ./usage { Access, FileId, Look }
 
 // Each field is a risk that the user has chosen to accept.
 pub data Policy { trusts_positions: Bool = false, skips_unreadable: Bool = false }
@@ -34,20 +34,20 @@ pub spec fn tolerates_overwrite(access: Access, policy: Policy) -> Bool {
   policy.trusts_positions and access is :reading(position) and position == 0
 }
 
-pub fn action_for(file: FileId, survey: Survey, policy: Policy) -> Action {
-  spec found = survey.uses_of(file)
+pub fn action_for(file: FileId, look: Look, policy: Policy) -> Action {
+  spec found = look.scan.uses_of(file)
   spec must_close = any use in found { is_writer_or_lock(use.access) }
   spec is_known =
-    (survey.unreadable.is_empty() or policy.skips_unreadable) and not survey.changed.has(file)
+    (look.scan.unreadable.is_empty() or policy.skips_unreadable) and not look.changed.has(file)
   spec is_tolerated = every use in found { tolerates_overwrite(use.access, policy) }
   claim (result == :close_first) == must_close
   claim (result == :check_first) == (not must_close and not is_known)
   claim (result == :rename) == (not must_close and is_known and not is_tolerated)
   claim (result == :overwrite) == (is_known and is_tolerated)
 
-  found_uses = survey.uses_of(file)
+  found_uses = look.scan.uses_of(file)
   if found_uses.any(use => policy.need(use.access) == :close_first) { return :close_first }
-  if not survey.unreadable.is_empty() and not policy.skips_unreadable { return :check_first }
-  if survey.changed.has(file) { return :check_first }
+  if not look.scan.unreadable.is_empty() and not policy.skips_unreadable { return :check_first }
+  if look.changed.has(file) { return :check_first }
   if found_uses.any(use => policy.need(use.access) == :rename) { :rename } else { :overwrite }
 }

@@ -3,19 +3,19 @@ import ./usage { Lock, Program, Unreadable, Use }
 const manual = FileId { device: 1, inode: 10 }
 const trusting = Policy { trusts_positions: true }
 
-fn survey_of(accesses: [Access]) -> Survey {
-  var survey = Survey {}
-  survey.uses[manual] = accesses.map(access => Use { program: none, access })
-  survey
+fn look_with(accesses: [Access]) -> Look {
+  var look = Look {}
+  look.scan.uses[manual] = accesses.map(access => Use { program: none, access })
+  look
 }
 
 fn action_given(accesses: [Access], policy: Policy = Policy {}) -> Action {
-  action_for(manual, survey_of(accesses), policy)
+  action_for(manual, look_with(accesses), policy)
 }
 
 test "a file that nobody uses can be overwritten" {
   expect action_given([]) == :overwrite
-  expect action_for(FileId { device: 2, inode: 10 }, survey_of([:appending]), Policy {})
+  expect action_for(FileId { device: 2, inode: 10 }, look_with([:appending]), Policy {})
     == :overwrite
 }
 
@@ -38,11 +38,9 @@ test "a writer or a lock has to close first, whatever the policy" (policy: Polic
 }
 
 test "an unreadable process blocks a file, unless the user skips it" {
-  survey = Survey {
-    ..survey_of([:mapping]),
-    unreadable: [Unreadable { program: Program { pid: 7, name: "" }, reason: "denied" }],
-  }
+  var look = look_with([:mapping])
+  look.scan.unreadable = [Unreadable { program: Program { pid: 7, name: "" }, reason: "denied" }]
 
-  expect action_for(manual, survey, Policy {}) == :check_first
-  expect action_for(manual, survey, Policy { skips_unreadable: true }) == :rename
+  expect action_for(manual, look, Policy {}) == :check_first
+  expect action_for(manual, look, Policy { skips_unreadable: true }) == :rename
 }

@@ -13,21 +13,21 @@ fn start_workshop() {
   fake_proc.start(300, "logger").open(3, manual, append)
 }
 
-fn first_survey(files: Set<FileId>, chosen: [Pid]) -> Survey {
+fn first_scan(files: Set<FileId>, chosen: [Pid]) -> Scan {
   var trail = Trail()
   run(files, chosen, edit trail)
 }
 
-fn survey_of(chosen: [Pid]) -> Survey { first_survey(Set.of([id(manual)]), chosen) }
+fn scan_of(chosen: [Pid]) -> Scan { first_scan(Set.of([id(manual)]), chosen) }
 
 fn users(chosen: [Pid]) -> List<Text> {
-  survey_of(chosen).uses_of(id(manual)).filter_map(use => use.program?.name)
+  scan_of(chosen).uses_of(id(manual)).filter_map(use => use.program?.name)
 }
 
 test "every process is examined, apart from the tool itself" {
   start_workshop()
   expect users([]) == ["viewer", "logger"]
-  expect survey_of([]).unreadable.is_empty()
+  expect scan_of([]).unreadable.is_empty()
 }
 
 test "only the chosen processes are examined, and they have to exist" {
@@ -40,14 +40,14 @@ test "a chosen process that has since ended uses nothing" {
   start_workshop()
   check_chosen([40, 300])
   io.remove_tree("/proc/300")
-  expect users([40, 300]) == ["viewer"] and survey_of([40, 300]).unreadable.is_empty()
+  expect users([40, 300]) == ["viewer"] and scan_of([40, 300]).unreadable.is_empty()
 }
 
 test "what was found of some files isn't relied on for others" {
   start_workshop()
   var trail = Trail()
   _ = run(Set.of([id("/proc/locks")]), [], edit trail)
-  expect run(Set.of([id(manual)]), [], edit trail).uses == survey_of([]).uses
+  expect run(Set.of([id(manual)]), [], edit trail).uses == scan_of([]).uses
 }
 
 test "a lock is reported once, and even if its holder wasn't examined" {
@@ -57,25 +57,25 @@ test "a lock is reported once, and even if its holder wasn't examined" {
   backup.lock(3, manual)
 
   lock = Lock { kind: :flock, is_exclusive: true }
-  expect survey_of([500]).uses_of(id(manual)).filter(use => use.access is :locking(_))
+  expect scan_of([500]).uses_of(id(manual)).filter(use => use.access is :locking(_))
     == [Use { program: Program { pid: 500, name: "backup" }, access: :locking(lock) }]
-  expect survey_of([1]).uses_of(id(manual)) == [Use { program: none, access: :locking(lock) }]
-  expect first_survey(Set(), [1]).uses.is_empty()
-  expect first_survey(Set.of([id("/proc/locks")]), [1]).uses.is_empty()
+  expect scan_of([1]).uses_of(id(manual)) == [Use { program: none, access: :locking(lock) }]
+  expect first_scan(Set(), [1]).uses.is_empty()
+  expect first_scan(Set.of([id("/proc/locks")]), [1]).uses.is_empty()
 }
 
 test "a lock is found on btrfs, where the table gives another device" {
   start_workshop()
   fake_proc.write("/proc/locks", "1: FLOCK  ADVISORY  WRITE 7 00:23:{id(manual).inode} 0 EOF\n")
-  expect survey_of([1]).uses.is_empty()
+  expect scan_of([1]).uses.is_empty()
   fake_proc.write("/proc/999/mountinfo", "1 0 0:35 / / rw - btrfs /dev/vda rw\n")
-  expect survey_of([1]).uses_of(id(manual)).size == 1
+  expect scan_of([1]).uses_of(id(manual)).size == 1
 }
 
 test "a process that can't be read is listed" {
   start_workshop()
   Fs.denied = ["/proc/40/task/40/maps"]
-  expect survey_of([]).unreadable.map(it => it.program) == [Program { pid: 40, name: "viewer" }]
+  expect scan_of([]).unreadable.map(it => it.program) == [Program { pid: 40, name: "viewer" }]
 }
 
 test "whichever call fails, a writer is still found or is reported as unreadable" {
@@ -85,15 +85,15 @@ test "whichever call fails, a writer is still found or is reported as unreadable
   last_call = 200
   call = each(0..=last_call)
   Fs.failing_calls = [call]
-  survey = survey_of([]) catch io.Error(_) {
+  scan = scan_of([]) catch io.Error(_) {
     expect call < last_call
     return
   }
 
   writers: List<(Int, Access)> = [(300, :appending), (400, :writable_mapping)]
   for (pid, access) in writers {
-    expect survey.uses_of(file).any(use => use.program?.pid == pid and use.access == access)
-      or survey.unreadable.any(it => it.program.pid == pid)
+    expect scan.uses_of(file).any(use => use.program?.pid == pid and use.access == access)
+      or scan.unreadable.any(it => it.program.pid == pid)
   }
 
   // The last run ends before its fault, so the others have tried every call.
@@ -103,8 +103,8 @@ test "whichever call fails, a writer is still found or is reported as unreadable
 test "a /proc that hides other users' processes is noticed" {
   start_workshop()
   io.remove_tree("/proc/1")
-  expect survey_of([]).unreadable.size == 1
-  expect survey_of([40]).unreadable.is_empty()
+  expect scan_of([]).unreadable.size == 1
+  expect scan_of([40]).unreadable.is_empty()
 }
 
 test "a writer is found though it forks and ends after /proc was listed" {
@@ -113,15 +113,15 @@ test "a writer is found though it forks and ends after /proc was listed" {
   expect users([]) == ["viewer", "logger"]
 }
 
-test "a process that the survey never catches up with is listed as unreadable" {
+test "a process that the scan never catches up with is listed as unreadable" {
   start_workshop()
-  for round in 0..=max_rounds { Fs.list.answer_next(:ok(["{2000 + round}"])) }
-  expect survey_of([]).unreadable.map(it => it.program.pid) == [1, 2000 + max_rounds]
+  for listing in 0..=max_listings { Fs.list.answer_next(:ok(["{2000 + listing}"])) }
+  expect scan_of([]).unreadable.map(it => it.program.pid) == [1, 2000 + max_listings]
 }
 
-test "there's no survey without a /proc" {
+test "there's no scan without a /proc" {
   fake_proc.write(manual, "pump")
-  expect survey_of([]) fails io.Error { reason: :missing, .. }
+  expect scan_of([]) fails io.Error { reason: :missing, .. }
 }
 
 test "a lock that was traced to one file doesn't hide one that /proc lists alike on another" {
@@ -133,6 +133,6 @@ test "a lock that was traced to one file doesn't hide one that /proc lists alike
   // A btrfs snapshot keeps its inode numbers, and the table gives all subvolumes the same device.
   snapshot = FileId { device: id(manual).device + 1, inode: id(manual).inode }
   io.append_lines("/proc/locks", io.read("/proc/locks"))
-  expect first_survey(Set.of([id(manual), snapshot]), [500]).uses_of(snapshot)
+  expect first_scan(Set.of([id(manual), snapshot]), [500]).uses_of(snapshot)
     == [Use { program: none, access: :locking(Lock { kind: :flock, is_exclusive: true }) }]
 }

@@ -1,14 +1,14 @@
-// Finds what all the processes are doing with the update's files.
+// Makes a scan, which is one pass over the processes to find how they're using the update's files.
 import io
 import ./lookup { Lookup }
 import ./merge { has_findings, has_lock }
 import ./process { Findings }
 import ./procfs { HeldLock }
-import ./usage { FileId, Survey }
+import ./usage { FileId, Scan }
 
-// Each round only examines the processes that began during the one before, so a few are enough
-// unless the machine is forking without a pause.
-const max_rounds = 1000
+// Each listing of /proc only adds the processes that began since the one before, so a few are
+// enough unless the machine is forking without a pause.
+const max_listings = 1000
 
 const lock_table_reads = 10
 
@@ -47,7 +47,7 @@ pub fn check_chosen(chosen: [Pid]) {
 fn read_own_pid() -> Int { procfs.parse_status(io.read("/proc/self/stat")).pid }
 
 // Examines the chosen processes, or if none are chosen, all but this one.
-pub fn run(files: Set<FileId>, chosen: [Pid], edit trail: Trail) -> Survey {
+pub fn run(files: Set<FileId>, chosen: [Pid], edit trail: Trail) -> Scan {
   // The chosen processes are searched, each for all of the files.
   claim if succeeds and not files.is_empty() { examine_all(chosen) returned _ }
   claim before process.examine(_, sought) { sought.files == files }
@@ -56,7 +56,7 @@ pub fn run(files: Set<FileId>, chosen: [Pid], edit trail: Trail) -> Survey {
   claim if files.is_empty() { process.examine never called }
   claim if succeeds and files.is_empty() { result.unreadable.is_empty() }
 
-  // Each use that was found is in the survey, and so is each process that couldn't be read.
+  // Each use that was found is in the scan, and so is each process that couldn't be read.
   claim if succeeds {
     every examine_all returned all {
       every findings in all { has_findings(result, findings) }
@@ -72,7 +72,7 @@ pub fn run(files: Set<FileId>, chosen: [Pid], edit trail: Trail) -> Survey {
     }
   }
 
-  // The processes and the locks were all looked at after the time that the survey gives.
+  // The processes and the locks were all looked at after the time that the scan gives.
   claim if succeeds and not files.is_empty() {
     start_time returned _ and after start_time returned began_at {
       result.began_at == began_at and examine_all returned _ and all_locks returned _
@@ -80,7 +80,7 @@ pub fn run(files: Set<FileId>, chosen: [Pid], edit trail: Trail) -> Survey {
   }
 
   // The list may have been run from the wrong folder, and unreadable processes would bury that.
-  if files.is_empty() { return Survey {} }
+  if files.is_empty() { return Scan {} }
 
   lookup = Lookup(files, procfs.parse_mounts(io.read("/proc/self/mountinfo")))
   if not trail.files.has_all(files) { trail.by_pid.clear() }
@@ -89,7 +89,7 @@ pub fn run(files: Set<FileId>, chosen: [Pid], edit trail: Trail) -> Survey {
   began_at = start_time()
   found = examine_all(chosen, read_own_pid(), lookup, trail.by_pid, began_at)
   trail.by_pid = Map.of(found, findings => (findings.program.pid, findings))
-  Survey { ..merge.into_survey(found, all_locks(), lookup), began_at }
+  Scan { ..merge.into_scan(found, all_locks(), lookup), began_at }
 }
 
 // A claim can tell this reading of the clock from the others.
@@ -148,7 +148,7 @@ fn examine_all(
 
   // A process may hand its files to a child and end before we reach it, as a daemon does. So /proc
   // is listed again until it shows no process that's new.
-  for _ in 0..max_rounds {
+  for _ in 0..max_listings {
     invariant every list_pids returned pids {
       every it in pids { seen.has(it) or listed.has(it) }
     }
