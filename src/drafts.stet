@@ -193,10 +193,14 @@ fn Workspace.back_up(
   should_stop: fn() -> Bool,
 ) -> Backup {
   input = examined.open(path, file, edit leases)
-  (kept, output) = @create(split(path).0, like: none)
+  (backup_path, output) = @create(split(path).0, like: none)
   fill(output, input, should_stop)
   output.sync()
-  Backup { path: kept, id: id_of(output), modified: file_details.metadata_of(input).modified }
+  Backup {
+    path: backup_path,
+    id: id_of(output),
+    modified: file_details.metadata_of(input).modified,
+  }
 }
 
 // It gets the owner and permissions of the file called `like`, or else `mode` less the umask.
@@ -217,7 +221,7 @@ pub fn Workspace.link(edit self, file: Str, beside: Str) -> Text {
 }
 
 // Spares a working file from `clear`.
-pub fn Workspace.keep(edit self, path: Str) { _ = @paths.swap_remove(path) }
+pub fn Workspace.leave_behind(edit self, path: Str) { _ = @paths.swap_remove(path) }
 
 // Removes the working files, and returns those that it couldn't.
 pub fn Workspace.clear(edit self) -> List<Text> {

@@ -53,8 +53,8 @@ pub fn start_thread(pid: Int, thread_id: Int, flags: Int = running) -> Thread {
 
 // The thread runs, and goes back to sleep.
 pub fn Thread.wake(self) {
-  mark = procfs.parse_sleep_mark(io.read(system.any_path("{@folder}/status"))) else return
-  write("{@folder}/status", status("S (sleeping)", waits: mark))
+  count = procfs.parse_switch_count(io.read(system.any_path("{@folder}/status"))) else return
+  write("{@folder}/status", status("S (sleeping)", waits: count))
 }
 
 pub fn Thread.open(self, number: Int, file: Str, flags: Str, position: Int = 0) {

@@ -141,9 +141,9 @@ fn exchange(name: Name, edit workspace: Workspace) -> Text {
     :done => name.stand_in
     :failed(reason) => fail folder.error(last, reason)
     :unsupported => {
-      kept = workspace.link(name.path, beside: name.path)
+      old_contents = workspace.link(name.path, beside: name.path)
       io.rename(any_path(name.stand_in), any_path(name.path), durable: false)
-      kept
+      old_contents
     }
   }
 }
@@ -192,7 +192,7 @@ fn undo_all(moves: [(Size, Move)], edit workspace: Workspace) -> List<Remnant> {
   var remnants = List<Remnant>()
   for (line, move) in reverse moves {
     undo(move) catch _ {
-      if move.old_contents() is some(kept) { workspace.keep(kept) }
+      if move.old_contents() is some(path) { workspace.leave_behind(path) }
       remnants.push(Remnant { line, path: move.path(), old_contents: move.old_contents() })
     }
   }

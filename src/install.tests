@@ -104,7 +104,7 @@ test "if putting it back fails too, each file that's left changed is named with 
     ("pump.pdf", "old pump"),
     ("current.pdf", "old pump"),
   ] {
-    holder = if left.get("/srv/{path}") is some(some(kept)) { kept } else { "/srv/{path}" }
+    holder = if left.get("/srv/{path}") is some(some(backup)) { backup } else { "/srv/{path}" }
     expect io.read_text(any_path(holder)) == text
   }
 

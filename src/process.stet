@@ -22,8 +22,8 @@ ElusiveThreads is Shown {
   fn text(self) -> LogLine { "its threads end faster than they can be examined" }
 }
 
-// Each thread's folder, and its sleep mark if it was asleep.
-type Marks = Map<Text, Int?>
+// Each thread's folder, and its count of context switches if it was asleep.
+type SwitchCounts = Map<Text, Int?>
 
 // If `problem` is set, the process may have more accesses than the ones that were found.
 pub type Findings {
@@ -35,7 +35,7 @@ pub type Findings {
   not_rings: Set<FileId> = Set(),  // anonymous inodes that have turned out to be something else
   awaited: Set<FileId> = Set(),  // anonymous inodes that we won't wait for again
   start_time: Int? = none,
-  marks: Marks = Map(),  // from before the threads were last examined
+  counts: SwitchCounts = Map(),  // from before the threads were last examined
 }
   claim every key, access in @first_seen {
     is_alike(key.2, access) and @accesses.has((key.0, access))
@@ -82,9 +82,9 @@ pub fn examine(
 
   var findings = Findings { program: Program { pid, name: "" } }
   {
-    status = read("{pid}/stat")
-    findings.program.name = procfs.parse_status(status).name
-    findings.start_time = procfs.parse_start_time(status)
+    stat = read("{pid}/stat")
+    findings.program.name = procfs.parse_stat(stat).name
+    findings.start_time = procfs.parse_start_time(stat)
     if take earlier is some(known)
         and (known.program, known.start_time) == (findings.program, findings.start_time) {
       findings = known
@@ -118,11 +118,11 @@ fn Findings.add_threads(edit self, files: Lookup, deadline: MonotonicTime) {
         and every thread in threads { idle.has(thread) })
   }
 
-  earlier = replace(edit @marks, Map())
+  earlier = replace(edit @counts, Map())
   for _ in 0..max_thread_listings {
     threads = thread_folders(@program.pid)
-    @marks = marks_of(@program.pid, threads)
-    asleep = sleepers(earlier, @marks)
+    @counts = switch_counts(@program.pid, threads)
+    asleep = sleepers(earlier, @counts)
     if not asleep.is_empty() and threads.all(thread => asleep.has(thread)) { return }
 
     var has_mappings = false
@@ -139,21 +139,23 @@ fn Findings.add_threads(edit self, files: Lookup, deadline: MonotonicTime) {
   fail ElusiveThreads {}
 }
 
-// Returns no marks if a thread isn't listed, since it could open a file and end without a trace.
-fn marks_of(pid: Int, threads: [Text]) -> Marks {
-  marks: Marks = Map.of(threads, thread => (thread, sleep_mark(thread)))
-  count = procfs.parse_thread_count(read("{pid}/status")) catch _ { return Map() }
-  if count == marks.size { marks } else { Map() }
+// Returns no counts if a thread isn't listed, since it could open a file and end without a trace.
+fn switch_counts(pid: Int, threads: [Text]) -> SwitchCounts {
+  counts: SwitchCounts = Map.of(threads, thread => (thread, switch_count(thread)))
+  size = procfs.parse_thread_count(read("{pid}/status")) catch _ { return Map() }
+  if size == counts.size { counts } else { Map() }
 }
 
 // Returns the threads that haven't run. If one has ended, it may have left a file with any of them.
-fn sleepers(earlier: Marks, now: Marks) -> Set<Text> {
+fn sleepers(earlier: SwitchCounts, now: SwitchCounts) -> Set<Text> {
   var asleep = Set<Text>()
-  for thread, mark in earlier {
+  for thread, count in earlier {
     later = now.get(thread) else return Set()
 
     // This is a second reading, as in `has_slept`.
-    if mark is not none and later == mark and sleep_mark(thread) == mark { _ = asleep.add(thread) }
+    if count is not none and later == count and switch_count(thread) == count {
+      _ = asleep.add(thread)
+    }
   }
 
   asleep
@@ -172,7 +174,7 @@ fn Findings.add_thread(
   claim if succeeds and result { can_use_files returned true }
 
   for visit in 0..max_visits {
-    mark = sleep_mark(thread)
+    count = switch_count(thread)
     var problem: Text? = none
 
     // Descriptors come first, so that a file that's being mapped and then closed is seen.
@@ -185,20 +187,20 @@ fn Findings.add_thread(
     if not can_use_files(thread) { return visit > 0 }
     @problem = @problem else problem
 
-    if has_slept(thread, since: mark) or Clock.monotonic() > deadline { break }
+    if has_slept(thread, since: count) or Clock.monotonic() > deadline { break }
   }
 
   true
 }
 
-// A thread shows as asleep a few microseconds before its mark changes, so that's read twice.
+// A thread shows as asleep a few microseconds before its count changes, so that's read twice.
 fn has_slept(thread: Str, since: Int?) -> Bool {
-  since is not none and sleep_mark(thread) == since and sleep_mark(thread) == since
+  since is not none and switch_count(thread) == since and switch_count(thread) == since
 }
 
 // Returns none if the thread is running, or may be.
-fn sleep_mark(thread: Str) -> Int? {
-  procfs.parse_sleep_mark(read("{thread}/status") catch _ { return none })
+fn switch_count(thread: Str) -> Int? {
+  procfs.parse_switch_count(read("{thread}/status") catch _ { return none })
 }
 
 // A program can move an open file to another number, as a shell does for each redirection, and so
@@ -464,12 +466,12 @@ fn thread_folders(pid: Int) -> List<Text> {
 }
 
 fn can_use_files(thread: Str) -> Bool {
-  status = read("{thread}/stat") catch e {
+  stat = read("{thread}/stat") catch e {
     if has_vanished(thread) { return false }
     fail e
   }
 
-  procfs.parse_status(status).can_use_files
+  procfs.parse_stat(stat).can_use_files
 }
 
 // Reading from a process that has just ended fails in several ways, so the error doesn't tell.

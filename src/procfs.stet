@@ -10,22 +10,22 @@ pub Malformed is Shown {
 }
 
 // `can_use_files` is false for a kernel thread, and for a thread that has ended or is ending.
-pub data Status { pid: Int, name: Text, can_use_files: Bool }
+pub data Stat { pid: Int, name: Text, can_use_files: Bool }
 
 const pf_exiting = 0x4
 const pf_kthread = 0x20_0000
 
 // Parses /proc/PID/stat.
-pub fn parse_status(contents: [u8]) -> Status {
-  try_status(contents) else fail Malformed { file: "stat" }
+pub fn parse_stat(contents: [u8]) -> Stat {
+  try_stat(contents) else fail Malformed { file: "stat" }
 }
 
-fn try_status(contents: [u8]) -> Status? {
+fn try_stat(contents: [u8]) -> Stat? {
   // A program chooses its own name, which may hold spaces, parentheses and line breaks.
   (pid, rest) = contents.cut_bytes(" (")
   (name, fields) = (try rest).cut_last(')')
   flags = try (try (try fields).words().get(6)).parse_digits(10)
-  Status {
+  Stat {
     pid: try pid.parse_digits(10),
     name: name.utf8_lossy(),
     can_use_files: (flags & (pf_exiting | pf_kthread)) == 0,
@@ -42,9 +42,9 @@ pub fn parse_thread_count(contents: [u8]) -> Int {
   field(contents, "Threads:")?.parse_digits(10) else fail Malformed { file: "status" }
 }
 
-// Parses /proc/PID/task/TID/status. For a thread that's asleep, returns a number that will have
-// changed if it runs and then sleeps again.
-pub fn parse_sleep_mark(contents: [u8]) -> Int? {
+// Parses /proc/PID/task/TID/status. For a thread that's asleep, returns its count of context
+// switches, which will have changed if it runs and then sleeps again.
+pub fn parse_switch_count(contents: [u8]) -> Int? {
   if (try field(contents, "State:")).starts_with("R") { return none }
   waits = try field(contents, "voluntary_ctxt_switches:")?.parse_digits(10)
   preemptions = try field(contents, "nonvoluntary_ctxt_switches:")?.parse_digits(10)

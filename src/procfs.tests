@@ -1,9 +1,9 @@
 test "a program's name can't hide its flags" {
-  expect parse_status("412 (a) Z 1\n(b) S 1 412 412 0 -1 4194304 85 0\n")
-    == Status { pid: 412, name: "a) Z 1\n(b", can_use_files: true }
-  expect not parse_status("2 (kthreadd) S 0 0 0 0 -1 2129984 0 0\n").can_use_files
-  expect not parse_status("9 (ended) Z 1 9 9 0 -1 4227084 0 0\n").can_use_files
-  expect parse_status(each("", "412 (viewer) S 1")) fails Malformed { .. }
+  expect parse_stat("412 (a) Z 1\n(b) S 1 412 412 0 -1 4194304 85 0\n")
+    == Stat { pid: 412, name: "a) Z 1\n(b", can_use_files: true }
+  expect not parse_stat("2 (kthreadd) S 0 0 0 0 -1 2129984 0 0\n").can_use_files
+  expect not parse_stat("9 (ended) Z 1 9 9 0 -1 4227084 0 0\n").can_use_files
+  expect parse_stat(each("", "412 (viewer) S 1")) fails Malformed { .. }
 }
 
 test "a process's start time is its 22nd field, whatever its name" {
@@ -19,8 +19,8 @@ test "a thread's status says whether it's asleep, and how many threads there are
     voluntary_ctxt_switches:\t150
     nonvoluntary_ctxt_switches:\t545
     """
-  expect parse_sleep_mark(status) == 695 and parse_thread_count(status) == 3
-  expect parse_sleep_mark(each("", status.replace("S (sleeping)", "R (running)"))) is none
+  expect parse_switch_count(status) == 695 and parse_thread_count(status) == 3
+  expect parse_switch_count(each("", status.replace("S (sleeping)", "R (running)"))) is none
   expect parse_thread_count("") fails Malformed { .. }
 }
 
@@ -138,9 +138,9 @@ test "a mount has a device and a kind of file system" {
 }
 
 test "no input panics" (contents: List<u8>) {
-  _ = parse_status(contents) catch _ {}
+  _ = parse_stat(contents) catch _ {}
   _ = parse_thread_count(contents) catch _ {}
-  _ = parse_sleep_mark(contents)
+  _ = parse_switch_count(contents)
   _ = parse_descriptor_inode(contents)
   _ = parse_descriptor(contents) catch _ {}
   _ = parse_mappings(contents) catch _ {}

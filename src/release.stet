@@ -160,7 +160,9 @@ fn flaws_in(sources: [Source], listed: Set<FileId>, edit leases: Leases) -> List
   first = sources.first() else return [:absent]
   var flaws = List<Flaw>()
   {
-    if sources.any(other => not have_same_bytes(first, other, edit leases, () => false)) {
+    if sources.any(
+      other => not has_contents(first.path, first.file, other, edit leases, () => false)
+    ) {
       flaws.push(:differing)
     }
   } catch _ {
@@ -180,13 +182,11 @@ pub fn compare(
   // A file is only the same if it has a source, and its own path was found to hold the same bytes.
   claim if succeeds {
     every id in result.same {
-      any have_same_bytes(own, source) returned is_same {
+      any has_contents(path, file, source) returned is_same {
         is_same
-          and own.file.id == id
+          and file.id == id
           and sources.get(:file(id)) == source
-          and any change in changes {
-            change.path == own.path and change.target == :existing(own.file)
-          }
+          and any change in changes { change.path == path and change.target == :existing(file) }
       }
     }
   }
@@ -199,8 +199,7 @@ pub fn compare(
     source = sources.get(:file(file.id)) else continue
     if not seen.add(file.id) { continue }
 
-    own = Source { path: change.path, file }
-    is_same = have_same_bytes(own, source, edit leases, should_stop) catch e {
+    is_same = has_contents(change.path, file, source, edit leases, should_stop) catch e {
       comparison.uncompared[file.id] = e
       continue
     }
@@ -211,34 +210,41 @@ pub fn compare(
   comparison
 }
 
-// Fails if it can't make sure, as when a file changes or `should_stop` returns true.
-fn have_same_bytes(a: Source, b: Source, edit leases: Leases, should_stop: fn() -> Bool) -> Bool {
+// True if the file at `path` has the source's bytes. Fails if it can't make sure, as when either
+// changes or `should_stop` returns true.
+fn has_contents(
+  path: Str,
+  file: File,
+  source: Source,
+  edit leases: Leases,
+  should_stop: fn() -> Bool,
+) -> Bool {
   // Two files are only the same if both were read, and neither had changed by the end of that.
-  claim if succeeds and result and a.file.id != b.file.id {
+  claim if succeeds and result and file.id != source.file.id {
     last read_alike(one, other, _, _) returned true
-      and was_opened_as(one.name, a)
-      and was_opened_as(other.name, b)
+      and was_opened_as(one.name, path, file)
+      and was_opened_as(other.name, source.path, source.file)
       and after read_alike returned _ {
-        examined.check_unchanged(_, a.file) returned _
-          and examined.check_unchanged(_, b.file) returned _
+        examined.check_unchanged(_, file) returned _
+          and examined.check_unchanged(_, source.file) returned _
       }
   }
 
-  if a.file.id == b.file.id { return true }
-  if a.file.size != b.file.size { return false }
-  if should_stop() { fail io.error(system.any_path(a.path), :canceled) }
+  if file.id == source.file.id { return true }
+  if file.size != source.file.size { return false }
+  if should_stop() { fail io.error(system.any_path(path), :canceled) }
 
-  first = examined.open(a.path, a.file, edit leases)
-  second = examined.open(b.path, b.file, edit leases)
-  is_same = read_alike(first, second, a.file.size, should_stop)
-  examined.check_unchanged(first, a.file)
-  examined.check_unchanged(second, b.file)
+  first = examined.open(path, file, edit leases)
+  second = examined.open(source.path, source.file, edit leases)
+  is_same = read_alike(first, second, file.size, should_stop)
+  examined.check_unchanged(first, file)
+  examined.check_unchanged(second, source.file)
   is_same
 }
 
-spec fn was_opened_as(name: Str, source: Source) -> Bool {
-  any examined.open(path, file) returned opened {
-    path == source.path and file == source.file and opened.name == name
+spec fn was_opened_as(name: Str, path: Str, file: File) -> Bool {
+  any examined.open(given, expected) returned opened {
+    given == path and expected == file and opened.name == name
   }
 }
 

@@ -44,7 +44,7 @@ pub fn check_chosen(chosen: [Pid]) {
   }
 }
 
-fn read_own_pid() -> Int { procfs.parse_status(io.read("/proc/self/stat")).pid }
+fn read_own_pid() -> Int { procfs.parse_stat(io.read("/proc/self/stat")).pid }
 
 // Examines the chosen processes, or if none are chosen, all but this one.
 pub fn run(files: Set<FileId>, chosen: [Pid], edit trail: Trail) -> Scan {
