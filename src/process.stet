@@ -4,8 +4,10 @@ import file_details
 import io
 import system
 import ./lookup { Lookup }
+import ./proc_files { has_vanished, list, path, read }
 import ./procfs { HeldLock, Mapping }
 import ./target
+import ./threads { SwitchCounts }
 import ./usage { Access, FileId, Program }
 
 // A busy server never holds still, so there are limits to how often we try.
@@ -21,9 +23,6 @@ data ElusiveThreads {}
 ElusiveThreads is Shown {
   fn text(self) -> LogLine { "its threads end faster than they can be examined" }
 }
-
-// Each thread's folder, and its count of context switches if it was asleep.
-type SwitchCounts = Map<Text, Int?>
 
 // If `problem` is set, the process may have more accesses than the ones that were found.
 pub type Findings {
@@ -111,54 +110,32 @@ fn Findings.add_threads(edit self, files: Lookup, deadline: MonotonicTime) {
   // It only stops once it has examined a live thread, or knows that there's none, or that none has
   // run.
   claim if succeeds {
-    can_use_files returned true
-      or last has_ended returned true
-      or (last thread_folders returned threads
-        and last sleepers returned idle
-        and every thread in threads { idle.has(thread) })
+    threads.can_use_files returned true
+      or last threads.has_ended returned true
+      or (last threads.folders returned listed
+        and last threads.sleepers returned idle
+        and every thread in listed { idle.has(thread) })
   }
 
   earlier = replace(edit @counts, Map())
   for _ in 0..max_thread_listings {
-    threads = thread_folders(@program.pid)
-    @counts = switch_counts(@program.pid, threads)
-    asleep = sleepers(earlier, @counts)
-    if not asleep.is_empty() and threads.all(thread => asleep.has(thread)) { return }
+    listed = threads.folders(@program.pid)
+    @counts = threads.switch_counts(@program.pid, listed)
+    asleep = threads.sleepers(earlier, @counts)
+    if not asleep.is_empty() and listed.all(thread => asleep.has(thread)) { return }
 
     var has_mappings = false
-    for folder in threads {
-      invariant if has_mappings { can_use_files returned true }
+    for folder in listed {
+      invariant if has_mappings { threads.can_use_files returned true }
 
       if has_mappings and asleep.has(folder) { continue }
       if @add_thread(folder, files, has_mappings, deadline) { has_mappings = true }
     }
 
-    if has_mappings or has_ended(@program.pid) { return }
+    if has_mappings or threads.has_ended(@program.pid) { return }
   }
 
   fail ElusiveThreads {}
-}
-
-// Returns no counts if a thread isn't listed, since it could open a file and end without a trace.
-fn switch_counts(pid: Int, threads: [Text]) -> SwitchCounts {
-  counts: SwitchCounts = Map.of(threads, thread => (thread, switch_count(thread)))
-  size = procfs.parse_thread_count(read("{pid}/status")) catch _ { return Map() }
-  if size == counts.size { counts } else { Map() }
-}
-
-// Returns the threads that haven't run. If one has ended, it may have left a file with any of them.
-fn sleepers(earlier: SwitchCounts, now: SwitchCounts) -> Set<Text> {
-  var asleep = Set<Text>()
-  for thread, count in earlier {
-    later = now.get(thread) else return Set()
-
-    // This is a second reading, as in `has_slept`.
-    if count is not none and later == count and switch_count(thread) == count {
-      _ = asleep.add(thread)
-    }
-  }
-
-  asleep
 }
 
 // A thread that runs while it's read may move a descriptor or a mapping away and put it back. So
@@ -171,10 +148,10 @@ fn Findings.add_thread(
   has_mappings: Bool,
   deadline: MonotonicTime,
 ) -> Bool {
-  claim if succeeds and result { can_use_files returned true }
+  claim if succeeds and result { threads.can_use_files returned true }
 
   for visit in 0..max_visits {
-    count = switch_count(thread)
+    count = threads.switch_count(thread)
     var problem: Text? = none
 
     // Descriptors come first, so that a file that's being mapped and then closed is seen.
@@ -184,23 +161,13 @@ fn Findings.add_thread(
     }
 
     // Failed reads and empty ones only mean something if the thread outlived them.
-    if not can_use_files(thread) { return visit > 0 }
+    if not threads.can_use_files(thread) { return visit > 0 }
     @problem = @problem else problem
 
-    if has_slept(thread, since: count) or Clock.monotonic() > deadline { break }
+    if threads.has_slept(thread, since: count) or Clock.monotonic() > deadline { break }
   }
 
   true
-}
-
-// A thread shows as asleep a few microseconds before its count changes, so that's read twice.
-fn has_slept(thread: Str, since: Int?) -> Bool {
-  since is not none and switch_count(thread) == since and switch_count(thread) == since
-}
-
-// Returns none if the thread is running, or may be.
-fn switch_count(thread: Str) -> Int? {
-  procfs.parse_switch_count(read("{thread}/status") catch _ { return none })
 }
 
 // A program can move an open file to another number, as a shell does for each redirection, and so
@@ -448,40 +415,3 @@ fn read_mappings(name: Str, files: Lookup) -> List<(FileId, Mapping)> {
 
   mapped
 }
-
-// True if no thread of the process can use files, now or later, as for a zombie or a kernel thread.
-// A listing can leave threads out while others end. So the threads are also counted, between two
-// passes that show that the listed ones were all there and all ending.
-pub fn has_ended(pid: Int) -> Bool {
-  threads = thread_folders(pid)
-  threads.all(thread => is_ending(thread))
-    and procfs.parse_thread_count(read("{pid}/status")) == threads.size
-    and threads.all(thread => is_ending(thread))
-}
-
-fn is_ending(thread: Str) -> Bool { not can_use_files(thread) and not has_vanished(thread) }
-
-fn thread_folders(pid: Int) -> List<Text> {
-  list("{pid}/task").map(thread => "{pid}/task/{thread}")
-}
-
-fn can_use_files(thread: Str) -> Bool {
-  stat = read("{thread}/stat") catch e {
-    if has_vanished(thread) { return false }
-    fail e
-  }
-
-  procfs.parse_stat(stat).can_use_files
-}
-
-// Reading from a process that has just ended fails in several ways, so the error doesn't tell.
-pub fn has_vanished(folder: Str) -> Bool {
-  not (io.exists(path(folder)) catch _ { true })
-}
-
-fn read(name: Str) -> List<u8> { io.read(path(name)) }
-
-fn list(folder: Str) -> List<Text> { io.list_names(path(folder)) }
-
-// An interpolated Path couldn't follow the links in fd/. The kernel chooses all of these names.
-fn path(below_proc: Str) -> Path { system.any_path("/proc/{below_proc}") }

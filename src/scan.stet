@@ -2,8 +2,10 @@
 import io
 import ./lookup { Lookup }
 import ./merge { has_findings, has_lock }
+import ./proc_files
 import ./process { Findings }
 import ./procfs { HeldLock }
+import ./threads
 import ./usage { FileId, Scan }
 
 // Each listing of /proc only adds the processes that began since the one before, so a few are
@@ -37,8 +39,8 @@ pub fn Trail.new() -> Trail { Trail {} }
 pub fn check_chosen(chosen: [Pid]) {
   own_pid = read_own_pid()
   for pid in chosen {
-    if process.has_vanished("{pid}") { fail NoSuchProcess { pid } }
-    if pid == own_pid or (process.has_ended(pid) catch _ { false }) {
+    if proc_files.has_vanished("{pid}") { fail NoSuchProcess { pid } }
+    if pid == own_pid or (threads.has_ended(pid) catch _ { false }) {
       fail NothingToExamine { pid }
     }
   }
