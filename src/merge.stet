@@ -1,6 +1,6 @@
 // Puts together what was found in each process and in the kernel's table of locks.
+import ./findings { Findings }
 import ./lookup { Lookup }
-import ./process { Findings }
 import ./procfs { HeldLock }
 import ./usage { FileId, Lock, Scan, Unreadable, Use }
 

@@ -1,6 +1,9 @@
+import file_details
+import io
 import system { FakeDisk }
 import unix { Metadata }
 import ./fake_proc { append, ended, id, kernel_thread, read_only, read_write }
+import ./usage { Access }
 
 const manual = "/srv/pump.pdf"
 const other = "/srv/other.pdf"
@@ -17,7 +20,7 @@ fn lookup(file_system: Str = "ext4") -> Lookup {
   Lookup(Set.of([id(manual)]), [procfs.Mount { device: id(manual).device, kind: file_system }])
 }
 
-fn findings(file_system: Str = "ext4") -> Findings { examine(40, lookup(file_system)) }
+fn findings(file_system: Str = "ext4") -> Findings { examine(40, lookup(file_system)).findings }
 
 fn accesses() -> List<Access> { findings().accesses.map(found => found.1) }
 
@@ -57,7 +60,7 @@ fn ring_findings(stats: Int = 1) -> Findings {
     FileInfo.stat.answer_next(:ok(Metadata { ..details, kind: :unknown }))
   }
 
-  examine(40, files)
+  examine(40, files).findings
 }
 
 test "a file that's registered with a ring is found by any of its names" {
@@ -195,7 +198,7 @@ test "a file is never given the access of another that took its descriptor's num
   files = lookup()
   details = file_details.metadata(manual, follow: true) else panic("no manual")
   for _ in 0..each(1..=3) { FileInfo.stat.answer_next(:ok(details)) }
-  found = examine(40, files)
+  found = examine(40, files).findings
   expect found.accesses.is_empty() and found.problem is none
 }
 
@@ -216,14 +219,14 @@ test "a thread that sleeps gets one visit" {
   expect Fs.list.calls.size - calls_before == 3
 }
 
-fn caught_up(take earlier: Findings) -> List<Access> {
-  examine(40, lookup(), earlier).accesses.map(found => found.1)
+fn caught_up(take earlier: Examination) -> List<Access> {
+  examine(40, lookup(), earlier).findings.accesses.map(found => found.1)
 }
 
 test "a second scan passes over the threads that have slept, but for the first if any has run" {
   _ = start()
   threads = [41, 42, 43].map(number => fake_proc.start_thread(40, number))
-  earlier = findings()
+  earlier = examine(40, lookup())
   has_run = each(true, false)
   if has_run { threads[1].wake() }
 
@@ -240,7 +243,7 @@ test "a second scan finds a file that's in a sleeping thread's descriptors" {
   cause = each(Cause.all)
   threads = [start(), fake_proc.start_thread(40, 41), fake_proc.start_thread(40, 42)]
   if cause == :sharer_was_unlisted { Fs.list.answer_next(:ok(["40", "41"])) }
-  earlier = findings()
+  earlier = examine(40, lookup())
 
   holder = threads[if cause == :sharer_ran { 0 } else { 1 }]
   holder.open(3, manual, append)
@@ -260,7 +263,7 @@ test "a second scan finds a file that's in a sleeping thread's descriptors" {
 test "a second scan finds what any thread that has run now has, and forgets nothing" {
   threads = [start(), fake_proc.start_thread(40, 41)]
   threads[0].open(3, manual, read_only)
-  earlier = findings()
+  earlier = examine(40, lookup())
   thread = if each(true, false) { threads[each(0, 1)] } else { fake_proc.start_thread(40, 42) }
   thread.open(4, manual, append)
   expect caught_up(earlier) == [:reading(0), :appending]

@@ -76,6 +76,10 @@ pub fn parse_descriptor_inode(contents: [u8]) -> Int? {
   Int.wrap(try field(contents, "ino:")?.to_u64())
 }
 
+pub fn is_of_another_file(contents: [u8], file: FileId) -> Bool {
+  parse_descriptor_inode(contents) is some(inode) and inode != file.inode
+}
+
 fn access_of(flags: Int, position: Int) -> Access? {
   claim if flags >= 0 { is_right_access(result, flags, position) }
 

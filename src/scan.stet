@@ -3,7 +3,7 @@ import io
 import ./lookup { Lookup }
 import ./merge { has_findings, has_lock }
 import ./proc_files
-import ./process { Findings }
+import ./process { Examination }
 import ./procfs { HeldLock }
 import ./threads
 import ./usage { FileId, Scan }
@@ -31,7 +31,7 @@ pub NothingToExamine is Shown {
 }
 
 // What the last scan found in each process. With it, the next only examines what has run since.
-pub type Trail { files: Set<FileId> = Set(), by_pid: Map<Int, Findings> = Map() }
+pub type Trail { files: Set<FileId> = Set(), by_pid: Map<Int, Examination> = Map() }
 
 pub fn Trail.new() -> Trail { Trail {} }
 
@@ -61,7 +61,7 @@ pub fn run(files: Set<FileId>, chosen: [Pid], edit trail: Trail) -> Scan {
   // Each use that was found is in the scan, and so is each process that couldn't be read.
   claim if succeeds {
     every examine_all returned all {
-      every findings in all { has_findings(result, findings) }
+      every it in all { has_findings(result, it.findings) }
     }
   }
 
@@ -89,8 +89,10 @@ pub fn run(files: Set<FileId>, chosen: [Pid], edit trail: Trail) -> Scan {
   trail.files = files
 
   began_at = start_time()
-  found = examine_all(chosen, read_own_pid(), lookup, trail.by_pid, began_at)
-  trail.by_pid = Map.of(found, findings => (findings.program.pid, findings))
+  examined = examine_all(chosen, read_own_pid(), lookup, trail.by_pid, began_at)
+  found = examined.map(it => it.findings)
+  trail.by_pid.clear()
+  for it in take examined { trail.by_pid.put(it.findings.program.pid, it) }
   Scan { ..merge.into_scan(found, all_locks(), lookup), began_at }
 }
 
@@ -118,17 +120,17 @@ fn all_locks() -> List<HeldLock> {
   all.keys()
 }
 
-spec fn covers(found: [Findings], pid: Int) -> Bool {
-  any findings in found { findings.program.pid == pid }
+spec fn covers(found: [Examination], pid: Int) -> Bool {
+  any it in found { it.findings.program.pid == pid }
 }
 
 fn examine_all(
   chosen: [Pid],
   own_pid: Int,
   files: Lookup,
-  earlier: Map<Int, Findings>,
+  earlier: Map<Int, Examination>,
   began_at: MonotonicTime,
-) -> List<Findings> {
+) -> List<Examination> {
   // Every process that was listed is examined or reported as unreadable, apart from this one.
   claim if succeeds {
     every list_pids returned pids {
@@ -138,10 +140,10 @@ fn examine_all(
 
   claim if succeeds { list_pids(chosen) returned _ }
   claim if succeeds {
-    every process.examine returned findings { result.has(findings) }
+    every process.examine returned it { result.has(it) }
   }
 
-  var found = List<Findings>(), seen = Set.of([own_pid]), listed = list_pids(chosen)
+  var found = List<Examination>(), seen = Set.of([own_pid]), listed = list_pids(chosen)
 
   // There's always a process 1, so without it /proc must be mounted with hidepid.
   if chosen.is_empty() and not listed.has(1) {
@@ -160,7 +162,7 @@ fn examine_all(
         every it in pids { seen.has(it) or listed[at..].has(it) }
       }
 
-      invariant every process.examine returned findings { found.has(findings) }
+      invariant every process.examine returned it { found.has(it) }
 
       if seen.add(pid) {
         found.push(process.examine(pid, files, earlier.get(pid), began_at))
