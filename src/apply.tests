@@ -6,8 +6,9 @@ import system { any_path }
 import tasks
 import unix
 import server/scenarios { CommandResult, HostProcess, run_command, start_command }
-import ./bench { stamps, tree }
-import ./fake_proc { write }
+import ./fake_files { id, is_working_file, stamps, tree, tree_without_working_files, write }
+import ./fake_machine { deny, end_stall, fail_change, stall }
+import ./fake_proc
 import ./main
 import ./turns
 
@@ -131,11 +132,6 @@ test "no batch is begun on a look that's over a second old" with scenarios {
   })
 }
 
-// Holds up the tool's calls on a path, or with none, lets them go on.
-fn stall(path: Text?) {
-  scenarios.main_host().edit_disk(disk => { _ = disk.stall(path) })
-}
-
 type Arrival = writes | maps | starts_and_writes | locks_unseen
 
 test "wherever a run is held up, a program that came a second before a batch is allowed for"
@@ -160,7 +156,7 @@ test "wherever a run is held up, a program that came a second before a batch is 
       }
 
       _ = tasks.sleep(1s)
-      stall(none)
+      end_stall()
     })
 
     expected = if arrival == :maps { "done rename" } else { "blocked close first" }
@@ -189,7 +185,7 @@ test "if no scan is ever quick, only the batches that change no existing file ar
       }
 
       expect process.exit_code() == 4
-      stall(none)
+      end_stall()
     })
 
     expect answers(ended.stdout)
@@ -213,7 +209,7 @@ test "each look is under the options that were given" with scenarios {
     ended = apply_slowly(during_copying, options, _ => {
       io.remove_tree("/proc/60", durable: false)
       fake_proc.start(40, "reader").open(3, "/srv/parts.csv", fake_proc.read_only)
-      scenarios.main_host().edit_disk(disk => { disk.denied = ["/proc/1/task/1/maps"] })
+      deny("/proc/1/task/1/maps")
     })
 
     expect answers(ended.stdout)[4] == expected
@@ -263,11 +259,11 @@ const last_change = 60
 test "whichever change fails, the output is true of the files" with scenarios {
   change = each(0..=last_change)
   in_workshop(() => {
-    scenarios.main_host().edit_disk(disk => { disk.failing_changes = [change] })
+    fail_change(change)
     ended = run_command(command)
     done = answers(ended.stdout).map(answer => answer.starts_with("done"))
-    (working, files) =
-      (tree("/srv").filter(is_working), tree("/srv").filter(it => not is_working(it)))
+    files = tree_without_working_files("/srv")
+    working = tree("/srv").filter(it => is_working_file(it))
     expect files == tree_with(done[0], done[1], done[4]) and done[1..4].all(it => it == done[1])
     expect [done[0], done[1], done[4]].count(it => not it) <= 1
     expect ended.exit_code == if done.has(false) { 4 } else { 0 }
@@ -277,8 +273,6 @@ test "whichever change fails, the output is true of the files" with scenarios {
     }
   })
 }
-
-fn is_working(entry: Text) -> Bool { entry.starts_with(".safe-to-overwrite-") }
 
 test "after a kill or a power cut, the same command finishes the update" with scenarios {
   (seconds, is_kill) = (each(0..9), each(true, false))
@@ -291,7 +285,11 @@ test "after a kill or a power cut, the same command finishes the update" with sc
 
     scenarios.set_disk_fault(:ok)
     expect run_command(command).exit_code == 0
-    expect tree("/srv").filter(it => not is_working(it)) == tree_with(true, true, true)
+    expect tree_without_working_files("/srv") == tree_with(true, true, true)
+
+    // That's on disk, even where the second run only kept what the first had left.
+    scenarios.power_loss()
+    expect tree_without_working_files("/srv") == tree_with(true, true, true)
   })
 }
 
@@ -359,7 +357,7 @@ test "however two runs interleave, a group is untouched or all as one that's don
 
     if allowed.is_empty() { allowed.push(before) }
     expect allowed.has(contents_of(firsts))
-    expect not tree("/srv").any(entry => entry.contains(".safe-to-overwrite-"))
+    expect not tree("/srv").any(entry => is_working_file(entry.trim_prefix("new/")))
   })
 }
 
@@ -382,10 +380,7 @@ test "runs on unrelated files both succeed, even in a folder that both have to m
 
 test "every batch fails, and says why, if there's no way to take a turn" with scenarios {
   in_workshop(() => {
-    ended = apply_slowly(during_copying, "", _ => {
-      scenarios.main_host().edit_disk(disk => { disk.denied = ["/"] })
-    })
-
+    ended = apply_slowly(during_copying, "", _ => deny("/"))
     expect ended.exit_code == 4 and not ended.stdout.contains(stopped_note)
     expect ended.stdout.count("- another run couldn't be kept out: ") == 5
   })
@@ -394,7 +389,7 @@ test "every batch fails, and says why, if there's no way to take a turn" with sc
 test "a run waits for its turn, but a signal ends the wait" with scenarios {
   is_signaled = each(true, false)
   in_workshop(() => {
-    turn = turns.wait_for(Set.of([fake_proc.id("/srv/codes.link")]), () => false)
+    turn = turns.wait_for(Set.of([id("/srv/codes.link")]), () => false)
     process = start_command(command)
     expect process.wait_for_exit(10s) is none
     if is_signaled { process.signal(:int) } else { _ = take turn }
@@ -483,7 +478,7 @@ test "whichever change fails, a kept file is untouched, and shares its batch's o
   change = each(0..=last_change)
   with_codes_kept(() => {
     before = stamps(["/srv/codes.db"])
-    scenarios.main_host().edit_disk(disk => { disk.failing_changes = [change] })
+    fail_change(change)
     rows = answers(run_command(command).stdout)
     status = if scenarios.read_file("/srv/manual.pdf") == "new" { "done" } else { "failed" }
     expect rows[1..4] == ["{status} keep", "{status} create", "{status} overwrite"]
@@ -496,21 +491,5 @@ test "a signal fails a kept file along with its batch" with scenarios {
     ended = apply_slowly(after_keeping, "", process => process.signal(:int))
     expect ended.exit_code == 4 and answers(ended.stdout)[1] == "failed keep"
     expect ended.stdout.count(stopped_note) == 5
-  })
-}
-
-test "what a killed run left is on disk once the next run has kept it" with scenarios {
-  seconds = each(0..9)
-  in_workshop(() => {
-    io.sync_tree("/")
-    scenarios.set_disk_fault(:slow(1s))
-    _ = start_command(command)
-    _ = tasks.sleep(500ms + 1s * seconds)
-    scenarios.kill()
-
-    scenarios.set_disk_fault(:ok)
-    expect run_command(command).exit_code == 0
-    scenarios.power_loss()
-    expect tree("/srv").filter(it => not is_working(it)) == tree_with(true, true, true)
   })
 }

@@ -1,6 +1,7 @@
 import system { FakeDisk }
-import ./bench { idle_steps, prepare, tree }
-import ./fake_proc { id, write }
+import ./fake_files { id, tree, write }
+import ./fake_proc
+import ./fake_update { idle_steps, prepare }
 
 with Fs, Disk, FileInfo, FileControl = FakeDisk.new()
 

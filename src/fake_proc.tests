@@ -2,8 +2,8 @@
 import file_details
 import io
 import system
+import ./fake_files { id, write }
 import ./procfs
-import ./usage { FileId }
 
 pub const read_only = "0100000"
 pub const read_write = "0100002"
@@ -13,20 +13,7 @@ pub const running = 0x40_0000
 pub const ended = 0x40_0004
 pub const kernel_thread = 0x20_0040
 
-// Nothing here syncs, so a process can start at once even on a slow disk.
-pub fn write(path: Str, contents: Str) {
-  if path.cut_last('/') is (folder, some(_)) {
-    io.make_folders(system.any_path(folder), durable: false)
-  }
-
-  io.save(system.any_path(path), contents, durable: false)
-}
-
 fn add_lines(path: Str, lines: Str) { file_details.append(system.any_path(path), lines, 0o644) }
-
-pub fn id(file: Str) -> FileId {
-  FileId.of(file_details.metadata(system.any_path(file), follow: true) else panic("no {file}"))
-}
 
 pub fn status(state: Str, waits: Int = 5) -> Text {
   "State:\t{state}\nvoluntary_ctxt_switches:\t{waits}\nnonvoluntary_ctxt_switches:\t2\n"

@@ -1,6 +1,7 @@
 import system { FakeDisk }
-import ./bench { idle_steps, prepare, tree }
-import ./fake_proc { id, write }
+import ./fake_files { id, is_working_file, tree, tree_without_working_files, write }
+import ./fake_proc
+import ./fake_update { idle_steps, prepare }
 import ./leases { Leases }
 import ./usage { Look, Use }
 import ./verdict { Policy }
@@ -67,7 +68,7 @@ test "a batch keeps its links, owners and modes, and survives a power cut" {
 
   Disk.restart(each(0..10))
   for name in io.list_names("/srv") {
-    if name.starts_with(".safe") { io.remove("/srv/{name}") }
+    if is_working_file(name) { io.remove("/srv/{name}") }
   }
 
   expect tree("/srv") == new_tree
@@ -124,7 +125,7 @@ test "a file that appears or changes at the last moment is left as it is" {
   var expected = List<Text>()
   setback = install(Look {}, () => {
     write(path, "theirs")
-    expected = tree("/srv").filter(entry => not entry.starts_with(".safe"))
+    expected = tree_without_working_files("/srv")
   })
 
   expect setback?.failure.line == line and setback?.remnants == [] and tree("/srv") == expected

@@ -1,6 +1,7 @@
 import system { FakeDisk }
 import tasks
-import ./fake_proc { id, write }
+import ./fake_files { id, write }
+import ./fake_proc
 
 with Fs, Disk, FileInfo, FileControl = FakeDisk.new()
 

@@ -5,13 +5,14 @@ import json
 import system
 import tasks
 import server/scenarios { CommandResult, run_command, start_command }
-import ./bench { stamps, tree }
+import ./fake_files { stamps, tree, write }
+import ./fake_machine { deny, end_stall, stall }
 import ./fake_proc { append, read_only, read_write }
 
 fn in_workshop(scene: fn()) {
   scenarios.run(main, autostart: false, () => {
     for file in ["notice.txt", "pump.pdf", "pump.idx", "codes.db", "codes.idx", "parts.csv"] {
-      fake_proc.write("/srv/{file}", "0123456789")
+      write("/srv/{file}", "0123456789")
     }
 
     file_details.make_hard_link("/srv/codes.idx", "/srv/ladder.idx")
@@ -80,8 +81,8 @@ test "a list that's run from the wrong folder isn't ready" with scenarios {
 
     """
   in_workshop(() => {
-    fake_proc.write("update", "[codes]\ncodes.db\ncodes.idx\n")
-    for file in ["shop/codes.db", "shop/codes.idx"] { fake_proc.write(file, "old\n") }
+    write("update", "[codes]\ncodes.db\ncodes.idx\n")
+    for file in ["shop/codes.db", "shop/codes.idx"] { write(file, "old\n") }
     expect run_command("update") == CommandResult { exit_code: 1, stdout: expected }
   })
 }
@@ -187,7 +188,7 @@ test "a new file and another below it are both blocked, and their groups stay ap
 
 test "a marked path that exists or is unusable is judged as if it had no mark" with scenarios {
   in_workshop(() => {
-    fake_proc.write("manuals/pump.pdf", "old\n")
+    write("manuals/pump.pdf", "old\n")
     expect run_command("-", input: "+ manuals\n") == CommandResult {
       exit_code: 1,
       stdout: """
@@ -228,7 +229,7 @@ test "a file in no group is never shown under a heading" with scenarios {
 
 test "a reader at byte 0 is only trusted on request" with scenarios {
   in_workshop(() => {
-    fake_proc.write("list", "/srv/parts.csv")
+    write("list", "/srv/parts.csv")
     expect run_command("list").stdout.starts_with("ready    rename ")
     expect run_command("list --trust-positions").stdout.starts_with("ready    overwrite ")
   })
@@ -237,7 +238,7 @@ test "a reader at byte 0 is only trusted on request" with scenarios {
 test "a process that can't be examined blocks the plan, and is listed even if skipped"
     with scenarios {
   in_workshop(() => {
-    scenarios.main_host().edit_disk(disk => { disk.denied = ["/proc/40/task/40/maps"] })
+    deny("/proc/40/task/40/maps")
     listed = "  viewer (pid 40): \"/proc/40/task/40/maps\": access is denied\n"
     strict = run_command("-", input: "/srv/notice.txt")
     expect strict.exit_code == 1 and strict.stdout.starts_with("blocked  check first ")
@@ -250,7 +251,7 @@ test "a process that can't be examined blocks the plan, and is listed even if sk
 test "no process is listed as unreadable if the update has no existing file" with scenarios {
   in_workshop(() => {
     io.remove_tree("/proc/1")
-    scenarios.main_host().edit_disk(disk => { disk.denied = ["/proc/40/task/40/maps"] })
+    deny("/proc/40/task/40/maps")
     (update, options) = ("codes.db\n+ new\n/srv\n", each("", "--pid 40", "--skip-unreadable"))
     plan = run_command("- {options}", input: update).stdout
     expect plan.ends_with("\n1 ready, 2 blocked\n") and not plan.contains("examined")
@@ -259,16 +260,16 @@ test "no process is listed as unreadable if the update has no existing file" wit
   })
 }
 
-// Returns the plan for an update, which is made while `meanwhile` happens.
-fn plan_during(update: Str, options: Str, meanwhile: fn()) -> Text {
-  fake_proc.write("list", update)
-  scenarios.main_host().edit_disk(disk => { _ = disk.stall("/proc/locks") })
+// Makes a plan, and holds the tool up at the path `stalled` while `meanwhile` happens.
+fn plan_during(update: Str, options: Str, stalled: Str, meanwhile: fn()) -> CommandResult {
+  write("list", update)
+  stall(stalled)
   process = start_command("list {options}")
   _ = tasks.sleep(1s)
   meanwhile()
-  scenarios.main_host().edit_disk(disk => { _ = disk.stall(none) })
-  _ = process.wait_for_exit(1m)
-  process.stdout()
+  end_stall()
+  exit_code = process.wait_for_exit(1m) else panic("it never ended")
+  CommandResult { exit_code, stdout: process.stdout() }
 }
 
 type Disturbance = append | rewrite | replace | remove | relink | swap_folder | nothing
@@ -276,11 +277,12 @@ type Disturbance = append | rewrite | replace | remove | relink | swap_folder | 
 test "a file is only ready if its path led to it, unchanged, all through the scan" with scenarios {
   disturbance = each(Disturbance.all)
   in_workshop(() => {
-    fake_proc.write("/srv/logs/today", "old")
-    fake_proc.write("/srv/spare/today", "old")
+    write("/srv/logs/today", "old")
+    write("/srv/spare/today", "old")
     file_details.make_symlink("/srv/logs/today", "/srv/log")
     update = "/srv/notice.txt\n[logs]\n/srv/log\n/srv/pump.idx"
-    plan = plan_during(update, each("", "--skip-unreadable"), () => match disturbance {
+    options = each("", "--skip-unreadable")
+    plan = plan_during(update, options, "/proc/locks", () => match disturbance {
       :append => io.append_lines("/srv/logs/today", "new\n")
       :rewrite => io.open_to_write("/srv/logs/today").write_at(0, "new")
       :replace => io.rename("/srv/spare/today", "/srv/logs/today")
@@ -294,7 +296,7 @@ test "a file is only ready if its path led to it, unchanged, all through the sca
         io.rename("/srv/spare", "/srv/logs")
       }
       :nothing => {}
-    })
+    }).stdout
 
     if disturbance == :nothing {
       expect plan.ends_with("\n3 ready, 0 blocked\n")
@@ -362,7 +364,7 @@ test "a --pid that has no running program to examine gives no plan" with scenari
 
 test "a plan that couldn't be printed isn't a success" with scenarios {
   in_workshop(() => {
-    fake_proc.write("list", "/srv/notice.txt")
+    write("list", "/srv/notice.txt")
     process = start_command("list")
     process.close_output()
     expect process.wait_for_exit(1m) == 3
@@ -383,9 +385,9 @@ test "a file that the release lacks holds back its group" with scenarios {
 
     """
   in_workshop(() => {
-    fake_proc.write("update", "+ notice.txt\n[pump manual]\n+ pump/2027.pdf\n+ pump/index.html\n")
-    fake_proc.write("release/notice.txt", "Bay 2 is closed.\n")
-    fake_proc.write("release/pump/2027.pdf", "new manual\n")
+    write("update", "+ notice.txt\n[pump manual]\n+ pump/2027.pdf\n+ pump/index.html\n")
+    write("release/notice.txt", "Bay 2 is closed.\n")
+    write("release/pump/2027.pdf", "new manual\n")
     names = io.list_names(".")
     expect run_command("update --from release") == CommandResult { exit_code: 1, stdout: expected }
     expect io.list_names(".") == names
@@ -395,7 +397,7 @@ test "a file that the release lacks holds back its group" with scenarios {
 
 test "an absolute path's contents are below the release too" with scenarios {
   in_workshop(() => {
-    fake_proc.write("release/example-workshop/codes.db", "new\n")
+    write("release/example-workshop/codes.db", "new\n")
     expect run_command("- --from release", input: "+ /example-workshop/codes.db\n")
       == CommandResult {
         stdout: "ready    create       /example-workshop/codes.db\n\n1 ready, 0 blocked\n",
@@ -446,9 +448,9 @@ test "the ready batches are applied, and the blocked ones aren't" with scenarios
 
     """
   in_workshop(() => {
-    fake_proc.write("update", "+ notice.txt\n[pump manual]\n+ pump/2027.pdf\n+ pump/index.html\n")
-    fake_proc.write("release/notice.txt", "Bay 2 is closed.\n")
-    fake_proc.write("release/pump/2027.pdf", "new manual\n")
+    write("update", "+ notice.txt\n[pump manual]\n+ pump/2027.pdf\n+ pump/index.html\n")
+    write("release/notice.txt", "Bay 2 is closed.\n")
+    write("release/pump/2027.pdf", "new manual\n")
     expected = (tree(".") + ["notice.txt 0:0 644 Bay 2 is closed.\n"]).sorted()
     expect run_command("update --from release --apply")
       == CommandResult { exit_code: 1, stdout: applied }
@@ -469,8 +471,8 @@ test "the JSON gives each outcome, and a new file's folders are made" with scena
     "outcome":"done"}]}],"unreadable":[]}
     """
   in_workshop(() => {
-    fake_proc.write("release/lists/2027/next", "+ hello.txt\n")
-    fake_proc.write("release/lists/empty", "")
+    write("release/lists/2027/next", "+ hello.txt\n")
+    write("release/lists/empty", "")
     update = "[lists]\n+ lists/2027/next\n./lists/2027/next\n+ lists/empty\n"
     expect run_command("- --from release --apply --json", input: update)
       == CommandResult { stdout: json.pretty(expected.replace("\n", "")) + "\n" }
@@ -494,10 +496,8 @@ test "a path with .. only gets contents from another line for its file" with sce
 
     """
   in_workshop(() => {
-    fake_proc.write("d/keep", "old\n")
-    for name in ["d/keep", "a.txt", "b.txt", "manuals/pump.pdf"] {
-      fake_proc.write("release/{name}", name)
-    }
+    write("d/keep", "old\n")
+    for name in ["d/keep", "a.txt", "b.txt", "manuals/pump.pdf"] { write("release/{name}", name) }
 
     files = (tree(".") + ["b.txt 0:0 644 b.txt"]).sorted()
     update = "+ d/../a.txt\n+ manuals\n+ b.txt\n+ d/../b.txt\n"
@@ -536,11 +536,11 @@ test "a file that's up to date is kept, so a second run replaces nothing" with s
 
     """
   in_workshop(() => {
-    fake_proc.write("update", "notice.txt\n[pump manual]\npump.pdf\n+ pump-2027.pdf\n")
-    fake_proc.write("release/pump-2027.pdf", "new manual\n")
+    write("update", "notice.txt\n[pump manual]\npump.pdf\n+ pump-2027.pdf\n")
+    write("release/pump-2027.pdf", "new manual\n")
     for folder in [".", "release"] {
-      fake_proc.write("{folder}/notice.txt", "Bay 2 is closed.\n")
-      fake_proc.write("{folder}/pump.pdf", "manual\n")
+      write("{folder}/notice.txt", "Bay 2 is closed.\n")
+      write("{folder}/pump.pdf", "manual\n")
     }
 
     before = stamps(["notice.txt", "pump.pdf"])
@@ -566,8 +566,8 @@ test "a kept file is held back with its group" with scenarios {
 
     """
   in_workshop(() => {
-    for name in ["codes.db", "release/codes.db"] { fake_proc.write(name, "v1\n") }
-    fake_proc.write("release/codes.idx", "v2\n")
+    for name in ["codes.db", "release/codes.db"] { write(name, "v1\n") }
+    write("release/codes.idx", "v2\n")
     before = stamps(["codes.db"])
     expect run_command("- --from release --apply", input: "[codes]\ncodes.db\ncodes.idx\n")
       == CommandResult { exit_code: 1, stdout: expected }
@@ -584,7 +584,7 @@ test "an empty file is kept on all of its lines, in the JSON too" with scenarios
     "reasons":["it's the same file as d/../d/empty"],"outcome":"done"}]}],"unreadable":[]}
     """
   in_workshop(() => {
-    for name in ["d/empty", "release/d/empty"] { fake_proc.write(name, "") }
+    for name in ["d/empty", "release/d/empty"] { write(name, "") }
     before = stamps(["d/empty"])
     update = "[lists]\nd/../d/empty\n+ d/empty\n"
     expect run_command("- --from release --apply --json", input: update)
@@ -595,9 +595,9 @@ test "an empty file is kept on all of its lines, in the JSON too" with scenarios
 
 test "an unreadable process is only listed if some existing file isn't kept" with scenarios {
   in_workshop(() => {
-    scenarios.main_host().edit_disk(disk => { disk.denied = ["/proc/40/task/40/maps"] })
+    deny("/proc/40/task/40/maps")
     for name in ["srv/codes.db", "srv/latest.pdf", "srv/notice.txt", "new"] {
-      fake_proc.write("release/{name}", if name == "srv/notice.txt" { "new" } else { "0123456789" })
+      write("release/{name}", if name == "srv/notice.txt" { "new" } else { "0123456789" })
     }
 
     (command, status) = each(("- --from release", "ready"), ("- --from release --apply", "done "))
@@ -615,18 +615,15 @@ test "an unreadable process is only listed if some existing file isn't kept" wit
 test "a file that changes after it has been compared isn't kept" with scenarios {
   (other, path) = (each("", "/srv/pump.idx"), each("/srv/codes.db", "/srv/parts.csv"))
   in_workshop(() => {
-    for name in [path, "/srv/notice.txt"] { fake_proc.write("release{name}", "0123456789") }
-    fake_proc.write("list", "{path}\n/srv/notice.txt\n{other}")
-    scenarios.main_host().edit_disk(disk => { _ = disk.stall("/srv/notice.txt") })
-    process = start_command("list --from release")
-    _ = tasks.sleep(1s)
-    io.open_to_write(system.any_path(path)).write_at(9, "x")
-    scenarios.main_host().edit_disk(disk => { _ = disk.stall(none) })
-    expect process.wait_for_exit(1m) == 1
+    for name in [path, "/srv/notice.txt"] { write("release{name}", "0123456789") }
+    update = "{path}\n/srv/notice.txt\n{other}"
+    ended = plan_during(update, "--from release", "/srv/notice.txt", () => {
+      io.open_to_write(system.any_path(path)).write_at(9, "x")
+    })
 
     action = if path == "/srv/codes.db" { "close first" } else { "check first" }
-    expect process.stdout().starts_with("blocked  {action}  {path}\n")
-    expect process.stdout().contains("\nready    keep         /srv/notice.txt\n")
+    expect ended.exit_code == 1 and ended.stdout.starts_with("blocked  {action}  {path}\n")
+    expect ended.stdout.contains("\nready    keep         /srv/notice.txt\n")
   })
 }
 
@@ -643,8 +640,8 @@ test "a file isn't changed if it holds new contents for another" with scenarios 
     """
   is_hard = each(true, false)
   in_workshop(() => {
-    fake_proc.write("manual.pdf", "2026\n")
-    for name in ["manual.pdf", "notice.txt"] { fake_proc.write("release/{name}", "2027\n") }
+    write("manual.pdf", "2026\n")
+    for name in ["manual.pdf", "notice.txt"] { write("release/{name}", "2027\n") }
     if is_hard {
       file_details.make_hard_link("manual.pdf", "release/manual-2026.pdf")
     } else {
@@ -677,7 +674,7 @@ test "a file that holds new contents for another isn't kept, though it's up to d
 
     """
   in_workshop(() => {
-    for name in ["a", "b", "release/b"] { fake_proc.write(name, "old") }
+    for name in ["a", "b", "release/b"] { write(name, "old") }
     file_details.make_hard_link("b", "release/a")
     expect run_command("- --from release", input: "[pair]\na\nb")
       == CommandResult { exit_code: 1, stdout: expected }
@@ -695,7 +692,7 @@ test "a file that only has the same bytes as another's new contents doesn't hold
     """
   in_workshop(() => {
     for name in ["manual.pdf", "release/manual.pdf", "release/manual-2026.pdf"] {
-      fake_proc.write(name, "2026\n")
+      write(name, "2026\n")
     }
 
     before = stamps(["manual.pdf"])
@@ -714,7 +711,7 @@ test "however the release is linked to the files, applying leaves every line's n
   lines: Map<Name, Contents>,
 ) with scenarios {
   in_workshop(() => {
-    for name in ["a", "b", "c"] { fake_proc.write(name, "old") }
+    for name in ["a", "b", "c"] { write(name, "old") }
     file_details.make_hard_link("a", "twin")
     for folder in ["shelf", "release"] { io.make_folders("./{folder}") }
     for name, contents in lines {
@@ -765,7 +762,7 @@ test "a file's name with a slash after it isn't called a link that leads nowhere
     "reasons":["the path doesn't end with a file's name"]}]}],"unreadable":[]}
     """
   in_workshop(() => {
-    for name in ["codes.db", "manuals/pump.pdf"] { fake_proc.write(name, "old\n") }
+    for name in ["codes.db", "manuals/pump.pdf"] { write(name, "old\n") }
     expect run_command("-", input: "codes.db/\n") == CommandResult { exit_code: 1, stdout: alone }
     expect run_command("- --json", input: "codes.db/\n")
       == CommandResult { exit_code: 1, stdout: json.pretty(as_json.replace("\n", "")) + "\n" }
@@ -789,9 +786,9 @@ test "a file's name with a slash after it holds back its group" with scenarios {
 
     """
   in_workshop(() => {
-    fake_proc.write("codes.db", "v1\n")
-    for name in ["codes.db", "codes.idx"] { fake_proc.write("release/{name}", "v2\n") }
-    fake_proc.write("release/notice.txt", "Bay 2 is closed.\n")
+    write("codes.db", "v1\n")
+    for name in ["codes.db", "codes.idx"] { write("release/{name}", "v2\n") }
+    write("release/notice.txt", "Bay 2 is closed.\n")
     before = stamps(["codes.db"])
     update = "+ notice.txt\n[codes]\ncodes.db/\n+ codes.idx\n"
     expect run_command("- --from release --apply", input: update)
@@ -832,9 +829,7 @@ test "a mistake is refused before anything is applied" with scenarios {
   )
 
   in_workshop(() => {
-    for name in ["release/notice.txt", "release/codes.db", "release.tar"] {
-      fake_proc.write(name, "v2\n")
-    }
+    for name in ["release/notice.txt", "release/codes.db", "release.tar"] { write(name, "v2\n") }
 
     before = tree(".")
     expect run_command("- --from {release} --apply", input: update) == refusal(message)
@@ -913,8 +908,8 @@ test "a kept file ties its groups together, and the other batches are applied" w
     + hose.txt
     """
   in_workshop(() => {
-    for name in ["codes.db", "release/codes.db"] { fake_proc.write(name, "v1\n") }
-    for name in ["notice.txt", "engine.idx", "hose.txt"] { fake_proc.write("release/{name}", name) }
+    for name in ["codes.db", "release/codes.db"] { write(name, "v1\n") }
+    for name in ["notice.txt", "engine.idx", "hose.txt"] { write("release/{name}", name) }
     files = (tree(".") + ["hose.txt 0:0 644 hose.txt", "notice.txt 0:0 644 notice.txt"]).sorted()
     expect run_command("- --from release --apply", input: update)
       == CommandResult { exit_code: 1, stdout: expected }

@@ -2,7 +2,8 @@ import file_details
 import io
 import system { FakeDisk }
 import unix { Metadata }
-import ./fake_proc { append, ended, id, kernel_thread, read_only, read_write }
+import ./fake_files { id, write }
+import ./fake_proc { append, ended, kernel_thread, read_only, read_write }
 import ./usage { Access }
 
 const manual = "/srv/pump.pdf"
@@ -11,8 +12,8 @@ const other = "/srv/other.pdf"
 with Fs, Disk, FileInfo, FileControl = FakeDisk.new()
 
 fn start(flags: Int = fake_proc.running) -> fake_proc.Thread {
-  fake_proc.write(manual, "pump")
-  fake_proc.write(other, "other")
+  write(manual, "pump")
+  write(other, "other")
   fake_proc.start(40, "viewer", flags)
 }
 
@@ -41,7 +42,7 @@ const ring = "/srv/ring"
 // Starts a program whose descriptor 3 is an io_uring with these paths.
 fn start_with_ring(paths: [Str]) -> fake_proc.Thread {
   thread = start()
-  fake_proc.write(ring, "")
+  write(ring, "")
   thread.open(3, ring, read_write)
   slots = List.filled_by(paths.size, at => "    {at}: {paths[at]}\n").join("")
   io.append_lines(
@@ -97,11 +98,11 @@ test "a ring is found though something else took its other descriptor's number" 
 
 test "a ring that never shows its files is reported, and another silent descriptor isn't" {
   thread = start_with_ring([manual])
-  fake_proc.write("{thread.folder}/fdinfo/3", "pos:\t0\nflags:\t02\nino:\t{id(ring).inode}\n")
+  write("{thread.folder}/fdinfo/3", "pos:\t0\nflags:\t02\nino:\t{id(ring).inode}\n")
   thread.map(ring, "rw-s")
   name = each("anon_inode:[io_uring]", "anon_inode:[perf_event]")
   maps = "{thread.folder}/maps"
-  fake_proc.write(maps, io.read_text(system.any_path(maps)).replace(ring, name))
+  write(maps, io.read_text(system.any_path(maps)).replace(ring, name))
   expect (ring_findings().problem is not none) == name.contains("io_uring")
 }
 
@@ -123,7 +124,7 @@ test "a mapping is found where /proc doesn't give stat's numbers" {
   inode = id(manual).inode
   (file_system, line) =
     each(("btrfs", "0f:0f {inode} /srv/link (deleted)"), ("overlay", "0f:0f 987654 {manual}"))
-  fake_proc.write("{thread.folder}/maps", "1000-2000 r--p 00000000 {line}\n")
+  write("{thread.folder}/maps", "1000-2000 r--p 00000000 {line}\n")
   expect findings(file_system).accesses.keys() == [(id(manual), :mapping)]
   expect findings("ext4").accesses.is_empty()
 }
@@ -187,7 +188,7 @@ test "a descriptor is found though it moves to another number after the listing"
 test "a descriptor that's away for many visits is found if its thread may be running" {
   thread = start()
   thread.open(3, manual, append)
-  fake_proc.write("{thread.folder}/status", each(fake_proc.status("R (running)"), ""))
+  write("{thread.folder}/status", each(fake_proc.status("R (running)"), ""))
   Fs.list.answer_next(:ok(["40"]))
   for _ in 0..60 { Fs.list.answer_next(:ok([])) }
   expect accesses() == [:appending]
@@ -205,10 +206,7 @@ test "a file is never given the access of another that took its descriptor's num
 test "a writer is found where fdinfo never gives stat's inode number" {
   thread = start()
   thread.open(3, manual, append)
-  fake_proc.write(
-    "{thread.folder}/fdinfo/3",
-    "pos:\t0\nflags:\t{append}\n{each("", "ino:\t987654\n")}",
-  )
+  write("{thread.folder}/fdinfo/3", "pos:\t0\nflags:\t{append}\n{each("", "ino:\t987654\n")}")
   expect accesses() == [:appending]
 }
 
@@ -247,14 +245,14 @@ test "a second scan finds a file that's in a sleeping thread's descriptors" {
 
   holder = threads[if cause == :sharer_ran { 0 } else { 1 }]
   holder.open(3, manual, append)
-  fake_proc.write("{holder.folder}/status", fake_proc.status("S (sleeping)"))
+  write("{holder.folder}/status", fake_proc.status("S (sleeping)"))
   match cause {
     :sharer_ran => threads[2].wake()
     :sharer_ended | :sharer_was_unlisted => {
       io.remove_tree(system.any_path(threads[2].folder))
-      fake_proc.write("/proc/40/status", "Threads:\t2\n")
+      write("/proc/40/status", "Threads:\t2\n")
     }
-    :number_reused => fake_proc.write("/proc/40/stat", "40 (viewer) S{" 0".repeat(18)} 7654\n")
+    :number_reused => write("/proc/40/stat", "40 (viewer) S{" 0".repeat(18)} 7654\n")
   }
 
   expect caught_up(earlier) == [:appending]
@@ -282,7 +280,7 @@ test "what can't be read is reported, along with all that can" {
 test "a line that can't be understood is reported" {
   thread = start()
   thread.open(3, manual, append)
-  fake_proc.write("{thread.folder}/{each("maps", "fdinfo/3", "stat")}", "what\n")
+  write("{thread.folder}/{each("maps", "fdinfo/3", "stat")}", "what\n")
   expect findings().problem is not none
 }
 
@@ -297,6 +295,6 @@ test "what vanishes meanwhile isn't a problem" {
   thread.open(3, manual, append)
   gone = each("/proc/40", thread.folder, "{thread.folder}/fdinfo/3")
   io.remove_tree(system.any_path(gone))
-  if gone == thread.folder { fake_proc.write("/proc/40/status", "Threads:\t0\n") }
+  if gone == thread.folder { write("/proc/40/status", "Threads:\t0\n") }
   expect findings().problem is none and accesses().is_empty()
 }

@@ -1,6 +1,7 @@
 import system { FakeDisk }
-import ./bench { prepare }
-import ./fake_proc { id, write }
+import ./fake_files { id, write }
+import ./fake_proc
+import ./fake_update { prepare }
 
 with Fs, Disk, FileInfo, FileControl = FakeDisk.new()
 

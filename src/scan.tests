@@ -1,5 +1,6 @@
 import system { FakeDisk }
-import ./fake_proc { append, id, read_only }
+import ./fake_files { id, write }
+import ./fake_proc { append, read_only }
 import ./usage { Access, Lock, Program, Use }
 
 const manual = "/srv/pump.pdf"
@@ -7,7 +8,7 @@ const manual = "/srv/pump.pdf"
 with Fs, Disk, FileInfo, FileControl = FakeDisk.new()
 
 fn start_workshop() {
-  fake_proc.write(manual, "pump")
+  write(manual, "pump")
   fake_proc.boot().map(manual, "r--p")
   fake_proc.start(40, "viewer").map(manual, "r--p")
   fake_proc.start(300, "logger").open(3, manual, append)
@@ -66,9 +67,9 @@ test "a lock is reported once, and even if its holder wasn't examined" {
 
 test "a lock is found on btrfs, where the table gives another device" {
   start_workshop()
-  fake_proc.write("/proc/locks", "1: FLOCK  ADVISORY  WRITE 7 00:23:{id(manual).inode} 0 EOF\n")
+  write("/proc/locks", "1: FLOCK  ADVISORY  WRITE 7 00:23:{id(manual).inode} 0 EOF\n")
   expect scan_of([1]).uses.is_empty()
-  fake_proc.write("/proc/999/mountinfo", "1 0 0:35 / / rw - btrfs /dev/vda rw\n")
+  write("/proc/999/mountinfo", "1 0 0:35 / / rw - btrfs /dev/vda rw\n")
   expect scan_of([1]).uses_of(id(manual)).size == 1
 }
 
@@ -120,7 +121,7 @@ test "a process that the scan never catches up with is listed as unreadable" {
 }
 
 test "there's no scan without a /proc" {
-  fake_proc.write(manual, "pump")
+  write(manual, "pump")
   expect scan_of([]) fails io.Error { reason: :missing, .. }
 }
 

@@ -1,24 +1,18 @@
-// Helpers for the tests that change files on a fake disk.
+// Writes and inspects the files on a test's fake disk.
 import file_details
 import io
 import system { any_path }
-import ./look
-import ./plan { Change, Step }
-import ./release { Source }
-import ./target { Identity }
-import ./update
-import ./usage { FileId, Look }
-import ./verdict { Policy }
+import ./usage { FileId }
 
-// Returns an update's changes, and their new contents in the folder /release.
-pub fn prepare(lines: Str) -> (List<Change>, Map<Identity, Source>) {
-  changes = look.changes_in(update.parse(lines))
-  (changes, release.examine("/release", changes, look.existing_files(changes)).sources)
+// It doesn't sync, so a file or a process can appear at once even on a slow disk.
+pub fn write(path: Str, contents: Str) {
+  if path.cut_last('/') is (folder, some(_)) { io.make_folders(any_path(folder), durable: false) }
+
+  io.save(any_path(path), contents, durable: false)
 }
 
-// Returns the steps for files that nobody is using.
-pub fn idle_steps(changes: [Change], kept: [FileId] = []) -> List<Step> {
-  plan.steps(changes, Look { same: Set.of(kept) }, Policy {}, Map())
+pub fn id(file: Str) -> FileId {
+  FileId.of(file_details.metadata(any_path(file), follow: true) else panic("no {file}"))
 }
 
 // Describes all that's below a folder. A further hard link is shown as the first name of its file.
@@ -36,6 +30,13 @@ pub fn tree(folder: Str) -> List<Text> {
     if first != entry.name { return "{entry.name} = {first}" }
     "{entry.name} {details.user}:{details.group} {details.mode.to_radix(8, 3)} {io.read_text(path)}"
   })
+}
+
+// Takes one of `tree`'s entries, or a name.
+pub fn is_working_file(entry: Str) -> Bool { entry.starts_with(".safe-to-overwrite-") }
+
+pub fn tree_without_working_files(folder: Str) -> List<Text> {
+  tree(folder).filter(entry => not is_working_file(entry))
 }
 
 // Returns what would show that each file had been rewritten or replaced: its inode and its dates.
