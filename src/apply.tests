@@ -71,23 +71,6 @@ fn apply_slowly(after: Duration, options: Str, meanwhile: fn(HostProcess)) -> Co
   CommandResult { exit_code, stdout: process.stdout() }
 }
 
-test "a signal leaves each batch done or untouched, and fails the rest" with scenarios {
-  (seconds, signal) = (each(0..12), each<unix.SignalKind>(:int, :term, :hup))
-  in_workshop(() => {
-    ended = apply_slowly(500ms + 1s * seconds, "", process => process.signal(signal))
-    done = answers(ended.stdout).map(answer => answer.starts_with("done"))
-    expect tree("/srv") == tree_with(done[0], done[1], done[4])
-      and done[1..4].all(it => it == done[1])
-
-    failed = done.count(it => not it)
-    expect ended.stdout.ends_with("\n{5 - failed} done, 0 blocked, {failed} failed\n")
-    expect ended.stdout.count(stopped_note) == failed
-    expect ended.exit_code == if failed > 0 { 4 } else { 0 }
-    if seconds == 0 { expect failed == 5 }
-    if seconds == 11 { expect failed == 0 }
-  })
-}
-
 // This is while the second batch is being copied.
 const during_copying = 1500ms
 
@@ -274,6 +257,42 @@ test "whichever change fails, the output is true of the files" with scenarios {
   })
 }
 
+test "a file that can't be put back is named, even if the output is lost" with scenarios {
+  is_lost = each(true, false)
+  in_workshop(() => {
+    write("update", "/srv/codes.db")
+
+    // The draft and the backup are synced, and then nothing more is.
+    scenarios.set_disk_fault(:error_after(2), checks_next_run: false)
+    process = start_command(command)
+    if is_lost { process.close_output() }
+    expect process.wait_for_exit(1m) == if is_lost { 3 } else { 4 }
+
+    said = if is_lost { process.stderr() } else { process.stdout() }
+    (_, some(rest)) = said.cut_text(
+      "/srv/codes.db is left changed, and its old contents are kept in "
+    ) else panic("it said {said}")
+    expect scenarios.read_file(rest.cut('\n').0) == "old codes.db"
+  })
+}
+
+test "a signal leaves each batch done or untouched, and fails the rest" with scenarios {
+  (seconds, signal) = (each(0..12), each<unix.SignalKind>(:int, :term, :hup))
+  in_workshop(() => {
+    ended = apply_slowly(500ms + 1s * seconds, "", process => process.signal(signal))
+    done = answers(ended.stdout).map(answer => answer.starts_with("done"))
+    expect tree("/srv") == tree_with(done[0], done[1], done[4])
+      and done[1..4].all(it => it == done[1])
+
+    failed = done.count(it => not it)
+    expect ended.stdout.ends_with("\n{5 - failed} done, 0 blocked, {failed} failed\n")
+    expect ended.stdout.count(stopped_note) == failed
+    expect ended.exit_code == if failed > 0 { 4 } else { 0 }
+    if seconds == 0 { expect failed == 5 }
+    if seconds == 11 { expect failed == 0 }
+  })
+}
+
 test "after a kill or a power cut, the same command finishes the update" with scenarios {
   (seconds, is_kill) = (each(0..9), each(true, false))
   in_workshop(() => {
@@ -396,25 +415,6 @@ test "a run waits for its turn, but a signal ends the wait" with scenarios {
 
     expect process.wait_for_exit(1m) == if is_signaled { 4 } else { 0 }
     expect tree("/srv") == tree_with(not is_signaled, not is_signaled, not is_signaled)
-  })
-}
-
-test "a file that can't be put back is named, even if the output is lost" with scenarios {
-  is_lost = each(true, false)
-  in_workshop(() => {
-    write("update", "/srv/codes.db")
-
-    // The draft and the backup are synced, and then nothing more is.
-    scenarios.set_disk_fault(:error_after(2), checks_next_run: false)
-    process = start_command(command)
-    if is_lost { process.close_output() }
-    expect process.wait_for_exit(1m) == if is_lost { 3 } else { 4 }
-
-    said = if is_lost { process.stderr() } else { process.stdout() }
-    (_, some(rest)) = said.cut_text(
-      "/srv/codes.db is left changed, and its old contents are kept in "
-    ) else panic("it said {said}")
-    expect scenarios.read_file(rest.cut('\n').0) == "old codes.db"
   })
 }
 
