@@ -1,35 +1,5 @@
-import ./target { File, Place }
-import ./usage { Access, FileId, Program, Unreadable, Use }
-
-// There are few of each, so that generated changes often share a file or a group.
-type Inode = Int where 0 <= it <= 5
-type Group = engine | ladder | pump
-
-table NewFile | path: Str {
-  a           | "a"
-  ab          | "ab"
-  a_b         | "a/b"
-  a_c         | "a/c"
-  a_b_c       | "a/b/c"
-  b_a         | "b/a"
-}
-
-type Subject = existing(Inode) | missing(NewFile) | unusable
-data Proposal { subject: Subject, group: Group?, is_marked_new: Bool = false }
-
-fn id(inode: Int) -> FileId { FileId { device: 1, inode } }
-
-fn change_of(proposal: Proposal, at: Int) -> Change {
-  target: Target = match proposal.subject {
-    :existing(inode) => :existing(File { id: id(inode), size: 100 })
-    :missing(file) =>
-      :missing(Place { folder: id(99), names: file.path.split('/').map(name => "{name}") })
-    :unusable => :unusable("denied")
-  }
-
-  group = proposal.group.map(it => "{it.name}")
-  Change { path: "line {at}", group, is_marked_new: proposal.is_marked_new, target }
-}
+import ./proposals { Inode, Proposal, Subject, flaws_from, is_marked, look_with, would_clash }
+import ./usage { Access, Program, Unreadable, Use }
 
 fn plan_for(
   proposals: [Proposal],
@@ -40,26 +10,11 @@ fn plan_for(
   same: [Inode] = [],
   changed: Inode? = none,
 ) -> List<Step> {
-  var look = Look { same: Set.of(same.map(inode => id(inode))) }
-  if changed is some(inode) { _ = look.changed.add(id(inode)) }
-  for (inode, access) in uses {
-    look.scan.uses.get_or_insert(id(inode), []).push(Use { program: none, access })
-  }
-
-  if is_hidden {
-    look.scan.unreadable.push(Unreadable {
-      program: Program { pid: 1, name: "" },
-      reason: "denied",
-    })
-  }
-
-  var flaws: Flaws = Map()
-  for (subject, flaw) in flawed {
-    identity = change_of(Proposal { subject, group: none }, 0).target.identity() else continue
-    flaws.get_or_insert(identity, []).push(flaw)
-  }
-
-  steps(List.filled_by(proposals.size, at => change_of(proposals[at], at)), look, policy, flaws)
+  hidden = Unreadable { program: Program { pid: 1, name: "" }, reason: "denied" }
+  unreadable: Unreadable? = if is_hidden { hidden } else { none }
+  used = uses.map(((inode, access)) => (inode, Use { program: none, access }))
+  changes = List.filled_by(proposals.size, at => proposals[at].change("line {at}"))
+  steps(changes, look_with(used, unreadable, same, changed), policy, flaws_from(flawed))
 }
 
 test "an empty update has an empty plan" { expect plan_for([], [(0, :appending)]).is_empty() }
@@ -111,21 +66,12 @@ fn model_action(accesses: [Access], is_hidden: Bool, is_changed: Bool, policy: P
   :rename
 }
 
-fn is_marked(proposal: Proposal, proposals: [Proposal]) -> Bool {
-  proposals.any(other => other.subject == proposal.subject and other.is_marked_new)
-}
-
 fn model_obstacle(proposal: Proposal, proposals: [Proposal]) -> Obstacle? {
-  :missing(file) = proposal.subject else return none
-  if not is_marked(proposal, proposals) { return :unmarked }
+  if proposal.subject is not :missing(_) { return none }
+  if not is_marked(proposal.subject, proposals) { return :unmarked }
 
-  for at, other in proposals {
-    :missing(second) = other.subject else continue
-    is_nested = file.path.starts_with("{second.path}/") or second.path.starts_with("{file.path}/")
-    if is_nested and is_marked(other, proposals) { return :clash("line {at}") }
-  }
-
-  none
+  at = try proposals.find_where(other => would_clash(proposal.subject, other.subject, proposals))
+  :clash("line {at}")
 }
 
 fn model_related(proposals: [Proposal], start: Int) -> List<Int> {

@@ -1,56 +1,28 @@
-import ./plan { Flaw, Flaws }
-import ./target { Place, Target }
-import ./usage { Access, FileId }
+import ./plan { Flaw }
+import ./proposals { Inode, Proposal, Subject, flaws_from, id, is_marked, look_with, would_clash }
+import ./usage { Access }
 import ./verdict { Policy }
 
-// There are few of each, so that generated changes often share a file or a group.
-type Inode = Int where 0 <= it <= 4
-type Group = engine | ladder | pump
-type Subject = existing(Inode) | missing(Group) | unusable
-data Proposal { name: Text, subject: Subject, group: Group?, is_marked_new: Bool }
-
 data Scene {
-  proposals: List<Proposal>,
+  lines: List<(Text, Proposal)>,  // each with its file's name
   uses: List<(Inode, Use)>,
   unreadable: Unreadable?,
   policy: Policy,
   flaws: List<(Subject, Flaw)>,
   same: List<Inode>,
-} where proposals.size <= 10 and uses.size <= 6 and flaws.size <= 4 and same.size <= 2
+} where lines.size <= 10 and uses.size <= 6 and flaws.size <= 4 and same.size <= 2
 
-fn id(inode: Int) -> FileId { FileId { device: 1, inode } }
-
-fn target_of(subject: Subject) -> Target {
-  match subject {
-    :existing(inode) => :existing(File { id: id(inode), size: 100 })
-    :missing(name) => :missing(Place { folder: id(99), names: [name.name] })
-    :unusable => :unusable("denied")
-  }
-}
+fn Scene.proposals(self) -> List<Proposal> { @lines.map(line => line.1) }
 
 // Each path begins with its index, which tells whose item is whose.
-fn Scene.change(self, at: Size) -> Change {
-  proposal = @proposals[at]
-  target = target_of(proposal.subject)
-  group = proposal.group.map(it => "{it.name}")
-  Change { path: "{at}/{proposal.name}", group, is_marked_new: proposal.is_marked_new, target }
-}
-
-fn Scene.proposal_for(self, item: Item) -> Proposal {
-  @proposals[item.path.cut('/').0.to_int() else panic("the path has lost its index")]
-}
-
 fn Scene.report(self) -> Report {
-  var look = Look { same: Set.of(@same.map(inode => id(inode))) }
-  for (inode, use) in @uses { look.scan.uses.get_or_insert(id(inode), []).push(use) }
-  if @unreadable is some(process) { look.scan.unreadable.push(process) }
-  changes = List.filled_by(@proposals.size, at => @change(at))
-  var flaws: Flaws = Map()
-  for (subject, flaw) in @flaws {
-    flaws.get_or_insert(target_of(subject).identity() else continue, []).push(flaw)
-  }
+  changes = List.filled_by(@lines.size, at => @lines[at].1.change("{at}/{@lines[at].0}"))
+  look = look_with(@uses, @unreadable, @same)
+  build(changes, plan.steps(changes, look, @policy, flaws_from(@flaws)), look)
+}
 
-  build(changes, plan.steps(changes, look, @policy, flaws), look)
+fn Scene.proposal_for(self, path: Str) -> Proposal {
+  @lines[path.cut('/').0.to_int() else panic("the path has lost its index")].1
 }
 
 fn shown(text: Str) -> Text {
@@ -100,7 +72,7 @@ test "the text says what the JSON does, whatever the names are" (scene: Scene) {
   expect read_rows(text) == rows
 
   blocked = rows.count(row => row.answer.starts_with("blocked"))
-  expect text.ends_with("\n{scene.proposals.size - blocked} ready, {blocked} blocked\n")
+  expect text.ends_with("\n{scene.lines.size - blocked} ready, {blocked} blocked\n")
   expect decoded.is_ready == (blocked == 0)
   for process in decoded.unreadable {
     expect text.lines().any(
@@ -135,20 +107,16 @@ fn Scene.is_kept(self, subject: Subject) -> Bool {
 
 // Returns the uses that the item has to tell of.
 fn Scene.uses_for(self, item: Item) -> List<Use> {
-  if @is_kept(@proposal_for(item).subject) { return [] }
-  :existing(inode) = @proposal_for(item).subject else return []
+  if @is_kept(@proposal_for(item.path).subject) { return [] }
+  :existing(inode) = @proposal_for(item.path).subject else return []
   @uses.filter(use => use.0 == inode).map(use => use.1)
-}
-
-fn Scene.is_marked(self, subject: Subject) -> Bool {
-  @proposals.any(proposal => proposal.subject == subject and proposal.is_marked_new)
 }
 
 fn Scene.is_true(self, reason: Str, item: Item, batch: BatchReport) -> Bool {
   // This comes first, since a program's name may begin as any other reason does.
   if @uses_for(item).any(use => tells_of(reason, use)) { return true }
 
-  subject = @proposal_for(item).subject
+  subject = @proposal_for(item.path).subject
   if reason.strip_prefix("it's held back by ") is some(path) {
     return not item.is_ready
       and path != item.path
@@ -160,7 +128,11 @@ fn Scene.is_true(self, reason: Str, item: Item, batch: BatchReport) -> Bool {
   if reason.strip_prefix("it's the same file as ") is some(path) {
     return subject != :unusable
       and path != item.path
-      and batch.items.any(other => other.path == path and @proposal_for(other).subject == subject)
+      and batch.items.any(other => other.path == path and @proposal_for(path).subject == subject)
+  }
+
+  if reason.strip_prefix("it can't be created along with ") is some(path) {
+    return would_clash(subject, @proposal_for(path).subject, @proposals())
   }
 
   if reason.strip_prefix("it holds the new contents of ") is some(path) {
@@ -170,7 +142,7 @@ fn Scene.is_true(self, reason: Str, item: Item, batch: BatchReport) -> Bool {
   match reason {
     "denied" => subject == :unusable
     "it doesn't exist, and isn't marked as new" =>
-      subject is :missing(_) and not @is_marked(subject)
+      subject is :missing(_) and not is_marked(subject, @proposals())
     "a process that couldn't be examined may be using it" => subject is :existing(_)
       and not @is_kept(subject)
       and @unreadable is not none
@@ -184,7 +156,7 @@ fn Scene.is_true(self, reason: Str, item: Item, batch: BatchReport) -> Bool {
 
 test "all that the report says is true, and each blocked change has a reason" (scene: Scene) {
   for batch in scene.report().batches {
-    groups = Set.of(batch.items.filter_map(item => scene.proposal_for(item).group))
+    groups = Set.of(batch.items.filter_map(item => scene.proposal_for(item.path).group))
     expect batch.groups == groups.map(group => "{group.name}")
     for item in batch.items {
       found = scene.uses_for(item)
