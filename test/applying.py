@@ -12,13 +12,13 @@ import sys
 import time
 
 sys.dont_write_bytecode = True
-from workshop import LARGE, LEASE, answers, expect, paused_while_copying, plan, read, running
-from workshop import stamp, start, tree, workshop
+from workshop import CHECK, CLOSE, CPUS, LARGE, LEASE, OVERWRITE, answers, expect_rows
+from workshop import paused_while_copying, plan, read, running, stamp, start, tree, workshop
 
 IS_ROOT = os.geteuid() == 0
 
 # On one CPU, the tool can't finish a large copy while this script waits for its turn to pause it.
-os.sched_setaffinity(0, {max(os.sched_getaffinity(0))})
+os.sched_setaffinity(0, {max(CPUS)})
 
 VIEWER = """
 import atexit
@@ -32,7 +32,7 @@ with workshop({"pump.pdf": "old pump", "release/pump.pdf": "new"}):
     os.link("pump.pdf", "current.pdf")
     before = tree()
     with running(VIEWER):
-        output = expect(start("pump.pdf\ncurrent.pdf"), 0, "done rename", "done rename")
+        output = expect_rows(start("pump.pdf\ncurrent.pdf"), 0, "done rename", "done rename")
     after = tree()
     assert after["pump.pdf"] == after["current.pdf"] and after.keys() == before.keys()
     assert after["pump.pdf"][1:] == (*before["pump.pdf"][1:4], "new") and "only one" not in output
@@ -41,7 +41,7 @@ with workshop({"pump.pdf": "old pump", "release/pump.pdf": "new", "release/curre
     os.link("pump.pdf", "current.pdf")
     before = tree()
     with running(VIEWER):
-        expect(start("pump.pdf\ncurrent.pdf"), 1, "blocked check first", "blocked check first")
+        expect_rows(start("pump.pdf\ncurrent.pdf"), 1, CHECK, CHECK)
     assert tree() == before
 
 # A file is only written in place if it has an unlisted hard link. Either way it keeps its owner,
@@ -56,7 +56,7 @@ for has_link in True, False:
         os.chmod("codes.db", 0o6750)
         os.setxattr("codes.db", "user.origin", b"bay 2")
         before = tree()
-        expect(start("codes.db"), 0, "done overwrite")
+        expect_rows(start("codes.db"), 0, "done overwrite")
         after = tree()
         assert after.keys() == before.keys() and os.readlink("codes.db") == "data/codes.db"
         assert after["data/codes.db"][1:] == (*before["data/codes.db"][1:4], "new")
@@ -68,11 +68,11 @@ for has_link in True, False:
 NAME, RELEASE = os.fsdecode(b"caf\xe9/" + b"\xe9" * 255), os.fsdecode(b"rel\xe9ase")
 with workshop({f"{RELEASE}/{NAME}": "new"}):
     os.chmod(f"{RELEASE}/{NAME}", 0o4776)
-    expect(start(f"+ {NAME}", RELEASE, umask=0o027), 0, "done create")
+    expect_rows(start(f"+ {NAME}", RELEASE, umask=0o027), 0, "done create")
     assert [os.stat(name).st_mode & 0o7777 for name in (NAME, os.path.dirname(NAME))] == [0o750] * 2
     os.symlink(NAME, "link")
     pathlib.Path(RELEASE, "link").write_text("newer")
-    expect(start("link", RELEASE), 0, "done overwrite")
+    expect_rows(start("link", RELEASE), 0, "done overwrite")
     assert read(NAME) == ["newer"]
 
 # A program that arrives while the manual is being copied blocks the group, and isn't disturbed.
@@ -83,7 +83,7 @@ for code in 'os.open("codes.db", os.O_WRONLY | os.O_APPEND)', LEASE.format("code
         tool = start("[group]\nmanual\ncodes.db")
         with paused_while_copying(tool):
             programs.enter_context(running(code))
-        expect(tool, 1, "blocked overwrite", "blocked close first")
+        expect_rows(tool, 1, "blocked overwrite", CLOSE)
         programs.close()
         assert tree() == before
 
@@ -95,12 +95,12 @@ for sign in signal.SIGINT, signal.SIGTERM, signal.SIGKILL:
         with paused_while_copying(tool):
             tool.send_signal(sign)
         if sign == signal.SIGKILL:
-            expect(tool, -sign)
+            expect_rows(tool, -sign)
             rows = "done keep", "done overwrite", "done create"
-            expect(start("codes.db\nmanual\n+ new/a"), 0, *rows)
+            expect_rows(start("codes.db\nmanual\n+ new/a"), 0, *rows)
             assert read("codes.db", "new/a") == ["new"] * 2 and os.path.getsize("manual") == LARGE
         else:
-            expect(tool, 4, "done overwrite", "failed overwrite", "failed create")
+            expect_rows(tool, 4, "done overwrite", "failed overwrite", "failed create")
             assert read("codes.db", "manual") == ["new", "old"] and tree().keys() == before.keys()
 
 
@@ -108,7 +108,7 @@ def expect_first_group_to_fail(**settings):
     before = tree()
     tool = start("[one]\nfirst\n+ new/page\nstuck/file\n[two]\nsecond", **settings)
     rows = "failed overwrite", "failed create", "failed overwrite", "done overwrite"
-    output = expect(tool, 4, *rows)
+    output = expect_rows(tool, 4, *rows)
     after = tree()
     assert output.count("because of stuck/file") == 2 and read("second") == ["new"]
     assert {**after, "second": None} == {**before, "second": None}
@@ -135,7 +135,7 @@ with workshop(GROUPS):
 with workshop({"codes.db": "old", "leased": "old"}):
     before = tree()
     with running(LEASE.format("leased")):
-        expect(start("codes.db\nleased", "."), 1, "blocked check first", "blocked close first")
+        expect_rows(start("codes.db\nleased", "."), 1, CHECK, CLOSE)
     assert tree() == before
 
 # A program that's appending to a kept file doesn't hold back its group, and loses nothing.
@@ -144,7 +144,7 @@ with workshop(CODES), open("codes.db", "a") as log:
     os.chmod("codes.db", 0o600)
     os.link("codes.db", "other.db")
     before = stamp("codes.db")
-    output = expect(start("[codes]\ncodes.db\ncodes.idx"), 0, "done keep", "done overwrite")
+    output = expect_rows(start("[codes]\ncodes.db\ncodes.idx"), 0, "done keep", "done overwrite")
     assert stamp("codes.db") == before and " " * 22 not in output
     log.write(" more")
     log.flush()
@@ -152,7 +152,7 @@ with workshop(CODES), open("codes.db", "a") as log:
 
 with workshop(CODES), open("codes.idx", "a"):
     before = tree(), stamp("codes.db")
-    output = expect(start("[codes]\ncodes.db\ncodes.idx"), 1, "blocked keep", "blocked close first")
+    output = expect_rows(start("[codes]\ncodes.db\ncodes.idx"), 1, "blocked keep", CLOSE)
     assert "it's held back by codes.idx" in output and (tree(), stamp("codes.db")) == before
 
 # No lock blocks a kept file, but it can't be compared without breaking an exclusive lease.
@@ -162,13 +162,13 @@ for code in [
     LEASE.format("codes.db").replace("F_WRLCK", "F_RDLCK"),
 ]:
     with workshop(CODES), running(code):
-        expect(start("[codes]\ncodes.db\ncodes.idx"), 0, "done keep", "done overwrite")
+        expect_rows(start("[codes]\ncodes.db\ncodes.idx"), 0, "done keep", "done overwrite")
 
 with workshop(CODES), running(LEASE.format("codes.db")):
-    expect(start("[codes]\ncodes.db\ncodes.idx"), 1, "blocked close first", "blocked overwrite")
+    expect_rows(start("[codes]\ncodes.db\ncodes.idx"), 1, CLOSE, "blocked overwrite")
 
 # Only the bytes count, down to the last one.
-for last, answer in ("x", "ready keep"), ("y", "ready overwrite"):
+for last, answer in ("x", "ready keep"), ("y", OVERWRITE):
     with workshop({"manual": "x" * 3_000_000, "release/manual": "x" * 2_999_999 + last}):
         os.utime("manual", (0, 0))
         if last == "y":
@@ -186,7 +186,7 @@ for has_gone in False, True:
             view[0] = ord("f")
             if has_gone:
                 view.close()
-        expect(tool, 1, "blocked overwrite", f"blocked {'check' if has_gone else 'close'} first")
+        expect_rows(tool, 1, "blocked overwrite", CHECK if has_gone else CLOSE)
         view.close()
         assert read("codes.db", "manual") == ["few", "old"]
 
@@ -199,7 +199,7 @@ with workshop({"manual": 1 << 40, "release/manual": 1 << 40}):
             assert tool.poll() is None, "it ended too soon"
             time.sleep(0.001)
         tool.send_signal(signal.SIGINT)
-        expect(tool, 4, "failed overwrite")
+        expect_rows(tool, 4, "failed overwrite")
     finally:
         tool.kill()
     assert stamp("manual") == before

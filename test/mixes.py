@@ -12,7 +12,7 @@ import sys
 import tempfile
 
 sys.dont_write_bytecode = True
-from workshop import answers, make, mapping, plan, running
+from workshop import READ, READ_WRITE, READER, answers, make, mapping, plan, running
 
 # `words` is what the plan has to say of this use, if it counts as one.
 Way = collections.namedtuple("Way", "code kind words")
@@ -28,22 +28,20 @@ NEW_PATHS = {
 }
 UNUSABLE_PATHS = ["broken", "shelf", "deep/f0/", "absent/../deep/f1"]
 
-READER = 'fd = os.open(name, os.O_RDONLY)\n'
-READ, READ_WRITE = "mmap.PROT_READ", "mmap.PROT_READ | mmap.PROT_WRITE"
 HARMLESS = [
     Way("os.open(name, os.O_PATH)", "none", None),
     Way("os.close(os.open(name, os.O_WRONLY))", "none", None),
     Way(READER, "unstarted", "reading, at byte 0 of"),
     Way(READER + "os.read(fd, 7)", "reader", "reading, at byte 7 of"),
-    Way(mapping("os.O_RDONLY", READ, "mmap.MAP_SHARED", path="name"), "reader", "mapped into"),
-    Way(mapping("os.O_RDWR", READ_WRITE, "mmap.MAP_PRIVATE", path="name"), "reader", "mapped into"),
+    Way(mapping("os.O_RDONLY", READ, "mmap.MAP_SHARED"), "reader", "mapped into"),
+    Way(mapping("os.O_RDWR", READ_WRITE, "mmap.MAP_PRIVATE"), "reader", "mapped into"),
 ]
 BLOCKING = [
     Way("os.open(name, os.O_WRONLY)", "writer", "writing, at byte 0 of"),
     Way("os.read(os.open(name, os.O_RDWR), 3)", "writer", "writing, at byte 3 of"),
     Way("os.open(name, os.O_RDWR | os.O_APPEND)", "writer", "appending"),
-    Way(mapping("os.O_RDWR", READ_WRITE, "mmap.MAP_SHARED", path="name"), "writer", "can write"),
-    Way(mapping("os.O_RDWR", READ, "mmap.MAP_SHARED", path="name"), "writer", "can write"),
+    Way(mapping("os.O_RDWR", READ_WRITE, "mmap.MAP_SHARED"), "writer", "can write"),
+    Way(mapping("os.O_RDWR", READ, "mmap.MAP_SHARED"), "writer", "can write"),
     # These locks are shared and outlive other descriptors, so any mix of them can be held.
     Way(READER + "fcntl.flock(fd, fcntl.LOCK_SH)", "lock", "a shared flock"),
     Way(READER + "fcntl.fcntl(fd, fcntl.F_OFD_SETLK, bytes(32))", "lock", "a shared record lock"),

@@ -7,9 +7,7 @@ import subprocess
 import sys
 
 sys.dont_write_bytecode = True
-from workshop import answers, forever, make, plan, running
-
-RENAME, CLOSE, CHECK = "ready rename", "blocked close first", "blocked check first"
+from workshop import CHECK, CLOSE, FLOCK, RENAME, answers, forever, holding, make, plan, running
 
 
 def count_answers(option, runs):
@@ -18,7 +16,7 @@ def count_answers(option, runs):
 
 def expect_always(code, allowed, runs=300, is_named=True):
     make("log")
-    with running("import select\n" + code) as pid:
+    with running(code) as pid:
         seen = count_answers(f"--pid={pid}" if is_named else "--skip-unreadable", runs)
     assert set(seen) <= set(allowed), (code, seen)
 
@@ -117,35 +115,8 @@ reader, other = os.open("log", os.O_RDONLY), os.open("/dev/null", os.O_WRONLY)
 # A program that isn't examined holds its locks while others come and go in the kernel's table.
 HELD = [f"held{number}" for number in range(150)]
 make(*HELD)
-with running(f"""
-import select
-for name in {HELD}:
-    fcntl.flock(os.open(name, os.O_RDONLY), fcntl.LOCK_EX)
-others = [os.open(f"other{{number}}", os.O_CREAT) for number in range(20)]
-""" + forever("""
-    for operation in [fcntl.LOCK_EX, fcntl.LOCK_UN]:
-        for other in others:
-            fcntl.flock(other, operation)
-""")), running("") as idle:
+with holding(FLOCK, HELD), running("") as idle:
     seen = collections.Counter()
     for _ in range(100):
         seen.update(answers(plan("\n".join(HELD), [idle])[1]))
-assert set(seen) == {CLOSE}, seen
-
-# Nor is a lease missed, and so broken, when its file is compared. That would end its holder.
-os.mkdir("release")
-make(*(f"release/{name}" for name in HELD))
-with running(f"""
-import select
-for name in {HELD}:
-    fcntl.fcntl(os.open(name, os.O_RDONLY), fcntl.F_SETLEASE, fcntl.F_WRLCK)
-others = [os.open(f"other{{number}}", os.O_CREAT) for number in range(20)]
-""" + forever("""
-    for operation in [fcntl.LOCK_EX, fcntl.LOCK_UN]:
-        for other in others:
-            fcntl.flock(other, operation)
-""")), running("") as idle:
-    seen = collections.Counter()
-    for _ in range(30):
-        seen.update(answers(plan("\n".join(HELD), [idle], "--from=release")[1]))
 assert set(seen) == {CLOSE}, seen

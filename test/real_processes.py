@@ -6,13 +6,14 @@ import subprocess
 import sys
 
 sys.dont_write_bytecode = True
-from workshop import answers, make, mapping, plan, running
+from workshop import CLOSE, LEASE, OVERWRITE, READ, READ_WRITE, READER, RENAME, answers, make
+from workshop import mapping, plan, running
 
-OVERWRITE, RENAME, CLOSE = "ready overwrite", "ready rename", "blocked close first"
+NAME_LINK = 'name = "link"\n'
 
 
-def expect(code, answer, reason, *options):
-    with running(code) as pid:
+def expect_answer(code, answer, reason, *options):
+    with running(NAME_LINK + code) as pid:
         exit_code, output = plan("manual", [pid], *options)
     assert answers(output) == [answer] and reason in output, (code, output)
     assert exit_code == (1 if answer == CLOSE else 0), (code, exit_code)
@@ -21,39 +22,38 @@ def expect(code, answer, reason, *options):
 # Each program uses the file through a hard link that the update doesn't name.
 make("manual", "index")
 os.link("manual", "link")
-READER = 'fd = os.open("link", os.O_RDONLY)\n'
-READ, READ_WRITE = "mmap.PROT_READ", "mmap.PROT_READ | mmap.PROT_WRITE"
 
-expect("", OVERWRITE, "2 hard links")
-expect('os.open("link", os.O_PATH)', OVERWRITE, "")
-expect(READER, RENAME, "reading, at byte 0 of 8192")
-expect(READER, OVERWRITE, "reading, at byte 0 of 8192", "--trust-positions")
-expect(READER + "os.read(fd, 100)", RENAME, "at byte 100 of 8192", "--trust-positions")
-expect('os.open("link", os.O_WRONLY)', CLOSE, "writing, at byte 0")
-expect('os.write(os.open("link", os.O_RDWR), b"xx")', CLOSE, "writing, at byte 2")
-expect('os.open("link", os.O_WRONLY | os.O_APPEND)', CLOSE, "appending")
-expect(mapping("os.O_RDONLY", READ, "mmap.MAP_SHARED"), RENAME, "mapped into memory")
-expect(mapping("os.O_RDWR", READ_WRITE, "mmap.MAP_PRIVATE"), RENAME, "mapped into memory")
-expect(mapping("os.O_RDWR", READ_WRITE, "mmap.MAP_SHARED"), CLOSE, "shared mapping")
-expect(mapping("os.O_RDWR", READ, "mmap.MAP_SHARED"), CLOSE, "shared mapping")
+expect_answer("", OVERWRITE, "2 hard links")
+expect_answer('os.open("link", os.O_PATH)', OVERWRITE, "")
+expect_answer(READER, RENAME, "reading, at byte 0 of 8192")
+expect_answer(READER, OVERWRITE, "reading, at byte 0 of 8192", "--trust-positions")
+expect_answer(READER + "os.read(fd, 100)", RENAME, "at byte 100 of 8192", "--trust-positions")
+expect_answer('os.open("link", os.O_WRONLY)', CLOSE, "writing, at byte 0")
+expect_answer('os.write(os.open("link", os.O_RDWR), b"xx")', CLOSE, "writing, at byte 2")
+expect_answer('os.open("link", os.O_WRONLY | os.O_APPEND)', CLOSE, "appending")
+expect_answer(mapping("os.O_RDONLY", READ, "mmap.MAP_SHARED"), RENAME, "mapped into memory")
+expect_answer(mapping("os.O_RDWR", READ_WRITE, "mmap.MAP_PRIVATE"), RENAME, "mapped into memory")
+expect_answer(mapping("os.O_RDWR", READ_WRITE, "mmap.MAP_SHARED"), CLOSE, "shared mapping")
+expect_answer(mapping("os.O_RDWR", READ, "mmap.MAP_SHARED"), CLOSE, "shared mapping")
 
-expect(READER + "fcntl.flock(fd, fcntl.LOCK_EX)", CLOSE, ") holds an exclusive flock")
-expect(READER + "fcntl.flock(fd, fcntl.LOCK_SH)", CLOSE, ") holds a shared flock")
-expect(READER + "fcntl.lockf(fd, fcntl.LOCK_SH, 1, 99)", CLOSE, ") holds a shared record lock")
-expect(READER + "fcntl.fcntl(fd, fcntl.F_OFD_SETLK, bytes(32))", CLOSE, ") holds a shared record")
+expect_answer(READER + "fcntl.flock(fd, fcntl.LOCK_EX)", CLOSE, ") holds an exclusive flock")
+expect_answer(READER + "fcntl.flock(fd, fcntl.LOCK_SH)", CLOSE, ") holds a shared flock")
+for call in "lockf(fd, fcntl.LOCK_SH, 1, 99)", "fcntl(fd, fcntl.F_OFD_SETLK, bytes(32))":
+    expect_answer(f"{READER}fcntl.{call}", CLOSE, ") holds a shared record lock")
 
 # A mapping keeps a flock alive after the descriptor has closed.
 LOCK = "fcntl.flock(fd, fcntl.LOCK_EX)"
-expect(mapping("os.O_RDONLY", READ, "mmap.MAP_PRIVATE", LOCK), CLOSE, "some program holds")
+expect_answer(mapping("os.O_RDONLY", READ, "mmap.MAP_PRIVATE", LOCK), CLOSE, "some program holds")
 
 # If the tool opened the file, that would break this lease, and SIGIO would end its holder.
-expect(READER + "fcntl.fcntl(fd, fcntl.F_SETLEASE, fcntl.F_WRLCK)", CLOSE, "an exclusive lease")
+expect_answer(LEASE.format("link"), CLOSE, "an exclusive lease")
 
 # The name that a writer used may be gone.
-expect('os.link("link", "gone"); os.open("gone", os.O_WRONLY); os.remove("gone")', CLOSE, "writing")
+UNLINKED = 'os.link("link", "gone"); os.open("gone", os.O_WRONLY); os.remove("gone")'
+expect_answer(UNLINKED, CLOSE, "writing")
 
 # A thread may have descriptors that /proc/PID/fd doesn't show.
-expect("""
+expect_answer("""
 opened = threading.Event()
 def write_alone():
     CLONE_FILES = 0x400
@@ -66,7 +66,7 @@ assert opened.wait(60)
 """, CLOSE, "writing")
 
 # A process lives on after its first thread has ended.
-expect(mapping("os.O_RDONLY", READ, "mmap.MAP_PRIVATE") + """
+expect_answer(mapping("os.O_RDONLY", READ, "mmap.MAP_PRIVATE") + """
 def outlive():
     while open("/proc/self/maps").read():
         time.sleep(0.01)
@@ -105,7 +105,6 @@ assert (exit_code, answers(output)) == (0, [OVERWRITE, OVERWRITE, "ready create"
 
 # A writer that keeps handing its file to a new process, as a daemon does once, is never missed.
 with running("""
-import select
 PR_SET_CHILD_SUBREAPER = 36
 assert ctypes.CDLL(None).prctl(PR_SET_CHILD_SUBREAPER, 1, 0, 0, 0) == 0
 if os.fork() == 0:
@@ -126,7 +125,7 @@ except ChildProcessError:
         assert answers(output) == [CLOSE], output
 
 # Threads, descriptors and mappings that come and go hide nothing, and raise no false alarm.
-CHURN = mapping("os.O_RDONLY", READ, "mmap.MAP_PRIVATE") + """
+CHURN = NAME_LINK + mapping("os.O_RDONLY", READ, "mmap.MAP_PRIVATE") + """
 def use_briefly():
     with open("index", "rb") as file, mmap.mmap(file.fileno(), 0, prot=mmap.PROT_READ):
         pass

@@ -7,9 +7,7 @@ import random
 import sys
 
 sys.dont_write_bytecode = True
-from workshop import answers, make, plan, running
-
-OVERWRITE, CLOSE = "ready overwrite", "blocked close first"
+from workshop import CHECK, CLOSE, OVERWRITE, answers, forever, make, plan, running
 
 # `register` makes a ring with these descriptors, of which -1 is an empty slot, and closes them.
 RINGS = """
@@ -26,7 +24,7 @@ def register(*fds):
 """
 
 
-def expect(code, name, answer):
+def expect_with_ring(code, name, answer):
     with running(RINGS + code) as pid:
         exit_code, output = plan(name, [pid])
     assert (exit_code, answers(output)) == (int(answer != OVERWRITE), [answer]), (code, output)
@@ -38,8 +36,8 @@ make("shop log")
 os.link("shop log", "other")
 WRITER = 'ring = register(os.open("shop log", os.O_WRONLY | os.O_APPEND))\n'
 for name in ["shop log", "other"]:
-    expect(WRITER, name, CLOSE)
-    expect(WRITER + "os.close(ring)", name, OVERWRITE)
+    expect_with_ring(WRITER, name, CLOSE)
+    expect_with_ring(WRITER + "os.close(ring)", name, OVERWRITE)
 
 # Whatever their names, modes and slots, just the registered files are blocked. The names are made
 # of what the kernel escapes or prints around them, and some differ only in that.
@@ -75,25 +73,23 @@ for seed in range(40):
 for name in ["log", "l" * 255]:
     make(name, "next")
     code = f"register(os.open({name!r}, os.O_WRONLY)); os.rename('next', {name!r})"
-    expect(code, name, OVERWRITE)
+    expect_with_ring(code, name, OVERWRITE)
 
 # The kernel shows nothing of a ring while it's at work, which this one is for most of the time. It
 # never touches its registered file, so there's no change to give that away.
 BUSY = """
-import select, struct
+import struct
 ring = register(os.open("shop log", os.O_WRONLY))
 zero, buffer = os.open("/dev/zero", os.O_RDONLY), ctypes.create_string_buffer({size})
 sq_tail, cq_head = (struct.unpack_from("I", layout, at)[0] // 4 for at in (44, 80))
 counters = memoryview(mmap.mmap(ring, 4096)).cast("I")
 READ, requests = 22, mmap.mmap(ring, 4096, offset=0x10000000)
 struct.pack_into("BBHiQQI", requests, 0, READ, 0, 0, zero, 0, ctypes.addressof(buffer), {size})
-print(flush=True)
-while not select.select([sys.stdin], [], [], 0)[0]:
+""" + forever("""
     counters[sq_tail] += 32
     assert libc.syscall(ENTER, ring, 32, 32, 1, None, None) == 32
     counters[cq_head] += 32
-os._exit(0)
-"""
+""")
 make("spare")
 with running(RINGS + BUSY.format(size=1 << 16)) as pid:
     seen = collections.Counter(tuple(answers(plan("other\nspare", [pid])[1])) for _ in range(100))
@@ -103,7 +99,7 @@ assert set(seen) == {(CLOSE, OVERWRITE)}, seen
 for size in [1, 1 << 20, 1 << 26]:
     with running(RINGS + BUSY.format(size=size)) as pid:
         seen = collections.Counter(answers(plan("other", [pid])[1])[0] for _ in range(5))
-    assert set(seen) <= {CLOSE, "blocked check first"}, (size, seen)
+    assert set(seen) <= {CLOSE, CHECK}, (size, seen)
 
 # Other descriptors that show as little as a busy ring does aren't taken for one.
-expect("import select; idle = select.epoll(); os.eventfd(0); " + WRITER, "spare", OVERWRITE)
+expect_with_ring("idle = select.epoll(); os.eventfd(0); " + WRITER, "spare", OVERWRITE)

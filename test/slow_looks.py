@@ -1,13 +1,12 @@
 #!/usr/bin/env python3
 """Applies an update beside a server that takes seconds to examine, while programs open its files."""
-import glob
 import os
 import signal
 import sys
 import time
 
 sys.dont_write_bytecode = True
-from workshop import expect, read, running, start, workshop
+from workshop import CLOSE, expect_rows, read, running, start, working_files, workshop
 
 # Each program opens its file at SIGUSR1, and uses it as it ends.
 LATECOMER = """
@@ -53,7 +52,7 @@ for is_suspended in False, True:
             tool = start("\n".join(NAMES), pids=[logger, viewer, server])
 
             # There's a draft of each file and a backup of pump.pdf, and then the last look begins.
-            while len(glob.glob(".safe-to-overwrite-*")) < 5:
+            while len(working_files()) < 5:
                 assert tool.poll() is None, "it ended too soon"
                 time.sleep(0.001)
 
@@ -66,6 +65,5 @@ for is_suspended in False, True:
             time.sleep(1.5)
             tool.send_signal(signal.SIGCONT)
 
-            rows = "blocked close first", "done rename", "blocked close first", "done overwrite"
-            expect(tool, 1, *rows)
+            expect_rows(tool, 1, CLOSE, "done rename", CLOSE, "done overwrite")
         assert read(*NAMES, "other.pdf") == ["old more", "new", "old", "new", "old"]

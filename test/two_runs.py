@@ -7,7 +7,7 @@ import sys
 import time
 
 sys.dont_write_bytecode = True
-from workshop import expect, read, running, start, workshop
+from workshop import expect_rows, read, running, start, workshop
 
 NAMES = [f"f{number}" for number in range(30)]
 FILES = {f"{release}/{name}": release for release in ("release", "rival") for name in NAMES}
@@ -45,7 +45,7 @@ with workshop({}), running("") as idle:
                 pathlib.Path(path).write_text(path)
         tools = [start(group([existing, f"+ {new}"]), pids=[idle]) for existing, new in halves]
         for tool in tools:
-            expect(tool, 0, "done overwrite", "done create")
+            expect_rows(tool, 0, "done overwrite", "done create")
 
 
 def has_turn(tool):
@@ -75,8 +75,8 @@ def suspended_in_its_turn(update, pids):
 with workshop(FILES), running("") as idle:
     first = suspended_in_its_turn(group(NAMES[::2]), [idle])
     try:
-        expect(start(group(NAMES[1::2]), pids=[idle]), 0, *["done overwrite"] * 15)
+        expect_rows(start(group(NAMES[1::2]), pids=[idle]), 0, *["done overwrite"] * 15)
     finally:
         first.kill()
     first.communicate()
-    expect(start(group(NAMES), "rival", [idle]), 0, *["done overwrite"] * 30)
+    expect_rows(start(group(NAMES), "rival", [idle]), 0, *["done overwrite"] * 30)

@@ -10,21 +10,29 @@ import tempfile
 import time
 
 LARGE = 256 << 20
-LEASE = "fcntl.fcntl(os.open({!r}, os.O_RDONLY), fcntl.F_SETLEASE, fcntl.F_WRLCK)"
-PRELUDE = "import ctypes, fcntl, mmap, os, sys, threading, time\n"
+OVERWRITE, RENAME = "ready overwrite", "ready rename"
+CLOSE, CHECK = "blocked close first", "blocked check first"
 
-# Python's own mmap keeps a descriptor, which would give the mapping away.
-MAP_AND_CLOSE = """
-fd = os.open({path}, {flags})
+# A script may limit itself to one of these later.
+CPUS = os.sched_getaffinity(0)
+
+# These are code for the programs that `running` starts. READER and `mapping` open the file `name`.
+PRELUDE = "import ctypes, fcntl, mmap, os, select, sys, threading, time\n"
+READER = "fd = os.open(name, os.O_RDONLY)\n"
+READ, READ_WRITE = "mmap.PROT_READ", "mmap.PROT_READ | mmap.PROT_WRITE"
+FLOCK = "fcntl.flock(os.open({!r}, os.O_RDONLY), fcntl.LOCK_EX)"
+LEASE = "fcntl.fcntl(os.open({!r}, os.O_RDONLY), fcntl.F_SETLEASE, fcntl.F_WRLCK)"
+
+
+def mapping(flags, protection, sharing, before_closing=""):
+    """Returns code that maps a file and closes it. Python's own mmap would keep a descriptor."""
+    return f"""
+fd = os.open(name, {flags})
 size, protection, sharing = ctypes.c_size_t(8192), {protection}, {sharing}
 assert ctypes.CDLL(None).mmap(None, size, protection, sharing, fd, ctypes.c_long(0)) != -1
 {before_closing}
 os.close(fd)
 """
-
-
-def mapping(flags, protection, sharing, before_closing="", path='"link"'):
-    return MAP_AND_CLOSE.format(**locals())
 
 
 def forever(step):
@@ -59,6 +67,24 @@ def running(code):
         assert child.stdout.readline() == b"\n", code
         yield child.pid
     assert child.returncode == 0, (code, child.returncode)
+
+
+def holding(lock, paths, other_locks=20):
+    """Runs a program that holds a FLOCK or a LEASE on each path, while its other locks come and go.
+
+    The kernel lists each CPU's locks in turn, so the others come before the ones that are held.
+    """
+    held = "\n".join(lock.format(path) for path in paths)
+    return running(f"""
+os.sched_setaffinity(0, [{max(CPUS)}])
+{held}
+os.sched_setaffinity(0, [{min(CPUS)}])
+others = [os.open(f"other{{number}}", os.O_CREAT) for number in range({other_locks})]
+""" + forever("""
+    for operation in [fcntl.LOCK_EX, fcntl.LOCK_UN]:
+        for other in others:
+            fcntl.flock(other, operation)
+"""))
 
 
 def plan(update, pids, *options):
@@ -98,6 +124,10 @@ def tree():
     return {str(path): describe(path) for path in pathlib.Path().rglob("*")}
 
 
+def working_files():
+    return glob.glob(".safe-to-overwrite-*")
+
+
 def read(*names):
     return [pathlib.Path(name).read_text() for name in names]
 
@@ -113,7 +143,8 @@ def start(update, release="release", pids=(), **settings):
     return tool
 
 
-def expect(tool, exit_code, *rows):
+def expect_rows(tool, exit_code, *rows):
+    """Waits for a run that `start` began, checks how it ended, and returns its output."""
     output, errors = (stream.decode() for stream in tool.communicate(timeout=120))
     assert errors == "", errors
     assert (tool.returncode, answers(output)) == (exit_code, list(rows)), output
@@ -129,7 +160,7 @@ def paused_while_copying(tool):
     while True:
         tool.send_signal(signal.SIGSTOP)
         assert os.WIFSTOPPED(os.waitpid(tool.pid, os.WUNTRACED)[1]), "it ended too soon"
-        if any(is_partial(name) for name in glob.glob(".safe-to-overwrite-*")):
+        if any(is_partial(name) for name in working_files()):
             break
         tool.send_signal(signal.SIGCONT)
         time.sleep(0.001)
