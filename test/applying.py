@@ -12,8 +12,9 @@ import sys
 import time
 
 sys.dont_write_bytecode = True
-from workshop import CHECK, CLOSE, CPUS, LARGE, LEASE, OVERWRITE, answers, expect_rows
-from workshop import paused_while_copying, plan, read, running, stamp, start, tree, workshop
+from workshop import CHECK, CLOSE, CPUS, HARD_LINK_HINT, LARGE, LEASE, OVERWRITE, TOO_LARGE_HINT
+from workshop import answers, expect_rows, paused_while_copying, plan, read, running, stamp, start
+from workshop import tree, workshop
 
 IS_ROOT = os.geteuid() == 0
 
@@ -104,11 +105,11 @@ for sign in signal.SIGINT, signal.SIGTERM, signal.SIGKILL:
             assert read("codes.db", "manual") == ["new", "old"] and tree().keys() == before.keys()
 
 
-def expect_first_group_to_fail(**settings):
+def expect_first_group_to_fail(hint=HARD_LINK_HINT, **settings):
     before = tree()
     tool = start("[one]\nfirst\n+ new/page\nstuck/file\n[two]\nsecond", **settings)
     rows = "failed overwrite", "failed create", "failed overwrite", "done overwrite"
-    output = expect_rows(tool, 4, *rows)
+    output = expect_rows(tool, 4, *rows, hint=hint)
     after = tree()
     assert output.count("because of stuck/file") == 2 and read("second") == ["new"]
     assert {**after, "second": None} == {**before, "second": None}
@@ -119,7 +120,7 @@ GROUPS = {name: "old" for name in ("first", "stuck/file", "second")}
 GROUPS |= {f"release/{name}": "new" for name in (*GROUPS, "new/page")}
 with workshop({**GROUPS, "release/stuck/file": 5000}):
     expect_first_group_to_fail(
-        preexec_fn=lambda: resource.setrlimit(resource.RLIMIT_FSIZE, (4096, 4096))
+        TOO_LARGE_HINT, preexec_fn=lambda: resource.setrlimit(resource.RLIMIT_FSIZE, (4096, 4096))
     )
 
 with workshop(GROUPS):

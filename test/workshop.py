@@ -13,6 +13,11 @@ LARGE = 256 << 20
 OVERWRITE, RENAME = "ready overwrite", "ready rename"
 CLOSE, CHECK = "blocked close first", "blocked check first"
 
+# In a quick build, as for `stet test --scripts` without --thorough, Stet's library gives these
+# hints on standard error. A release doesn't.
+HARD_LINK_HINT = "A saved file had other names (hard links), which still have the old contents."
+TOO_LARGE_HINT = "Disk.write_at failed: too_large"
+
 # A script may limit itself to one of these later.
 CPUS = os.sched_getaffinity(0)
 
@@ -143,10 +148,10 @@ def start(update, release="release", pids=(), **settings):
     return tool
 
 
-def expect_rows(tool, exit_code, *rows):
+def expect_rows(tool, exit_code, *rows, hint=HARD_LINK_HINT):
     """Waits for a run that `start` began, checks how it ended, and returns its output."""
     output, errors = (stream.decode() for stream in tool.communicate(timeout=120))
-    assert errors == "", errors
+    assert errors in ("", f"{hint} (said once an hour)\n"), errors
     assert (tool.returncode, answers(output)) == (exit_code, list(rows)), output
     return output
 
