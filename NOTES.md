@@ -99,7 +99,7 @@
 - Each later look compares the kept files again, since a write through a mapping needn't move any
   date. One that now differs is blocked as changed, and one that can't be compared fails its batch,
   unless the look blocks it. Neither is replaced in that run.
-- Ctrl-C ends the comparing. If that's the first look's, the files that remain aren't kept.
+- Ctrl-C ends a look's comparing. If that's the first look's, the files that remain aren't kept.
 
 ## Applying
 - Batches are applied in the order that the plan lists them. One that the first look blocks stays
@@ -121,14 +121,14 @@
   If it can't be locked, the batch fails.
 - A `--pid` that ends after the first look counts as using nothing. If a later look can't be made,
   its batch fails.
-- A batch fails if a file in the release has changed since the plan, if a new file's name has been
-  taken, or if a file that's replaced couldn't keep its owner, group and mode.
+- A batch fails if the file that's copied from the release has changed between the plan and the end
+  of its copying, if a new file's name has been taken, or if a file that's replaced couldn't keep its
+  owner, group and mode.
 - A batch that couldn't be copied, but that the next look blocks, is blocked and not failed.
-- An existing file keeps its ACL and extended attributes too, apart from any capabilities, which
-  Linux drops at a write.
+- A replaced file is given its ACL and extended attributes too, where the system allows that.
 - A file isn't opened while a program has an exclusive lease on it. If the file is in the release,
   its batch fails. A lease that has been seen may count for a second after it's given up.
-- A working file or folder that can't be removed is named in the output.
+- A working file or folder is named in the output if removing it fails.
 - SIGHUP is treated as Ctrl-C is. Until the update has been read, a signal just ends the tool.
 - In JSON, `is_ready` is still the plan's answer, so it's true of a change that failed.
 - If the output is lost, what was left changed is said on standard error.
