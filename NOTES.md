@@ -13,7 +13,8 @@ README.md defines a batch, a look and a scan, and its limits say where the tool 
 6. Nothing is held back without a cause, and the plan names the cause.
 7. Without `--apply`, or with exit code 2, the tool changes nothing. Otherwise it changes only files
    that were cleared, and never one that's kept or that holds any line's new contents.
-8. The tool disturbs no program, so it never pauses one, takes a lease or breaks one that it can see.
+8. The tool disturbs no program, so it never pauses one, takes a lease or breaks one that it can
+   see.
 9. A path that doesn't exist is never ready unless the update marks that file as new, and a mark
    never changes the answer for a file that exists.
 10. Short of a kill or a power cut, a batch is applied whole or not at all, or the output says

@@ -86,6 +86,7 @@ pub fn run(first: Plan, should_stop: fn() -> Bool) -> Applied {
     round.finish(first, edit progress, should_stop)
   }
 
+  // The ready batches have ended in order, apart from any that no round was begun for.
   reports = batches.map(it => {
     if not it.is_ready() { return it.report(first.look, :blocked) }
     progress.reports.pop_front() else it.report(first.look, :abandoned(:stopped))
@@ -243,6 +244,7 @@ fn Round.follow(
   should_stop: fn() -> Bool,
 ) {
   claim look.again never called
+  claim never uses install.run except [Round.install_next]
 
   // A batch is only installed if this look has just been found fresh, and has cleared it under the
   // given options. If the processes have been scanned again, it's the latest scan that did.
@@ -382,7 +384,6 @@ fn Prepared.judge(self, found: Look, policy: Policy) -> Ruling {
   }
 
   batch = Batch { changes: @batch.changes, steps: plan.steps(@batch.changes, found, policy, Map()) }
-
   if not batch.is_ready() { return :refused(batch, :blocked) }
   if failure_to_keep(batch, @batch.steps, found.uncompared) is some(failure) {
     return :refused(batch, :failed(Setback { failure }))
